@@ -1,0 +1,21 @@
+# Notes
+
+## Open questions about the spec
+- **Does a source that contradicts itself vote twice?** The spec only speaks of repeated copies.
+  Here a source has one vote for each different value that it gives, so its old value still counts
+  beside its new one. A caller who wants only the latest word passes only the latest record.
+- **What if part of a group is invalid?** Here the record's whole group is rejected, since dropping
+  the bad part would make an address that no record gave. Its other fields still compete.
+- **What about a source or a field that the policy doesn't mention?** Here the merge is refused. A
+  misspelled source would otherwise be a second voter, and a misspelled field would leave its group.
+- **Is a date in the future believed?** Here it is, since the package has no clock. Such a record
+  counts as the newest until the caller removes or corrects its date.
+
+## Rules that must always hold
+1. No value is made up. Each one is exactly what the record named as its origin gave for that field.
+2. Grouped fields always come from the same input record, and its gaps aren't filled from another.
+3. Repeated copies from one source count as one vote.
+4. The order of the inputs never changes the result.
+5. An invalid value never wins or votes, and a field is only left empty if it has no valid candidate.
+6. The winner is the best candidate by my strategy and then my tie-breakers, and the reason that I'm
+   given is the one that decided.

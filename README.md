@@ -1,0 +1,3 @@
+# survivor
+
+Builds one best record from several records that are known to describe the same thing.
