@@ -1,0 +1,69 @@
+// What the user decides: how far each source is trusted, and how each field is chosen.
+
+pub data Field { name: Text }
+
+// Chooses one field, or a group of fields that all have to come from the same record.
+pub data Rule { fields: List<Field> }
+
+pub fn Rule.field(name: Str) -> Rule { Rule { fields: [Field { name }] } }
+
+pub fn Rule.group(names: [Text]) -> Rule { Rule { fields: names.map(name => Field { name }) } }
+
+pub type PolicyError = source_ranked_twice(Text) | field_listed_twice(Text) | rule_without_fields
+
+PolicyError is Shown {
+  fn text(self) -> Text {
+    match self {
+      :source_ranked_twice(source) => "the source {source} is ranked twice"
+      :field_listed_twice(field) => "the field {field} is listed twice"
+      :rule_without_fields => "a rule has no fields"
+    }
+  }
+}
+
+// A checked set of rules, which can be used for any number of merges.
+pub type Policy {
+  pub readonly rules: List<Rule>,
+  tiers: Map<Text, Size>,  // Tier 0 is the most trusted.
+  known_fields: Set<Text>,
+}
+
+// `sources` lists tiers from the most trusted to the least, and the sources in one tier are trusted
+// equally. `ignored_fields` are those that records may have, but that the result leaves out.
+pub fn Policy.new(
+  sources: [List<Text>],
+  take rules: List<Rule>,
+  ignored_fields: [Text] = [],
+) -> Policy fails PolicyError {
+  var tiers = Map<Text, Size>()
+  for tier, names in sources {
+    for source in names {
+      if tiers.has(source) { fail :source_ranked_twice(source) }
+      tiers[source] = tier
+    }
+  }
+
+  var known_fields = Set<Text>()
+  for rule in rules {
+    if rule.fields.is_empty() { fail :rule_without_fields }
+    for field in rule.fields {
+      if not known_fields.add(field.name) { fail :field_listed_twice(field.name) }
+    }
+  }
+
+  for name in ignored_fields {
+    if not known_fields.add(name) { fail :field_listed_twice(name) }
+  }
+
+  Policy { rules, tiers, known_fields }
+}
+
+internal fn Policy.ranks(self, source: Str) -> Bool { @tiers.has(source) }
+
+internal fn Policy.knows(self, field: Str) -> Bool { @known_fields.has(field) }
+
+// Returns a number that's higher for a more trusted source.
+internal fn Policy.trust(self, source: Str) -> Int {
+  tier = @tiers.get(source) else panic("a merge refuses sources that aren't ranked")
+  -tier
+}

@@ -1,0 +1,26 @@
+test "earlier tiers are trusted more, and sources in one tier equally" {
+  policy = Policy.new([["crm"], ["billing", "shop"]], [])
+  expect policy.trust("crm") > policy.trust("shop")
+  expect policy.trust("billing") == policy.trust("shop")
+  expect policy.ranks("crm") and not policy.ranks("CRM")
+}
+
+test "a policy knows the fields that it chooses or ignores" {
+  policy = Policy.new([], [Rule.group(["street", "city"])], ignored_fields: ["notes"])
+  expect policy.knows("city") and policy.knows("notes") and not policy.knows("phone")
+}
+
+test "a source has only one rank" {
+  expect Policy.new([["crm"], ["shop", "crm"]], []) fails :source_ranked_twice("crm")
+}
+
+test "a field has only one rule" {
+  city = Rule.field("city")
+  expect Policy.new([], [Rule.group(["street", "city"]), city]) fails :field_listed_twice("city")
+  expect Policy.new([], [Rule.group(["city", "city"])]) fails :field_listed_twice("city")
+  expect Policy.new([], [city], ignored_fields: ["city"]) fails :field_listed_twice("city")
+}
+
+test "a rule needs a field" {
+  expect Policy.new([], [Rule.group([])]) fails :rule_without_fields
+}
