@@ -2,9 +2,74 @@
 
 pub module
 
+import ./choice { choose }
+import ./offer { offers_for }
 import ./policy
+import ./record
+
+pub type Record = record.Record
+pub type Origin = record.Origin
 
 pub type Field = policy.Field
 pub type Rule = policy.Rule
 pub type Policy = policy.Policy
 pub type PolicyError = policy.PolicyError
+
+pub type Candidate = choice.Candidate
+pub type Choice = choice.Choice
+
+// The combined record, and one choice for each of the policy's rules, in their order.
+pub data Merged { values: Map<Text, Text>, choices: List<Choice> }
+
+// The sources and fields that the records have and the policy doesn't mention, each list sorted.
+// A misspelled source would count as a second voter, and a misspelled field would be lost.
+pub data NotInPolicy { sources: List<Text>, fields: List<Text> }
+
+NotInPolicy is Shown {
+  fn text(self) -> Text {
+    names = @sources.map(name => "the source {name}") + @fields.map(name => "the field {name}")
+    "the policy doesn't mention {names.join(", ")}"
+  }
+}
+
+// Combines records that all describe the same thing.
+pub fn merge(policy: Policy, records: [Record]) -> Merged fails NotInPolicy {
+  check_names(policy, records)
+  choices = policy.rules.map(rule => choose(policy, rule, offers_for(rule, records)))
+  Merged { values: winning_values(choices), choices }
+}
+
+fn check_names(policy: Policy, records: [Record]) fails NotInPolicy {
+  var sources = Set<Text>(), fields = Set<Text>()
+  for record in records {
+    if not policy.ranks(record.source) { _ = sources.add(record.source) }
+    for field, _ in record.values {
+      if not policy.knows(field) { _ = fields.add(field) }
+    }
+  }
+
+  if not sources.is_empty() or not fields.is_empty() {
+    fail NotInPolicy { sources: sources.keys().sorted(), fields: fields.keys().sorted() }
+  }
+}
+
+fn winning_values(choices: [Choice]) -> Map<Text, Text> {
+  var values = Map<Text, Text>()
+  for choice in choices {
+    winner = choice.winner else continue
+    for field, value in winner.values { values[field] = value }
+  }
+
+  values
+}
+
+// Returns the choice that covers a field, or none if no rule does.
+pub fn Merged.choice_for(self, field: Str) -> read Choice? {
+  @choices.first_where(choice => choice.fields.has(field))
+}
+
+// Returns the record that a field's value came from, or none if the field has no value.
+pub fn Merged.origin_of(self, field: Str) -> Origin? {
+  winner = try (try @choice_for(field)).winner
+  if winner.values.has(field) { winner.origin } else { none }
+}

@@ -1,0 +1,17 @@
+import survivor { Merged, Policy, Record, Rule, merge }
+
+// Returns a record with no date, from a name such as "crm/1".
+pub fn record(name: Str, values: [(Text, Text)]) -> Record {
+  (source, id) = name.cut('/')
+  Record { source, id: id else panic("a name needs an id"), values: Map.of_pairs(values) }
+}
+
+// Merges under one rule. The crm is trusted most, then billing and the shop equally, then the web.
+pub fn merge_by(rule: Rule, records: [Record]) -> Merged {
+  merge(Policy.new([["crm"], ["billing", "shop"], ["web"]], [rule]), records)
+}
+
+// Returns the name of the record that a field came from.
+pub fn origin_name(merged: Merged, field: Str) -> Text? {
+  merged.origin_of(field).map(origin => "{origin}")
+}
