@@ -1,19 +1,32 @@
 // Makes one rule's choice among the offers.
 
-import ./offer { Offer }
+import ./offer { Fault, Offer }
 import ./policy { Policy, Rule }
 import ./record { Origin }
 
 // One record's values for a rule's fields.
 pub data Candidate { origin: Origin, values: Map<Text, Text> }
 
-// The outcome of one rule. It has no winner if no record has a value for its fields.
-pub data Choice { fields: List<Text>, winner: Candidate? }
+// One record's values for a rule's fields, which weren't allowed to compete.
+pub data Rejection { origin: Origin, values: Map<Text, Text>, fault: Fault }
 
-internal fn choose(policy: Policy, rule: Rule, offers: [Offer]) -> Choice {
-  best = offers.max_by(offer => policy.trust(offer.origin.source))
+// The outcome of one rule. It has no winner if no record has valid values for its fields.
+pub data Choice { fields: List<Text>, winner: Candidate?, rejected: List<Rejection> }
+
+internal fn choose(policy: Policy, rule: Rule, take offers: List<Offer>) -> Choice {
+  var valid = List<Offer>(), rejected = List<Rejection>()
+  for offer in take offers {
+    if offer.fault(rule) is some(fault) {
+      rejected.push(Rejection { origin: offer.origin, values: offer.named_values(rule), fault })
+    } else {
+      valid.push(offer)
+    }
+  }
+
+  best = valid.max_by(offer => policy.trust(offer.origin.source))
   Choice {
     fields: rule.fields.map(field => field.name),
     winner: best.map(offer => Candidate { origin: offer.origin, values: offer.named_values(rule) }),
+    rejected,
   }
 }

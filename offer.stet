@@ -8,6 +8,9 @@ import ./record { Origin, Record }
 // together. A field that has no value is an empty text.
 internal data Offer { origin: Origin, values: List<Text> }
 
+// Why a record's values couldn't compete. Each case names the field.
+pub type Fault = invalid(Text) | missing(Text)
+
 // Returns each different offer once, sorted by its contents.
 internal fn offers_for(rule: Rule, records: [Record]) -> List<Offer> {
   var offers = records.map(record => offer_from(record, rule))
@@ -29,6 +32,20 @@ fn value_in(record: Record, field: Str) -> Text {
 fn comes_before(a: Offer, b: Offer) -> Bool {
   (a.origin.source[..], a.origin.id[..], a.recency(), a.values[..])
     < (b.origin.source[..], b.origin.id[..], b.recency(), b.values[..])
+}
+
+// Returns what's wrong with the first field that's at fault, or none if the offer may compete.
+internal fn Offer.fault(self, rule: Rule) -> Fault? {
+  for at, field in rule.fields {
+    value = @values[at]
+    if value.is_empty() {
+      if field.is_required { return :missing(field.name) }
+    } else if not field.is_valid(value) {
+      return :invalid(field.name)
+    }
+  }
+
+  none
 }
 
 internal fn Offer.filled_count(self) -> Int { @values.count(value => not value.is_empty()) }

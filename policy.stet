@@ -1,6 +1,14 @@
 // What the user decides: how far each source is trusted, and how each field is chosen.
 
-pub data Field { name: Text }
+pub data Field {
+  name: Text,
+  // A record that has other values of this field's group, but not this one, is rejected.
+  is_required: Bool = false,
+  // Tests a value exactly as it was given. It's never asked about a blank one.
+  is_valid: fn(Str) -> Bool = any_value,
+}
+
+fn any_value(_value: Str) -> Bool { true }
 
 // Chooses one field, or a group of fields that all have to come from the same record.
 pub data Rule { fields: List<Field> }

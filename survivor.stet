@@ -16,6 +16,8 @@ pub type Policy = policy.Policy
 pub type PolicyError = policy.PolicyError
 
 pub type Candidate = choice.Candidate
+pub type Fault = offer.Fault
+pub type Rejection = choice.Rejection
 pub type Choice = choice.Choice
 
 // The combined record, and one choice for each of the policy's rules, in their order.

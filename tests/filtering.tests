@@ -1,0 +1,53 @@
+import survivor { Field, Policy, Rule, merge }
+import ./helpers { merge_by, origin_name, record }
+
+fn has_digits(value: Str, count: Int) -> Bool {
+  value.size == count and value.bytes.all(byte => byte.is_digit())
+}
+
+fn zip() -> Field { Field { name: "zip", is_valid: has_digits(_, 5) } }
+
+fn address() -> Rule {
+  Rule { fields: [Field { name: "street", is_required: true }, zip()] }
+}
+
+test "an invalid value loses to a less trusted one, and is reported" {
+  merged = merge_by(Rule { fields: [zip()] }, [
+    record("crm/1", [("zip", "n/a")]),
+    record("web/1", [("zip", "02134")]),
+  ])
+
+  expect merged.values.get("zip") == "02134"
+  expect merged.choices[0].rejected is [rejection]
+    and "{rejection.origin}" == "crm/1"
+    and rejection.values.get("zip") == "n/a"
+    and rejection.fault == :invalid("zip")
+}
+
+test "a field stays empty if its only value is invalid" {
+  merged = merge_by(Rule { fields: [zip()] }, [record("crm/1", [("zip", "n/a")])])
+  expect merged.values.is_empty() and merged.choices[0].winner is none
+}
+
+test "one invalid part rejects a record's whole group, but not its other fields" {
+  merged = merge(Policy.new([["crm"], ["web"]], [address(), Rule.field("name")]), [
+    record("crm/1", [("name", "Ann"), ("street", "1 Elm St"), ("zip", "0")]),
+    record("web/1", [("name", "Annie"), ("street", "2 Oak Row"), ("zip", "02134")]),
+  ])
+
+  expect merged.values.get("street") == "2 Oak Row" and origin_name(merged, "name") == "crm/1"
+}
+
+test "a group needs its required fields, and can do without the others" {
+  merged = merge_by(address(), [
+    record("crm/1", [("zip", "02134")]),
+    record("web/1", [("street", "2 Oak Row"), ("zip", " ")]),
+  ])
+
+  expect merged.values == Map.of_pairs([("street", "2 Oak Row")])
+  expect merged.choices[0].rejected.map(rejection => rejection.fault) == [:missing("street")]
+}
+
+test "a record with nothing for a group isn't reported as rejected" {
+  expect merge_by(address(), [record("crm/1", [])]).choices[0].rejected.is_empty()
+}
