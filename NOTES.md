@@ -19,3 +19,9 @@
 5. An invalid value never wins or votes, and a field is only left empty if it has no valid candidate.
 6. The winner is the best candidate by my strategy and then my tie-breakers, and the reason that I'm
    given is the one that decided.
+
+## Other rules that a user would notice
+- A merge's `choices` are in the order of the policy's rules.
+- A record that has no value for any of a rule's fields isn't listed in that rule's choice.
+- A rejection names only the first of the group's fields that's at fault.
+- `:longest` counts Unicode code points, added up over the fields of a group.

@@ -2,6 +2,7 @@
 
 import ./offer { Fault, Offer }
 import ./policy { Policy, Rule }
+import ./ranking { rank }
 import ./record { Origin }
 
 // One record's values for a rule's fields.
@@ -23,7 +24,7 @@ internal fn choose(policy: Policy, rule: Rule, take offers: List<Offer>) -> Choi
     }
   }
 
-  best = valid.max_by(offer => policy.trust(offer.origin.source))
+  best = rank(policy, rule, valid).first().map(contender => contender.offer)
   Choice {
     fields: rule.fields.map(field => field.name),
     winner: best.map(offer => Candidate { origin: offer.origin, values: offer.named_values(rule) }),

@@ -53,6 +53,11 @@ internal fn Offer.filled_count(self) -> Int { @values.count(value => not value.i
 // Returns a number that's higher for a newer offer, and lowest for one with no date.
 internal fn Offer.recency(self) -> Int { @origin.updated?.micros() else Int.min_value() }
 
+// Returns a number that's higher for an older offer, and lowest for one with no date.
+internal fn Offer.seniority(self) -> Int {
+  if @origin.updated is some(updated) { -updated.micros() } else { Int.min_value() }
+}
+
 // Returns the values by the names of their fields.
 internal fn Offer.named_values(self, rule: Rule) -> Map<Text, Text> {
   var named = Map<Text, Text>()

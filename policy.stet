@@ -10,12 +10,32 @@ pub data Field {
 
 fn any_value(_value: Str) -> Bool { true }
 
+// A way to say which of two candidates is better.
+pub type Strategy =
+  | most_trusted
+  | newest  // A record with no date loses to any that has one, here and under `oldest`.
+  | oldest
+  | most_complete  // It has values for the most fields of its group.
+  | longest        // It has the most characters, not counting whitespace around a value.
+
 // Chooses one field, or a group of fields that all have to come from the same record.
-pub data Rule { fields: List<Field> }
+pub data Rule {
+  fields: List<Field>,
+  strategy: Strategy,
+  // Each is tried in turn on the candidates that are still level.
+  tie_breakers: List<Strategy> = [:most_trusted, :newest],
+}
 
-pub fn Rule.field(name: Str) -> Rule { Rule { fields: [Field { name }] } }
+pub fn Rule.field(name: Str, strategy: Strategy) -> Rule {
+  Rule { fields: [Field { name }], strategy }
+}
 
-pub fn Rule.group(names: [Text]) -> Rule { Rule { fields: names.map(name => Field { name }) } }
+pub fn Rule.group(names: [Text], strategy: Strategy) -> Rule {
+  Rule { fields: names.map(name => Field { name }), strategy }
+}
+
+// Returns the strategies in the order in which they're tried.
+internal fn Rule.steps(self) -> List<Strategy> { [@strategy] + @tie_breakers }
 
 pub type PolicyError = source_ranked_twice(Text) | field_listed_twice(Text) | rule_without_fields
 

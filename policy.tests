@@ -6,7 +6,8 @@ test "earlier tiers are trusted more, and sources in one tier equally" {
 }
 
 test "a policy knows the fields that it chooses or ignores" {
-  policy = Policy.new([], [Rule.group(["street", "city"])], ignored_fields: ["notes"])
+  policy =
+    Policy.new([], [Rule.group(["street", "city"], :most_trusted)], ignored_fields: ["notes"])
   expect policy.knows("city") and policy.knows("notes") and not policy.knows("phone")
 }
 
@@ -15,12 +16,17 @@ test "a source has only one rank" {
 }
 
 test "a field has only one rule" {
-  city = Rule.field("city")
-  expect Policy.new([], [Rule.group(["street", "city"]), city]) fails :field_listed_twice("city")
-  expect Policy.new([], [Rule.group(["city", "city"])]) fails :field_listed_twice("city")
+  city = Rule.field("city", :most_trusted)
+  expect Policy.new(
+    [],
+    [Rule.group(["street", "city"], :most_trusted), city],
+  ) fails :field_listed_twice("city")
+  expect Policy.new([], [Rule.group(["city", "city"], :most_trusted)]) fails :field_listed_twice(
+    "city"
+  )
   expect Policy.new([], [city], ignored_fields: ["city"]) fails :field_listed_twice("city")
 }
 
 test "a rule needs a field" {
-  expect Policy.new([], [Rule.group([])]) fails :rule_without_fields
+  expect Policy.new([], [Rule.group([], :most_trusted)]) fails :rule_without_fields
 }

@@ -11,6 +11,7 @@ pub type Record = record.Record
 pub type Origin = record.Origin
 
 pub type Field = policy.Field
+pub type Strategy = policy.Strategy
 pub type Rule = policy.Rule
 pub type Policy = policy.Policy
 pub type PolicyError = policy.PolicyError

@@ -8,11 +8,11 @@ fn has_digits(value: Str, count: Int) -> Bool {
 fn zip() -> Field { Field { name: "zip", is_valid: has_digits(_, 5) } }
 
 fn address() -> Rule {
-  Rule { fields: [Field { name: "street", is_required: true }, zip()] }
+  Rule { fields: [Field { name: "street", is_required: true }, zip()], strategy: :most_trusted }
 }
 
 test "an invalid value loses to a less trusted one, and is reported" {
-  merged = merge_by(Rule { fields: [zip()] }, [
+  merged = merge_by(Rule { fields: [zip()], strategy: :most_trusted }, [
     record("crm/1", [("zip", "n/a")]),
     record("web/1", [("zip", "02134")]),
   ])
@@ -25,12 +25,13 @@ test "an invalid value loses to a less trusted one, and is reported" {
 }
 
 test "a field stays empty if its only value is invalid" {
-  merged = merge_by(Rule { fields: [zip()] }, [record("crm/1", [("zip", "n/a")])])
+  merged =
+    merge_by(Rule { fields: [zip()], strategy: :most_trusted }, [record("crm/1", [("zip", "n/a")])])
   expect merged.values.is_empty() and merged.choices[0].winner is none
 }
 
 test "one invalid part rejects a record's whole group, but not its other fields" {
-  merged = merge(Policy.new([["crm"], ["web"]], [address(), Rule.field("name")]), [
+  merged = merge(Policy.new([["crm"], ["web"]], [address(), Rule.field("name", :most_trusted)]), [
     record("crm/1", [("name", "Ann"), ("street", "1 Elm St"), ("zip", "0")]),
     record("web/1", [("name", "Annie"), ("street", "2 Oak Row"), ("zip", "02134")]),
   ])

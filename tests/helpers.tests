@@ -6,6 +6,11 @@ pub fn record(name: Str, values: [(Text, Text)]) -> Record {
   Record { source, id: id else panic("a name needs an id"), values: Map.of_pairs(values) }
 }
 
+// Returns a record that was updated on a day, counted from the start of 1970.
+pub fn dated(name: Str, day: Int, values: [(Text, Text)]) -> Record {
+  Record { ..record(name, values), updated: Moment.from_seconds(day * 86_400) }
+}
+
 // Merges under one rule. The crm is trusted most, then billing and the shop equally, then the web.
 pub fn merge_by(rule: Rule, records: [Record]) -> Merged {
   merge(Policy.new([["crm"], ["billing", "shop"], ["web"]], [rule]), records)

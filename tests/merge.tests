@@ -2,7 +2,10 @@ import survivor { NotInPolicy, Policy, Rule, merge }
 import ./helpers { merge_by, origin_name, record }
 
 test "each field comes from the most trusted record that has it" {
-  policy = Policy.new([["crm"], ["web"]], [Rule.field("name"), Rule.field("phone")])
+  policy = Policy.new(
+    [["crm"], ["web"]],
+    [Rule.field("name", :most_trusted), Rule.field("phone", :most_trusted)],
+  )
   merged = merge(policy, [
     record("web/1", [("name", "Annie"), ("phone", "555-0100")]),
     record("crm/1", [("name", "Ann")]),
@@ -14,7 +17,7 @@ test "each field comes from the most trusted record that has it" {
 }
 
 test "a blank isn't a value, and a value isn't trimmed" {
-  merged = merge_by(Rule.field("name"), [
+  merged = merge_by(Rule.field("name", :most_trusted), [
     record("crm/1", [("name", each("", " \t\n", "\u{a0}\u{200b}"))]),
     record("web/1", [("name", " Ann ")]),
   ])
@@ -23,7 +26,7 @@ test "a blank isn't a value, and a value isn't trimmed" {
 }
 
 test "a gap in the winning group isn't filled from another record" {
-  merged = merge_by(Rule.group(["street", "flat"]), [
+  merged = merge_by(Rule.group(["street", "flat"], :most_trusted), [
     record("web/1", [("street", "2 Oak Row"), ("flat", "4B")]),
     record("crm/1", [("street", "1 Elm St"), ("flat", "")]),
   ])
@@ -33,26 +36,27 @@ test "a gap in the winning group isn't filled from another record" {
 }
 
 test "no records give an empty record" {
-  merged = merge_by(Rule.field("name"), [])
+  merged = merge_by(Rule.field("name", :most_trusted), [])
   expect merged.values.is_empty() and merged.choices[0].winner is none
 }
 
 test "a tie goes the same way in either order, even between versions of one record" {
   ann = record("shop/1", [("name", "Ann")])
   bea = record(each("shop/1", "shop/2"), [("name", "Bea")])
-  merged = merge_by(Rule.field("name"), [bea, ann])
-  expect merged.values.get("name") == "Ann" and merged == merge_by(Rule.field("name"), [ann, bea])
+  merged = merge_by(Rule.field("name", :most_trusted), [bea, ann])
+  expect merged.values.get("name") == "Ann"
+    and merged == merge_by(Rule.field("name", :most_trusted), [ann, bea])
 }
 
 test "an ignored field is left out" {
-  policy = Policy.new([["crm"]], [Rule.field("name")], ignored_fields: ["notes"])
+  policy = Policy.new([["crm"]], [Rule.field("name", :most_trusted)], ignored_fields: ["notes"])
   merged = merge(policy, [record("crm/1", [("name", "Ann"), ("notes", "Call back")])])
   expect merged.values == Map.of_pairs([("name", "Ann")])
 }
 
 test "every source and field that the policy doesn't mention is reported" {
   records = [record("fax/1", [("zip", "1"), ("age", "")]), record("CRM/1", [("zip", "2")])]
-  expect merge_by(Rule.field("name"), records) fails NotInPolicy {
+  expect merge_by(Rule.field("name", :most_trusted), records) fails NotInPolicy {
     sources: ["CRM", "fax"],
     fields: ["age", "zip"],
   }

@@ -1,0 +1,28 @@
+// Puts a rule's valid offers in order, from the best to the worst.
+
+import unicode
+import ./offer { Offer }
+import ./policy { Policy, Rule, Strategy }
+
+// An offer, with a score for each of its rule's steps. A higher score is better.
+internal data Contender { offer: Offer, scores: List<Int> }
+
+// Offers that tie at every step stay in the order that they're given in.
+internal fn rank(policy: Policy, rule: Rule, offers: [Offer]) -> List<Contender> {
+  steps = rule.steps()
+  var contenders =
+    offers.map(offer => Contender { offer, scores: steps.map(step => score(policy, step, offer)) })
+
+  contenders.sort_with((a, b) => a.scores > b.scores)
+  contenders
+}
+
+fn score(policy: Policy, strategy: Strategy, offer: Offer) -> Int {
+  match strategy {
+    :most_trusted => policy.trust(offer.origin.source)
+    :newest => offer.recency()
+    :oldest => offer.seniority()
+    :most_complete => offer.filled_count()
+    :longest => offer.values.sum(value => unicode.trim(value).char_count())
+  }
+}

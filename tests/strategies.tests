@@ -1,0 +1,54 @@
+import survivor { Record, Rule, Strategy }
+import ./helpers { dated, merge_by, origin_name, record }
+
+fn winner(rule: Rule, records: [Record]) -> Text? { origin_name(merge_by(rule, records), "street") }
+
+fn address(strategy: Strategy) -> Rule { Rule.group(["street", "city"], strategy) }
+
+test "each strategy picks its own winner" {
+  records = [
+    dated("crm/1", 20, [("street", "1 Elm")]),
+    dated("web/1", 30, [("street", "2 Elm")]),
+    dated("web/2", 10, [("street", "3 Elm")]),
+    dated("web/3", 20, [("street", "4 Elm"), ("city", "Ely")]),
+    dated("web/4", 20, [("street", "5 Elmwood Avenue")]),
+  ]
+
+  expect winner(address(:most_trusted), records) == "crm/1"
+  expect winner(address(:newest), records) == "web/1"
+  expect winner(address(:oldest), records) == "web/2"
+  expect winner(address(:most_complete), records) == "web/3"
+  expect winner(address(:longest), records) == "web/4"
+}
+
+test "a record with no date is neither the newest nor the oldest" {
+  records = [
+    record("crm/1", [("street", "1 Elm")]),
+    dated("web/1", each(-6_000_000, 0, 6_000_000), [("street", "2 Elm")]),
+  ]
+
+  expect winner(address(each(:newest, :oldest)), records) == "web/1"
+}
+
+test "padding and wide characters don't make a value longer" {
+  records = [
+    record("crm/1", [("street", each("Elm\u{a0}    ", "Åäö"))]),
+    record("web/1", [("street", "Elms")]),
+  ]
+
+  expect winner(address(:longest), records) == "web/1"
+}
+
+test "tie-breakers are tried in order, and only on those that are still level" {
+  records = [
+    dated("crm/1", 40, [("street", "1 Elm")]),
+    dated("shop/1", 20, [("street", "2 Elm"), ("city", "Ely")]),
+    dated("billing/1", 10, [("street", "3 Elm"), ("city", "Ely")]),
+    dated("web/1", 30, [("street", "4 Elm"), ("city", "Ely")]),
+  ]
+
+  rule = address(:most_complete)
+  expect winner(rule, records) == "shop/1"
+  expect winner(Rule { ..rule, tie_breakers: [:newest, :most_trusted] }, records) == "web/1"
+  expect winner(Rule { ..rule, tie_breakers: [] }, records) == "billing/1"
+}
