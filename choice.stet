@@ -2,11 +2,11 @@
 
 import ./offer { Fault, Offer }
 import ./policy { Policy, Rule }
-import ./ranking { rank }
+import ./ranking { Contender, rank }
 import ./record { Origin }
 
-// One record's values for a rule's fields.
-pub data Candidate { origin: Origin, values: Map<Text, Text> }
+// One record's values for a rule's fields. `votes` counts the sources that agree, with its own.
+pub data Candidate { origin: Origin, values: Map<Text, Text>, votes: Size }
 
 // One record's values for a rule's fields, which weren't allowed to compete.
 pub data Rejection { origin: Origin, values: Map<Text, Text>, fault: Fault }
@@ -24,10 +24,14 @@ internal fn choose(policy: Policy, rule: Rule, take offers: List<Offer>) -> Choi
     }
   }
 
-  best = rank(policy, rule, valid).first().map(contender => contender.offer)
   Choice {
     fields: rule.fields.map(field => field.name),
-    winner: best.map(offer => Candidate { origin: offer.origin, values: offer.named_values(rule) }),
+    winner: rank(policy, rule, valid).first().map(best => candidate(rule, best)),
     rejected,
   }
+}
+
+fn candidate(rule: Rule, contender: Contender) -> Candidate {
+  offer = contender.offer
+  Candidate { origin: offer.origin, values: offer.named_values(rule), votes: contender.votes }
 }

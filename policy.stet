@@ -6,15 +6,20 @@ pub data Field {
   is_required: Bool = false,
   // Tests a value exactly as it was given. It's never asked about a blank one.
   is_valid: fn(Str) -> Bool = any_value,
+  // Two values agree if they have the same key. The key itself never appears in a result.
+  key: fn(Str) -> Text = as_written,
 }
 
 fn any_value(_value: Str) -> Bool { true }
+
+fn as_written(value: Str) -> Text { value }
 
 // A way to say which of two candidates is better.
 pub type Strategy =
   | most_trusted
   | newest  // A record with no date loses to any that has one, here and under `oldest`.
   | oldest
+  | most_votes     // The most sources agree with it.
   | most_complete  // It has values for the most fields of its group.
   | longest        // It has the most characters, not counting whitespace around a value.
 
@@ -23,7 +28,7 @@ pub data Rule {
   fields: List<Field>,
   strategy: Strategy,
   // Each is tried in turn on the candidates that are still level.
-  tie_breakers: List<Strategy> = [:most_trusted, :newest],
+  tie_breakers: List<Strategy> = [:most_trusted, :newest, :most_votes],
 }
 
 pub fn Rule.field(name: Str, strategy: Strategy) -> Rule {

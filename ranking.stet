@@ -3,25 +3,32 @@
 import unicode
 import ./offer { Offer }
 import ./policy { Policy, Rule, Strategy }
+import ./votes { ballot_for, count_votes }
 
 // An offer, with a score for each of its rule's steps. A higher score is better.
-internal data Contender { offer: Offer, scores: List<Int> }
+internal data Contender { offer: Offer, votes: Size, scores: List<Int> }
 
 // Offers that tie at every step stay in the order that they're given in.
 internal fn rank(policy: Policy, rule: Rule, offers: [Offer]) -> List<Contender> {
   steps = rule.steps()
-  var contenders =
-    offers.map(offer => Contender { offer, scores: steps.map(step => score(policy, step, offer)) })
+  ballots = offers.map(offer => ballot_for(rule, offer))
+  votes = count_votes(ballots)
+  var contenders = List<Contender>()
+  for at, offer in offers {
+    scores = steps.map(step => score(policy, step, offer, votes[at]))
+    contenders.push(Contender { offer, votes: votes[at], scores })
+  }
 
   contenders.sort_with((a, b) => a.scores > b.scores)
   contenders
 }
 
-fn score(policy: Policy, strategy: Strategy, offer: Offer) -> Int {
+fn score(policy: Policy, strategy: Strategy, offer: Offer, votes: Size) -> Int {
   match strategy {
     :most_trusted => policy.trust(offer.origin.source)
     :newest => offer.recency()
     :oldest => offer.seniority()
+    :most_votes => votes
     :most_complete => offer.filled_count()
     :longest => offer.values.sum(value => unicode.trim(value).char_count())
   }
