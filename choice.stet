@@ -1,8 +1,8 @@
 // Makes one rule's choice among the offers.
 
 import ./offer { Fault, Offer }
-import ./policy { Policy, Rule }
-import ./ranking { Contender, rank }
+import ./policy { Policy, Rule, Strategy }
+import ./ranking { Contender, deciding_step, rank }
 import ./record { Origin }
 
 // One record's values for a rule's fields. `votes` counts the sources that agree, with its own.
@@ -11,8 +11,26 @@ pub data Candidate { origin: Origin, values: Map<Text, Text>, votes: Size }
 // One record's values for a rule's fields, which weren't allowed to compete.
 pub data Rejection { origin: Origin, values: Map<Text, Text>, fault: Fault }
 
-// The outcome of one rule. It has no winner if no record has valid values for its fields.
-pub data Choice { fields: List<Text>, winner: Candidate?, rejected: List<Rejection> }
+// Why the winner won.
+pub type Reason =
+  | no_candidates  // No record has valid values, so there's no winner.
+  | uncontested    // No valid candidate disagrees with it.
+  | strategy(Strategy)
+  | tie_breaker(Strategy)
+  | tie  // Nothing in the rule could separate them, so the first by source and id was taken.
+
+// A valid candidate that disagrees with the winner, and why the winner beat it.
+pub data RunnerUp { candidate: Candidate, reason: Reason }
+
+// The outcome of one rule.
+pub data Choice {
+  fields: List<Text>,
+  winner: Candidate?,
+  reason: Reason,  // If there are runners-up, it's why the winner beat the best of them.
+  supporters: List<Candidate>,  // The other candidates that agree with the winner, best first.
+  runners_up: List<RunnerUp>,  // Best first.
+  rejected: List<Rejection>,
+}
 
 internal fn choose(policy: Policy, rule: Rule, take offers: List<Offer>) -> Choice {
   var valid = List<Offer>(), rejected = List<Rejection>()
@@ -24,10 +42,42 @@ internal fn choose(policy: Policy, rule: Rule, take offers: List<Offer>) -> Choi
     }
   }
 
-  Choice {
-    fields: rule.fields.map(field => field.name),
-    winner: rank(policy, rule, valid).first().map(best => candidate(rule, best)),
+  fields = rule.fields.map(field => field.name)
+  ranked = rank(policy, rule, valid)
+  best = ranked.first() else return Choice {
+    fields,
+    winner: none,
+    reason: :no_candidates,
+    supporters: [],
+    runners_up: [],
     rejected,
+  }
+
+  var supporters = List<Candidate>(), runners_up = List<RunnerUp>()
+  for other in ranked[1..] {
+    if other.agrees_with(best) {
+      supporters.push(candidate(rule, other))
+    } else {
+      reason = reason_at(rule, deciding_step(best, other))
+      runners_up.push(RunnerUp { candidate: candidate(rule, other), reason })
+    }
+  }
+
+  Choice {
+    fields,
+    winner: candidate(rule, best),
+    reason: runners_up.first()?.reason else :uncontested,
+    supporters,
+    runners_up,
+    rejected,
+  }
+}
+
+fn reason_at(rule: Rule, step: Size?) -> Reason {
+  match step {
+    none => :tie
+    some(0) => :strategy(rule.strategy)
+    some(later) => :tie_breaker(rule.tie_breakers[later - 1])
   }
 }
 

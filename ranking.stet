@@ -3,10 +3,23 @@
 import unicode
 import ./offer { Offer }
 import ./policy { Policy, Rule, Strategy }
-import ./votes { ballot_for, count_votes }
+import ./votes { Ballot, ballot_for, count_votes }
 
 // An offer, with a score for each of its rule's steps. A higher score is better.
-internal data Contender { offer: Offer, votes: Size, scores: List<Int> }
+internal data Contender { offer: Offer, ballot: Ballot, votes: Size, scores: List<Int> }
+
+internal fn Contender.agrees_with(self, other: Contender) -> Bool {
+  @ballot.keys == other.ballot.keys
+}
+
+// Returns the first step at which two contenders score differently, or none if they tie.
+internal fn deciding_step(a: Contender, b: Contender) -> Size? {
+  for step, score in a.scores {
+    if score != b.scores[step] { return step }
+  }
+
+  none
+}
 
 // Offers that tie at every step stay in the order that they're given in.
 internal fn rank(policy: Policy, rule: Rule, offers: [Offer]) -> List<Contender> {
@@ -16,7 +29,7 @@ internal fn rank(policy: Policy, rule: Rule, offers: [Offer]) -> List<Contender>
   var contenders = List<Contender>()
   for at, offer in offers {
     scores = steps.map(step => score(policy, step, offer, votes[at]))
-    contenders.push(Contender { offer, votes: votes[at], scores })
+    contenders.push(Contender { offer, ballot: ballots[at], votes: votes[at], scores })
   }
 
   contenders.sort_with((a, b) => a.scores > b.scores)

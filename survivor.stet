@@ -17,6 +17,8 @@ pub type Policy = policy.Policy
 pub type PolicyError = policy.PolicyError
 
 pub type Candidate = choice.Candidate
+pub type Reason = choice.Reason
+pub type RunnerUp = choice.RunnerUp
 pub type Fault = offer.Fault
 pub type Rejection = choice.Rejection
 pub type Choice = choice.Choice
