@@ -25,3 +25,4 @@
 - A record that has no value for any of a rule's fields isn't listed in that rule's choice.
 - A rejection names only the first of the group's fields that's at fault.
 - `:longest` counts Unicode code points, added up over the fields of a group.
+- A source that a rule prefers twice keeps the earlier of its two places.

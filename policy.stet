@@ -29,6 +29,8 @@ pub data Rule {
   strategy: Strategy,
   // Each is tried in turn on the candidates that are still level.
   tie_breakers: List<Strategy> = [:most_trusted, :newest, :most_votes],
+  // For this rule alone, these sources are trusted above all others, and the first of them most.
+  preferred_sources: List<Text> = [],
 }
 
 pub fn Rule.field(name: Str, strategy: Strategy) -> Rule {
@@ -42,12 +44,17 @@ pub fn Rule.group(names: [Text], strategy: Strategy) -> Rule {
 // Returns the strategies in the order in which they're tried.
 internal fn Rule.steps(self) -> List<Strategy> { [@strategy] + @tie_breakers }
 
-pub type PolicyError = source_ranked_twice(Text) | field_listed_twice(Text) | rule_without_fields
+pub type PolicyError =
+  | source_ranked_twice(Text)
+  | preferred_source_not_ranked(Text)
+  | field_listed_twice(Text)
+  | rule_without_fields
 
 PolicyError is Shown {
   fn text(self) -> Text {
     match self {
       :source_ranked_twice(source) => "the source {source} is ranked twice"
+      :preferred_source_not_ranked(source) => "the preferred source {source} isn't ranked"
       :field_listed_twice(field) => "the field {field} is listed twice"
       :rule_without_fields => "a rule has no fields"
     }
@@ -82,6 +89,10 @@ pub fn Policy.new(
     for field in rule.fields {
       if not known_fields.add(field.name) { fail :field_listed_twice(field.name) }
     }
+
+    for source in rule.preferred_sources {
+      if not tiers.has(source) { fail :preferred_source_not_ranked(source) }
+    }
   }
 
   for name in ignored_fields {
@@ -95,8 +106,9 @@ internal fn Policy.ranks(self, source: Str) -> Bool { @tiers.has(source) }
 
 internal fn Policy.knows(self, field: Str) -> Bool { @known_fields.has(field) }
 
-// Returns a number that's higher for a more trusted source.
-internal fn Policy.trust(self, source: Str) -> Int {
+// Returns a number that's higher for a source that the rule trusts more.
+internal fn Policy.trust(self, rule: Rule, source: Str) -> Int {
+  if rule.preferred_sources.find(source) is some(at) { return rule.preferred_sources.size - at }
   tier = @tiers.get(source) else panic("a merge refuses sources that aren't ranked")
   -tier
 }

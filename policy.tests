@@ -1,7 +1,8 @@
 test "earlier tiers are trusted more, and sources in one tier equally" {
   policy = Policy.new([["crm"], ["billing", "shop"]], [])
-  expect policy.trust("crm") > policy.trust("shop")
-  expect policy.trust("billing") == policy.trust("shop")
+  rule = Rule.field("name", :most_trusted)
+  expect policy.trust(rule, "crm") > policy.trust(rule, "shop")
+  expect policy.trust(rule, "billing") == policy.trust(rule, "shop")
   expect policy.ranks("crm") and not policy.ranks("CRM")
 }
 
@@ -29,4 +30,9 @@ test "a field has only one rule" {
 
 test "a rule needs a field" {
   expect Policy.new([], [Rule.group([], :most_trusted)]) fails :rule_without_fields
+}
+
+test "a rule can only prefer a source that's ranked" {
+  rule = Rule { ..Rule.field("name", :most_trusted), preferred_sources: ["CRM"] }
+  expect Policy.new([["crm"]], [rule]) fails :preferred_source_not_ranked("CRM")
 }

@@ -28,7 +28,7 @@ internal fn rank(policy: Policy, rule: Rule, offers: [Offer]) -> List<Contender>
   votes = count_votes(ballots)
   var contenders = List<Contender>()
   for at, offer in offers {
-    scores = steps.map(step => score(policy, step, offer, votes[at]))
+    scores = steps.map(step => score(policy, rule, step, offer, votes[at]))
     contenders.push(Contender { offer, ballot: ballots[at], votes: votes[at], scores })
   }
 
@@ -36,9 +36,9 @@ internal fn rank(policy: Policy, rule: Rule, offers: [Offer]) -> List<Contender>
   contenders
 }
 
-fn score(policy: Policy, strategy: Strategy, offer: Offer, votes: Size) -> Int {
+fn score(policy: Policy, rule: Rule, strategy: Strategy, offer: Offer, votes: Size) -> Int {
   match strategy {
-    :most_trusted => policy.trust(offer.origin.source)
+    :most_trusted => policy.trust(rule, offer.origin.source)
     :newest => offer.recency()
     :oldest => offer.seniority()
     :most_votes => votes

@@ -52,3 +52,10 @@ test "tie-breakers are tried in order, and only on those that are still level" {
   expect winner(Rule { ..rule, tie_breakers: [:newest, :most_trusted] }, records) == "web/1"
   expect winner(Rule { ..rule, tie_breakers: [] }, records) == "billing/1"
 }
+
+test "a rule's preferred sources come first, and the rest keep their ranks" {
+  rule = Rule { ..address(:most_trusted), preferred_sources: ["web", "shop"] }
+  records = ["web/1", "shop/1", "crm/1", "billing/1"].map(name => record(name, [("street", name)]))
+  first = each(0..4)
+  expect winner(rule, records[first..]) == "{records[first].origin()}"
+}
