@@ -19,6 +19,18 @@ pub type Reason =
   | tie_breaker(Strategy)
   | tie  // Nothing in the rule could separate them, so the first by source and id was taken.
 
+Reason is Shown {
+  fn text(self) -> Text {
+    match self {
+      :no_candidates => "no valid candidates"
+      :uncontested => "uncontested"
+      :strategy(strategy) => "decided by {strategy.name}"
+      :tie_breaker(strategy) => "tie broken by {strategy.name}"
+      :tie => "tied, so taken in order of origin"
+    }
+  }
+}
+
 // A valid candidate that disagrees with the winner, and why the winner beat it.
 pub data RunnerUp { candidate: Candidate, reason: Reason }
 

@@ -11,6 +11,15 @@ internal data Offer { origin: Origin, values: List<Text> }
 // Why a record's values couldn't compete. Each case names the field.
 pub type Fault = invalid(Text) | missing(Text)
 
+Fault is Shown {
+  fn text(self) -> Text {
+    match self {
+      :invalid(field) => "{field} is invalid"
+      :missing(field) => "{field} is missing"
+    }
+  }
+}
+
 // Returns each different offer once, sorted by its contents.
 internal fn offers_for(rule: Rule, records: [Record]) -> List<Offer> {
   var offers = records.map(record => offer_from(record, rule))

@@ -6,6 +6,7 @@ import ./choice { choose }
 import ./offer { offers_for }
 import ./policy
 import ./record
+import ./report { describe }
 
 pub type Record = record.Record
 pub type Origin = record.Origin
@@ -78,3 +79,6 @@ pub fn Merged.origin_of(self, field: Str) -> Origin? {
   winner = try (try @choice_for(field)).winner
   if winner.values.has(field) { winner.origin } else { none }
 }
+
+// Returns a report of every choice, for a person to read.
+pub fn Merged.explain(self) -> Text { @choices.map(choice => describe(choice)).join("") }

@@ -46,3 +46,16 @@ test "a record that's passed twice is listed once" {
   records = [named("crm/1", 1, "Ann"), named("web/1", 1, "Bea")]
   expect by_trust(records[..] + records) == by_trust(records)
 }
+
+test "the report admits a tie, and no record can add a line to it" {
+  merged = merge_by(Rule.field("name", :newest), [
+    named("web/1", 1, "Ann\n  chosen"),
+    named("web/2\n", 1, "Bea"),
+  ])
+
+  expect merged.explain().lines() == [
+    "name: tied, so taken in order of origin",
+    `  chosen     "Ann\n  chosen" from web/1, 1 vote`,
+    `  runner-up  "Bea" from "web/2\n", 1 vote (tied, so taken in order of origin)`,
+  ]
+}
