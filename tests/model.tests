@@ -1,0 +1,232 @@
+// Compares whole merges with a slow model, which calls none of the package's code. The world is
+// small, so that generated records often agree, tie and share an id.
+import random
+import survivor { Candidate, Choice, Fault, Field, Merged, Origin, Policy, Reason, Record }
+import survivor { Rejection, Rule, RunnerUp, Strategy, merge }
+
+table Source | tier: Int {
+  crm        | 0
+  billing    | 1
+  shop       | 1
+  web        | 2
+}
+
+table Cell | text: Str {
+  absent   | ""
+  blank    | " "
+  elm      | "elm"
+  loud_elm | "ELM"
+  oak      | "oak"
+  padded   | " oak  "
+  willow   | "willow"
+  junk     | "?"
+}
+
+type Day = Int where -1 <= it <= 1
+data Row { source: Source, is_second: Bool, day: Day?, cells: [Cell; 3] }
+
+// The model's time grows with the fourth power of the number of rows.
+type Rows = List<Row> where it.size <= 12
+type TieBreakers = List<Strategy> where it.size <= 6
+
+data Setup {
+  strategy: Strategy,
+  tie_breakers: TieBreakers,
+  preferred: List<Source>,
+  requires_first_field: Bool,
+}
+
+const field_names: List<Text> = ["street", "city", "name"]
+
+fn is_not_junk(value: Str) -> Bool { value != "?" }
+
+fn lower(value: Str) -> Text { value.lower_ascii() }
+
+fn rule_for(setup: Setup, names: [Text]) -> Rule {
+  Rule {
+    fields: names.map(name => Field {
+      name,
+      is_required: setup.requires_first_field and name == names[0],
+      is_valid: is_not_junk,
+      key: lower,
+    }),
+    strategy: setup.strategy,
+    tie_breakers: setup.tie_breakers,
+    preferred_sources: setup.preferred.map(source => "{source.name}"),
+  }
+}
+
+fn rules_for(address: Setup, name: Setup) -> List<Rule> {
+  [rule_for(address, field_names[..2]), rule_for(name, field_names[2..])]
+}
+
+fn record_for(row: Row) -> Record {
+  var values = Map<Text, Text>()
+  for at, cell in row.cells {
+    if cell != :absent { values[field_names[at]] = cell.text }
+  }
+
+  Record {
+    source: row.source.name,
+    id: if row.is_second { "2" } else { "1" },
+    updated: row.day.map(day => Moment.from_seconds(day * 86_400)),
+    values,
+  }
+}
+
+fn real_merge(rules: [Rule], records: [Record]) -> Merged {
+  merge(Policy.new([["crm"], ["billing", "shop"], ["web"]], copy rules), records)
+}
+
+// The model.
+
+fn model_choice(rule: Rule, records: [Record]) -> Choice {
+  fields = rule.fields.map(field => field.name)
+  var parts = List<Record>()
+  for record in records {
+    var part = copy record
+    part.values.retain((field, value) => fields.has(field) and value != " ")
+    if not part.values.is_empty() { parts.push_unique(part) }
+  }
+
+  // This is the order of last resort. No date comes before any date.
+  parts.sort_by(
+    part => (
+      copy part.source,
+      copy part.id,
+      part.updated?.seconds() else -100_000,
+      fields.map(field => part.values.get(field) else ""),
+    )
+  )
+
+  valid = parts.filter(part => fault_in(rule, part) is none)
+  rejected = parts.filter_map(part => {
+    Rejection { origin: origin(part), values: part.values, fault: try fault_in(rule, part) }
+  })
+
+  var left = copy valid, ranked = List<Record>()
+  while left.find_where(a => not left.any(b => why_beats(rule, valid, b, a) is not none))
+      is some(at) {
+    ranked.push(left.remove(at))
+  }
+
+  var supporters = List<Candidate>(), runners_up = List<RunnerUp>(), winner: Candidate? = none
+  for part in ranked {
+    candidate = Candidate { origin: origin(part), values: part.values, votes: votes(valid, part) }
+    if winner is none {
+      winner = candidate
+    } else if agree(part, ranked[0]) {
+      supporters.push(candidate)
+    } else {
+      reason = why_beats(rule, valid, ranked[0], part) else :tie
+      runners_up.push(RunnerUp { candidate, reason })
+    }
+  }
+
+  var reason: Reason = if valid.is_empty() { :no_candidates } else { :uncontested }
+  if runners_up is [closest, ..] { reason = closest.reason }
+  Choice { fields, winner, reason, supporters, runners_up, rejected }
+}
+
+fn origin(part: Record) -> Origin {
+  Origin { source: part.source, id: part.id, updated: part.updated }
+}
+
+fn fault_in(rule: Rule, part: Record) -> Fault? {
+  for field in rule.fields {
+    if part.values.get(field.name) == "?" { return :invalid(field.name) }
+    if field.is_required and not part.values.has(field.name) { return :missing(field.name) }
+  }
+
+  none
+}
+
+fn agree(a: Record, b: Record) -> Bool {
+  a.values.size == b.values.size
+    and a.values.all((field, value) => b.values.get(field)?.lower_ascii() == value.lower_ascii())
+}
+
+fn votes(valid: [Record], part: Record) -> Size {
+  Source.all.count(source => valid.any(other => other.source == source.name and agree(other, part)))
+}
+
+// Returns why a beats b, or none if it doesn't.
+fn why_beats(rule: Rule, valid: [Record], a: Record, b: Record) -> Reason? {
+  if is_better(rule, rule.strategy, valid, a, b) { return :strategy(rule.strategy) }
+  if is_better(rule, rule.strategy, valid, b, a) { return none }
+  for step in rule.tie_breakers {
+    if is_better(rule, step, valid, a, b) { return :tie_breaker(step) }
+    if is_better(rule, step, valid, b, a) { return none }
+  }
+
+  none
+}
+
+fn is_better(rule: Rule, strategy: Strategy, valid: [Record], a: Record, b: Record) -> Bool {
+  match strategy {
+    :most_trusted => is_trusted_more(rule, a.source, b.source)
+    :newest => a.updated is some(time) and (b.updated.map(other => time > other) else true)
+    :oldest => a.updated is some(time) and (b.updated.map(other => time < other) else true)
+    :most_votes => votes(valid, a) > votes(valid, b)
+    :most_complete => a.values.size > b.values.size
+    :longest => length(a) > length(b)
+  }
+}
+
+fn is_trusted_more(rule: Rule, a: Str, b: Str) -> Bool {
+  if rule.preferred_sources.first_where(source => source == a or source == b) is some(first) {
+    return first != b
+  }
+
+  tier(a) < tier(b)
+}
+
+fn tier(source: Str) -> Int { Source.from_name(source)?.tier else panic("no such source") }
+
+fn length(part: Record) -> Int { part.values.values().sum(value => value.trim().size) }
+
+test "a merge is what the model says" (address: Setup, name: Setup, rows: Rows) {
+  rules = rules_for(address, name)
+  records = rows.map(row => record_for(row))
+  choices = rules.map(rule => model_choice(rule, records))
+  merged = real_merge(rules, records)
+  expect merged.choices == choices
+  for field in field_names {
+    winner = choices[if field == "name" { 1 } else { 0 }].winner
+    value = winner?.values.get(field)
+    expect merged.values.get(field) == value
+    expect merged.origin_of(field) == if value is none { none } else { winner?.origin }
+  }
+}
+
+test "shuffling and repeating the inputs changes nothing" (
+  setup: Setup,
+  rows: List<Row>,
+  seed: u64,
+) {
+  rules = rules_for(setup, setup)
+  records = rows.map(row => record_for(row))
+  var rng = random.new(seed), mixed = records + records.filter(_ => rng.below(2) == 0)
+  rng.shuffle(edit mixed)
+  for edit record in mixed {
+    var pairs = record.values.map((field, value) => (copy field, copy value))
+    rng.shuffle(edit pairs)
+    record.values = Map.of_pairs(pairs)
+  }
+
+  before = real_merge(rules, records)
+  after = real_merge(rules, mixed)
+  expect after == before and after.values.keys() == before.values.keys()
+}
+
+test "copies under new ids don't change a value or its votes" (setup: Setup, rows: List<Row>) {
+  rules = rules_for(setup, setup)
+  records = rows.map(row => record_for(row))
+  copies = records.first_items(2)
+    .flat_map(record => { List.filled_by(5, n => Record { ..record, id: "copy {n}" }) })
+
+  before = real_merge(rules, records)
+  after = real_merge(rules, records + copies)
+  expect after.values == before.values
+  expect after.choices.map(choice => choice.winner) == before.choices.map(choice => choice.winner)
+}
