@@ -1,0 +1,67 @@
+// Runs merges that are far larger than usual, each in a different way. Any step that took quadratic
+// time would keep one of them from finishing.
+import survivor { Policy, Record, Rule, merge }
+
+data WrongResult { case: Text }
+
+fn check<E>(case: Str, is_right: fn() -> Bool fails E) {
+  start = Clock.monotonic()
+  if not is_right() { fail WrongResult { case } }
+  Console.print("{case}: {Clock.monotonic() - start}")
+}
+
+// Each record has its own source. Half of them agree, and the rest are all different.
+fn many_records(count: Size) -> Bool {
+  sources = List.filled_by(count, n => "source {n}")
+  records = List.filled_by(count, n => Record {
+    source: sources[n],
+    id: "1",
+    values: Map.of_pairs([("name", if n % 2 == 0 { "Ann" } else { "name {n}" })]),
+  })
+
+  choice = merge(Policy.new([sources], [Rule.field("name", :most_votes)]), records).choices[0]
+  choice.winner?.votes == count / 2 and choice.runners_up.size == count / 2
+}
+
+fn many_fields(count: Size, is_one_group: Bool) -> Bool {
+  fields = List.filled_by(count, n => "field {n}")
+  rules: List<Rule> = if is_one_group {
+    [Rule.group(fields, :most_trusted)]
+  } else {
+    fields.map(field => Rule.field(field, :most_trusted))
+  }
+
+  records = ["web", "crm"].map(source => Record {
+    source,
+    id: "1",
+    values: Map.of(fields, field => (copy field, "{source} {field}")),
+  })
+
+  merged = merge(Policy.new([["crm"], ["web"]], rules), records)
+  merged.values == records[1].values and merged.explain().size > count
+}
+
+// This is the usual job: a few duplicates at a time, under one policy.
+fn many_merges(count: Size) -> Bool {
+  fields = List.filled_by(10, n => "field {n}")
+  sources: List<Text> = ["crm", "billing", "shop", "web"]
+  policy = Policy.new([sources], fields.map(field => Rule.field(field, :most_votes)))
+  for n in 0..count {
+    records = sources.map(source => Record {
+      source,
+      id: "{n}",
+      values: Map.of(fields, field => (copy field, if source == "crm" { "old" } else { "{n}" })),
+    })
+
+    if merge(policy, records).values.get("field 9") != "{n}" { return false }
+  }
+
+  true
+}
+
+fn main() {
+  check("200,000 records", () => many_records(200_000))
+  check("100,000 rules", () => many_fields(100_000, is_one_group: false))
+  check("a group of 100,000 fields", () => many_fields(100_000, is_one_group: true))
+  check("10,000 merges", () => many_merges(10_000))
+}
