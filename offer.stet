@@ -22,14 +22,41 @@ Fault is Shown {
 
 // Returns each different offer once, sorted by its contents.
 internal fn offers_for(rule: Rule, records: [Record]) -> List<Offer> {
+  claim are_offers_of(result, rule, records)
+
   var offers = records.map(record => offer_from(record, rule))
   offers.retain(offer => offer.filled_count() > 0)
+  prove every offer in offers {
+    any record in records { record.has_part(rule) and offer.is_from(record, rule) }
+  }
+
+  prove every record in records {
+    if record.has_part(rule) {
+      any offer in offers { offer.is_from(record, rule) }
+    }
+  }
+
+  sorted_without_repeats(offers)
+}
+
+fn sorted_without_repeats(take offers: List<Offer>) -> List<Offer> {
+  claim result.strictly_sorted(comes_before)
+  claim every offer in result { (old offers).has(offer) }
+  claim every offer in old offers { result.has(offer) }
+
   offers.sort_with(comes_before)
+  prove offers.sorted(comes_before)
   offers.dedup()
+  prove offers.sorted(comes_before)
+  prove every i in 1..offers.size { offers[i - 1] != offers[i] }
+  prove every i in 1..offers.size { comes_before(offers[i - 1], offers[i]) }
   offers
 }
 
 fn offer_from(record: Record, rule: Rule) -> Offer {
+  claim result.is_from(record, rule)
+  claim (result.filled_count() > 0) == record.has_part(rule)
+
   Offer { origin: record.origin(), values: rule.fields.map(field => value_in(record, field.name)) }
 }
 
@@ -75,4 +102,43 @@ internal fn Offer.named_values(self, rule: Rule) -> Map<Text, Text> {
   }
 
   named
+}
+
+// The claims are written in terms of these definitions.
+
+internal spec fn Offer.is_from(self, record: Record, rule: Rule) -> Bool {
+  @origin.names(record) and @values.size == rule.fields.size and every at, field in rule.fields {
+    if record.gives(field.name) {
+      @values[at] == record.values[field.name]
+    } else {
+      @values[at] == ""
+    }
+  }
+}
+
+internal spec fn are_offers_of(offers: [Offer], rule: Rule, records: [Record]) -> Bool {
+  offers.strictly_sorted(comes_before)
+    and (every offer in offers {
+      any record in records { record.has_part(rule) and offer.is_from(record, rule) }
+    })
+    and (every record in records {
+      if record.has_part(rule) {
+        any offer in offers { offer.is_from(record, rule) }
+      }
+    })
+}
+
+internal proof fn offers_ignore_order(
+  rule: Rule,
+  a: [Record],
+  b: [Record],
+  from_a: [Offer],
+  from_b: [Offer],
+) {
+  require every record in a { b.has(record) }
+  require every record in b { a.has(record) }
+  require are_offers_of(from_a, rule, a), are_offers_of(from_b, rule, b)
+  claim from_a == from_b
+
+  same_members_sorted(from_a, from_b, comes_before)
 }

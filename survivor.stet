@@ -40,12 +40,25 @@ NotInPolicy is Shown {
 
 // Combines records that all describe the same thing.
 pub fn merge(policy: Policy, records: [Record]) -> Merged fails NotInPolicy {
+  claim fails == not mentions_all(policy, records)
+
+  // The records only reach the result through `offers_for`, which is why their order can't matter.
+  claim if succeeds { result.choices.size == policy.rules.size }
+  claim if succeeds { result.values == winning_values(result.choices) }
+  claim if succeeds {
+    every at, rule in policy.rules {
+      result.choices[at] == choose(policy, rule, offers_for(rule, records))
+    }
+  }
+
   check_names(policy, records)
   choices = policy.rules.map(rule => choose(policy, rule, offers_for(rule, records)))
   Merged { values: winning_values(choices), choices }
 }
 
 fn check_names(policy: Policy, records: [Record]) fails NotInPolicy {
+  claim fails == not mentions_all(policy, records)
+
   var sources = Set<Text>(), fields = Set<Text>()
   for record in records {
     if not policy.ranks(record.source) { _ = sources.add(record.source) }
@@ -82,3 +95,9 @@ pub fn Merged.origin_of(self, field: Str) -> Origin? {
 
 // Returns a report of every choice, for a person to read.
 pub fn Merged.explain(self) -> Text { @choices.map(choice => describe(choice)).join("") }
+
+spec fn mentions_all(policy: Policy, records: [Record]) -> Bool {
+  every record in records {
+    policy.ranks(record.source) and every field, _ in record.values { policy.knows(field) }
+  }
+}
