@@ -1,9 +1,9 @@
 // Makes one rule's choice among the offers.
 
-import ./offer { Fault, Offer }
+import ./offer { Fault, Offer, are_offers_of }
 import ./policy { Policy, Rule, Strategy }
 import ./ranking { Contender, deciding_step, rank }
-import ./record { Origin }
+import ./record { Origin, Record }
 
 // One record's values for a rule's fields. `votes` counts the sources that agree, with its own.
 pub data Candidate { origin: Origin, values: Map<Text, Text>, votes: Size }
@@ -44,9 +44,16 @@ pub data Choice {
   rejected: List<Rejection>,
 }
 
-internal fn choose(policy: Policy, rule: Rule, take offers: List<Offer>) -> Choice {
+internal fn choose(policy: Policy, rule: Rule, offers: [Offer]) -> Choice {
+  claim if rule.repeats_no_field() { result.is_among(offers, rule) }
+
   var valid = List<Offer>(), rejected = List<Rejection>()
-  for offer in take offers {
+  for at, offer in offers {
+    invariant every kept in valid { kept.is_valid(rule) and offers.has(kept) }
+    invariant every i in 0..at {
+      if offers[i].is_valid(rule) { valid.has(offers[i]) }
+    }
+
     if offer.fault(rule) is some(fault) {
       rejected.push(Rejection { origin: offer.origin, values: offer.named_values(rule), fault })
     } else {
@@ -96,4 +103,45 @@ fn reason_at(rule: Rule, step: Size?) -> Reason {
 fn candidate(rule: Rule, contender: Contender) -> Candidate {
   offer = contender.offer
   Candidate { origin: offer.origin, values: offer.named_values(rule), votes: contender.votes }
+}
+
+// The claims are written in terms of these definitions.
+
+internal spec fn Choice.is_among(self, offers: [Offer], rule: Rule) -> Bool {
+  if @winner is some(winner) {
+    any offer in offers {
+      offer.is_valid(rule)
+        and winner.origin == offer.origin
+        and offer.is_named_in(winner.values, rule)
+    }
+  } else {
+    every offer in offers { not offer.is_valid(rule) }
+  }
+}
+
+internal spec fn Choice.stays_within(self, rule: Rule) -> Bool {
+  @winner is not some(winner) or every field, _ in winner.values { rule.covers(field) }
+}
+
+internal spec fn Choice.is_drawn_from(self, records: [Record], rule: Rule) -> Bool {
+  @stays_within(rule)
+    and if @winner is some(winner) {
+      any record in records {
+        winner.origin.names(record)
+          and record.may_compete(rule)
+          and record.supplies(winner.values, rule)
+      }
+    } else {
+      every record in records { not record.may_compete(rule) }
+    }
+}
+
+internal proof fn winner_is_a_record(
+  choice: Choice,
+  rule: Rule,
+  offers: [Offer],
+  records: [Record],
+) {
+  require are_offers_of(offers, rule, records), choice.is_among(offers, rule)
+  claim choice.is_drawn_from(records, rule)
 }

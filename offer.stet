@@ -72,6 +72,9 @@ fn comes_before(a: Offer, b: Offer) -> Bool {
 
 // Returns what's wrong with the first field that's at fault, or none if the offer may compete.
 internal fn Offer.fault(self, rule: Rule) -> Fault? {
+  require @values.size == rule.fields.size
+  claim (result is none) == @is_valid(rule)
+
   for at, field in rule.fields {
     value = @values[at]
     if value.is_empty() {
@@ -96,8 +99,25 @@ internal fn Offer.seniority(self) -> Int {
 
 // Returns the values by the names of their fields.
 internal fn Offer.named_values(self, rule: Rule) -> Map<Text, Text> {
+  require @values.size == rule.fields.size
+  claim if rule.repeats_no_field() { @is_named_in(result, rule) }
+
   var named = Map<Text, Text>()
   for at, value in @values {
+    invariant every name, _ in named {
+      any i in 0..at { rule.fields[i].name == name }
+    }
+
+    invariant if rule.repeats_no_field() {
+      every i in 0..at {
+        if @values[i].is_empty() {
+          not named.has(rule.fields[i].name)
+        } else {
+          named.get(rule.fields[i].name) == @values[i]
+        }
+      }
+    }
+
     if not value.is_empty() { named[rule.fields[at].name] = value }
   }
 
@@ -114,6 +134,24 @@ internal spec fn Offer.is_from(self, record: Record, rule: Rule) -> Bool {
       @values[at] == ""
     }
   }
+}
+
+internal spec fn Offer.is_valid(self, rule: Rule) -> Bool {
+  @values.size == rule.fields.size and every at, field in rule.fields {
+    if @values[at].is_empty() { not field.is_required } else { field.is_valid(@values[at]) }
+  }
+}
+
+internal spec fn Offer.is_named_in(self, named: Map<Text, Text>, rule: Rule) -> Bool {
+  @values.size == rule.fields.size
+    and (every name, _ in named { rule.covers(name) })
+    and every at, field in rule.fields {
+      if @values[at].is_empty() {
+        not named.has(field.name)
+      } else {
+        named.get(field.name) == @values[at]
+      }
+    }
 }
 
 internal spec fn are_offers_of(offers: [Offer], rule: Rule, records: [Record]) -> Bool {

@@ -67,6 +67,7 @@ pub type Policy {
   tiers: Map<Text, Size>,  // Tier 0 is the most trusted.
   known_fields: Set<Text>,
 }
+  claim share_no_field(@rules)
 
 // `sources` lists tiers from the most trusted to the least, and the sources in one tier are trusted
 // equally. `ignored_fields` are those that records may have, but that the result leaves out.
@@ -84,9 +85,27 @@ pub fn Policy.new(
   }
 
   var known_fields = Set<Text>()
-  for rule in rules {
+  for done, rule in rules {
+    invariant share_no_field(rules[..done])
+    invariant every i in 0..done {
+      every field in rules[i].fields { known_fields.has(field.name) }
+    }
+
     if rule.fields.is_empty() { fail :rule_without_fields }
-    for field in rule.fields {
+    for at, field in rule.fields {
+      invariant every i in 0..done {
+        every field in rules[i].fields { known_fields.has(field.name) }
+      }
+
+      invariant every j in 0..at { known_fields.has(rule.fields[j].name) }
+      invariant every j in 0..at {
+        every k in 0..j { rule.fields[j].name != rule.fields[k].name }
+      }
+
+      invariant every j in 0..at {
+        every i in 0..done { not rules[i].covers(rule.fields[j].name) }
+      }
+
       if not known_fields.add(field.name) { fail :field_listed_twice(field.name) }
     }
 
@@ -111,4 +130,24 @@ internal fn Policy.trust(self, rule: Rule, source: Str) -> Int {
   if rule.preferred_sources.find(source) is some(at) { return rule.preferred_sources.size - at }
   tier = @tiers.get(source) else panic("a merge refuses sources that aren't ranked")
   -tier
+}
+
+// The claims are written in terms of these definitions.
+
+pub spec fn Rule.covers(self, name: Str) -> Bool {
+  any field in @fields { field.name == name }
+}
+
+pub spec fn Rule.repeats_no_field(self) -> Bool {
+  every j in 0..@fields.size {
+    every k in 0..j { @fields[j].name != @fields[k].name }
+  }
+}
+
+internal spec fn share_no_field(rules: [Rule]) -> Bool {
+  every at, rule in rules {
+    rule.repeats_no_field() and every earlier in 0..at {
+      every field in rule.fields { not rules[earlier].covers(field.name) }
+    }
+  }
 }

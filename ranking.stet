@@ -23,6 +23,9 @@ internal fn deciding_step(a: Contender, b: Contender) -> Size? {
 
 // Offers that tie at every step stay in the order that they're given in.
 internal fn rank(policy: Policy, rule: Rule, offers: [Offer]) -> List<Contender> {
+  claim result.size == offers.size
+  claim every contender in result { offers.has(contender.offer) }
+
   steps = rule.steps()
   ballots = offers.map(offer => ballot_for(rule, offer))
   votes = count_votes(ballots)

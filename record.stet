@@ -29,3 +29,21 @@ pub spec fn Record.gives(self, field: Str) -> Bool {
 pub spec fn Record.has_part(self, rule: Rule) -> Bool {
   any field in rule.fields { @gives(field.name) }
 }
+
+// Whether the record has a value for the rule, lacks no required field, and has no invalid value.
+pub spec fn Record.may_compete(self, rule: Rule) -> Bool {
+  @has_part(rule) and every field in rule.fields {
+    if @gives(field.name) { field.is_valid(@values[field.name]) } else { not field.is_required }
+  }
+}
+
+// Whether `values` has just what the record has for each of a rule's fields, gaps included.
+pub spec fn Record.supplies(self, values: Map<Text, Text>, rule: Rule) -> Bool {
+  every field in rule.fields {
+    if @gives(field.name) {
+      values.get(field.name) == @values.get(field.name)
+    } else {
+      not values.has(field.name)
+    }
+  }
+}

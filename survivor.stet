@@ -2,9 +2,9 @@
 
 pub module
 
-import ./choice { choose }
+import ./choice { choose, winner_is_a_record }
 import ./offer { offers_for }
-import ./policy
+import ./policy { share_no_field }
 import ./record
 import ./report { describe }
 
@@ -42,6 +42,29 @@ NotInPolicy is Shown {
 pub fn merge(policy: Policy, records: [Record]) -> Merged fails NotInPolicy {
   claim fails == not mentions_all(policy, records)
 
+  // No value is made up or invalid, and all of a rule's fields come from the one record that's
+  // named.
+  claim if succeeds {
+    every field, _ in result.values {
+      any rule in policy.rules { rule.covers(field) }
+    }
+  }
+
+  claim if succeeds {
+    every at, rule in policy.rules {
+      if result.choices[at].winner is some(winner) {
+        any record in records {
+          winner.origin.names(record)
+            and record.may_compete(rule)
+            and record.supplies(result.values, rule)
+        }
+      } else {
+        (every record in records { not record.may_compete(rule) })
+          and every field in rule.fields { not result.values.has(field.name) }
+      }
+    }
+  }
+
   // The records only reach the result through `offers_for`, which is why their order can't matter.
   claim if succeeds { result.choices.size == policy.rules.size }
   claim if succeeds { result.values == winning_values(result.choices) }
@@ -53,7 +76,13 @@ pub fn merge(policy: Policy, records: [Record]) -> Merged fails NotInPolicy {
 
   check_names(policy, records)
   choices = policy.rules.map(rule => choose(policy, rule, offers_for(rule, records)))
-  Merged { values: winning_values(choices), choices }
+  prove every at, rule in policy.rules { choices[at].is_drawn_from(records, rule) } by {
+    winner_is_a_record(choices[at], rule, offers_for(rule, records), records)
+  }
+
+  values = winning_values(choices)
+  proof rules_stay_apart(policy.rules, choices, values)
+  Merged { values, choices }
 }
 
 fn check_names(policy: Policy, records: [Record]) fails NotInPolicy {
@@ -73,8 +102,12 @@ fn check_names(policy: Policy, records: [Record]) fails NotInPolicy {
 }
 
 fn winning_values(choices: [Choice]) -> Map<Text, Text> {
+  claim are_gathered(result, choices)
+
   var values = Map<Text, Text>()
-  for choice in choices {
+  for at, choice in choices {
+    invariant are_gathered(values, choices[..at])
+
     winner = choice.winner else continue
     for field, value in winner.values { values[field] = value }
   }
@@ -99,5 +132,37 @@ pub fn Merged.explain(self) -> Text { @choices.map(choice => describe(choice)).j
 spec fn mentions_all(policy: Policy, records: [Record]) -> Bool {
   every record in records {
     policy.ranks(record.source) and every field, _ in record.values { policy.knows(field) }
+  }
+}
+
+// Each value is one that some choice made, and each field that was chosen is there.
+spec fn are_gathered(values: Map<Text, Text>, choices: [Choice]) -> Bool {
+  (every field, value in values {
+    any choice in choices {
+      choice.winner is some(winner) and winner.values.get(field) == value
+    }
+  })
+    and every choice in choices {
+      if choice.winner is some(winner) {
+        every field, _ in winner.values { values.has(field) }
+      }
+    }
+}
+
+proof fn rules_stay_apart(rules: [Rule], choices: [Choice], values: Map<Text, Text>) {
+  require share_no_field(rules), choices.size == rules.size, are_gathered(values, choices)
+  require every at, rule in rules { choices[at].stays_within(rule) }
+  claim every field, _ in values {
+    any rule in rules { rule.covers(field) }
+  }
+
+  claim every at, rule in rules {
+    every field in rule.fields {
+      if choices[at].winner is some(winner) {
+        values.get(field.name) == winner.values.get(field.name)
+      } else {
+        not values.has(field.name)
+      }
+    }
   }
 }
