@@ -127,6 +127,7 @@ internal fn Offer.named_values(self, rule: Rule) -> Map<Text, Text> {
 // The claims are written in terms of these definitions.
 
 internal spec fn Offer.is_from(self, record: Record, rule: Rule) -> Bool {
+  opaque
   @origin.names(record) and @values.size == rule.fields.size and every at, field in rule.fields {
     if record.gives(field.name) {
       @values[at] == record.values[field.name]
@@ -154,6 +155,35 @@ internal spec fn Offer.is_named_in(self, named: Map<Text, Text>, rule: Rule) -> 
     }
 }
 
+internal spec fn Offer.agrees_with(self, other: Offer, rule: Rule) -> Bool {
+  opaque
+  @values.size == rule.fields.size
+    and other.values.size == rule.fields.size
+    and every at, field in rule.fields {
+      if @values[at].is_empty() or other.values[at].is_empty() {
+        @values[at] == other.values[at]
+      } else {
+        field.key(@values[at]) == field.key(other.values[at])
+      }
+    }
+}
+
+// Whether these are exactly the sources that have a valid offer which agrees with this one.
+internal spec fn all_back(sources: Set<Text>, offer: Offer, rule: Rule, offers: [Offer]) -> Bool {
+  opaque
+  every source: Text {
+    sources.has(source) == any other in offers {
+      other.origin.source == source and other.is_valid(rule) and other.agrees_with(offer, rule)
+    }
+  }
+}
+
+internal spec fn Offer.has_votes(self, votes: Int, rule: Rule, offers: [Offer]) -> Bool {
+  any sources: Set<Text> {
+    sources.size == votes and all_back(sources, self, rule, offers)
+  }
+}
+
 internal spec fn are_offers_of(offers: [Offer], rule: Rule, records: [Record]) -> Bool {
   offers.strictly_sorted(comes_before)
     and (every offer in offers {
@@ -179,4 +209,96 @@ internal proof fn offers_ignore_order(
   claim from_a == from_b
 
   same_members_sorted(from_a, from_b, comes_before)
+}
+
+internal proof fn same_validity(offer: Offer, record: Record, rule: Rule) {
+  require record.has_part(rule), offer.is_from(record, rule)
+  claim offer.is_valid(rule) == record.may_compete(rule)
+}
+
+proof fn same_agreement(a: Offer, a_record: Record, b: Offer, b_record: Record, rule: Rule) {
+  require a.is_from(a_record, rule), b.is_from(b_record, rule)
+  claim a.agrees_with(b, rule) == a_record.agrees_with(b_record, rule)
+}
+
+proof fn same_backer(
+  source: Text,
+  offer: Offer,
+  record: Record,
+  rule: Rule,
+  offers: [Offer],
+  records: [Record],
+) {
+  require are_offers_of(offers, rule, records), offer.is_from(record, rule)
+  claim (any other in offers {
+    other.origin.source == source and other.is_valid(rule) and other.agrees_with(offer, rule)
+  })
+    == any other in records {
+      other.source == source and other.may_compete(rule) and other.agrees_with(record, rule)
+    }
+
+  prove every other in records {
+    if other.may_compete(rule) { other.has_part(rule) }
+  }
+
+  prove every other in offers {
+    every its_record in records {
+      if its_record.has_part(rule) and other.is_from(its_record, rule) {
+        other.origin.source == its_record.source
+          and other.is_valid(rule) == its_record.may_compete(rule)
+          and other.agrees_with(offer, rule) == its_record.agrees_with(record, rule)
+      }
+    }
+  } by {
+    same_validity(other, its_record, rule)
+    same_agreement(other, its_record, offer, record, rule)
+  }
+}
+
+proof fn same_backers(
+  sources: Set<Text>,
+  offer: Offer,
+  record: Record,
+  rule: Rule,
+  offers: [Offer],
+  records: [Record],
+) {
+  require are_offers_of(offers, rule, records),
+    offer.is_from(record, rule),
+    all_back(sources, offer, rule, offers)
+  claim record.is_backed_by(sources, rule, records)
+
+  prove every source: Text {
+    sources.has(source) == any other in records {
+      other.source == source and other.may_compete(rule) and other.agrees_with(record, rule)
+    }
+  } by {
+    same_backer(source, offer, record, rule, offers, records)
+  }
+}
+
+// An offer has as many votes among the offers as its record has among the records.
+internal proof fn same_votes(
+  votes: Int,
+  offer: Offer,
+  record: Record,
+  rule: Rule,
+  offers: [Offer],
+  records: [Record],
+) {
+  require are_offers_of(offers, rule, records),
+    offer.is_from(record, rule),
+    offer.has_votes(votes, rule, offers)
+  claim record.has_votes(votes, rule, records)
+
+  prove every sources: Set<Text> {
+    if all_back(sources, offer, rule, offers) { record.is_backed_by(sources, rule, records) }
+  } by {
+    same_backers(sources, offer, record, rule, offers, records)
+  }
+}
+
+internal proof fn same_values(values: Map<Text, Text>, offer: Offer, record: Record, rule: Rule) {
+  require offer.is_from(record, rule), offer.is_named_in(values, rule)
+  claim record.supplies(values, rule) and offer.origin.names(record)
 }

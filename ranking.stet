@@ -1,9 +1,9 @@
 // Puts a rule's valid offers in order, from the best to the worst.
 
 import unicode
-import ./offer { Offer }
+import ./offer { Offer, all_back }
 import ./policy { Policy, Rule, Strategy }
-import ./votes { Ballot, ballot_for, count_votes }
+import ./votes { Ballot, all_cast, ballot_for, ballots_stand_for_offers, count_votes }
 
 // An offer, with a score for each of its rule's steps. A higher score is better.
 internal data Contender { offer: Offer, ballot: Ballot, votes: Size, scores: List<Int> }
@@ -25,12 +25,31 @@ internal fn deciding_step(a: Contender, b: Contender) -> Size? {
 internal fn rank(policy: Policy, rule: Rule, offers: [Offer]) -> List<Contender> {
   claim result.size == offers.size
   claim every contender in result { offers.has(contender.offer) }
+  claim if every offer in offers { offer.is_valid(rule) } {
+    every contender in result { contender.offer.has_votes(contender.votes, rule, offers) }
+  }
 
   steps = rule.steps()
   ballots = offers.map(offer => ballot_for(rule, offer))
   votes = count_votes(ballots)
+  prove if every offer in offers { offer.is_valid(rule) } {
+    every at, offer in offers { offer.has_votes(votes[at], rule, offers) }
+  } by {
+    prove every at, offer in offers { offer.has_votes(votes[at], rule, offers) } by {
+      prove every sources: Set<Text> {
+        if all_cast(sources, ballots[at].keys, ballots) { all_back(sources, offer, rule, offers) }
+      } by {
+        ballots_stand_for_offers(sources, at, rule, offers, ballots)
+      }
+    }
+  }
+
   var contenders = List<Contender>()
   for at, offer in offers {
+    invariant contenders.size == at and every i in 0..at {
+      contenders[i].offer == offers[i] and contenders[i].votes == votes[i]
+    }
+
     scores = steps.map(step => score(policy, rule, step, offer, votes[at]))
     contenders.push(Contender { offer, ballot: ballots[at], votes: votes[at], scores })
   }

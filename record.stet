@@ -32,6 +32,7 @@ pub spec fn Record.has_part(self, rule: Rule) -> Bool {
 
 // Whether the record has a value for the rule, lacks no required field, and has no invalid value.
 pub spec fn Record.may_compete(self, rule: Rule) -> Bool {
+  opaque
   @has_part(rule) and every field in rule.fields {
     if @gives(field.name) { field.is_valid(@values[field.name]) } else { not field.is_required }
   }
@@ -39,11 +40,40 @@ pub spec fn Record.may_compete(self, rule: Rule) -> Bool {
 
 // Whether `values` has just what the record has for each of a rule's fields, gaps included.
 pub spec fn Record.supplies(self, values: Map<Text, Text>, rule: Rule) -> Bool {
+  opaque
   every field in rule.fields {
     if @gives(field.name) {
       values.get(field.name) == @values.get(field.name)
     } else {
       not values.has(field.name)
+    }
+  }
+}
+
+// Whether two records have gaps in the same fields of a rule, and equal keys in the others.
+pub spec fn Record.agrees_with(self, other: Record, rule: Rule) -> Bool {
+  opaque
+  every field in rule.fields {
+    if @gives(field.name) and other.gives(field.name) {
+      field.key(@values[field.name]) == field.key(other.values[field.name])
+    } else {
+      @gives(field.name) == other.gives(field.name)
+    }
+  }
+}
+
+// Whether `votes` is the number of different sources that have a valid record which agrees.
+pub spec fn Record.has_votes(self, votes: Int, rule: Rule, records: [Record]) -> Bool {
+  any sources: Set<Text> {
+    sources.size == votes and @is_backed_by(sources, rule, records)
+  }
+}
+
+pub spec fn Record.is_backed_by(self, sources: Set<Text>, rule: Rule, records: [Record]) -> Bool {
+  opaque
+  every source: Text {
+    sources.has(source) == any other in records {
+      other.source == source and other.may_compete(rule) and other.agrees_with(self, rule)
     }
   }
 }

@@ -42,14 +42,15 @@ NotInPolicy is Shown {
 pub fn merge(policy: Policy, records: [Record]) -> Merged fails NotInPolicy {
   claim fails == not mentions_all(policy, records)
 
-  // No value is made up or invalid, and all of a rule's fields come from the one record that's
-  // named.
+  // No field is made up.
   claim if succeeds {
     every field, _ in result.values {
       any rule in policy.rules { rule.covers(field) }
     }
   }
 
+  // All of a rule's values are those of one valid record, which is the one that's named, and each
+  // source that agrees with it counts once. They're only left empty if no record is valid.
   claim if succeeds {
     every at, rule in policy.rules {
       if result.choices[at].winner is some(winner) {
@@ -57,6 +58,7 @@ pub fn merge(policy: Policy, records: [Record]) -> Merged fails NotInPolicy {
           winner.origin.names(record)
             and record.may_compete(rule)
             and record.supplies(result.values, rule)
+            and record.has_votes(winner.votes, rule, records)
         }
       } else {
         (every record in records { not record.may_compete(rule) })

@@ -1,6 +1,6 @@
 // Counts how many sources agree with each offer.
 
-import ./offer { Offer }
+import ./offer { Offer, all_back }
 import ./policy { Rule }
 
 // What a source votes for. Two offers agree if all of their keys are equal. A field with no value
@@ -8,8 +8,19 @@ import ./policy { Rule }
 internal data Ballot { source: Text, keys: List<Text?> }
 
 internal fn ballot_for(rule: Rule, offer: Offer) -> Ballot {
+  require offer.values.size == rule.fields.size
+  claim result.is_for(offer, rule)
+
   var keys = List<Text?>()
   for at, value in offer.values {
+    invariant keys.size == at and every i in 0..at {
+      if offer.values[i].is_empty() {
+        keys[i] is none
+      } else {
+        keys[i] == rule.fields[i].key(offer.values[i])
+      }
+    }
+
     keys.push(if value.is_empty() { none } else { rule.fields[at].key(value) })
   }
 
@@ -18,10 +29,56 @@ internal fn ballot_for(rule: Rule, offer: Offer) -> Ballot {
 
 // Returns, for each ballot, the number of different sources that cast one with the same keys.
 internal fn count_votes(ballots: [Ballot]) -> List<Size> {
+  claim result.size == ballots.size
+  claim every at, ballot in ballots {
+    any sources: Set<Text> {
+      sources.size == result[at] and all_cast(sources, ballot.keys, ballots)
+    }
+  }
+
   var voters = Map<List<Text?>, Set<Text>>()
-  for ballot in ballots {
+  for at, ballot in ballots {
+    invariant every i in 0..at { voters.has(ballots[i].keys) }
+    invariant every keys, sources in voters { all_cast(sources, keys, ballots[..at]) }
+
     _ = voters.get_or_insert(ballot.keys, Set()).add(ballot.source)
   }
 
+  prove every ballot in ballots { all_cast(voters[ballot.keys], ballot.keys, ballots) }
   ballots.map(ballot => voters[ballot.keys].size)
+}
+
+// The claims are written in terms of these definitions.
+
+internal spec fn Ballot.is_for(self, offer: Offer, rule: Rule) -> Bool {
+  @source == offer.origin.source
+    and @keys.size == offer.values.size
+    and offer.values.size == rule.fields.size
+    and every at, value in offer.values {
+      if value.is_empty() { @keys[at] is none } else { @keys[at] == rule.fields[at].key(value) }
+    }
+}
+
+// Whether these are exactly the sources that cast a ballot with these keys.
+internal spec fn all_cast(sources: Set<Text>, keys: [Text?], ballots: [Ballot]) -> Bool {
+  every source: Text {
+    sources.has(source) == any ballot in ballots { ballot.source == source and ballot.keys == keys }
+  }
+}
+
+internal proof fn ballots_stand_for_offers(
+  sources: Set<Text>,
+  at: Int,
+  rule: Rule,
+  offers: [Offer],
+  ballots: [Ballot],
+) {
+  require 0 <= at < offers.size, ballots.size == offers.size
+  require every i, offer in offers { offer.is_valid(rule) and ballots[i].is_for(offer, rule) }
+  require all_cast(sources, ballots[at].keys, ballots)
+  claim all_back(sources, offers[at], rule, offers)
+
+  prove every i, other in offers {
+    other.agrees_with(offers[at], rule) == (ballots[i].keys == ballots[at].keys)
+  }
 }
