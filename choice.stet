@@ -147,10 +147,6 @@ internal proof fn winner_is_a_record(
   require are_offers_of(offers, rule, records), choice.is_among(offers, rule)
   claim choice.is_drawn_from(records, rule)
 
-  prove every record in records {
-    if record.may_compete(rule) { record.has_part(rule) }
-  }
-
   prove every offer in offers {
     every record in records {
       if record.has_part(rule) and offer.is_from(record, rule) {

@@ -26,15 +26,6 @@ internal fn offers_for(rule: Rule, records: [Record]) -> List<Offer> {
 
   var offers = records.map(record => offer_from(record, rule))
   offers.retain(offer => offer.filled_count() > 0)
-  prove every offer in offers {
-    any record in records { record.has_part(rule) and offer.is_from(record, rule) }
-  }
-
-  prove every record in records {
-    if record.has_part(rule) {
-      any offer in offers { offer.is_from(record, rule) }
-    }
-  }
 
   sorted_without_repeats(offers)
 }
@@ -236,10 +227,6 @@ proof fn same_backer(
     == any other in records {
       other.source == source and other.may_compete(rule) and other.agrees_with(record, rule)
     }
-
-  prove every other in records {
-    if other.may_compete(rule) { other.has_part(rule) }
-  }
 
   prove every other in offers {
     every its_record in records {

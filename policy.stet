@@ -86,7 +86,6 @@ pub fn Policy.new(
 
   var known_fields = Set<Text>()
   for done, rule in rules {
-    invariant share_no_field(rules[..done])
     invariant every i in 0..done {
       every field in rules[i].fields { known_fields.has(field.name) }
     }

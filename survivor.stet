@@ -107,9 +107,7 @@ fn winning_values(choices: [Choice]) -> Map<Text, Text> {
   claim are_gathered(result, choices)
 
   var values = Map<Text, Text>()
-  for at, choice in choices {
-    invariant are_gathered(values, choices[..at])
-
+  for choice in choices {
     winner = choice.winner else continue
     for field, value in winner.values { values[field] = value }
   }

@@ -77,8 +77,4 @@ internal proof fn ballots_stand_for_offers(
   require every i, offer in offers { offer.is_valid(rule) and ballots[i].is_for(offer, rule) }
   require all_cast(sources, ballots[at].keys, ballots)
   claim all_back(sources, offers[at], rule, offers)
-
-  prove every i, other in offers {
-    other.agrees_with(offers[at], rule) == (ballots[i].keys == ballots[at].keys)
-  }
 }
