@@ -2,6 +2,8 @@
 
 pub module
 
+part proofs/survivor
+
 import ./choice { choose, winner_is_a_record }
 import ./offer { offers_for }
 import ./policy { share_no_field }
@@ -147,22 +149,4 @@ spec fn are_gathered(values: Map<Text, Text>, choices: [Choice]) -> Bool {
         every field, _ in winner.values { values.has(field) }
       }
     }
-}
-
-proof fn rules_stay_apart(rules: [Rule], choices: [Choice], values: Map<Text, Text>) {
-  require share_no_field(rules), choices.size == rules.size, are_gathered(values, choices)
-  require every at, rule in rules { choices[at].stays_within(rule) }
-  claim every field, _ in values {
-    any rule in rules { rule.covers(field) }
-  }
-
-  claim every at, rule in rules {
-    every field in rule.fields {
-      if choices[at].winner is some(winner) {
-        values.get(field.name) == winner.values.get(field.name)
-      } else {
-        not values.has(field.name)
-      }
-    }
-  }
 }

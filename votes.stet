@@ -1,5 +1,7 @@
 // Counts how many sources agree with each offer.
 
+part proofs/votes
+
 import ./offer { Offer, all_back }
 import ./policy { Rule }
 
@@ -64,17 +66,4 @@ internal spec fn all_cast(sources: Set<Text>, keys: [Text?], ballots: [Ballot]) 
   every source: Text {
     sources.has(source) == any ballot in ballots { ballot.source == source and ballot.keys == keys }
   }
-}
-
-internal proof fn ballots_stand_for_offers(
-  sources: Set<Text>,
-  at: Int,
-  rule: Rule,
-  offers: [Offer],
-  ballots: [Ballot],
-) {
-  require 0 <= at < offers.size, ballots.size == offers.size
-  require every i, offer in offers { offer.is_valid(rule) and ballots[i].is_for(offer, rule) }
-  require all_cast(sources, ballots[at].keys, ballots)
-  claim all_back(sources, offers[at], rule, offers)
 }

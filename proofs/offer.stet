@@ -1,0 +1,127 @@
+// Lemmas that carry facts between offers and the records that they came from.
+
+part of offer
+
+internal proof fn offers_ignore_order(
+  rule: Rule,
+  a: [Record],
+  b: [Record],
+  from_a: [Offer],
+  from_b: [Offer],
+) {
+  require every record in a { b.has(record) }
+  require every record in b { a.has(record) }
+  require are_offers_of(from_a, rule, a), are_offers_of(from_b, rule, b)
+  claim from_a == from_b
+
+  same_offers(rule, a, b, from_a, from_b)
+  same_offers(rule, b, a, from_b, from_a)
+  same_members_sorted(from_a, from_b, comes_before)
+}
+
+proof fn same_offers(rule: Rule, a: [Record], b: [Record], from_a: [Offer], from_b: [Offer]) {
+  require every record in a { b.has(record) }
+  require are_offers_of(from_a, rule, a), are_offers_of(from_b, rule, b)
+  claim every offer in from_a { from_b.has(offer) }
+
+  // A record has only one offer, and so does any record that's equal to it.
+  prove every offer in from_a {
+    every record in a {
+      every twin in b {
+        every other in from_b {
+          if record == twin and offer.is_from(record, rule) and other.is_from(twin, rule) {
+            offer == other
+          }
+        }
+      }
+    }
+  }
+}
+
+internal proof fn same_validity(offer: Offer, record: Record, rule: Rule) {
+  require record.has_part(rule), offer.is_from(record, rule)
+  claim offer.is_valid(rule) == record.may_compete(rule)
+}
+
+proof fn same_agreement(a: Offer, a_record: Record, b: Offer, b_record: Record, rule: Rule) {
+  require a.is_from(a_record, rule), b.is_from(b_record, rule)
+  claim a.agrees_with(b, rule) == a_record.agrees_with(b_record, rule)
+}
+
+proof fn same_backer(
+  source: Text,
+  offer: Offer,
+  record: Record,
+  rule: Rule,
+  offers: [Offer],
+  records: [Record],
+) {
+  require are_offers_of(offers, rule, records), offer.is_from(record, rule)
+  claim (any other in offers {
+    other.origin.source == source and other.is_valid(rule) and other.agrees_with(offer, rule)
+  })
+    == any other in records {
+      other.source == source and other.may_compete(rule) and other.agrees_with(record, rule)
+    }
+
+  prove every other in offers {
+    every its_record in records {
+      if its_record.has_part(rule) and other.is_from(its_record, rule) {
+        other.origin.source == its_record.source
+          and other.is_valid(rule) == its_record.may_compete(rule)
+          and other.agrees_with(offer, rule) == its_record.agrees_with(record, rule)
+      }
+    }
+  } by {
+    same_validity(other, its_record, rule)
+    same_agreement(other, its_record, offer, record, rule)
+  }
+}
+
+proof fn same_backers(
+  sources: Set<Text>,
+  offer: Offer,
+  record: Record,
+  rule: Rule,
+  offers: [Offer],
+  records: [Record],
+) {
+  require are_offers_of(offers, rule, records),
+    offer.is_from(record, rule),
+    all_back(sources, offer, rule, offers)
+  claim record.is_backed_by(sources, rule, records)
+
+  prove every source: Text {
+    sources.has(source) == any other in records {
+      other.source == source and other.may_compete(rule) and other.agrees_with(record, rule)
+    }
+  } by {
+    same_backer(source, offer, record, rule, offers, records)
+  }
+}
+
+// An offer has as many votes among the offers as its record has among the records.
+internal proof fn same_votes(
+  votes: Int,
+  offer: Offer,
+  record: Record,
+  rule: Rule,
+  offers: [Offer],
+  records: [Record],
+) {
+  require are_offers_of(offers, rule, records),
+    offer.is_from(record, rule),
+    offer.has_votes(votes, rule, offers)
+  claim record.has_votes(votes, rule, records)
+
+  prove every sources: Set<Text> {
+    if all_back(sources, offer, rule, offers) { record.is_backed_by(sources, rule, records) }
+  } by {
+    same_backers(sources, offer, record, rule, offers, records)
+  }
+}
+
+internal proof fn same_values(values: Map<Text, Text>, offer: Offer, record: Record, rule: Rule) {
+  require offer.is_from(record, rule), offer.is_named_in(values, rule)
+  claim record.supplies(values, rule) and offer.origin.names(record)
+}
