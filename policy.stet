@@ -126,9 +126,10 @@ internal fn Policy.knows(self, field: Str) -> Bool { @known_fields.has(field) }
 
 // Returns a number that's higher for a source that the rule trusts more.
 internal fn Policy.trust(self, rule: Rule, source: Str) -> Int {
+  require @ranks(source)
+
   if rule.preferred_sources.find(source) is some(at) { return rule.preferred_sources.size - at }
-  tier = @tiers.get(source) else panic("a merge refuses sources that aren't ranked")
-  -tier
+  -@tiers[source]
 }
 
 // The claims are written in terms of these definitions.
