@@ -5,23 +5,23 @@ import json
 import ./choice { Candidate, Choice }
 import ./record { Origin }
 
-internal fn describe(choice: Choice) -> Text {
-  var out = "{choice.fields.join(", ")}: {choice.reason}\n"
-  if choice.winner is some(winner) { out.add("  chosen     {with_votes(choice, winner)}\n") }
+internal fn report_lines(choice: Choice) -> List<Text> {
+  var lines: List<Text> = ["{choice.fields.join(", ")}: {choice.reason}"]
+  if choice.winner is some(winner) { lines.push("  chosen     {with_votes(choice, winner)}") }
   for supporter in choice.supporters {
-    out.add("  agrees     {with_origin(choice, supporter.values, supporter.origin)}\n")
+    lines.push("  agrees     {with_origin(choice, supporter.values, supporter.origin)}")
   }
 
   for other in choice.runners_up {
-    out.add("  runner-up  {with_votes(choice, other.candidate)} ({other.reason})\n")
+    lines.push("  runner-up  {with_votes(choice, other.candidate)} ({other.reason})")
   }
 
   for rejection in choice.rejected {
     values = with_origin(choice, rejection.values, rejection.origin)
-    out.add("  rejected   {values} ({rejection.fault})\n")
+    lines.push("  rejected   {values} ({rejection.fault})")
   }
 
-  out
+  lines
 }
 
 fn with_votes(choice: Choice, candidate: Candidate) -> Text {

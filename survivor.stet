@@ -8,7 +8,7 @@ import ./choice { choose, winner_is_a_record }
 import ./offer { offers_for }
 import ./policy { share_no_field }
 import ./record
-import ./report { describe }
+import ./report { report_lines }
 
 pub type Record = record.Record
 pub type Origin = record.Origin
@@ -129,7 +129,7 @@ pub fn Merged.origin_of(self, field: Str) -> Origin? {
 }
 
 // Returns a report of every choice, for a person to read.
-pub fn Merged.explain(self) -> Text { @choices.map(choice => describe(choice)).join("") }
+pub fn Merged.explain(self) -> Text { @choices.flat_map(choice => report_lines(choice)).join("\n") }
 
 spec fn mentions_all(policy: Policy, records: [Record]) -> Bool {
   every record in records {

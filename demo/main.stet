@@ -59,5 +59,5 @@ fn main() {
   merged = merge(customer_policy(), duplicates())
   for field, value in merged.values { Console.print("{field} = {value}") }
   Console.print("")
-  for line in merged.explain().lines() { Console.print(line) }
+  Console.print(merged.explain())
 }
