@@ -26,3 +26,7 @@
 - A rejection names only the first of the group's fields that's at fault.
 - `:longest` counts Unicode code points, added up over the fields of a group.
 - A source that a rule prefers twice keeps the earlier of its two places.
+- A full tie is settled by comparing sources and then ids as text, so "10" comes before "9". Versions
+  of one record are then taken oldest first, with no date before any date, and then by their values.
+- Records that share a source and an id but differ otherwise are separate candidates.
+- A field that the policy doesn't mention is refused even if it's blank.
