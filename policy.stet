@@ -76,48 +76,98 @@ pub fn Policy.new(
   take rules: List<Rule>,
   ignored_fields: [Text] = [],
 ) -> Policy fails PolicyError {
-  var tiers = Map<Text, Size>()
-  for tier, names in sources {
-    for source in names {
-      if tiers.has(source) { fail :source_ranked_twice(source) }
-      tiers[source] = tier
+  // It keeps the rules, ranks and ignored fields that it's given, and adds none.
+  claim if succeeds { identical(result.rules, rules) and result.has_ranks(sources) }
+  claim if succeeds {
+    every name: Text {
+      result.knows(name) == (is_chosen(name, rules) or ignored_fields.has(name))
     }
   }
 
+  // It refuses a policy just when something's wrong with it.
+  claim succeeds
+    == (ranks_none_twice(sources)
+      and are_sound(rules, sources)
+      and are_spare(ignored_fields, rules))
+
+  tiers = tiers_of(sources)
   var known_fields = Set<Text>()
   for done, rule in rules {
-    invariant every i in 0..done {
-      every field in rules[i].fields { known_fields.has(field.name) }
-    }
+    invariant every name: Text { known_fields.has(name) == is_chosen(name, rules[..done]) }
+    invariant are_sound(rules[..done], sources)
 
     if rule.fields.is_empty() { fail :rule_without_fields }
-    for at, field in rule.fields {
-      invariant every i in 0..done {
-        every field in rules[i].fields { known_fields.has(field.name) }
-      }
-
-      invariant every j in 0..at { known_fields.has(rule.fields[j].name) }
-      invariant every j in 0..at {
-        every k in 0..j { rule.fields[j].name != rule.fields[k].name }
-      }
-
-      invariant every j in 0..at {
-        every i in 0..done { not rules[i].covers(rule.fields[j].name) }
-      }
-
-      if not known_fields.add(field.name) { fail :field_listed_twice(field.name) }
-    }
-
+    add_fields(edit known_fields, rule)
     for source in rule.preferred_sources {
       if not tiers.has(source) { fail :preferred_source_not_ranked(source) }
     }
   }
 
-  for name in ignored_fields {
+  for at, name in ignored_fields {
+    invariant every known: Text {
+      known_fields.has(known) == (is_chosen(known, rules) or ignored_fields[..at].has(known))
+    }
+
+    invariant are_spare(ignored_fields[..at], rules)
+
     if not known_fields.add(name) { fail :field_listed_twice(name) }
   }
 
   Policy { rules, tiers, known_fields }
+}
+
+fn tiers_of(sources: [List<Text>]) -> Map<Text, Size> fails PolicyError {
+  claim succeeds == ranks_none_twice(sources)
+  claim if succeeds { are_tiers_of(result, sources) }
+
+  var tiers = Map<Text, Size>()
+  for tier, names in sources {
+    invariant are_tiers_of(tiers, sources[..tier]) and ranks_none_twice(sources[..tier])
+
+    for at, source in names {
+      invariant every name: Text {
+        tiers.has(name) == (is_ranked(name, sources[..tier]) or names[..at].has(name))
+      }
+
+      invariant every i in 0..tier {
+        every name in sources[i] { tiers.get(name) == i }
+      }
+
+      invariant every j in 0..at {
+        tiers.get(names[j]) == tier and not is_ranked(names[j], sources[..tier])
+      }
+
+      invariant names[..at].all_distinct(name => name)
+
+      if tiers.has(source) { fail :source_ranked_twice(source) }
+      tiers[source] = tier
+    }
+  }
+
+  tiers
+}
+
+fn add_fields(edit known: Set<Text>, rule: Rule) fails PolicyError {
+  claim succeeds
+    == (rule.repeats_no_field() and every field in rule.fields { not (old known).has(field.name) })
+  claim if succeeds {
+    every name: Text {
+      known.has(name) == ((old known).has(name) or rule.covers(name))
+    }
+  }
+
+  for at, field in rule.fields {
+    invariant every name: Text {
+      known.has(name) == ((old known).has(name) or any j in 0..at { rule.fields[j].name == name })
+    }
+
+    invariant every j in 0..at {
+      not (old known).has(rule.fields[j].name)
+        and every k in 0..j { rule.fields[j].name != rule.fields[k].name }
+    }
+
+    if not known.add(field.name) { fail :field_listed_twice(field.name) }
+  }
 }
 
 internal fn Policy.ranks(self, source: Str) -> Bool { @tiers.has(source) }
@@ -150,4 +200,43 @@ internal spec fn share_no_field(rules: [Rule]) -> Bool {
       every field in rule.fields { not rules[earlier].covers(field.name) }
     }
   }
+}
+
+// Whether the policy ranks just these sources, each in the tier that it's listed in.
+pub spec fn Policy.has_ranks(self, sources: [List<Text>]) -> Bool { are_tiers_of(@tiers, sources) }
+
+spec fn are_tiers_of(tiers: Map<Text, Size>, sources: [List<Text>]) -> Bool {
+  (every source: Text { tiers.has(source) == is_ranked(source, sources) })
+    and every tier, names in sources {
+      every source in names { tiers.get(source) == tier }
+    }
+}
+
+spec fn is_ranked(source: Str, sources: [List<Text>]) -> Bool {
+  any names in sources { names.has(source) }
+}
+
+spec fn is_chosen(field: Str, rules: [Rule]) -> Bool {
+  any rule in rules { rule.covers(field) }
+}
+
+spec fn ranks_none_twice(sources: [List<Text>]) -> Bool {
+  every tier, names in sources {
+    names.all_distinct(name => name) and every earlier in 0..tier {
+      every source in names { not sources[earlier].has(source) }
+    }
+  }
+}
+
+// Whether each rule has fields, which are its own, and only prefers sources that are ranked.
+spec fn are_sound(rules: [Rule], sources: [List<Text>]) -> Bool {
+  share_no_field(rules) and every rule in rules {
+    rule.fields.size > 0 and every source in rule.preferred_sources { is_ranked(source, sources) }
+  }
+}
+
+// Whether each ignored field is listed once, and has no rule.
+spec fn are_spare(ignored_fields: [Text], rules: [Rule]) -> Bool {
+  ignored_fields.all_distinct(name => name)
+    and every name in ignored_fields { not is_chosen(name, rules) }
 }

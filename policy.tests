@@ -36,3 +36,10 @@ test "a rule can only prefer a source that's ranked" {
   rule = Rule { ..Rule.field("name", :most_trusted), preferred_sources: ["CRM"] }
   expect Policy.new([["crm"]], [rule]) fails :preferred_source_not_ranked("CRM")
 }
+
+test "a repeat is refused inside one tier, and among the ignored fields" {
+  expect Policy.new([["crm", "shop", "shop"]], []) fails :source_ranked_twice("shop")
+  expect Policy.new([], [], ignored_fields: ["age", "notes", "notes"]) fails :field_listed_twice(
+    "notes"
+  )
+}
