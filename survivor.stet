@@ -5,7 +5,7 @@ pub module
 part proofs/survivor
 
 import ./choice { choose, winner_is_a_record }
-import ./offer { offers_for }
+import ./offer { offers_for, offers_ignore_order }
 import ./policy { share_no_field }
 import ./record
 import ./report { report_lines }
@@ -43,6 +43,7 @@ NotInPolicy is Shown {
 // Combines records that all describe the same thing.
 pub fn merge(policy: Policy, records: [Record]) -> Merged fails NotInPolicy {
   claim fails == not mentions_all(policy, records)
+  claim if fails refusal { refusal.lists_strangers(policy, records) }
 
   // No field is made up.
   claim if succeeds {
@@ -71,10 +72,10 @@ pub fn merge(policy: Policy, records: [Record]) -> Merged fails NotInPolicy {
 
   // The records only reach the result through `offers_for`, which is why their order can't matter.
   claim if succeeds { result.choices.size == policy.rules.size }
-  claim if succeeds { result.values == winning_values(result.choices) }
+  claim if succeeds { identical(result.values, winning_values(result.choices)) }
   claim if succeeds {
     every at, rule in policy.rules {
-      result.choices[at] == choose(policy, rule, offers_for(rule, records))
+      identical(result.choices[at], choose(policy, rule, offers_for(rule, records)))
     }
   }
 
@@ -89,20 +90,76 @@ pub fn merge(policy: Policy, records: [Record]) -> Merged fails NotInPolicy {
   Merged { values, choices }
 }
 
+// The result only depends on which records are given, and not on their order or on how often each
+// one is repeated. These laws are in this module so that they're proved for any `is_valid` and
+// `key`.
+pub proof fn order_never_matters(policy: Policy, a: [Record], b: [Record]) {
+  require every record in a { b.has(record) }
+  require every record in b { a.has(record) }
+  claim if merge(policy, a) returns merged {
+    if merge(policy, b) returns other { identical(merged, other) }
+  }
+
+  prove every rule in policy.rules { identical(offers_for(rule, a), offers_for(rule, b)) } by {
+    offers_ignore_order(rule, a, b, offers_for(rule, a), offers_for(rule, b))
+  }
+}
+
+// Nor do they decide whether a merge is refused, or what the refusal says.
+pub proof fn order_never_changes_a_refusal(policy: Policy, a: [Record], b: [Record]) {
+  require every record in a { b.has(record) }
+  require every record in b { a.has(record) }
+  claim mentions_all(policy, a) == mentions_all(policy, b)
+  claim if merge(policy, a) fails refusal {
+    if merge(policy, b) fails other { refusal == other }
+  }
+
+  same_strangers(policy, a, b)
+  prove every of_a: NotInPolicy {
+    every of_b: NotInPolicy {
+      if of_a.lists_strangers(policy, a) and of_b.lists_strangers(policy, b) { of_a == of_b }
+    }
+  } by {
+    same_refusal(of_a, of_b, policy, a, b)
+  }
+}
+
 fn check_names(policy: Policy, records: [Record]) fails NotInPolicy {
   claim fails == not mentions_all(policy, records)
+  claim if fails refusal { refusal.lists_strangers(policy, records) }
 
   var sources = Set<Text>(), fields = Set<Text>()
-  for record in records {
+  for at, record in records {
+    invariant every source: Text {
+      sources.has(source) == is_strange_source(source, policy, records[..at])
+    }
+
+    invariant every field: Text {
+      fields.has(field) == is_strange_field(field, policy, records[..at])
+    }
+
     if not policy.ranks(record.source) { _ = sources.add(record.source) }
     for field, _ in record.values {
+      invariant every name: Text {
+        fields.has(name)
+          == (is_strange_field(name, policy, records[..at])
+            or (record.values.has(name) and not _rest.has(name) and not policy.knows(name)))
+      }
+
       if not policy.knows(field) { _ = fields.add(field) }
     }
   }
 
   if not sources.is_empty() or not fields.is_empty() {
-    fail NotInPolicy { sources: sources.keys().sorted(), fields: fields.keys().sorted() }
+    fail NotInPolicy { sources: in_order(sources), fields: in_order(fields) }
   }
+}
+
+fn in_order(names: Set<Text>) -> List<Text> {
+  claim result.strictly_sorted(is_before)
+  claim every name: Text { result.has(name) == names.has(name) }
+
+  names.keys().sorted()
 }
 
 fn winning_values(choices: [Choice]) -> Map<Text, Text> {
@@ -135,6 +192,28 @@ spec fn mentions_all(policy: Policy, records: [Record]) -> Bool {
   every record in records {
     policy.ranks(record.source) and every field, _ in record.values { policy.knows(field) }
   }
+}
+
+spec fn is_strange_source(source: Str, policy: Policy, records: [Record]) -> Bool {
+  not policy.ranks(source) and any record in records { record.source == source }
+}
+
+spec fn is_strange_field(field: Str, policy: Policy, records: [Record]) -> Bool {
+  not policy.knows(field) and any record in records { record.values.has(field) }
+}
+
+spec fn is_before(a: Text, b: Text) -> Bool { a < b }
+
+// Whether it lists just the names that the records have and the policy doesn't, once and in order.
+spec fn NotInPolicy.lists_strangers(self, policy: Policy, records: [Record]) -> Bool {
+  @sources.strictly_sorted(is_before)
+    and @fields.strictly_sorted(is_before)
+    and (every source: Text {
+      @sources.has(source) == is_strange_source(source, policy, records)
+    })
+    and every field: Text {
+      @fields.has(field) == is_strange_field(field, policy, records)
+    }
 }
 
 // Each value is one that some choice made, and each field that was chosen is there.

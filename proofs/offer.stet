@@ -12,7 +12,7 @@ internal proof fn offers_ignore_order(
   require every record in a { b.has(record) }
   require every record in b { a.has(record) }
   require are_offers_of(from_a, rule, a), are_offers_of(from_b, rule, b)
-  claim from_a == from_b
+  claim identical(from_a, from_b)
 
   same_offers(rule, a, b, from_a, from_b)
   same_offers(rule, b, a, from_b, from_a)

@@ -230,3 +230,21 @@ test "copies under new ids don't change a value or its votes" (setup: Setup, row
   expect after.values == before.values
   expect after.choices.map(choice => choice.winner) == before.choices.map(choice => choice.winner)
 }
+
+test "a refusal lists each unknown name once, in any order of the inputs" (
+  rows: List<Row>,
+  seed: u64,
+) {
+  policy = Policy.new([["crm"], ["shop"]], [Rule.field("name", :newest)])
+  var records = rows.map(row => record_for(row)), rng = random.new(seed)
+  sources = ["billing", "web"].filter(source => records.any(record => record.source == source))
+  fields = ["city", "street"].filter(field => records.any(record => record.values.has(field)))
+  rng.shuffle(edit records)
+  if sources.is_empty() and fields.is_empty() {
+    expect merge(policy, records) succeeds
+  } else {
+    expect merge(policy, records) fails refusal
+      and refusal.sources == sources.map(name => copy name)
+      and refusal.fields == fields.map(name => copy name)
+  }
+}
