@@ -2,7 +2,7 @@
 
 part proofs/choice
 
-import ./offer { Fault, Offer, are_offers_of, same_validity, same_values, same_votes }
+import ./offer { Fault, Offer, all_fit, are_offers_of, same_validity, same_values, same_votes }
 import ./policy { Policy, Rule, Strategy }
 import ./ranking { Contender, deciding_step, rank }
 import ./record { Origin, Record }
@@ -47,6 +47,7 @@ pub data Choice {
 }
 
 internal fn choose(policy: Policy, rule: Rule, offers: [Offer]) -> Choice {
+  proved require all_fit(offers, rule, policy)
   claim if rule.repeats_no_field() { result.is_among(offers, rule) }
 
   var valid = List<Offer>(), rejected = List<Rejection>()
@@ -95,6 +96,8 @@ internal fn choose(policy: Policy, rule: Rule, offers: [Offer]) -> Choice {
 }
 
 fn reason_at(rule: Rule, step: Size?) -> Reason {
+  proved require (step else 0) <= rule.tie_breakers.size
+
   match step {
     none => :tie
     some(0) => :strategy(rule.strategy)
@@ -103,6 +106,8 @@ fn reason_at(rule: Rule, step: Size?) -> Reason {
 }
 
 fn candidate(rule: Rule, contender: Contender) -> Candidate {
+  proved require contender.offer.values.size == rule.fields.size
+
   offer = contender.offer
   Candidate { origin: offer.origin, values: offer.named_values(rule), votes: contender.votes }
 }

@@ -3,7 +3,8 @@
 
 part proofs/offer
 
-import ./policy { Rule }
+import unicode
+import ./policy { Policy, Rule }
 import ./record { Origin, Record }
 
 // One record's values for all of a rule's fields, in the rule's order. They're only ever moved
@@ -81,6 +82,19 @@ internal fn Offer.fault(self, rule: Rule) -> Fault? {
 
 internal fn Offer.filled_count(self) -> Int { @values.count(value => not value.is_empty()) }
 
+// Returns the number of characters, without the whitespace around each value. It's an i128 so that
+// no group is too long to add up.
+internal fn Offer.length(self) -> i128 {
+  var total: i128 = 0
+  for at, value in @values {
+    invariant 0 <= total <= at * (1 << 56)
+
+    total += unicode.trim(value).char_count()
+  }
+
+  total
+}
+
 // Returns a number that's higher for a newer offer, and lowest for one with no date.
 internal fn Offer.recency(self) -> Int { @origin.updated?.micros() else Int.min_value() }
 
@@ -117,6 +131,13 @@ internal fn Offer.named_values(self, rule: Rule) -> Map<Text, Text> {
 }
 
 // The claims are written in terms of these definitions.
+
+// Whether each offer has a place for each of the rule's fields, and comes from a ranked source.
+internal spec fn all_fit(offers: [Offer], rule: Rule, policy: Policy) -> Bool {
+  every offer in offers {
+    offer.values.size == rule.fields.size and policy.ranks(offer.origin.source)
+  }
+}
 
 internal spec fn Offer.is_from(self, record: Record, rule: Rule) -> Bool {
   opaque

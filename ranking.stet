@@ -1,12 +1,11 @@
 // Puts a rule's valid offers in order, from the best to the worst.
 
-import unicode
-import ./offer { Offer, all_back }
+import ./offer { Offer, all_back, all_fit }
 import ./policy { Policy, Rule, Strategy }
 import ./votes { Ballot, all_cast, ballot_for, ballots_stand_for_offers, count_votes }
 
 // An offer, with a score for each of its rule's steps. A higher score is better.
-internal data Contender { offer: Offer, ballot: Ballot, votes: Size, scores: List<Int> }
+internal data Contender { offer: Offer, ballot: Ballot, votes: Size, scores: List<i128> }
 
 internal fn Contender.agrees_with(self, other: Contender) -> Bool {
   @ballot.keys == other.ballot.keys
@@ -14,6 +13,8 @@ internal fn Contender.agrees_with(self, other: Contender) -> Bool {
 
 // Returns the first step at which two contenders score differently, or none if they tie.
 internal fn deciding_step(a: Contender, b: Contender) -> Size? {
+  proved require a.scores.size == b.scores.size
+
   for step, score in a.scores {
     if score != b.scores[step] { return step }
   }
@@ -23,8 +24,12 @@ internal fn deciding_step(a: Contender, b: Contender) -> Size? {
 
 // Offers that tie at every step stay in the order that they're given in.
 internal fn rank(policy: Policy, rule: Rule, offers: [Offer]) -> List<Contender> {
+  proved require all_fit(offers, rule, policy)
   claim result.size == offers.size
-  claim every contender in result { offers.has(contender.offer) }
+  claim every contender in result {
+    offers.has(contender.offer) and contender.scores.size == rule.tie_breakers.size + 1
+  }
+
   claim if every offer in offers { offer.is_valid(rule) } {
     every contender in result { contender.offer.has_votes(contender.votes, rule, offers) }
   }
@@ -47,7 +52,9 @@ internal fn rank(policy: Policy, rule: Rule, offers: [Offer]) -> List<Contender>
   var contenders = List<Contender>()
   for at, offer in offers {
     invariant contenders.size == at and every i in 0..at {
-      contenders[i].offer == offers[i] and contenders[i].votes == votes[i]
+      contenders[i].offer == offers[i]
+        and contenders[i].votes == votes[i]
+        and contenders[i].scores.size == steps.size
     }
 
     scores = steps.map(step => score(policy, rule, step, offer, votes[at]))
@@ -58,13 +65,15 @@ internal fn rank(policy: Policy, rule: Rule, offers: [Offer]) -> List<Contender>
   contenders
 }
 
-fn score(policy: Policy, rule: Rule, strategy: Strategy, offer: Offer, votes: Size) -> Int {
+fn score(policy: Policy, rule: Rule, strategy: Strategy, offer: Offer, votes: Size) -> i128 {
+  proved require policy.ranks(offer.origin.source)
+
   match strategy {
     :most_trusted => policy.trust(rule, offer.origin.source)
     :newest => offer.recency()
     :oldest => offer.seniority()
     :most_votes => votes
     :most_complete => offer.filled_count()
-    :longest => offer.values.sum(value => unicode.trim(value).char_count())
+    :longest => offer.length()
   }
 }

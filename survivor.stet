@@ -2,6 +2,9 @@
 
 pub module
 
+// Only a caller's own `is_valid` or `key` function can make a merge panic.
+must not panic
+
 part proofs/survivor
 
 import ./choice { choose, winner_is_a_record }
