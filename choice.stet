@@ -2,7 +2,10 @@
 
 part proofs/choice
 
-import ./offer { Fault, Offer, all_fit, are_offers_of, same_validity, same_values, same_votes }
+import ./offer {
+  Fault, Offer, all_back, all_fit, are_offers_of, same_fault, same_validity, same_values,
+  same_votes,
+}
 import ./policy { Policy, Rule, Strategy }
 import ./ranking { Contender, deciding_step, rank }
 import ./record { Origin, Record }
@@ -47,25 +50,62 @@ pub data Choice {
 }
 
 internal fn choose(policy: Policy, rule: Rule, offers: [Offer]) -> Choice {
-  proved require all_fit(offers, rule, policy)
-  claim if rule.repeats_no_field() { result.is_among(offers, rule) }
+  proved require rule.repeats_no_field(), all_fit(offers, rule, policy)
+  claim result.fields == rule.fields.map(field => field.name)
+  claim show_valid_offers(result.candidates(), offers, rule)
+  claim show_invalid_offers(result.rejected, offers, rule)
+  claim result.splits_by_agreement(rule)
+
+  (valid, rejected) = sift(rule, offers)
+  ranked = rank(policy, rule, valid)
+  choice = settle(rule, ranked, rejected)
+  proof candidates_show_offers(choice.candidates(), ranked, valid, offers, rule)
+  choice
+}
+
+// Separates the offers that may compete from those that may not.
+fn sift(rule: Rule, offers: [Offer]) -> (List<Offer>, List<Rejection>) {
+  proved require rule.repeats_no_field()
+  proved require every offer in offers { offer.values.size == rule.fields.size }
+  claim are_the_valid(result.0, offers, rule)
+  claim show_invalid_offers(result.1, offers, rule)
 
   var valid = List<Offer>(), rejected = List<Rejection>()
   for at, offer in offers {
     invariant every kept in valid { kept.is_valid(rule) and offers.has(kept) }
+    invariant every rejection in rejected {
+      any i in 0..at { rejection.shows(offers[i], rule) }
+    }
+
     invariant every i in 0..at {
-      if offers[i].is_valid(rule) { valid.has(offers[i]) }
+      if offers[i].is_valid(rule) {
+        valid.has(offers[i])
+      } else {
+        any rejection in rejected { rejection.shows(offers[i], rule) }
+      }
     }
 
     if offer.fault(rule) is some(fault) {
       rejected.push(Rejection { origin: offer.origin, values: offer.named_values(rule), fault })
+      prove rejected[rejected.size - 1].shows(offer, rule)
     } else {
       valid.push(offer)
     }
   }
 
+  (valid, rejected)
+}
+
+// Makes the first contender the winner, and each of the others a supporter or a runner-up.
+fn settle(rule: Rule, ranked: [Contender], take rejected: List<Rejection>) -> Choice {
+  proved require rule.repeats_no_field()
+  proved require every contender in ranked { contender.fits(rule) }
+  claim result.fields == rule.fields.map(field => field.name)
+  claim identical(result.rejected, rejected)
+  claim are_made_from(result.candidates(), ranked, rule)
+  claim result.splits_by_agreement(rule)
+
   fields = rule.fields.map(field => field.name)
-  ranked = rank(policy, rule, valid)
   best = ranked.first() else return Choice {
     fields,
     winner: none,
@@ -75,19 +115,36 @@ internal fn choose(policy: Policy, rule: Rule, offers: [Offer]) -> Choice {
     rejected,
   }
 
+  winner = candidate(rule, best)
   var supporters = List<Candidate>(), runners_up = List<RunnerUp>()
-  for other in ranked[1..] {
-    if other.agrees_with(best) {
-      supporters.push(candidate(rule, other))
+  for at in 1..ranked.size {
+    invariant every supporter in supporters {
+      supporter.agrees_with(winner, rule) and any i in 1..at { supporter.is_for(ranked[i], rule) }
+    }
+
+    invariant every loser in runners_up {
+      not loser.candidate.agrees_with(winner, rule)
+        and any i in 1..at { loser.candidate.is_for(ranked[i], rule) }
+    }
+
+    invariant every i in 1..at {
+      (any supporter in supporters { supporter.is_for(ranked[i], rule) })
+        or any loser in runners_up { loser.candidate.is_for(ranked[i], rule) }
+    }
+
+    other = candidate(rule, ranked[at])
+    proof ballots_decide_agreement(other, ranked[at], winner, best, rule)
+    if ranked[at].agrees_with(best) {
+      supporters.push(other)
     } else {
-      reason = reason_at(rule, deciding_step(best, other))
-      runners_up.push(RunnerUp { candidate: candidate(rule, other), reason })
+      reason = reason_at(rule, deciding_step(best, ranked[at]))
+      runners_up.push(RunnerUp { candidate: other, reason })
     }
   }
 
   Choice {
     fields,
-    winner: candidate(rule, best),
+    winner,
     reason: runners_up.first()?.reason else :uncontested,
     supporters,
     runners_up,
@@ -106,7 +163,8 @@ fn reason_at(rule: Rule, step: Size?) -> Reason {
 }
 
 fn candidate(rule: Rule, contender: Contender) -> Candidate {
-  proved require contender.offer.values.size == rule.fields.size
+  proved require rule.repeats_no_field(), contender.fits(rule)
+  claim result.is_for(contender, rule)
 
   offer = contender.offer
   Candidate { origin: offer.origin, values: offer.named_values(rule), votes: contender.votes }
@@ -114,33 +172,76 @@ fn candidate(rule: Rule, contender: Contender) -> Candidate {
 
 // The claims are written in terms of these definitions.
 
-internal spec fn Choice.is_among(self, offers: [Offer], rule: Rule) -> Bool {
-  if @winner is some(winner) {
-    any offer in offers {
-      offer.is_valid(rule)
-        and winner.origin == offer.origin
-        and offer.is_named_in(winner.values, rule)
-        and offer.has_votes(winner.votes, rule, offers)
+// The winner, the supporters and the runners-up.
+pub spec fn Choice.candidates(self) -> [Candidate] {
+  winner = @winner else return []
+  [winner] + @supporters + @runners_up.map(loser => loser.candidate)
+}
+
+// Whether it names a valid record, and has just that record's values, gaps and votes.
+pub spec fn Candidate.stands_for(self, record: Record, rule: Rule, records: [Record]) -> Bool {
+  opaque
+  @origin.names(record)
+    and record.may_compete(rule)
+    and record.supplies(@values, rule)
+    and rule.covers_all(@values)
+    and record.has_votes(@votes, rule, records)
+}
+
+// Whether it names a record that can't compete, and has just that record's values and first fault.
+pub spec fn Rejection.stands_for(self, record: Record, rule: Rule) -> Bool {
+  opaque
+  @origin.names(record)
+    and record.has_part(rule)
+    and not record.may_compete(rule)
+    and record.supplies(@values, rule)
+    and rule.covers_all(@values)
+    and record.first_fault_is(@fault, rule)
+}
+
+// Whether all that it lists comes from the records, and it leaves out none that has a value.
+pub spec fn Choice.accounts_for(self, records: [Record], rule: Rule) -> Bool {
+  list_valid_records(@candidates(), records, rule)
+    and list_invalid_records(@rejected, records, rule)
+}
+
+pub spec fn list_valid_records(candidates: [Candidate], records: [Record], rule: Rule) -> Bool {
+  (every listed in candidates {
+    any record in records { listed.stands_for(record, rule, records) }
+  })
+    and every record in records {
+      if record.may_compete(rule) {
+        any listed in candidates { listed.stands_for(record, rule, records) }
+      }
     }
-  } else {
-    every offer in offers { not offer.is_valid(rule) }
+}
+
+pub spec fn list_invalid_records(rejected: [Rejection], records: [Record], rule: Rule) -> Bool {
+  (every listed in rejected {
+    any record in records { listed.stands_for(record, rule) }
+  })
+    and every record in records {
+      if record.has_part(rule) and not record.may_compete(rule) {
+        any listed in rejected { listed.stands_for(record, rule) }
+      }
+    }
+}
+
+// Whether two candidates have gaps in the same fields, and equal keys in the others.
+pub spec fn Candidate.agrees_with(self, other: Candidate, rule: Rule) -> Bool {
+  opaque
+  every field in rule.fields {
+    if @values.has(field.name) and other.values.has(field.name) {
+      field.key(@values[field.name]) == field.key(other.values[field.name])
+    } else {
+      @values.has(field.name) == other.values.has(field.name)
+    }
   }
 }
 
-internal spec fn Choice.stays_within(self, rule: Rule) -> Bool {
-  @winner is not some(winner) or every field, _ in winner.values { rule.covers(field) }
-}
-
-internal spec fn Choice.is_drawn_from(self, records: [Record], rule: Rule) -> Bool {
-  @stays_within(rule)
-    and if @winner is some(winner) {
-      any record in records {
-        winner.origin.names(record)
-          and record.may_compete(rule)
-          and record.supplies(winner.values, rule)
-          and record.has_votes(winner.votes, rule, records)
-      }
-    } else {
-      every record in records { not record.may_compete(rule) }
-    }
+// Whether the supporters agree with the winner, and the runners-up don't.
+pub spec fn Choice.splits_by_agreement(self, rule: Rule) -> Bool {
+  winner = @winner else return @supporters.is_empty() and @runners_up.is_empty()
+  (every supporter in @supporters { supporter.agrees_with(winner, rule) })
+    and every loser in @runners_up { not loser.candidate.agrees_with(winner, rule) }
 }

@@ -4,7 +4,7 @@
 part proofs/offer
 
 import unicode
-import ./policy { Policy, Rule }
+import ./policy { Field, Policy, Rule }
 import ./record { Origin, Record }
 
 // One record's values for all of a rule's fields, in the rule's order. They're only ever moved
@@ -67,6 +67,7 @@ fn comes_before(a: Offer, b: Offer) -> Bool {
 internal fn Offer.fault(self, rule: Rule) -> Fault? {
   require @values.size == rule.fields.size
   claim (result is none) == @is_valid(rule)
+  claim if result is some(fault) { @first_fault_is(fault, rule) }
 
   for at, field in rule.fields {
     value = @values[at]
@@ -156,16 +157,26 @@ internal spec fn Offer.is_valid(self, rule: Rule) -> Bool {
   }
 }
 
+internal spec fn Offer.first_fault_is(self, fault: Fault, rule: Rule) -> Bool {
+  @values.size == rule.fields.size and any at, field in rule.fields {
+    (every earlier in 0..at { suits(@values[earlier], rule.fields[earlier]) })
+      and not suits(@values[at], field)
+      and fault == if @values[at].is_empty() { :missing(field.name) } else { :invalid(field.name) }
+  }
+}
+
+spec fn suits(value: Text, field: Field) -> Bool {
+  if value.is_empty() { not field.is_required } else { field.is_valid(value) }
+}
+
 internal spec fn Offer.is_named_in(self, named: Map<Text, Text>, rule: Rule) -> Bool {
-  @values.size == rule.fields.size
-    and (every name, _ in named { rule.covers(name) })
-    and every at, field in rule.fields {
-      if @values[at].is_empty() {
-        not named.has(field.name)
-      } else {
-        named.get(field.name) == @values[at]
-      }
+  @values.size == rule.fields.size and rule.covers_all(named) and every at, field in rule.fields {
+    if @values[at].is_empty() {
+      not named.has(field.name)
+    } else {
+      named.get(field.name) == @values[at]
     }
+  }
 }
 
 internal spec fn Offer.agrees_with(self, other: Offer, rule: Rule) -> Bool {

@@ -188,6 +188,10 @@ pub spec fn Rule.covers(self, name: Str) -> Bool {
   any field in @fields { field.name == name }
 }
 
+pub spec fn Rule.covers_all(self, values: Map<Text, Text>) -> Bool {
+  every name, _ in values { @covers(name) }
+}
+
 pub spec fn Rule.repeats_no_field(self) -> Bool {
   every j in 0..@fields.size {
     every k in 0..j { @fields[j].name != @fields[k].name }

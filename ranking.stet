@@ -26,8 +26,10 @@ internal fn deciding_step(a: Contender, b: Contender) -> Size? {
 internal fn rank(policy: Policy, rule: Rule, offers: [Offer]) -> List<Contender> {
   proved require all_fit(offers, rule, policy)
   claim result.size == offers.size
-  claim every contender in result {
-    offers.has(contender.offer) and contender.scores.size == rule.tie_breakers.size + 1
+  claim every contender in result { offers.has(contender.offer) and contender.fits(rule) }
+
+  claim every offer in offers {
+    any contender in result { contender.offer == offer }
   }
 
   claim if every offer in offers { offer.is_valid(rule) } {
@@ -54,7 +56,7 @@ internal fn rank(policy: Policy, rule: Rule, offers: [Offer]) -> List<Contender>
     invariant contenders.size == at and every i in 0..at {
       contenders[i].offer == offers[i]
         and contenders[i].votes == votes[i]
-        and contenders[i].scores.size == steps.size
+        and contenders[i].fits(rule)
     }
 
     scores = steps.map(step => score(policy, rule, step, offer, votes[at]))
@@ -76,4 +78,10 @@ fn score(policy: Policy, rule: Rule, strategy: Strategy, offer: Offer, votes: Si
     :most_complete => offer.filled_count()
     :longest => offer.length()
   }
+}
+
+// The claims are written in terms of these definitions.
+
+internal spec fn Contender.fits(self, rule: Rule) -> Bool {
+  @ballot.is_for(@offer, rule) and @scores.size == rule.tie_breakers.size + 1
 }

@@ -1,6 +1,7 @@
 // The records that go into a merge, and how the result names them.
 
-import ./policy { Rule }
+import ./offer { Fault }
+import ./policy { Field, Rule }
 
 // One of the duplicates. A field that's absent or blank has no value.
 pub data Record { source: Text, id: Text, updated: Moment? = none, values: Map<Text, Text> }
@@ -36,6 +37,20 @@ pub spec fn Record.may_compete(self, rule: Rule) -> Bool {
   @has_part(rule) and every field in rule.fields {
     if @gives(field.name) { field.is_valid(@values[field.name]) } else { not field.is_required }
   }
+}
+
+// Whether the fault is true of one of a rule's fields, and nothing's wrong with those before it.
+pub spec fn Record.first_fault_is(self, fault: Fault, rule: Rule) -> Bool {
+  opaque
+  any at, field in rule.fields {
+    (every earlier in 0..at { @suits(rule.fields[earlier]) })
+      and not @suits(field)
+      and fault == if @gives(field.name) { :invalid(field.name) } else { :missing(field.name) }
+  }
+}
+
+pub spec fn Record.suits(self, field: Field) -> Bool {
+  if @gives(field.name) { field.is_valid(@values[field.name]) } else { not field.is_required }
 }
 
 // Whether `values` has just what the record has for each of a rule's fields, gaps included.

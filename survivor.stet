@@ -7,7 +7,7 @@ must not panic
 
 part proofs/survivor
 
-import ./choice { choose, winner_is_a_record }
+import ./choice { candidates_are_records, choose, rejections_are_records, winner_is_a_record }
 import ./offer { offers_for, offers_ignore_order }
 import ./policy { share_no_field }
 import ./record
@@ -47,6 +47,7 @@ NotInPolicy is Shown {
 pub fn merge(policy: Policy, records: [Record]) -> Merged fails NotInPolicy {
   claim fails == not mentions_all(policy, records)
   claim if fails refusal { refusal.lists_strangers(policy, records) }
+  claim if succeeds { result.choices.size == policy.rules.size }
 
   // No field is made up.
   claim if succeeds {
@@ -73,8 +74,18 @@ pub fn merge(policy: Policy, records: [Record]) -> Merged fails NotInPolicy {
     }
   }
 
+  // Each candidate and rejection has the values of the record that it names, and no record that has
+  // a value for the rule is left out. The supporters agree with the winner, and the runners-up
+  // don't.
+  claim if succeeds {
+    every at, rule in policy.rules {
+      result.choices[at].fields == rule.fields.map(field => field.name)
+        and result.choices[at].accounts_for(records, rule)
+        and result.choices[at].splits_by_agreement(rule)
+    }
+  }
+
   // The records only reach the result through `offers_for`, which is why their order can't matter.
-  claim if succeeds { result.choices.size == policy.rules.size }
   claim if succeeds { identical(result.values, winning_values(result.choices)) }
   claim if succeeds {
     every at, rule in policy.rules {
@@ -84,8 +95,13 @@ pub fn merge(policy: Policy, records: [Record]) -> Merged fails NotInPolicy {
 
   check_names(policy, records)
   choices = policy.rules.map(rule => choose(policy, rule, offers_for(rule, records)))
+  prove every at, rule in policy.rules { choices[at].accounts_for(records, rule) } by {
+    candidates_are_records(choices[at].candidates(), rule, offers_for(rule, records), records)
+    rejections_are_records(choices[at].rejected, rule, offers_for(rule, records), records)
+  }
+
   prove every at, rule in policy.rules { choices[at].is_drawn_from(records, rule) } by {
-    winner_is_a_record(choices[at], rule, offers_for(rule, records), records)
+    winner_is_a_record(choices[at], rule, records)
   }
 
   values = winning_values(choices)

@@ -1,15 +1,159 @@
-// Shows that a choice among offers is a choice among their records.
+// Shows that a choice among contenders is one among their offers, and so among their records.
 
 part of choice
 
-internal proof fn winner_is_a_record(
-  choice: Choice,
+spec fn Candidate.is_for(self, contender: Contender, rule: Rule) -> Bool {
+  opaque
+  @origin == contender.offer.origin
+    and @votes == contender.votes
+    and contender.offer.is_named_in(@values, rule)
+}
+
+spec fn are_made_from(candidates: [Candidate], ranked: [Contender], rule: Rule) -> Bool {
+  (every listed in candidates {
+    any contender in ranked { listed.is_for(contender, rule) }
+  })
+    and every contender in ranked {
+      any listed in candidates { listed.is_for(contender, rule) }
+    }
+}
+
+spec fn are_the_valid(valid: [Offer], offers: [Offer], rule: Rule) -> Bool {
+  (every kept in valid { kept.is_valid(rule) and offers.has(kept) }) and every offer in offers {
+    if offer.is_valid(rule) { valid.has(offer) }
+  }
+}
+
+spec fn Candidate.shows(self, offer: Offer, rule: Rule, offers: [Offer]) -> Bool {
+  opaque
+  offer.is_valid(rule)
+    and @origin == offer.origin
+    and offer.is_named_in(@values, rule)
+    and offer.has_votes(@votes, rule, offers)
+}
+
+spec fn Rejection.shows(self, offer: Offer, rule: Rule) -> Bool {
+  opaque
+  not offer.is_valid(rule)
+    and @origin == offer.origin
+    and offer.is_named_in(@values, rule)
+    and offer.first_fault_is(@fault, rule)
+}
+
+internal spec fn show_valid_offers(candidates: [Candidate], offers: [Offer], rule: Rule) -> Bool {
+  (every listed in candidates {
+    any offer in offers { listed.shows(offer, rule, offers) }
+  })
+    and every offer in offers {
+      if offer.is_valid(rule) {
+        any listed in candidates { listed.shows(offer, rule, offers) }
+      }
+    }
+}
+
+internal spec fn show_invalid_offers(rejected: [Rejection], offers: [Offer], rule: Rule) -> Bool {
+  (every listed in rejected {
+    any offer in offers { listed.shows(offer, rule) }
+  })
+    and every offer in offers {
+      if not offer.is_valid(rule) {
+        any listed in rejected { listed.shows(offer, rule) }
+      }
+    }
+}
+
+proof fn ballots_decide_agreement(
+  a: Candidate,
+  from_a: Contender,
+  b: Candidate,
+  from_b: Contender,
+  rule: Rule,
+) {
+  require a.is_for(from_a, rule), from_a.fits(rule), b.is_for(from_b, rule), from_b.fits(rule)
+  claim a.agrees_with(b, rule) == from_a.agrees_with(from_b)
+}
+
+// An invalid offer has no vote, so leaving it out changes no count.
+proof fn votes_ignore_the_invalid(
+  votes: Int,
+  offer: Offer,
+  valid: [Offer],
+  offers: [Offer],
+  rule: Rule,
+) {
+  require are_the_valid(valid, offers, rule), offer.has_votes(votes, rule, valid)
+  claim offer.has_votes(votes, rule, offers)
+
+  prove every sources: Set<Text> {
+    if all_back(sources, offer, rule, valid) { all_back(sources, offer, rule, offers) }
+  }
+}
+
+proof fn candidates_show_offers(
+  candidates: [Candidate],
+  ranked: [Contender],
+  valid: [Offer],
+  offers: [Offer],
+  rule: Rule,
+) {
+  require are_made_from(candidates, ranked, rule), are_the_valid(valid, offers, rule)
+  require every contender in ranked {
+    valid.has(contender.offer) and contender.offer.has_votes(contender.votes, rule, valid)
+  }
+
+  require every offer in valid {
+    any contender in ranked { contender.offer == offer }
+  }
+
+  claim show_valid_offers(candidates, offers, rule)
+
+  prove every listed in candidates {
+    every contender in ranked {
+      if listed.is_for(contender, rule) { listed.shows(contender.offer, rule, offers) }
+    }
+  } by {
+    votes_ignore_the_invalid(contender.votes, contender.offer, valid, offers, rule)
+  }
+}
+
+proof fn candidate_is_a_record(
+  listed: Candidate,
+  offer: Offer,
+  record: Record,
   rule: Rule,
   offers: [Offer],
   records: [Record],
 ) {
-  require are_offers_of(offers, rule, records), choice.is_among(offers, rule)
-  claim choice.is_drawn_from(records, rule)
+  require are_offers_of(offers, rule, records), listed.shows(offer, rule, offers)
+  require record.has_part(rule), offer.is_from(record, rule)
+  claim listed.stands_for(record, rule, records)
+
+  same_validity(offer, record, rule)
+  same_values(listed.values, offer, record, rule)
+  same_votes(listed.votes, offer, record, rule, offers, records)
+}
+
+proof fn rejection_is_a_record(listed: Rejection, offer: Offer, record: Record, rule: Rule) {
+  require listed.shows(offer, rule), record.has_part(rule), offer.is_from(record, rule)
+  claim listed.stands_for(record, rule)
+
+  same_validity(offer, record, rule)
+  same_values(listed.values, offer, record, rule)
+  same_fault(listed.fault, offer, record, rule)
+}
+
+internal proof fn candidates_are_records(
+  candidates: [Candidate],
+  rule: Rule,
+  offers: [Offer],
+  records: [Record],
+) {
+  require are_offers_of(offers, rule, records), show_valid_offers(candidates, offers, rule)
+  claim list_valid_records(candidates, records, rule)
+
+  prove every record in records {
+    if record.may_compete(rule) { record.has_part(rule) }
+  }
 
   prove every offer in offers {
     every record in records {
@@ -21,20 +165,77 @@ internal proof fn winner_is_a_record(
     same_validity(offer, record, rule)
   }
 
-  if choice.winner is some(winner) {
-    prove every offer in offers {
+  prove every listed in candidates {
+    every offer in offers {
       every record in records {
-        if offer.is_from(record, rule)
-            and offer.is_named_in(winner.values, rule)
-            and offer.has_votes(winner.votes, rule, offers) {
-          offer.origin.names(record)
-            and record.supplies(winner.values, rule)
-            and record.has_votes(winner.votes, rule, records)
+        if listed.shows(offer, rule, offers)
+            and record.has_part(rule)
+            and offer.is_from(record, rule) {
+          listed.stands_for(record, rule, records)
         }
       }
-    } by {
-      same_values(winner.values, offer, record, rule)
-      same_votes(winner.votes, offer, record, rule, offers, records)
     }
+  } by {
+    candidate_is_a_record(listed, offer, record, rule, offers, records)
+  }
+}
+
+internal proof fn rejections_are_records(
+  rejected: [Rejection],
+  rule: Rule,
+  offers: [Offer],
+  records: [Record],
+) {
+  require are_offers_of(offers, rule, records), show_invalid_offers(rejected, offers, rule)
+  claim list_invalid_records(rejected, records, rule)
+
+  prove every offer in offers {
+    every record in records {
+      if record.has_part(rule) and offer.is_from(record, rule) {
+        offer.is_valid(rule) == record.may_compete(rule)
+      }
+    }
+  } by {
+    same_validity(offer, record, rule)
+  }
+
+  prove every listed in rejected {
+    every offer in offers {
+      every record in records {
+        if listed.shows(offer, rule) and record.has_part(rule) and offer.is_from(record, rule) {
+          listed.stands_for(record, rule)
+        }
+      }
+    }
+  } by {
+    rejection_is_a_record(listed, offer, record, rule)
+  }
+}
+
+internal spec fn Choice.stays_within(self, rule: Rule) -> Bool {
+  @winner is not some(winner) or rule.covers_all(winner.values)
+}
+
+internal spec fn Choice.is_drawn_from(self, records: [Record], rule: Rule) -> Bool {
+  @stays_within(rule)
+    and if @winner is some(winner) {
+      any record in records {
+        winner.origin.names(record)
+          and record.may_compete(rule)
+          and record.supplies(winner.values, rule)
+          and record.has_votes(winner.votes, rule, records)
+      }
+    } else {
+      every record in records { not record.may_compete(rule) }
+    }
+}
+
+internal proof fn winner_is_a_record(choice: Choice, rule: Rule, records: [Record]) {
+  require list_valid_records(choice.candidates(), records, rule)
+  claim choice.is_drawn_from(records, rule)
+
+  if choice.winner is some(winner) {
+    prove identical(choice.candidates()[0], winner)
+    prove any record in records { winner.stands_for(record, rule, records) }
   }
 }
