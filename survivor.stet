@@ -85,6 +85,9 @@ pub fn merge(policy: Policy, records: [Record]) -> Merged fails NotInPolicy {
     }
   }
 
+  // The combined record has just what the winners have.
+  claim if succeeds { are_the_winners(result.values, result.choices, policy.rules) }
+
   // The records only reach the result through `offers_for`, which is why their order can't matter.
   claim if succeeds { identical(result.values, winning_values(result.choices)) }
   claim if succeeds {
@@ -195,6 +198,12 @@ fn winning_values(choices: [Choice]) -> Map<Text, Text> {
 
 // Returns the choice that covers a field, or none if no rule does.
 pub fn Merged.choice_for(self, field: Str) -> read Choice? {
+  claim if result is some(found) {
+    found.fields.has(field) and any choice in @choices { identical(choice, found) }
+  } else {
+    every choice in @choices { not choice.fields.has(field) }
+  }
+
   @choices.first_where(choice => choice.fields.has(field))
 }
 
@@ -202,6 +211,38 @@ pub fn Merged.choice_for(self, field: Str) -> read Choice? {
 pub fn Merged.origin_of(self, field: Str) -> Origin? {
   winner = try (try @choice_for(field)).winner
   if winner.values.has(field) { winner.origin } else { none }
+}
+
+// A field has an origin just if it has a value, and that names a record which gave that very value.
+// It's the winner of the field's own rule, so the fields of a group all have the same origin.
+pub proof fn origins_are_true(policy: Policy, records: [Record], field: Text) {
+  claim if merge(policy, records) returns merged {
+    if merged.origin_of(field) is some(origin) {
+      any record in records {
+        origin.names(record)
+          and record.gives(field)
+          and merged.values.get(field) == record.values.get(field)
+      }
+    } else {
+      not merged.values.has(field)
+    }
+  }
+
+  claim if merge(policy, records) returns merged {
+    every at, rule in policy.rules {
+      if rule.covers(field) {
+        merged.choice_for(field) is some(choice)
+          and identical(choice, merged.choices[at])
+          and merged.origin_of(field)
+            == if merged.values.has(field) { choice.winner?.origin } else { none }
+      }
+    }
+  }
+
+  if merge(policy, records) returns merged {
+    origin_is_the_winners(merged, policy.rules, field)
+    origin_gave_the_value(merged, policy.rules, records, field)
+  }
 }
 
 // Returns a report of every choice, for a person to read.
@@ -233,6 +274,18 @@ spec fn NotInPolicy.lists_strangers(self, policy: Policy, records: [Record]) -> 
     and every field: Text {
       @fields.has(field) == is_strange_field(field, policy, records)
     }
+}
+
+spec fn are_the_winners(values: Map<Text, Text>, choices: [Choice], rules: [Rule]) -> Bool {
+  choices.size == rules.size and every at, rule in rules {
+    every field in rule.fields {
+      if choices[at].winner is some(winner) {
+        values.get(field.name) == winner.values.get(field.name)
+      } else {
+        not values.has(field.name)
+      }
+    }
+  }
 }
 
 // Each value is one that some choice made, and each field that was chosen is there.

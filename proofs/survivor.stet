@@ -10,15 +10,56 @@ proof fn rules_stay_apart(rules: [Rule], choices: [Choice], values: Map<Text, Te
     any rule in rules { rule.covers(field) }
   }
 
+  claim are_the_winners(values, choices, rules)
+}
+
+spec fn Merged.follows(self, rules: [Rule]) -> Bool {
+  share_no_field(rules)
+    and are_the_winners(@values, @choices, rules)
+    and every at, rule in rules { @choices[at].fields == rule.fields.map(field => field.name) }
+}
+
+proof fn origin_is_the_winners(merged: Merged, rules: [Rule], field: Text) {
+  require merged.follows(rules)
   claim every at, rule in rules {
-    every field in rule.fields {
-      if choices[at].winner is some(winner) {
-        values.get(field.name) == winner.values.get(field.name)
-      } else {
-        not values.has(field.name)
+    if rule.covers(field) {
+      merged.choice_for(field) is some(choice)
+        and identical(choice, merged.choices[at])
+        and merged.origin_of(field)
+          == if merged.values.has(field) { choice.winner?.origin } else { none }
+    }
+  }
+
+  claim if every rule in rules { not rule.covers(field) } { merged.origin_of(field) is none }
+
+  prove every at, rule in rules { merged.choices[at].fields.has(field) == rule.covers(field) }
+}
+
+proof fn origin_gave_the_value(merged: Merged, rules: [Rule], records: [Record], field: Text) {
+  require merged.follows(rules)
+  require every name, _ in merged.values {
+    any rule in rules { rule.covers(name) }
+  }
+
+  require every at, rule in rules {
+    if merged.choices[at].winner is some(winner) {
+      any record in records {
+        winner.origin.names(record) and record.supplies(merged.values, rule)
       }
     }
   }
+
+  claim if merged.origin_of(field) is some(origin) {
+    any record in records {
+      origin.names(record)
+        and record.gives(field)
+        and merged.values.get(field) == record.values.get(field)
+    }
+  } else {
+    not merged.values.has(field)
+  }
+
+  origin_is_the_winners(merged, rules, field)
 }
 
 proof fn same_strangers(policy: Policy, a: [Record], b: [Record]) {

@@ -192,8 +192,10 @@ test "a merge is what the model says" (address: Setup, name: Setup, rows: Rows) 
   merged = real_merge(rules, records)
   expect merged.choices == choices
   for field in field_names {
-    winner = choices[if field == "name" { 1 } else { 0 }].winner
+    choice = choices[if field == "name" { 1 } else { 0 }]
+    winner = choice.winner
     value = winner?.values.get(field)
+    expect merged.choice_for(field) == choice
     expect merged.values.get(field) == value
     expect merged.origin_of(field) == if value is none { none } else { winner?.origin }
   }
