@@ -1,13 +1,13 @@
 // Makes one rule's choice among the offers.
 
-part proofs/choice
+part merit, proofs/choice, proofs/merit
 
 import ./offer {
-  Fault, Offer, all_back, all_fit, are_offers_of, same_fault, same_validity, same_values,
-  same_votes,
+  Fault, Offer, all_back, all_fit, are_offers_of, comes_before, same_fault, same_validity,
+  same_values, same_votes, trimmed_length,
 }
 import ./policy { Policy, Rule, Strategy }
-import ./ranking { Contender, deciding_step, rank }
+import ./ranking { Contender, are_best_first, deciding_step, score, rank }
 import ./record { Origin, Record }
 
 // One record's values for a rule's fields. `votes` counts the sources that agree, with its own.
@@ -51,6 +51,8 @@ pub data Choice {
 
 internal fn choose(policy: Policy, rule: Rule, offers: [Offer]) -> Choice {
   proved require rule.repeats_no_field(), all_fit(offers, rule, policy)
+  proved require offers.strictly_sorted(comes_before)
+  claim result.is_in_order(rule, policy)
   claim result.fields == rule.fields.map(field => field.name)
   claim show_valid_offers(result.candidates(), offers, rule)
   claim show_invalid_offers(result.rejected, offers, rule)
@@ -58,7 +60,7 @@ internal fn choose(policy: Policy, rule: Rule, offers: [Offer]) -> Choice {
 
   (valid, rejected) = sift(rule, offers)
   ranked = rank(policy, rule, valid)
-  choice = settle(rule, ranked, rejected)
+  choice = settle(policy, rule, ranked, rejected)
   proof candidates_show_offers(choice.candidates(), ranked, valid, offers, rule)
   choice
 }
@@ -67,12 +69,14 @@ internal fn choose(policy: Policy, rule: Rule, offers: [Offer]) -> Choice {
 fn sift(rule: Rule, offers: [Offer]) -> (List<Offer>, List<Rejection>) {
   proved require rule.repeats_no_field()
   proved require every offer in offers { offer.values.size == rule.fields.size }
-  claim are_the_valid(result.0, offers, rule)
+  proved require offers.strictly_sorted(comes_before)
+  claim are_the_valid(result.0, offers, rule) and result.0.strictly_sorted(comes_before)
   claim show_invalid_offers(result.1, offers, rule)
 
   var valid = List<Offer>(), rejected = List<Rejection>()
   for at, offer in offers {
-    invariant every kept in valid { kept.is_valid(rule) and offers.has(kept) }
+    invariant every kept in valid { kept.is_valid(rule) and offers[..at].has(kept) }
+    invariant valid.strictly_sorted(comes_before)
     invariant every rejection in rejected {
       any i in 0..at { rejection.shows(offers[i], rule) }
     }
@@ -97,11 +101,18 @@ fn sift(rule: Rule, offers: [Offer]) -> (List<Offer>, List<Rejection>) {
 }
 
 // Makes the first contender the winner, and each of the others a supporter or a runner-up.
-fn settle(rule: Rule, ranked: [Contender], take rejected: List<Rejection>) -> Choice {
+fn settle(
+  policy: Policy,
+  rule: Rule,
+  ranked: [Contender],
+  take rejected: List<Rejection>,
+) -> Choice {
   proved require rule.repeats_no_field()
   proved require every contender in ranked { contender.fits(rule) }
+  proved require are_best_first(ranked, rule, policy)
   claim result.fields == rule.fields.map(field => field.name)
   claim identical(result.rejected, rejected)
+  claim result.is_in_order(rule, policy)
   claim are_made_from(result.candidates(), ranked, rule)
   claim result.splits_by_agreement(rule)
 
@@ -132,12 +143,26 @@ fn settle(rule: Rule, ranked: [Contender], take rejected: List<Rejection>) -> Ch
         or any loser in runners_up { loser.candidate.is_for(ranked[i], rule) }
     }
 
+    invariant every n, supporter in supporters {
+      winner.outranks(supporter, rule, policy)
+        and every ahead in 0..n { supporters[ahead].outranks(supporter, rule, policy) }
+    }
+
+    invariant every n, loser in runners_up {
+      winner.beats(loser.candidate, loser.reason, rule, policy) and every ahead in 0..n {
+        runners_up[ahead].candidate.outranks(loser.candidate, rule, policy)
+      }
+    }
+
     other = candidate(rule, ranked[at])
+    proof earlier_ones_outrank(other, at, ranked, rule, policy)
     proof ballots_decide_agreement(other, ranked[at], winner, best, rule)
     if ranked[at].agrees_with(best) {
       supporters.push(other)
     } else {
-      reason = reason_at(rule, deciding_step(best, ranked[at]))
+      step = deciding_step(best, ranked[at])
+      reason = reason_at(rule, step)
+      proof the_step_decides(winner, best, other, ranked[at], step, rule, policy)
       runners_up.push(RunnerUp { candidate: other, reason })
     }
   }
@@ -201,6 +226,7 @@ pub spec fn Rejection.stands_for(self, record: Record, rule: Rule) -> Bool {
 
 // Whether all that it lists comes from the records, and it leaves out none that has a value.
 pub spec fn Choice.accounts_for(self, records: [Record], rule: Rule) -> Bool {
+  opaque
   list_valid_records(@candidates(), records, rule)
     and list_invalid_records(@rejected, records, rule)
 }
@@ -241,6 +267,7 @@ pub spec fn Candidate.agrees_with(self, other: Candidate, rule: Rule) -> Bool {
 
 // Whether the supporters agree with the winner, and the runners-up don't.
 pub spec fn Choice.splits_by_agreement(self, rule: Rule) -> Bool {
+  opaque
   winner = @winner else return @supporters.is_empty() and @runners_up.is_empty()
   (every supporter in @supporters { supporter.agrees_with(winner, rule) })
     and every loser in @runners_up { not loser.candidate.agrees_with(winner, rule) }

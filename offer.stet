@@ -58,7 +58,7 @@ fn value_in(record: Record, field: Str) -> Text {
 }
 
 // Different offers must never tie here, or the order of the inputs would show in the result.
-fn comes_before(a: Offer, b: Offer) -> Bool {
+internal fn comes_before(a: Offer, b: Offer) -> Bool {
   (a.origin.source[..], a.origin.id[..], a.recency(), a.values[..])
     < (b.origin.source[..], b.origin.id[..], b.recency(), b.values[..])
 }
@@ -86,9 +86,12 @@ internal fn Offer.filled_count(self) -> Int { @values.count(value => not value.i
 // Returns the number of characters, without the whitespace around each value. It's an i128 so that
 // no group is too long to add up.
 internal fn Offer.length(self) -> i128 {
+  claim result == @values.sum(value => trimmed_length(value))
+
   var total: i128 = 0
   for at, value in @values {
     invariant 0 <= total <= at * (1 << 56)
+    invariant total == @values[..at].sum(value => trimmed_length(value))
 
     total += unicode.trim(value).char_count()
   }
@@ -107,12 +110,18 @@ internal fn Offer.seniority(self) -> Int {
 // Returns the values by the names of their fields.
 internal fn Offer.named_values(self, rule: Rule) -> Map<Text, Text> {
   require @values.size == rule.fields.size
-  claim if rule.repeats_no_field() { @is_named_in(result, rule) }
+  claim if rule.repeats_no_field() {
+    @is_named_in(result, rule) and result.size == @filled_count()
+  }
 
   var named = Map<Text, Text>()
   for at, value in @values {
     invariant every name, _ in named {
       any i in 0..at { rule.fields[i].name == name }
+    }
+
+    invariant if rule.repeats_no_field() {
+      named.size == @values[..at].count(value => not value.is_empty())
     }
 
     invariant if rule.repeats_no_field() {
@@ -132,6 +141,8 @@ internal fn Offer.named_values(self, rule: Rule) -> Map<Text, Text> {
 }
 
 // The claims are written in terms of these definitions.
+
+pub spec fn trimmed_length(value: Str) -> Int { unicode.trim(value).char_count() }
 
 // Whether each offer has a place for each of the rule's fields, and comes from a ranked source.
 internal spec fn all_fit(offers: [Offer], rule: Rule, policy: Policy) -> Bool {

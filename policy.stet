@@ -206,6 +206,17 @@ internal spec fn share_no_field(rules: [Rule]) -> Bool {
   }
 }
 
+// Whether a rule trusts source `a` more than `b`. Its own preferences come before the tiers.
+pub spec fn Policy.trusts_more(self, rule: Rule, a: Text, b: Text) -> Bool {
+  if rule.preferred_sources.has(a) or rule.preferred_sources.has(b) {
+    any at, source in rule.preferred_sources {
+      source == a and every i in 0..=at { rule.preferred_sources[i] != b }
+    }
+  } else {
+    @tiers.get(a) is some(tier) and @tiers.get(b) is some(rival) and tier < rival
+  }
+}
+
 // Whether the policy ranks just these sources, each in the tier that it's listed in.
 pub spec fn Policy.has_ranks(self, sources: [List<Text>]) -> Bool { are_tiers_of(@tiers, sources) }
 

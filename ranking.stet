@@ -1,6 +1,6 @@
 // Puts a rule's valid offers in order, from the best to the worst.
 
-import ./offer { Offer, all_back, all_fit }
+import ./offer { Offer, all_back, all_fit, comes_before }
 import ./policy { Policy, Rule, Strategy }
 import ./votes { Ballot, all_cast, ballot_for, ballots_stand_for_offers, count_votes }
 
@@ -14,6 +14,7 @@ internal fn Contender.agrees_with(self, other: Contender) -> Bool {
 // Returns the first step at which two contenders score differently, or none if they tie.
 internal fn deciding_step(a: Contender, b: Contender) -> Size? {
   proved require a.scores.size == b.scores.size
+  claim a.first_differs(b, result)
 
   for step, score in a.scores {
     if score != b.scores[step] { return step }
@@ -32,6 +33,7 @@ internal fn rank(policy: Policy, rule: Rule, offers: [Offer]) -> List<Contender>
     any contender in result { contender.offer == offer }
   }
 
+  claim if offers.strictly_sorted(comes_before) { are_best_first(result, rule, policy) }
   claim if every offer in offers { offer.is_valid(rule) } {
     every contender in result { contender.offer.has_votes(contender.votes, rule, offers) }
   }
@@ -57,17 +59,50 @@ internal fn rank(policy: Policy, rule: Rule, offers: [Offer]) -> List<Contender>
       contenders[i].offer == offers[i]
         and contenders[i].votes == votes[i]
         and contenders[i].fits(rule)
+        and contenders[i].is_scored(rule, policy)
     }
 
     scores = steps.map(step => score(policy, rule, step, offer, votes[at]))
     contenders.push(Contender { offer, ballot: ballots[at], votes: votes[at], scores })
   }
 
-  contenders.sort_with((a, b) => a.scores > b.scores)
+  best_first(contenders)
+}
+
+fn best_first(take contenders: List<Contender>) -> List<Contender> {
+  spec given = old contenders
+  claim is_permutation(result, given)
+  claim if every j in 0..given.size {
+    every i in 0..j { comes_before(given[i].offer, given[j].offer) }
+  } {
+    every j in 0..result.size {
+      every i in 0..j { result[i].is_ahead_of(result[j]) }
+    }
+  }
+
+  contenders.sort_with(scores_higher)
+  prove every j in 0..contenders.size {
+    every i in 0..j {
+      if contenders[i].scores == contenders[j].scores {
+        appears_before(given, contenders[i], contenders[j])
+      }
+    }
+  } by {
+    tied_items_kept_order(contenders, given, i, j, scores_higher)
+  }
+
   contenders
 }
 
-fn score(policy: Policy, rule: Rule, strategy: Strategy, offer: Offer, votes: Size) -> i128 {
+fn scores_higher(a: Contender, b: Contender) -> Bool { a.scores > b.scores }
+
+internal fn score(
+  policy: Policy,
+  rule: Rule,
+  strategy: Strategy,
+  offer: Offer,
+  votes: Size,
+) -> i128 {
   proved require policy.ranks(offer.origin.source)
 
   match strategy {
@@ -84,4 +119,34 @@ fn score(policy: Policy, rule: Rule, strategy: Strategy, offer: Offer, votes: Si
 
 internal spec fn Contender.fits(self, rule: Rule) -> Bool {
   @ballot.is_for(@offer, rule) and @scores.size == rule.tie_breakers.size + 1
+}
+
+internal spec fn Contender.is_scored(self, rule: Rule, policy: Policy) -> Bool {
+  opaque
+  policy.ranks(@offer.origin.source)
+    and @scores.size == rule.tie_breakers.size + 1
+    and @scores[0] == score(policy, rule, rule.strategy, @offer, @votes)
+    and every at, step in rule.tie_breakers {
+      @scores[at + 1] == score(policy, rule, step, @offer, @votes)
+    }
+}
+
+internal spec fn Contender.is_ahead_of(self, other: Contender) -> Bool {
+  opaque
+  @scores > other.scores or (@scores == other.scores and comes_before(@offer, other.offer))
+}
+
+internal spec fn Contender.first_differs(self, other: Contender, step: Size?) -> Bool {
+  at = step else return @scores == other.scores
+  at < @scores.size
+    and at < other.scores.size
+    and @scores[at] != other.scores[at]
+    and every sooner in 0..at { @scores[sooner] == other.scores[sooner] }
+}
+
+internal spec fn are_best_first(ranked: [Contender], rule: Rule, policy: Policy) -> Bool {
+  every at, contender in ranked {
+    contender.is_scored(rule, policy)
+      and every ahead in 0..at { ranked[ahead].is_ahead_of(contender) }
+  }
 }

@@ -48,6 +48,11 @@ pub fn merge(policy: Policy, records: [Record]) -> Merged fails NotInPolicy {
   claim fails == not mentions_all(policy, records)
   claim if fails refusal { refusal.lists_strangers(policy, records) }
   claim if succeeds { result.choices.size == policy.rules.size }
+  claim if succeeds {
+    every at, rule in policy.rules {
+      result.choices[at].fields == rule.fields.map(field => field.name)
+    }
+  }
 
   // No field is made up.
   claim if succeeds {
@@ -75,14 +80,20 @@ pub fn merge(policy: Policy, records: [Record]) -> Merged fails NotInPolicy {
   }
 
   // Each candidate and rejection has the values of the record that it names, and no record that has
-  // a value for the rule is left out. The supporters agree with the winner, and the runners-up
-  // don't.
+  // a value for the rule is left out.
   claim if succeeds {
-    every at, rule in policy.rules {
-      result.choices[at].fields == rule.fields.map(field => field.name)
-        and result.choices[at].accounts_for(records, rule)
-        and result.choices[at].splits_by_agreement(rule)
-    }
+    every at, rule in policy.rules { result.choices[at].accounts_for(records, rule) }
+  }
+
+  // The supporters agree with the winner, and the runners-up don't.
+  claim if succeeds {
+    every at, rule in policy.rules { result.choices[at].splits_by_agreement(rule) }
+  }
+
+  // The winner beats every other candidate, by the strategy and then the tie-breakers. Each reason
+  // is the first of those that tells two apart, and the choice's own is about the best runner-up.
+  claim if succeeds {
+    every at, rule in policy.rules { result.choices[at].is_in_order(rule, policy) }
   }
 
   // The combined record has just what the winners have.

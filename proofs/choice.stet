@@ -7,6 +7,7 @@ spec fn Candidate.is_for(self, contender: Contender, rule: Rule) -> Bool {
   @origin == contender.offer.origin
     and @votes == contender.votes
     and contender.offer.is_named_in(@values, rule)
+    and @values.size == contender.offer.filled_count()
 }
 
 spec fn are_made_from(candidates: [Candidate], ranked: [Contender], rule: Rule) -> Bool {
@@ -231,7 +232,7 @@ internal spec fn Choice.is_drawn_from(self, records: [Record], rule: Rule) -> Bo
 }
 
 internal proof fn winner_is_a_record(choice: Choice, rule: Rule, records: [Record]) {
-  require list_valid_records(choice.candidates(), records, rule)
+  require choice.accounts_for(records, rule)
   claim choice.is_drawn_from(records, rule)
 
   if choice.winner is some(winner) {

@@ -1,0 +1,101 @@
+// Says what it means for one candidate to be better than another. Only claims use these
+// definitions. They compare what a caller sees, and know nothing of the scores that rank it.
+
+part of choice
+
+pub spec fn Candidate.is_better(
+  self,
+  other: Candidate,
+  strategy: Strategy,
+  rule: Rule,
+  policy: Policy,
+) -> Bool {
+  opaque
+  match strategy {
+    :most_trusted => policy.trusts_more(rule, @origin.source, other.origin.source)
+    :newest =>
+      @origin.updated is some(time) and (other.origin.updated is not some(rival) or time > rival)
+    :oldest =>
+      @origin.updated is some(time) and (other.origin.updated is not some(rival) or time < rival)
+    :most_votes => @votes > other.votes
+    :most_complete => @values.size > other.values.size
+    :longest => @length(rule) > other.length(rule)
+  }
+}
+
+pub spec fn Candidate.length(self, rule: Rule) -> Int {
+  rule.fields.sum(field => trimmed_length(@values.get(field.name) else ""))
+}
+
+pub spec fn Candidate.is_level(
+  self,
+  other: Candidate,
+  strategy: Strategy,
+  rule: Rule,
+  policy: Policy,
+) -> Bool {
+  not @is_better(other, strategy, rule, policy)
+    and not other.is_better(self, strategy, rule, policy)
+}
+
+// The order of last resort: by source, id, date and values. No date comes before any date.
+pub spec fn Candidate.comes_first(self, other: Candidate, rule: Rule) -> Bool {
+  opaque
+  (mine, theirs) = (@origin, other.origin)
+  if mine.source != theirs.source { return mine.source < theirs.source }
+  if mine.id != theirs.id { return mine.id < theirs.id }
+  if mine.updated != theirs.updated {
+    return theirs.updated is some(later) and (mine.updated is not some(time) or time < later)
+  }
+
+  @in_order(rule) < other.in_order(rule)
+}
+
+pub spec fn Candidate.in_order(self, rule: Rule) -> [Text] {
+  rule.fields.map(field => @values.get(field.name) else "")
+}
+
+// Whether it beats the other for just this reason: they're level at each step that's tried sooner.
+pub spec fn Candidate.beats(
+  self,
+  other: Candidate,
+  reason: Reason,
+  rule: Rule,
+  policy: Policy,
+) -> Bool {
+  opaque
+  match reason {
+    :strategy(strategy) => strategy == rule.strategy and @is_better(other, strategy, rule, policy)
+    :tie_breaker(strategy) => @is_level(other, rule.strategy, rule, policy)
+      and @is_better(other, strategy, rule, policy)
+      and any at, step in rule.tie_breakers {
+        step == strategy
+          and every sooner in 0..at { @is_level(other, rule.tie_breakers[sooner], rule, policy) }
+      }
+    :tie => @is_level(other, rule.strategy, rule, policy)
+      and (every step in rule.tie_breakers { @is_level(other, step, rule, policy) })
+      and @comes_first(other, rule)
+    :no_candidates | :uncontested => false
+  }
+}
+
+pub spec fn Candidate.outranks(self, other: Candidate, rule: Rule, policy: Policy) -> Bool {
+  opaque
+  any reason: Reason { @beats(other, reason, rule, policy) }
+}
+
+// Whether the winner beats every other candidate, each list is best first, and each reason is true.
+pub spec fn Choice.is_in_order(self, rule: Rule, policy: Policy) -> Bool {
+  opaque
+  winner = @winner else return @reason == :no_candidates
+  @reason == (@runners_up.first()?.reason else :uncontested)
+    and (every at, supporter in @supporters {
+      winner.outranks(supporter, rule, policy)
+        and every ahead in 0..at { @supporters[ahead].outranks(supporter, rule, policy) }
+    })
+    and every at, loser in @runners_up {
+      winner.beats(loser.candidate, loser.reason, rule, policy) and every ahead in 0..at {
+        @runners_up[ahead].candidate.outranks(loser.candidate, rule, policy)
+      }
+    }
+}

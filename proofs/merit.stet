@@ -1,0 +1,105 @@
+// Shows that comparing scores compares the candidates as their strategies say.
+
+part of choice
+
+proof fn same_length(listed: Candidate, contender: Contender, rule: Rule) {
+  require listed.is_for(contender, rule)
+  claim listed.length(rule) == contender.offer.values.sum(value => trimmed_length(value))
+
+  prove every n in 0..=rule.fields.size {
+    rule.fields[..n].sum(field => trimmed_length(listed.values.get(field.name) else ""))
+      == contender.offer.values[..n].sum(value => trimmed_length(value))
+  }
+}
+
+proof fn scores_show_merit(
+  a: Candidate,
+  from_a: Contender,
+  b: Candidate,
+  from_b: Contender,
+  strategy: Strategy,
+  rule: Rule,
+  policy: Policy,
+) {
+  require a.is_for(from_a, rule), b.is_for(from_b, rule)
+  require policy.ranks(from_a.offer.origin.source), policy.ranks(from_b.offer.origin.source)
+  claim a.is_better(b, strategy, rule, policy)
+    == (score(policy, rule, strategy, from_a.offer, from_a.votes)
+      > score(policy, rule, strategy, from_b.offer, from_b.votes))
+
+  same_length(a, from_a, rule)
+  same_length(b, from_b, rule)
+  cases strategy
+}
+
+proof fn same_last_resort(
+  a: Candidate,
+  from_a: Contender,
+  b: Candidate,
+  from_b: Contender,
+  rule: Rule,
+) {
+  require a.is_for(from_a, rule), b.is_for(from_b, rule), comes_before(from_a.offer, from_b.offer)
+  claim a.comes_first(b, rule)
+
+  prove a.in_order(rule) == from_a.offer.values
+  prove b.in_order(rule) == from_b.offer.values
+}
+
+proof fn the_step_decides(
+  a: Candidate,
+  from_a: Contender,
+  b: Candidate,
+  from_b: Contender,
+  step: Size?,
+  rule: Rule,
+  policy: Policy,
+) {
+  require a.is_for(from_a, rule), from_a.is_scored(rule, policy)
+  require b.is_for(from_b, rule), from_b.is_scored(rule, policy)
+  require from_a.is_ahead_of(from_b), from_a.first_differs(from_b, step)
+  claim a.beats(b, reason_at(rule, step), rule, policy)
+
+  scores_show_merit(a, from_a, b, from_b, rule.strategy, rule, policy)
+  scores_show_merit(b, from_b, a, from_a, rule.strategy, rule, policy)
+  prove every at, strategy in rule.tie_breakers {
+    a.is_better(b, strategy, rule, policy) == (from_a.scores[at + 1] > from_b.scores[at + 1])
+      and b.is_better(a, strategy, rule, policy) == (from_b.scores[at + 1] > from_a.scores[at + 1])
+  } by {
+    scores_show_merit(a, from_a, b, from_b, strategy, rule, policy)
+    scores_show_merit(b, from_b, a, from_a, strategy, rule, policy)
+  }
+
+  if step is some(at) {
+    prove from_a.scores[at] > from_b.scores[at]
+  } else {
+    same_last_resort(a, from_a, b, from_b, rule)
+  }
+}
+
+proof fn earlier_ones_outrank(
+  later: Candidate,
+  at: Int,
+  ranked: [Contender],
+  rule: Rule,
+  policy: Policy,
+) {
+  require 0 <= at < ranked.size,
+    later.is_for(ranked[at], rule),
+    are_best_first(ranked, rule, policy)
+  claim every earlier: Candidate {
+    every i in 0..at {
+      if earlier.is_for(ranked[i], rule) { earlier.outranks(later, rule, policy) }
+    }
+  } by {
+    the_step_decides(
+      earlier,
+      ranked[i],
+      later,
+      ranked[at],
+      deciding_step(ranked[i], ranked[at]),
+      rule,
+      policy,
+    )
+  }
+}
