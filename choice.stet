@@ -181,9 +181,9 @@ fn reason_at(rule: Rule, step: Size?) -> Reason {
   proved require (step else 0) <= rule.tie_breakers.size
 
   match step {
-    none => :tie
     some(0) => :strategy(rule.strategy)
-    some(later) => :tie_breaker(rule.tie_breakers[later - 1])
+    some(later) if rule.tie_breakers.get(later - 1) is some(strategy) => :tie_breaker(strategy)
+    else => :tie
   }
 }
 

@@ -63,18 +63,29 @@ internal fn comes_before(a: Offer, b: Offer) -> Bool {
     < (b.origin.source[..], b.origin.id[..], b.recency(), b.values[..])
 }
 
+// Returns the value for the rule's field at a position, or none if that's a gap.
+internal fn Offer.value_at(self, at: Size) -> Str? {
+  proved require at < @values.size
+  claim if result is some(value) {
+    value == @values[at] and not value.is_empty()
+  } else {
+    @values[at].is_empty()
+  }
+
+  if @values.get(at) is some(value) and not value.is_empty() { value } else { none }
+}
+
 // Returns what's wrong with the first field that's at fault, or none if the offer may compete.
 internal fn Offer.fault(self, rule: Rule) -> Fault? {
-  require @values.size == rule.fields.size
+  proved require @values.size == rule.fields.size
   claim (result is none) == @is_valid(rule)
   claim if result is some(fault) { @first_fault_is(fault, rule) }
 
   for at, field in rule.fields {
-    value = @values[at]
-    if value.is_empty() {
-      if field.is_required { return :missing(field.name) }
-    } else if not field.is_valid(value) {
-      return :invalid(field.name)
+    if @value_at(at) is some(value) {
+      if not field.is_valid(value) { return :invalid(field.name) }
+    } else if field.is_required {
+      return :missing(field.name)
     }
   }
 
@@ -109,13 +120,13 @@ internal fn Offer.seniority(self) -> Int {
 
 // Returns the values by the names of their fields.
 internal fn Offer.named_values(self, rule: Rule) -> Map<Text, Text> {
-  require @values.size == rule.fields.size
+  proved require @values.size == rule.fields.size
   claim if rule.repeats_no_field() {
     @is_named_in(result, rule) and result.size == @filled_count()
   }
 
   var named = Map<Text, Text>()
-  for at, value in @values {
+  for at, field in rule.fields {
     invariant every name, _ in named {
       any i in 0..at { rule.fields[i].name == name }
     }
@@ -134,7 +145,7 @@ internal fn Offer.named_values(self, rule: Rule) -> Map<Text, Text> {
       }
     }
 
-    if not value.is_empty() { named[rule.fields[at].name] = value }
+    if @value_at(at) is some(value) { named[field.name] = value }
   }
 
   named

@@ -174,12 +174,13 @@ internal fn Policy.ranks(self, source: Str) -> Bool { @tiers.has(source) }
 
 internal fn Policy.knows(self, field: Str) -> Bool { @known_fields.has(field) }
 
-// Returns a number that's higher for a source that the rule trusts more.
+// Returns a number that's higher for a source that the rule trusts more, and lowest for one that
+// isn't ranked.
 internal fn Policy.trust(self, rule: Rule, source: Str) -> Int {
-  require @ranks(source)
+  proved require @ranks(source)
 
   if rule.preferred_sources.find(source) is some(at) { return rule.preferred_sources.size - at }
-  -@tiers[source]
+  if @tiers.get(source) is some(tier) { -tier } else { Int.min_value() }
 }
 
 // The claims are written in terms of these definitions.

@@ -17,7 +17,7 @@ internal fn deciding_step(a: Contender, b: Contender) -> Size? {
   claim a.first_differs(b, result)
 
   for step, score in a.scores {
-    if score != b.scores[step] { return step }
+    if b.scores.get(step) != score { return step }
   }
 
   none

@@ -2,7 +2,8 @@
 
 pub module
 
-// Only a caller's own `is_valid` or `key` function can make a merge panic.
+// Only a caller's own `is_valid` or `key` function can make a merge panic. No guard may need a
+// claim to prove it, or each importer's release has to prove that claim too (see test/importer.sh).
 must not panic
 
 part proofs/survivor

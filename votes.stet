@@ -10,11 +10,11 @@ import ./policy { Rule }
 internal data Ballot { source: Text, keys: List<Text?> }
 
 internal fn ballot_for(rule: Rule, offer: Offer) -> Ballot {
-  require offer.values.size == rule.fields.size
+  proved require offer.values.size == rule.fields.size
   claim result.is_for(offer, rule)
 
   var keys = List<Text?>()
-  for at, value in offer.values {
+  for at, field in rule.fields {
     invariant keys.size == at and every i in 0..at {
       if offer.values[i].is_empty() {
         keys[i] is none
@@ -23,7 +23,7 @@ internal fn ballot_for(rule: Rule, offer: Offer) -> Ballot {
       }
     }
 
-    keys.push(if value.is_empty() { none } else { rule.fields[at].key(value) })
+    keys.push(if offer.value_at(at) is some(value) { field.key(value) } else { none })
   }
 
   Ballot { source: offer.origin.source, keys }
@@ -47,7 +47,7 @@ internal fn count_votes(ballots: [Ballot]) -> List<Size> {
   }
 
   prove every ballot in ballots { all_cast(voters[ballot.keys], ballot.keys, ballots) }
-  ballots.map(ballot => voters[ballot.keys].size)
+  ballots.map(ballot => voters.get(ballot.keys)?.size else 0)
 }
 
 // The claims are written in terms of these definitions.
