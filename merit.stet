@@ -99,3 +99,29 @@ pub spec fn Choice.is_in_order(self, rule: Rule, policy: Policy) -> Bool {
       }
     }
 }
+
+// Whether a user who chose this rule's strategy would object to this winning over a rival record.
+pub spec fn Candidate.wrongs(
+  self,
+  rival: Record,
+  rule: Rule,
+  sources: [List<Text>],
+  records: [Record],
+) -> Bool {
+  opaque
+  match rule.strategy {
+    :most_trusted => if rule.preferred_sources.first() is some(favorite) {
+      rival.source == favorite and @origin.source != favorite
+    } else {
+      any tier, names in sources {
+        names.has(@origin.source) and any higher in 0..tier { sources[higher].has(rival.source) }
+      }
+    }
+    :newest =>
+      rival.updated is some(time) and not (@origin.updated is some(chosen) and chosen >= time)
+    :oldest =>
+      rival.updated is some(time) and not (@origin.updated is some(chosen) and chosen <= time)
+    :most_votes => not any votes: Size { rival.has_votes(votes, rule, records) and votes <= @votes }
+    :most_complete | :longest => false  // There's no plainer way to say these than `is_better`.
+  }
+}

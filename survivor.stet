@@ -6,9 +6,11 @@ pub module
 // claim to prove it, or each importer's release has to prove that claim too (see test/importer.sh).
 must not panic
 
-part proofs/survivor
+part laws, proofs/survivor
 
-import ./choice { candidates_are_records, choose, rejections_are_records, winner_is_a_record }
+import ./choice {
+  candidates_are_records, choose, winner_wrongs_nobody, rejections_are_records, winner_is_a_record,
+}
 import ./offer { offers_for, offers_ignore_order }
 import ./policy { share_no_field }
 import ./record
@@ -124,40 +126,6 @@ pub fn merge(policy: Policy, records: [Record]) -> Merged fails NotInPolicy {
   Merged { values, choices }
 }
 
-// The result only depends on which records are given, and not on their order or on how often each
-// one is repeated. These laws are in this module so that they're proved for any `is_valid` and
-// `key`.
-pub proof fn order_never_matters(policy: Policy, a: [Record], b: [Record]) {
-  require every record in a { b.has(record) }
-  require every record in b { a.has(record) }
-  claim if merge(policy, a) returns merged {
-    if merge(policy, b) returns other { identical(merged, other) }
-  }
-
-  prove every rule in policy.rules { identical(offers_for(rule, a), offers_for(rule, b)) } by {
-    offers_ignore_order(rule, a, b, offers_for(rule, a), offers_for(rule, b))
-  }
-}
-
-// Nor do they decide whether a merge is refused, or what the refusal says.
-pub proof fn order_never_changes_a_refusal(policy: Policy, a: [Record], b: [Record]) {
-  require every record in a { b.has(record) }
-  require every record in b { a.has(record) }
-  claim mentions_all(policy, a) == mentions_all(policy, b)
-  claim if merge(policy, a) fails refusal {
-    if merge(policy, b) fails other { refusal == other }
-  }
-
-  same_strangers(policy, a, b)
-  prove every of_a: NotInPolicy {
-    every of_b: NotInPolicy {
-      if of_a.lists_strangers(policy, a) and of_b.lists_strangers(policy, b) { of_a == of_b }
-    }
-  } by {
-    same_refusal(of_a, of_b, policy, a, b)
-  }
-}
-
 fn check_names(policy: Policy, records: [Record]) fails NotInPolicy {
   claim fails == not mentions_all(policy, records)
   claim if fails refusal { refusal.lists_strangers(policy, records) }
@@ -223,38 +191,6 @@ pub fn Merged.choice_for(self, field: Str) -> read Choice? {
 pub fn Merged.origin_of(self, field: Str) -> Origin? {
   winner = try (try @choice_for(field)).winner
   if winner.values.has(field) { winner.origin } else { none }
-}
-
-// A field has an origin just if it has a value, and that names a record which gave that very value.
-// It's the winner of the field's own rule, so the fields of a group all have the same origin.
-pub proof fn origins_are_true(policy: Policy, records: [Record], field: Text) {
-  claim if merge(policy, records) returns merged {
-    if merged.origin_of(field) is some(origin) {
-      any record in records {
-        origin.names(record)
-          and record.gives(field)
-          and merged.values.get(field) == record.values.get(field)
-      }
-    } else {
-      not merged.values.has(field)
-    }
-  }
-
-  claim if merge(policy, records) returns merged {
-    every at, rule in policy.rules {
-      if rule.covers(field) {
-        merged.choice_for(field) is some(choice)
-          and identical(choice, merged.choices[at])
-          and merged.origin_of(field)
-            == if merged.values.has(field) { choice.winner?.origin } else { none }
-      }
-    }
-  }
-
-  if merge(policy, records) returns merged {
-    origin_is_the_winners(merged, policy.rules, field)
-    origin_gave_the_value(merged, policy.rules, records, field)
-  }
 }
 
 // Returns a report of every choice, for a person to read.

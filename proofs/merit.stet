@@ -103,3 +103,71 @@ proof fn earlier_ones_outrank(
     )
   }
 }
+
+proof fn nothing_is_better_than_the_winner(
+  choice: Choice,
+  winner: Candidate,
+  rule: Rule,
+  policy: Policy,
+) {
+  require choice.is_in_order(rule, policy),
+    choice.winner is some(first) and identical(first, winner)
+  claim every listed in choice.candidates() {
+    not listed.is_better(winner, rule.strategy, rule, policy)
+  }
+
+  prove not winner.is_better(winner, rule.strategy, rule, policy)
+  prove every other: Candidate {
+    every reason: Reason {
+      if winner.beats(other, reason, rule, policy) {
+        not other.is_better(winner, rule.strategy, rule, policy)
+      }
+    }
+  }
+}
+
+proof fn a_wrong_is_a_better_rival(
+  winner: Candidate,
+  listed: Candidate,
+  rival: Record,
+  rule: Rule,
+  sources: [List<Text>],
+  policy: Policy,
+  records: [Record],
+) {
+  require policy.has_ranks(sources), listed.stands_for(rival, rule, records)
+  claim if winner.wrongs(rival, rule, sources, records) {
+    listed.is_better(winner, rule.strategy, rule, policy)
+  }
+
+  cases rule.strategy
+}
+
+internal proof fn winner_wrongs_nobody(
+  choice: Choice,
+  rival: Record,
+  rule: Rule,
+  sources: [List<Text>],
+  policy: Policy,
+  records: [Record],
+) {
+  require policy.has_ranks(sources),
+    choice.accounts_for(records, rule),
+    choice.is_in_order(rule, policy)
+  require any record in records { identical(record, rival) }
+  require rival.may_compete(rule)
+  claim choice.winner is some(winner) and not winner.wrongs(rival, rule, sources, records)
+
+  prove any listed in choice.candidates() { listed.stands_for(rival, rule, records) }
+
+  if choice.winner is some(winner) {
+    nothing_is_better_than_the_winner(choice, winner, rule, policy)
+    prove every listed in choice.candidates() {
+      if listed.stands_for(rival, rule, records) {
+        not winner.wrongs(rival, rule, sources, records)
+      }
+    } by {
+      a_wrong_is_a_better_rival(winner, listed, rival, rule, sources, policy, records)
+    }
+  }
+}

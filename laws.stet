@@ -1,0 +1,98 @@
+// Laws that follow from the claims on `merge`, in the words of someone who relies on it. They're
+// part of the pub module so that they're proved for any `is_valid` and `key`.
+
+part of survivor
+
+// The result only depends on which records are given, and not on their order or on how often each
+// one is repeated.
+pub proof fn order_never_matters(policy: Policy, a: [Record], b: [Record]) {
+  require every record in a { b.has(record) }
+  require every record in b { a.has(record) }
+  claim if merge(policy, a) returns merged {
+    if merge(policy, b) returns other { identical(merged, other) }
+  }
+
+  prove every rule in policy.rules { identical(offers_for(rule, a), offers_for(rule, b)) } by {
+    offers_ignore_order(rule, a, b, offers_for(rule, a), offers_for(rule, b))
+  }
+}
+
+// Nor do they decide whether a merge is refused, or what the refusal says.
+pub proof fn order_never_changes_a_refusal(policy: Policy, a: [Record], b: [Record]) {
+  require every record in a { b.has(record) }
+  require every record in b { a.has(record) }
+  claim mentions_all(policy, a) == mentions_all(policy, b)
+  claim if merge(policy, a) fails refusal {
+    if merge(policy, b) fails other { refusal == other }
+  }
+
+  same_strangers(policy, a, b)
+  prove every of_a: NotInPolicy {
+    every of_b: NotInPolicy {
+      if of_a.lists_strangers(policy, a) and of_b.lists_strangers(policy, b) { of_a == of_b }
+    }
+  } by {
+    same_refusal(of_a, of_b, policy, a, b)
+  }
+}
+
+// A field has an origin just if it has a value, and that names a record which gave that very value.
+// It's the winner of the field's own rule, so the fields of a group all have the same origin.
+pub proof fn origins_are_true(policy: Policy, records: [Record], field: Text) {
+  claim if merge(policy, records) returns merged {
+    if merged.origin_of(field) is some(origin) {
+      any record in records {
+        origin.names(record)
+          and record.gives(field)
+          and merged.values.get(field) == record.values.get(field)
+      }
+    } else {
+      not merged.values.has(field)
+    }
+  }
+
+  claim if merge(policy, records) returns merged {
+    every at, rule in policy.rules {
+      if rule.covers(field) {
+        merged.choice_for(field) is some(choice)
+          and identical(choice, merged.choices[at])
+          and merged.origin_of(field)
+            == if merged.values.has(field) { choice.winner?.origin } else { none }
+      }
+    }
+  }
+
+  if merge(policy, records) returns merged {
+    origin_is_the_winners(merged, policy.rules, field)
+    origin_gave_the_value(merged, policy.rules, records, field)
+  }
+}
+
+// No valid record that's more trusted, newer, older or better backed is passed over, if that's what
+// the rule asks for. This is worded without `is_better`, so that a slip in that definition can't
+// hide the same slip in the code.
+pub proof fn nothing_better_is_passed_over(
+  sources: [List<Text>],
+  policy: Policy,
+  records: [Record],
+  at: Size,
+  index: Size,
+) {
+  require policy.has_ranks(sources), at < policy.rules.size, index < records.size
+  require records[index].may_compete(policy.rules[at])
+  claim if merge(policy, records) returns merged {
+    merged.choices[at].winner is some(winner)
+      and not winner.wrongs(records[index], policy.rules[at], sources, records)
+  }
+
+  if merge(policy, records) returns merged {
+    winner_wrongs_nobody(
+      merged.choices[at],
+      records[index],
+      policy.rules[at],
+      sources,
+      policy,
+      records,
+    )
+  }
+}
