@@ -34,10 +34,14 @@ pub data Rule {
 }
 
 pub fn Rule.field(name: Str, strategy: Strategy) -> Rule {
+  claim result.strategy == strategy and result.fields is [only] and only.name == name
+
   Rule { fields: [Field { name }], strategy }
 }
 
 pub fn Rule.group(names: [Text], strategy: Strategy) -> Rule {
+  claim result.strategy == strategy and result.fields.map(field => field.name) == names
+
   Rule { fields: names.map(name => Field { name }), strategy }
 }
 
@@ -78,6 +82,10 @@ pub fn Policy.new(
 ) -> Policy fails PolicyError {
   // It keeps the rules, ranks and ignored fields that it's given, and adds none.
   claim if succeeds { identical(result.rules, rules) and result.has_ranks(sources) }
+  claim if succeeds {
+    every source: Text { result.ranks(source) == is_ranked(source, sources) }
+  }
+
   claim if succeeds {
     every name: Text {
       result.knows(name) == (is_chosen(name, rules) or ignored_fields.has(name))
