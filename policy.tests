@@ -43,3 +43,11 @@ test "a repeat is refused inside one tier, and among the ignored fields" {
     "notes"
   )
 }
+
+test "each refusal says what's wrong" {
+  expect "{PolicyError.source_ranked_twice("crm")}" == "the source crm is ranked twice"
+  expect "{PolicyError.preferred_source_not_ranked("crm")}"
+    == "the preferred source crm isn't ranked"
+  expect "{PolicyError.field_listed_twice("zip")}" == "the field zip is listed twice"
+  expect "{PolicyError.rule_without_fields}" == "a rule has no fields"
+}

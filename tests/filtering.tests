@@ -52,3 +52,23 @@ test "a group needs its required fields, and can do without the others" {
 test "a record with nothing for a group isn't reported as rejected" {
   expect merge_by(address(), [record("crm/1", [])]).choices[0].rejected.is_empty()
 }
+
+test "without a test of its own, a field accepts any value that isn't blank" (value: Text) {
+  merged = merge_by(Rule.field("name", :most_trusted), [record("crm/1", [("name", value)])])
+  expect merged.values.get("name") == if value.is_blank() { none } else { value }
+  expect merged.choices[0].rejected.is_empty()
+}
+
+fn is_filled(value: Str) -> Bool { not value.is_blank() or panic("asked about a blank") }
+
+fn filled_key(value: Str) -> Text { "{is_filled(value)}" }
+
+test "a caller's functions are never asked about a blank" {
+  flat = Field { name: "flat", is_valid: is_filled, key: filled_key }
+  merged = merge_by(Rule { fields: [Field { name: "street" }, flat], strategy: :most_votes }, [
+    record("crm/1", [("street", "1 Elm St"), ("flat", each("", " "))]),
+    record("web/1", [("street", "1 Elm St")]),
+  ])
+
+  expect merged.choices[0].winner?.votes == 2
+}

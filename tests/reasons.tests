@@ -59,3 +59,8 @@ test "the report admits a tie, and no record can add a line to it" {
     `  runner-up  "Bea" from "web/2\n", 1 vote (tied, so taken in order of origin)`,
   ]
 }
+
+test "the report says when there was no contest" {
+  expect merge_by(Rule.field("name", :newest), [named("web/1", 1, "Ann")]).explain().lines()
+    == ["name: uncontested", `  chosen     "Ann" from web/1, 1 vote`]
+}

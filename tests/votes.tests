@@ -63,3 +63,9 @@ test "a value whose key is empty doesn't agree with a gap" {
 
   expect winning_votes(merged) == 1
 }
+
+test "without a key, values only agree if they're the same text" {
+  other = each("ann", "Ann ", " Ann", "An\u{200b}n")
+  merged = merge_by(Rule.field("name", :most_votes), [named("crm/1", "Ann"), named("web/1", other)])
+  expect winning_votes(merged) == 1 and merged.choices[0].runners_up.size == 1
+}
