@@ -3,11 +3,10 @@
 part merit, proofs/choice, proofs/merit
 
 import ./offer {
-  Fault, Offer, all_back, all_fit, are_offers_of, comes_before, same_fault, same_validity,
-  same_values, same_votes, trimmed_length,
+  Fault, Offer, all_fit, are_offers_of, comes_before, same_validity, same_votes, trimmed_length,
 }
 import ./policy { Policy, Rule, Strategy }
-import ./ranking { Contender, are_best_first, deciding_step, score, rank }
+import ./ranking { Contender, are_best_first, deciding_step, rank, score }
 import ./record { Origin, Record }
 
 // One record's values for a rule's fields. `votes` counts the sources that agree, with its own.
@@ -54,8 +53,7 @@ internal fn choose(policy: Policy, rule: Rule, offers: [Offer]) -> Choice {
   proved require offers.strictly_sorted(comes_before)
   claim result.is_in_order(rule, policy)
   claim result.fields == rule.fields.map(field => field.name)
-  claim show_valid_offers(result.candidates(), offers, rule)
-  claim show_invalid_offers(result.rejected, offers, rule)
+  claim result.shows(offers, rule)
   claim result.splits_by_agreement(rule)
 
   (valid, rejected) = sift(rule, offers)
@@ -75,12 +73,6 @@ fn sift(rule: Rule, offers: [Offer]) -> (List<Offer>, List<Rejection>) {
 
   var valid = List<Offer>(), rejected = List<Rejection>()
   for at, offer in offers {
-    invariant every kept in valid { kept.is_valid(rule) and offers[..at].has(kept) }
-    invariant valid.strictly_sorted(comes_before)
-    invariant every rejection in rejected {
-      any i in 0..at { rejection.shows(offers[i], rule) }
-    }
-
     invariant every i in 0..at {
       if offers[i].is_valid(rule) {
         valid.has(offers[i])
@@ -91,7 +83,6 @@ fn sift(rule: Rule, offers: [Offer]) -> (List<Offer>, List<Rejection>) {
 
     if offer.fault(rule) is some(fault) {
       rejected.push(Rejection { origin: offer.origin, values: offer.named_values(rule), fault })
-      prove rejected[rejected.size - 1].shows(offer, rule)
     } else {
       valid.push(offer)
     }
@@ -143,20 +134,8 @@ fn settle(
         or any loser in runners_up { loser.candidate.is_for(ranked[i], rule) }
     }
 
-    invariant every n, supporter in supporters {
-      winner.outranks(supporter, rule, policy)
-        and every ahead in 0..n { supporters[ahead].outranks(supporter, rule, policy) }
-    }
-
-    invariant every n, loser in runners_up {
-      winner.beats(loser.candidate, loser.reason, rule, policy) and every ahead in 0..n {
-        runners_up[ahead].candidate.outranks(loser.candidate, rule, policy)
-      }
-    }
-
     other = candidate(rule, ranked[at])
     proof earlier_ones_outrank(other, at, ranked, rule, policy)
-    proof ballots_decide_agreement(other, ranked[at], winner, best, rule)
     if ranked[at].agrees_with(best) {
       supporters.push(other)
     } else {

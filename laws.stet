@@ -26,7 +26,6 @@ pub proof fn order_never_changes_a_refusal(policy: Policy, a: [Record], b: [Reco
     if merge(policy, b) fails other { refusal == other }
   }
 
-  same_strangers(policy, a, b)
   prove every of_a: NotInPolicy {
     every of_b: NotInPolicy {
       if of_a.lists_strangers(policy, a) and of_b.lists_strangers(policy, b) { of_a == of_b }

@@ -100,13 +100,7 @@ internal fn Offer.length(self) -> i128 {
   claim result == @values.sum(value => trimmed_length(value))
 
   var total: i128 = 0
-  for at, value in @values {
-    invariant 0 <= total <= at * (1 << 56)
-    invariant total == @values[..at].sum(value => trimmed_length(value))
-
-    total += unicode.trim(value).char_count()
-  }
-
+  for value in @values { total += unicode.trim(value).char_count() }
   total
 }
 
@@ -129,10 +123,6 @@ internal fn Offer.named_values(self, rule: Rule) -> Map<Text, Text> {
   for at, field in rule.fields {
     invariant every name, _ in named {
       any i in 0..at { rule.fields[i].name == name }
-    }
-
-    invariant if rule.repeats_no_field() {
-      named.size == @values[..at].count(value => not value.is_empty())
     }
 
     invariant if rule.repeats_no_field() {

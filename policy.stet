@@ -130,8 +130,6 @@ fn tiers_of(sources: [List<Text>]) -> Map<Text, Size> fails PolicyError {
 
   var tiers = Map<Text, Size>()
   for tier, names in sources {
-    invariant are_tiers_of(tiers, sources[..tier]) and ranks_none_twice(sources[..tier])
-
     for at, source in names {
       invariant every name: Text {
         tiers.has(name) == (is_ranked(name, sources[..tier]) or names[..at].has(name))
@@ -167,11 +165,6 @@ fn add_fields(edit known: Set<Text>, rule: Rule) fails PolicyError {
   for at, field in rule.fields {
     invariant every name: Text {
       known.has(name) == ((old known).has(name) or any j in 0..at { rule.fields[j].name == name })
-    }
-
-    invariant every j in 0..at {
-      not (old known).has(rule.fields[j].name)
-        and every k in 0..j { rule.fields[j].name != rule.fields[k].name }
     }
 
     if not known.add(field.name) { fail :field_listed_twice(field.name) }

@@ -80,17 +80,8 @@ fn best_first(take contenders: List<Contender>) -> List<Contender> {
     }
   }
 
+  // The sort is stable, which is what settles a full tie.
   contenders.sort_with(scores_higher)
-  prove every j in 0..contenders.size {
-    every i in 0..j {
-      if contenders[i].scores == contenders[j].scores {
-        appears_before(given, contenders[i], contenders[j])
-      }
-    }
-  } by {
-    tied_items_kept_order(contenders, given, i, j, scores_higher)
-  }
-
   contenders
 }
 

@@ -8,9 +8,7 @@ must not panic
 
 part laws, proofs/survivor
 
-import ./choice {
-  candidates_are_records, choose, winner_wrongs_nobody, rejections_are_records, winner_is_a_record,
-}
+import ./choice { choice_is_among_records, choose, winner_is_a_record, winner_wrongs_nobody }
 import ./offer { offers_for, offers_ignore_order }
 import ./policy { share_no_field }
 import ./record
@@ -111,19 +109,22 @@ pub fn merge(policy: Policy, records: [Record]) -> Merged fails NotInPolicy {
   }
 
   check_names(policy, records)
-  choices = policy.rules.map(rule => choose(policy, rule, offers_for(rule, records)))
-  prove every at, rule in policy.rules { choices[at].accounts_for(records, rule) } by {
-    candidates_are_records(choices[at].candidates(), rule, offers_for(rule, records), records)
-    rejections_are_records(choices[at].rejected, rule, offers_for(rule, records), records)
-  }
-
-  prove every at, rule in policy.rules { choices[at].is_drawn_from(records, rule) } by {
-    winner_is_a_record(choices[at], rule, records)
-  }
-
+  choices = policy.rules.map(rule => choose_among(policy, rule, records))
   values = winning_values(choices)
   proof rules_stay_apart(policy.rules, choices, values)
   Merged { values, choices }
+}
+
+fn choose_among(policy: Policy, rule: Rule, records: [Record]) -> Choice {
+  proved require rule.repeats_no_field(), every record in records { policy.ranks(record.source) }
+  claim identical(result, choose(policy, rule, offers_for(rule, records)))
+  claim result.accounts_for(records, rule) and result.is_drawn_from(records, rule)
+
+  offers = offers_for(rule, records)
+  chosen = choose(policy, rule, offers)
+  proof choice_is_among_records(chosen, rule, offers, records)
+  proof winner_is_a_record(chosen, rule, records)
+  chosen
 }
 
 fn check_names(policy: Policy, records: [Record]) fails NotInPolicy {

@@ -46,6 +46,7 @@ internal fn count_votes(ballots: [Ballot]) -> List<Size> {
     _ = voters.get_or_insert(ballot.keys, Set()).add(ballot.source)
   }
 
+  // Every ballot's keys are in the map, so no count comes from the `else`.
   prove every ballot in ballots { all_cast(voters[ballot.keys], ballot.keys, ballots) }
   ballots.map(ballot => voters.get(ballot.keys)?.size else 0)
 }

@@ -41,7 +41,7 @@ spec fn Rejection.shows(self, offer: Offer, rule: Rule) -> Bool {
     and offer.first_fault_is(@fault, rule)
 }
 
-internal spec fn show_valid_offers(candidates: [Candidate], offers: [Offer], rule: Rule) -> Bool {
+spec fn show_valid_offers(candidates: [Candidate], offers: [Offer], rule: Rule) -> Bool {
   (every listed in candidates {
     any offer in offers { listed.shows(offer, rule, offers) }
   })
@@ -52,7 +52,7 @@ internal spec fn show_valid_offers(candidates: [Candidate], offers: [Offer], rul
     }
 }
 
-internal spec fn show_invalid_offers(rejected: [Rejection], offers: [Offer], rule: Rule) -> Bool {
+spec fn show_invalid_offers(rejected: [Rejection], offers: [Offer], rule: Rule) -> Bool {
   (every listed in rejected {
     any offer in offers { listed.shows(offer, rule) }
   })
@@ -63,15 +63,9 @@ internal spec fn show_invalid_offers(rejected: [Rejection], offers: [Offer], rul
     }
 }
 
-proof fn ballots_decide_agreement(
-  a: Candidate,
-  from_a: Contender,
-  b: Candidate,
-  from_b: Contender,
-  rule: Rule,
-) {
-  require a.is_for(from_a, rule), from_a.fits(rule), b.is_for(from_b, rule), from_b.fits(rule)
-  claim a.agrees_with(b, rule) == from_a.agrees_with(from_b)
+internal spec fn Choice.shows(self, offers: [Offer], rule: Rule) -> Bool {
+  opaque
+  show_valid_offers(@candidates(), offers, rule) and show_invalid_offers(@rejected, offers, rule)
 }
 
 // An invalid offer has no vote, so leaving it out changes no count.
@@ -84,10 +78,6 @@ proof fn votes_ignore_the_invalid(
 ) {
   require are_the_valid(valid, offers, rule), offer.has_votes(votes, rule, valid)
   claim offer.has_votes(votes, rule, offers)
-
-  prove every sources: Set<Text> {
-    if all_back(sources, offer, rule, valid) { all_back(sources, offer, rule, offers) }
-  }
 }
 
 proof fn candidates_show_offers(
@@ -129,21 +119,15 @@ proof fn candidate_is_a_record(
   require record.has_part(rule), offer.is_from(record, rule)
   claim listed.stands_for(record, rule, records)
 
-  same_validity(offer, record, rule)
-  same_values(listed.values, offer, record, rule)
   same_votes(listed.votes, offer, record, rule, offers, records)
 }
 
 proof fn rejection_is_a_record(listed: Rejection, offer: Offer, record: Record, rule: Rule) {
   require listed.shows(offer, rule), record.has_part(rule), offer.is_from(record, rule)
   claim listed.stands_for(record, rule)
-
-  same_validity(offer, record, rule)
-  same_values(listed.values, offer, record, rule)
-  same_fault(listed.fault, offer, record, rule)
 }
 
-internal proof fn candidates_are_records(
+proof fn candidates_are_records(
   candidates: [Candidate],
   rule: Rule,
   offers: [Offer],
@@ -151,10 +135,6 @@ internal proof fn candidates_are_records(
 ) {
   require are_offers_of(offers, rule, records), show_valid_offers(candidates, offers, rule)
   claim list_valid_records(candidates, records, rule)
-
-  prove every record in records {
-    if record.may_compete(rule) { record.has_part(rule) }
-  }
 
   prove every offer in offers {
     every record in records {
@@ -181,7 +161,7 @@ internal proof fn candidates_are_records(
   }
 }
 
-internal proof fn rejections_are_records(
+proof fn rejections_are_records(
   rejected: [Rejection],
   rule: Rule,
   offers: [Offer],
@@ -189,16 +169,6 @@ internal proof fn rejections_are_records(
 ) {
   require are_offers_of(offers, rule, records), show_invalid_offers(rejected, offers, rule)
   claim list_invalid_records(rejected, records, rule)
-
-  prove every offer in offers {
-    every record in records {
-      if record.has_part(rule) and offer.is_from(record, rule) {
-        offer.is_valid(rule) == record.may_compete(rule)
-      }
-    }
-  } by {
-    same_validity(offer, record, rule)
-  }
 
   prove every listed in rejected {
     every offer in offers {
@@ -211,6 +181,19 @@ internal proof fn rejections_are_records(
   } by {
     rejection_is_a_record(listed, offer, record, rule)
   }
+}
+
+internal proof fn choice_is_among_records(
+  choice: Choice,
+  rule: Rule,
+  offers: [Offer],
+  records: [Record],
+) {
+  require are_offers_of(offers, rule, records), choice.shows(offers, rule)
+  claim choice.accounts_for(records, rule)
+
+  candidates_are_records(choice.candidates(), rule, offers, records)
+  rejections_are_records(choice.rejected, rule, offers, records)
 }
 
 internal spec fn Choice.stays_within(self, rule: Rule) -> Bool {
@@ -234,9 +217,4 @@ internal spec fn Choice.is_drawn_from(self, records: [Record], rule: Rule) -> Bo
 internal proof fn winner_is_a_record(choice: Choice, rule: Rule, records: [Record]) {
   require choice.accounts_for(records, rule)
   claim choice.is_drawn_from(records, rule)
-
-  if choice.winner is some(winner) {
-    prove identical(choice.candidates()[0], winner)
-    prove any record in records { winner.stands_for(record, rule, records) }
-  }
 }

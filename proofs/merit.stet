@@ -5,11 +5,6 @@ part of choice
 proof fn same_length(listed: Candidate, contender: Contender, rule: Rule) {
   require listed.is_for(contender, rule)
   claim listed.length(rule) == contender.offer.values.sum(value => trimmed_length(value))
-
-  prove every n in 0..=rule.fields.size {
-    rule.fields[..n].sum(field => trimmed_length(listed.values.get(field.name) else ""))
-      == contender.offer.values[..n].sum(value => trimmed_length(value))
-  }
 }
 
 proof fn scores_show_merit(
@@ -27,9 +22,9 @@ proof fn scores_show_merit(
     == (score(policy, rule, strategy, from_a.offer, from_a.votes)
       > score(policy, rule, strategy, from_b.offer, from_b.votes))
 
+  // Length is the one measure that the two add up over different lists.
   same_length(a, from_a, rule)
   same_length(b, from_b, rule)
-  cases strategy
 }
 
 proof fn same_last_resort(
@@ -41,9 +36,6 @@ proof fn same_last_resort(
 ) {
   require a.is_for(from_a, rule), b.is_for(from_b, rule), comes_before(from_a.offer, from_b.offer)
   claim a.comes_first(b, rule)
-
-  prove a.in_order(rule) == from_a.offer.values
-  prove b.in_order(rule) == from_b.offer.values
 }
 
 proof fn the_step_decides(
@@ -61,7 +53,8 @@ proof fn the_step_decides(
   claim a.beats(b, reason_at(rule, step), rule, policy)
 
   scores_show_merit(a, from_a, b, from_b, rule.strategy, rule, policy)
-  scores_show_merit(b, from_b, a, from_a, rule.strategy, rule, policy)
+
+  // The score after the strategy's is the first tie-breaker's, and so on.
   prove every at, strategy in rule.tie_breakers {
     a.is_better(b, strategy, rule, policy) == (from_a.scores[at + 1] > from_b.scores[at + 1])
       and b.is_better(a, strategy, rule, policy) == (from_b.scores[at + 1] > from_a.scores[at + 1])
@@ -70,11 +63,7 @@ proof fn the_step_decides(
     scores_show_merit(b, from_b, a, from_a, strategy, rule, policy)
   }
 
-  if step is some(at) {
-    prove from_a.scores[at] > from_b.scores[at]
-  } else {
-    same_last_resort(a, from_a, b, from_b, rule)
-  }
+  if step is none { same_last_resort(a, from_a, b, from_b, rule) }
 }
 
 proof fn earlier_ones_outrank(
@@ -115,32 +104,6 @@ proof fn nothing_is_better_than_the_winner(
   claim every listed in choice.candidates() {
     not listed.is_better(winner, rule.strategy, rule, policy)
   }
-
-  prove not winner.is_better(winner, rule.strategy, rule, policy)
-  prove every other: Candidate {
-    every reason: Reason {
-      if winner.beats(other, reason, rule, policy) {
-        not other.is_better(winner, rule.strategy, rule, policy)
-      }
-    }
-  }
-}
-
-proof fn a_wrong_is_a_better_rival(
-  winner: Candidate,
-  listed: Candidate,
-  rival: Record,
-  rule: Rule,
-  sources: [List<Text>],
-  policy: Policy,
-  records: [Record],
-) {
-  require policy.has_ranks(sources), listed.stands_for(rival, rule, records)
-  claim if winner.wrongs(rival, rule, sources, records) {
-    listed.is_better(winner, rule.strategy, rule, policy)
-  }
-
-  cases rule.strategy
 }
 
 internal proof fn winner_wrongs_nobody(
@@ -162,12 +125,5 @@ internal proof fn winner_wrongs_nobody(
 
   if choice.winner is some(winner) {
     nothing_is_better_than_the_winner(choice, winner, rule, policy)
-    prove every listed in choice.candidates() {
-      if listed.stands_for(rival, rule, records) {
-        not winner.wrongs(rival, rule, sources, records)
-      }
-    } by {
-      a_wrong_is_a_better_rival(winner, listed, rival, rule, sources, policy, records)
-    }
   }
 }

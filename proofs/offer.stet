@@ -120,18 +120,3 @@ internal proof fn same_votes(
     same_backers(sources, offer, record, rule, offers, records)
   }
 }
-
-internal proof fn same_values(values: Map<Text, Text>, offer: Offer, record: Record, rule: Rule) {
-  require offer.is_from(record, rule), offer.is_named_in(values, rule)
-  claim record.supplies(values, rule) and offer.origin.names(record)
-}
-
-internal proof fn same_fault(fault: Fault, offer: Offer, record: Record, rule: Rule) {
-  require offer.is_from(record, rule), offer.first_fault_is(fault, rule)
-  claim record.first_fault_is(fault, rule)
-
-  prove every at, field in rule.fields {
-    suits(offer.values[at], field) == record.suits(field)
-      and offer.values[at].is_empty() != record.gives(field.name)
-  }
-}

@@ -31,8 +31,6 @@ proof fn origin_is_the_winners(merged: Merged, rules: [Rule], field: Text) {
   }
 
   claim if every rule in rules { not rule.covers(field) } { merged.origin_of(field) is none }
-
-  prove every at, rule in rules { merged.choices[at].fields.has(field) == rule.covers(field) }
 }
 
 proof fn origin_gave_the_value(merged: Merged, rules: [Rule], records: [Record], field: Text) {
