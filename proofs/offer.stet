@@ -24,18 +24,49 @@ proof fn same_offers(rule: Rule, a: [Record], b: [Record], from_a: [Offer], from
   require are_offers_of(from_a, rule, a), are_offers_of(from_b, rule, b)
   claim every offer in from_a { from_b.has(offer) }
 
-  // A record has only one offer, and so does any record that's equal to it.
+  // Without these small steps, the proof is too long for a program with its own functions to redo.
   prove every offer in from_a {
     every record in a {
-      every twin in b {
-        every other in from_b {
-          if record == twin and offer.is_from(record, rule) and other.is_from(twin, rule) {
-            offer == other
-          }
-        }
-      }
+      if record.has_part(rule) and offer.is_from(record, rule) { from_b.has(offer) }
     }
+  } by {
+    is_offered(offer, record, rule, b, from_b)
   }
+}
+
+proof fn is_offered(offer: Offer, record: Record, rule: Rule, records: [Record], offers: [Offer]) {
+  require record.has_part(rule), offer.is_from(record, rule), records.has(record)
+  require are_offers_of(offers, rule, records)
+  claim offers.has(offer)
+
+  // Equal records may keep their fields in different orders, so one can't just stand for the other.
+  prove every twin in records {
+    if record == twin { twin.has_part(rule) and offer.is_from(twin, rule) }
+  } by {
+    twins_offer_alike(offer, record, twin, rule)
+  }
+
+  // A record has only one offer.
+  prove every twin in records {
+    every other in offers {
+      if offer.is_from(twin, rule) and other.is_from(twin, rule) { offer == other }
+    }
+  } by {
+    one_offer_each(offer, other, twin, rule)
+  }
+}
+
+proof fn twins_offer_alike(offer: Offer, record: Record, twin: Record, rule: Rule) {
+  require record == twin, record.has_part(rule), offer.is_from(record, rule)
+  claim twin.has_part(rule) and offer.is_from(twin, rule)
+
+  // This is all that the rule reads of their values.
+  prove every field in rule.fields { record.values.get(field.name) == twin.values.get(field.name) }
+}
+
+proof fn one_offer_each(a: Offer, b: Offer, record: Record, rule: Rule) {
+  require a.is_from(record, rule), b.is_from(record, rule)
+  claim a == b
 }
 
 internal proof fn same_validity(offer: Offer, record: Record, rule: Rule) {
