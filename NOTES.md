@@ -15,14 +15,18 @@
 1. No value is made up. Each one is exactly what the record named as its origin gave for that field.
 2. Grouped fields always come from the same input record, and its gaps aren't filled from another.
 3. Repeated copies from one source count as one vote.
-4. The order of the inputs never changes the result.
+4. The order of the inputs never changes the result, or a refusal.
 5. An invalid value never wins or votes, and a field is only left empty if it has no valid candidate.
 6. The winner is the best candidate by my strategy and then my tie-breakers, and the reason that I'm
    given is the one that decided.
+7. A choice lists every record that has a value for its rule, with that record's own values.
+8. A policy keeps the rules and ranks that it was given.
+9. No input makes the package panic, unless one of my own functions does.
 
 ## Other rules that a user would notice
 - A merge's `choices` are in the order of the policy's rules.
 - A record that has no value for any of a rule's fields isn't listed in that rule's choice.
+- Rejections are listed in the order that settles a full tie, which is given below.
 - A rejection names only the first of the group's fields that's at fault.
 - `:longest` counts Unicode code points, added up over the fields of a group.
 - A source that a rule prefers twice keeps the earlier of its two places.

@@ -90,24 +90,49 @@ have sources or fields that the policy doesn't mention, and lists them all.
 | `explain()` | All of the choices as text, as above |
 
 ## What's proved
-These hold for every merge that returns a result.
+These hold for any records and any `is_valid` and `key` functions, as long as yours return.
+
+**The policy**
+- `Policy.new` keeps exactly the rules, ranks and ignored fields that you give it. It refuses a
+  policy if it has one of the four faults above, and accepts every other.
+- `merge` fails just when the records have a source or a field that the policy doesn't mention, and
+  then lists exactly those, once each and in order.
+
+**The values**
 - No value is made up, and grouped fields come from the same record. For each rule, `values` has
   exactly the values and gaps of one input record, and that choice's `winner` names it as its origin.
   There are no other fields.
 - That record's values are valid, and include the required ones. A rule is only left without a
   winner if no record has such values.
-- A winner's `votes` is the number of different sources that have a valid candidate which agrees
+- `origin_of` gives an origin just for the fields that have a value. It names a record that gave
+  that very value, and is the same across a group. `choice_for` finds the field's own choice.
+
+**The choices**
+- The winner beats every other valid candidate by your strategy, then your tie-breakers in turn, and
+  then by source, id, date and values. The supporters and the runners-up are each best first.
+- A runner-up's reason is the first of those steps that tells it from the winner. The choice's reason
+  is that of its best runner-up, or else says that there was no contest or no candidate.
+- Each supporter, runner-up and rejection has exactly the values of the record that it names, and
+  every record that has a value for the rule is listed. Supporters agree with the winner, and
+  runners-up don't. A rejection names the first field that's really at fault.
+- A candidate's `votes` is the number of different sources that have a valid candidate which agrees
   with it, however many copies each one sent.
-- Reordering the records, or passing one again, changes nothing in the result, including its
-  runners-up and reasons. This proof is checked with the package's own `is_valid` and `key`
-  functions, while those above allow for any of yours.
+
+**Any call**
+- Reordering the records, or passing one again, changes nothing in the result, down to the order of
+  its fields. Nor does it change whether a merge is refused, or what the refusal lists.
+- Nothing in the package panics, unless one of your functions does or memory runs out.
+
+The claims are on `Policy.new` and `merge`, and in [laws.stet](laws.stet). [merit.stet](merit.stet)
+says what they mean by one candidate beating another. They take the meaning of "blank", of whitespace
+and of a character from Stet's own libraries.
 
 ## What's only tested
-- That the winner is the best candidate by your strategy and tie-breakers, that the reasons, the
-  supporters, the runners-up and the rejections are right, and that `origin_of` finds the right
-  choice. Generated merges are compared with a slow, separate model.
-- That `Policy.new` keeps your rules and ranks and refuses bad ones, the names that `NotInPolicy`
-  lists, and the text of `explain`. These have example tests.
-- Size. 200,000 records, or 100,000 fields, take about half a second to merge.
-
-Indexes and arithmetic inside the package are checked at run time, where they aren't proved.
+- That no rejection is listed twice, and the order of the rejections. Generated merges are compared
+  with a slow, separate model.
+- The defaults: the three tie-breakers, and that a field is optional, accepts any value and agrees
+  only with the same text. That your functions are never asked about a blank.
+- Which fault a `PolicyError` names, and the text of `explain` and of the errors.
+- That a program with its own `is_valid` and `key` can add the package with no warning about panics,
+  and be released.
+- Time and size. 200,000 records, or 100,000 fields, take about half a second to merge.
