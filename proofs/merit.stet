@@ -59,8 +59,8 @@ proof fn the_step_decides(
     a.is_better(b, strategy, rule, policy) == (from_a.scores[at + 1] > from_b.scores[at + 1])
       and b.is_better(a, strategy, rule, policy) == (from_b.scores[at + 1] > from_a.scores[at + 1])
   } by {
-    scores_show_merit(a, from_a, b, from_b, strategy, rule, policy)
-    scores_show_merit(b, from_b, a, from_a, strategy, rule, policy)
+    scores_show_merit(a, from_a, b, from_b, strategy, rule, policy)  // When a is better.
+    scores_show_merit(b, from_b, a, from_a, strategy, rule, policy)  // When b is.
   }
 
   if step is none { same_last_resort(a, from_a, b, from_b, rule) }

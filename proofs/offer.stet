@@ -52,7 +52,7 @@ proof fn is_offered(offer: Offer, record: Record, rule: Rule, records: [Record],
       if offer.is_from(twin, rule) and other.is_from(twin, rule) { offer == other }
     }
   } by {
-    one_offer_each(offer, other, twin, rule)
+    one_offer_each(offer, other, twin, rule)  // This keeps an importer's search short.
   }
 }
 
