@@ -20,3 +20,13 @@ pub fn merge_by(rule: Rule, records: [Record]) -> Merged {
 pub fn origin_name(merged: Merged, field: Str) -> Text? {
   merged.origin_of(field).map(origin => "{origin}")
 }
+
+// Returns all of Unicode's characters that pass a test.
+pub fn chars_where(is_wanted: fn(Char) -> Bool) -> List<Char> {
+  var chars = List<Char>()
+  for code in 0..=0x10ffff {
+    if Char.of(u32(code)) is some(c) and is_wanted(c) { chars.push(c) }
+  }
+
+  chars
+}

@@ -1,6 +1,6 @@
 // The text that the package writes for a person, when what goes into it can't be trusted.
-import survivor { NotInPolicy, Rule }
-import ./helpers { merge_by, record }
+import survivor { Field, NotInPolicy, Policy, PolicyError, Record, Rule, merge }
+import ./helpers { chars_where, merge_by, record }
 
 test "a line separator or a terminal's code in a record is shown as an escape" {
   merged = merge_by(Rule.field("name", :newest), [
@@ -16,4 +16,49 @@ test "a line separator or a terminal's code in a record is shown as an escape" {
 test "a record's source can't add a line to a refusal" {
   expect "{NotInPolicy { sources: ["fax\nmerged"], fields: [] }}"
     == `the policy doesn't mention the source "fax\nmerged"`
+}
+
+// Returns every kind of text that the package writes, with `text` in each place that a caller
+// fills.
+fn all_messages(text: Text) -> List<Text> {
+  fields: List<Field> = [
+    Field { name: "a{text}", is_required: true, is_valid: is_not_junk },
+    Field { name: "b{text}" },
+  ]
+
+  given = [("a", "Ann"), ("a", "Ann"), ("a", "Bea"), ("a", "?"), ("b", "Cat")]
+  records = List.filled_by(given.size, at => Record {
+    source: text,
+    id: "{at}{text}",
+    values: Map.of_pairs([("{given[at].0}{text}", "{given[at].1}{text}")]),
+  })
+
+  policy = Policy.new([[text]], [Rule { fields, strategy: :newest }])
+  [
+    merge(policy, records).explain(),
+    "{records[0].origin()}",
+    "{NotInPolicy { sources: [text], fields: [text] }}",
+    "{PolicyError.source_ranked_twice(text)}",
+    "{PolicyError.preferred_source_not_ranked(text)}",
+    "{PolicyError.field_listed_twice(text)}",
+  ]
+}
+
+fn is_not_junk(value: Str) -> Bool { not value.starts_with("?") }
+
+fn unsafe_chars_in(messages: [Text]) -> List<Char> {
+  messages.flat_map(message => message.char_list()).filter(c => c.is_unsafe_to_print())
+}
+
+// The report has a heading and five records, and so five line feeds of its own.
+const line_feeds: List<Char> = List.filled(5, '\n')
+
+test "no character can add a line or act on a terminal, wherever it's put" {
+  for c in chars_where(c => c.is_unsafe_to_print()) {
+    expect unsafe_chars_in(all_messages("{c}")) == line_feeds
+  }
+}
+
+test "no text can add a line or act on a terminal" (text: Text) {
+  expect unsafe_chars_in(all_messages(text)) == line_feeds
 }
