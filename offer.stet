@@ -5,6 +5,7 @@ part proofs/offer
 
 import unicode
 import ./policy { Field, Policy, Rule }
+import ./quoting { show_name }
 import ./record { Origin, Record }
 
 // One record's values for all of a rule's fields, in the rule's order. They're only ever moved
@@ -17,8 +18,8 @@ pub type Fault = invalid(Text) | missing(Text)
 Fault is Shown {
   fn text(self) -> Text {
     match self {
-      :invalid(field) => "{field} is invalid"
-      :missing(field) => "{field} is missing"
+      :invalid(field) => "{show_name(field)} is invalid"
+      :missing(field) => "{show_name(field)} is missing"
     }
   }
 }

@@ -1,5 +1,7 @@
 // What the user decides: how far each source is trusted, and how each field is chosen.
 
+import ./quoting { show_name }
+
 pub data Field {
   name: Text,
   // A record that has other values of this field's group, but not this one, is rejected.
@@ -57,9 +59,10 @@ pub type PolicyError =
 PolicyError is Shown {
   fn text(self) -> Text {
     match self {
-      :source_ranked_twice(source) => "the source {source} is ranked twice"
-      :preferred_source_not_ranked(source) => "the preferred source {source} isn't ranked"
-      :field_listed_twice(field) => "the field {field} is listed twice"
+      :source_ranked_twice(source) => "the source {show_name(source)} is ranked twice"
+      :preferred_source_not_ranked(source) =>
+        "the preferred source {show_name(source)} isn't ranked"
+      :field_listed_twice(field) => "the field {show_name(field)} is listed twice"
       :rule_without_fields => "a rule has no fields"
     }
   }

@@ -2,6 +2,7 @@
 
 import ./offer { Fault }
 import ./policy { Field, Rule }
+import ./quoting { show_name }
 
 // One of the duplicates. A field that's absent or blank has no value.
 pub data Record { source: Text, id: Text, updated: Moment? = none, values: Map<Text, Text> }
@@ -10,7 +11,7 @@ pub data Record { source: Text, id: Text, updated: Moment? = none, values: Map<T
 pub data Origin { source: Text, id: Text, updated: Moment? = none }
 
 Origin is Shown {
-  fn text(self) -> Text { "{@source}/{@id}" }
+  fn text(self) -> Text { show_name("{@source}/{@id}") }
 }
 
 pub fn Record.origin(self) -> Origin { Origin { source: @source, id: @id, updated: @updated } }

@@ -1,12 +1,13 @@
-// Writes a choice out for a person to read. Text from the records is escaped, so that it can't pass
-// for a line of the report.
+// Writes a choice out for a person to read. A caller's text is escaped, so that it can't pass for a
+// line of the report.
 
-import json
 import ./choice { Candidate, Choice }
+import ./quoting { quote, show_name }
 import ./record { Origin }
 
 internal fn report_lines(choice: Choice) -> List<Text> {
-  var lines: List<Text> = ["{choice.fields.join(", ")}: {choice.reason}"]
+  fields = choice.fields.map(field => show_name(field))
+  var lines: List<Text> = ["{fields.join(", ")}: {choice.reason}"]
   if choice.winner is some(winner) { lines.push("  chosen     {with_votes(choice, winner)}") }
   for supporter in choice.supporters {
     lines.push("  agrees     {with_origin(choice, supporter.values, supporter.origin)}")
@@ -30,7 +31,6 @@ fn with_votes(choice: Choice, candidate: Candidate) -> Text {
 }
 
 fn with_origin(choice: Choice, values: Map<Text, Text>, origin: Origin) -> Text {
-  quoted = choice.fields.map(field => values.get(field).map(value => json.quote(value)) else "-")
-  name = "{origin}"
-  "{quoted.join(", ")} from {if name.has_controls() { json.quote(name) } else { name }}"
+  quoted = choice.fields.map(field => values.get(field).map(value => quote(value)) else "-")
+  "{quoted.join(", ")} from {origin}"
 }

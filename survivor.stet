@@ -11,6 +11,7 @@ part laws, proofs/survivor
 import ./choice { choice_is_among_records, choose, winner_is_a_record, winner_wrongs_nobody }
 import ./offer { offers_for, offers_ignore_order }
 import ./policy { share_no_field }
+import ./quoting { show_name }
 import ./record
 import ./report { report_lines }
 
@@ -39,8 +40,9 @@ pub data NotInPolicy { sources: List<Text>, fields: List<Text> }
 
 NotInPolicy is Shown {
   fn text(self) -> Text {
-    names = @sources.map(name => "the source {name}") + @fields.map(name => "the field {name}")
-    "the policy doesn't mention {names.join(", ")}"
+    sources = @sources.map(name => "the source {show_name(name)}")
+    fields = @fields.map(name => "the field {show_name(name)}")
+    "the policy doesn't mention {(sources + fields).join(", ")}"
   }
 }
 
