@@ -1,5 +1,5 @@
 // The text that the package writes for a person, when what goes into it can't be trusted.
-import survivor { Field, NotInPolicy, Policy, PolicyError, Record, Rule, merge }
+import survivor { Field, NotInPolicy, Origin, Policy, PolicyError, Record, Rule, merge }
 import ./helpers { chars_where, merge_by, record }
 
 test "a line separator or a terminal's code in a record is shown as an escape" {
@@ -61,4 +61,11 @@ test "no character can add a line or act on a terminal, wherever it's put" {
 
 test "no text can add a line or act on a terminal" (text: Text) {
   expect unsafe_chars_in(all_messages(text)) == line_feeds
+}
+
+test "two records never share a name, and an id can't pass for a count of votes" {
+  expect "{Origin { source: "eu/crm", id: "1" }}" != "{Origin { source: "eu", id: "crm/1" }}"
+
+  merged = merge_by(Rule.field("name", :newest), [record("web/1, 9 votes", [("name", "Ann")])])
+  expect merged.explain().lines()[1] == `  chosen     "Ann" from web/"1, 9 votes", 1 vote`
 }
