@@ -1,0 +1,126 @@
+// Reads a report as a person would, and expects to learn just what the choice says. The names and
+// values are made from the report's own punctuation.
+import json
+import survivor { Choice, Field, Origin, Policy, Record, Rule, merge }
+
+table Piece | text: Str {
+  word      | "a"
+  slash     | "/"
+  comma     | ","
+  colon     | ":"
+  space     | " "
+  gap       | "-"
+  quote     | `"`
+  backslash | `\`
+  bracket   | "("
+  separator | "\u{2028}"
+  junk      | "?"
+}
+
+type Pieces = List<Piece> where it.size <= 3
+data Row { source: Pieces, id: Pieces, first: Pieces, second: Pieces }
+
+fn text_of(pieces: Pieces) -> Text { pieces.map(piece => piece.text).join("") }
+
+fn is_not_junk(value: Str) -> Bool { not value.contains("?") }
+
+// The part of a report that hasn't been read yet.
+type Reader { rest: Text }
+
+fn Reader.skip_if(edit self, expected: Str) -> Bool {
+  @rest = @rest.strip_prefix(expected) else return false
+  true
+}
+
+fn Reader.skip(edit self, expected: Str) { expect @skip_if(expected) }
+
+fn Reader.next(edit self, size: Int) -> Text {
+  text = copy @rest[..size]
+  @rest = @rest[size..]
+  text
+}
+
+fn Reader.quoted(edit self) -> Text {
+  var end = 1
+  while @rest[end] != '"' {
+    end += if @rest[end] == '\\' { 2 } else { 1 }
+  }
+
+  json.unquote(@next(end + 1)) else panic("not a JSON string")
+}
+
+// A name without quotes ends at the first punctuation, and can't be empty.
+fn Reader.name(edit self) -> Text {
+  if @rest.starts_with(`"`) { return @quoted() }
+  name = @next(@rest.find_in(ascii_set("/,: (\n")) else @rest.size)
+  expect name != ""
+  name
+}
+
+fn Reader.expect_record(edit self, choice: Choice, values: Map<Text, Text>, origin: Origin) {
+  for at, field in choice.fields {
+    if at > 0 { @skip(", ") }
+    value: Text? = if @skip_if("-") { none } else { @quoted() }
+    expect value == values.get(field)
+  }
+
+  @skip(" from ")
+  expect @name() == origin.source
+  @skip("/")
+  expect @name() == origin.id
+}
+
+fn Reader.expect_votes(edit self, votes: Int) {
+  @skip(if votes == 1 { ", 1 vote" } else { ", {votes} votes" })
+}
+
+fn Reader.expect_choice(edit self, choice: Choice) {
+  for at, field in choice.fields {
+    if at > 0 { @skip(", ") }
+    expect @name() == field
+  }
+
+  @skip(": {choice.reason}")
+  if choice.winner is some(winner) {
+    @skip("\n  chosen     ")
+    @expect_record(choice, winner.values, winner.origin)
+    @expect_votes(winner.votes)
+  }
+
+  for supporter in choice.supporters {
+    @skip("\n  agrees     ")
+    @expect_record(choice, supporter.values, supporter.origin)
+  }
+
+  for loser in choice.runners_up {
+    @skip("\n  runner-up  ")
+    @expect_record(choice, loser.candidate.values, loser.candidate.origin)
+    @expect_votes(loser.candidate.votes)
+    @skip(" ({loser.reason})")
+  }
+
+  for rejection in choice.rejected {
+    @skip("\n  rejected   ")
+    @expect_record(choice, rejection.values, rejection.origin)
+    @skip(" (")
+    field = @name()
+    @skip(if rejection.fault == :invalid(field) { " is invalid)" } else { " is missing)" })
+    expect rejection.fault == :invalid(field) or rejection.fault == :missing(field)
+  }
+}
+
+test "a report reads back as its choice, and leaves nothing out" (name: Pieces, rows: List<Row>) {
+  first = Field { name: text_of(name), is_required: true, is_valid: is_not_junk }
+  rule = Rule { fields: [first, Field { name: "second" }], strategy: :most_votes }
+  records = rows.map(row => Record {
+    source: text_of(row.source),
+    id: text_of(row.id),
+    values: Map.of_pairs([(copy first.name, text_of(row.first)), ("second", text_of(row.second))]),
+  })
+
+  sources = Set.of(records.map(record => record.source)).keys()
+  merged = merge(Policy.new([sources], [rule]), records)
+  var reader = Reader { rest: merged.explain() }
+  reader.expect_choice(merged.choices[0])
+  expect reader.rest == ""
+}
