@@ -1,4 +1,5 @@
-// Puts a caller's text into a message, so that it can't add a line or act on a terminal.
+// Puts a caller's text into a message, so that it can't add a line, act on a terminal or pass for
+// the message's own words.
 
 import json
 
@@ -17,7 +18,13 @@ internal fn quote(text: Str) -> Text {
   quoted
 }
 
-// Returns the name of a source, a record or a field, in quotes if it needs them.
+const word_chars = ascii_set_where(c => c.is_letter() or c.is_digit() or c is '_' | '-' | '.')
+
+// Returns the name of a source, a record or a field, in quotes unless it's one plain word.
 internal fn show_name(name: Str) -> Text {
-  if name.chars.any(c => c.is_unsafe_to_print()) { quote(name) } else { name }
+  if not name.is_empty() and name.bytes.all(byte => word_chars.has(byte)) {
+    name
+  } else {
+    quote(name)
+  }
 }

@@ -11,7 +11,7 @@ pub data Record { source: Text, id: Text, updated: Moment? = none, values: Map<T
 pub data Origin { source: Text, id: Text, updated: Moment? = none }
 
 Origin is Shown {
-  fn text(self) -> Text { show_name("{@source}/{@id}") }
+  fn text(self) -> Text { "{show_name(@source)}/{show_name(@id)}" }
 }
 
 pub fn Record.origin(self) -> Origin { Origin { source: @source, id: @id, updated: @updated } }

@@ -56,7 +56,7 @@ test "the report admits a tie, and no record can add a line to it" {
   expect merged.explain().lines() == [
     "name: tied, so taken in order of origin",
     `  chosen     "Ann\n  chosen" from web/1, 1 vote`,
-    `  runner-up  "Bea" from "web/2\n", 1 vote (tied, so taken in order of origin)`,
+    `  runner-up  "Bea" from web/"2\n", 1 vote (tied, so taken in order of origin)`,
   ]
 }
 

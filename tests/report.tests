@@ -69,3 +69,9 @@ test "two records never share a name, and an id can't pass for a count of votes"
   merged = merge_by(Rule.field("name", :newest), [record("web/1, 9 votes", [("name", "Ann")])])
   expect merged.explain().lines()[1] == `  chosen     "Ann" from web/"1, 9 votes", 1 vote`
 }
+
+test "a plain name has no quotes, and a stray space in one can be seen" {
+  expect "{Origin { source: "old_CRM.eu", id: "7f-20" }}" == "old_CRM.eu/7f-20"
+  expect "{NotInPolicy { sources: ["crm "], fields: [""] }}"
+    == `the policy doesn't mention the source "crm ", the field ""`
+}
