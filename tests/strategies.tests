@@ -39,6 +39,15 @@ test "padding and wide characters don't make a value longer" {
   expect winner(address(:longest), records) == "web/1"
 }
 
+test "a byte order mark or a zero-width space doesn't make a value longer" {
+  records = [
+    record("crm/1", [("street", each("\u{feff}   E", "\u{feff}Elm\u{200b}"))]),
+    record("web/1", [("street", "Elms")]),
+  ]
+
+  expect winner(address(:longest), records) == "web/1"
+}
+
 test "tie-breakers are tried in order, and only on those that are still level" {
   records = [
     dated("crm/1", 40, [("street", "1 Elm")]),
