@@ -1,5 +1,5 @@
-import survivor { Record, Rule, Strategy }
-import ./helpers { dated, merge_by, origin_name, record }
+import survivor { Choice, Record, Rule, Strategy }
+import ./helpers { chars_where, dated, merge_by, origin_name, record }
 
 fn winner(rule: Rule, records: [Record]) -> Text? { origin_name(merge_by(rule, records), "street") }
 
@@ -46,6 +46,24 @@ test "a byte order mark or a zero-width space doesn't make a value longer" {
   ]
 
   expect winner(address(:longest), records) == "web/1"
+}
+
+fn longest_of(values: [Text]) -> Choice {
+  records = values.map(value => record("web/1", [("street", value)]))
+  merge_by(Rule { ..address(:longest), tie_breakers: [] }, records).choices[0]
+}
+
+test "what's blank by itself adds no length around a value, and does inside one" {
+  for c in chars_where(c => "{c}".is_blank()) {
+    expect longest_of(["{c}"]).winner is none
+    expect longest_of(["{c} {c}Elm{c} {c}", "Oak"]).reason == :tie
+    expect longest_of(["El{c}m", "Oaks"]).reason == :tie
+  }
+}
+
+test "any other character adds one, wherever it is" (c: Char) {
+  if "{c}".is_blank() { return }
+  expect longest_of(["{c}Elm{c}", "Birch"]).reason == :tie
 }
 
 test "tie-breakers are tried in order, and only on those that are still level" {
