@@ -3,7 +3,6 @@
 
 part proofs/offer
 
-import unicode
 import ./policy { Field, Policy, Rule }
 import ./quoting { show_name }
 import ./record { Origin, Record }
@@ -101,9 +100,22 @@ internal fn Offer.length(self) -> i128 {
   claim result == @values.sum(value => trimmed_length(value))
 
   var total: i128 = 0
-  for value in @values { total += unicode.trim(value).char_count() }
+  for value in @values { total += unpadded_length(value) }
   total
 }
+
+// Padding is whatever would be a blank by itself. `unicode.trim` leaves the zero-width characters.
+fn unpadded_length(value: Str) -> Size {
+  claim is_unpadded_length(result, value.char_list())
+
+  chars = value.char_list()
+  first = chars.find_where(c => not is_padding(c)) else return 0
+  var end = chars.size
+  while end > first and is_padding(chars[end - 1]) { end -= 1 }
+  end - first
+}
+
+fn is_padding(c: Char) -> Bool { "{c}".is_blank() }
 
 // Returns a number that's higher for a newer offer, and lowest for one with no date.
 internal fn Offer.recency(self) -> Int { @origin.updated?.micros() else Int.min_value() }
@@ -144,7 +156,22 @@ internal fn Offer.named_values(self, rule: Rule) -> Map<Text, Text> {
 
 // The claims are written in terms of these definitions.
 
-pub spec fn trimmed_length(value: Str) -> Int { unicode.trim(value).char_count() }
+pub spec fn trimmed_length(value: Str) -> Int { unpadded_length(value) }
+
+// Whether a run of this length has all the characters that aren't blank, and one at each end.
+spec fn is_unpadded_length(length: Int, chars: [Char]) -> Bool {
+  if length == 0 {
+    return every c in chars { "{c}".is_blank() }
+  }
+
+  any first in 0..chars.size {
+    last = first + length - 1
+    first <= last < chars.size
+      and not "{chars[first]}".is_blank()
+      and not "{chars[last]}".is_blank()
+      and every at, c in chars { first <= at <= last or "{c}".is_blank() }
+  }
+}
 
 // Whether each offer has a place for each of the rule's fields, and comes from a ranked source.
 internal spec fn all_fit(offers: [Offer], rule: Rule, policy: Policy) -> Bool {
