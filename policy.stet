@@ -100,6 +100,7 @@ pub fn Policy.new(
     == (ranks_none_twice(sources)
       and are_sound(rules, sources)
       and are_spare(ignored_fields, rules))
+  claim if fails error { error.is_true_of(sources, rules, ignored_fields) }
 
   tiers = tiers_of(sources)
   var known_fields = Set<Text>()
@@ -130,6 +131,9 @@ pub fn Policy.new(
 fn tiers_of(sources: [List<Text>]) -> Map<Text, Size> fails PolicyError {
   claim succeeds == ranks_none_twice(sources)
   claim if succeeds { are_tiers_of(result, sources) }
+  claim if fails error {
+    error is :source_ranked_twice(name) and is_ranked_twice(name, sources)
+  }
 
   var tiers = Map<Text, Size>()
   for tier, names in sources {
@@ -163,6 +167,11 @@ fn add_fields(edit known: Set<Text>, rule: Rule) fails PolicyError {
     every name: Text {
       known.has(name) == ((old known).has(name) or rule.covers(name))
     }
+  }
+
+  claim if fails error {
+    error is :field_listed_twice(name)
+      and (rule.repeats(name) or (rule.covers(name) and (old known).has(name)))
   }
 
   for at, field in rule.fields {
@@ -259,4 +268,44 @@ spec fn are_sound(rules: [Rule], sources: [List<Text>]) -> Bool {
 spec fn are_spare(ignored_fields: [Text], rules: [Rule]) -> Bool {
   ignored_fields.all_distinct(name => name)
     and every name in ignored_fields { not is_chosen(name, rules) }
+}
+
+// Whether the policy really has this fault, in the source or the field that's named.
+spec fn PolicyError.is_true_of(
+  self,
+  sources: [List<Text>],
+  rules: [Rule],
+  ignored_fields: [Text],
+) -> Bool {
+  match self {
+    :source_ranked_twice(source) => is_ranked_twice(source, sources)
+    :preferred_source_not_ranked(source) => not is_ranked(source, sources)
+      and any rule in rules { rule.preferred_sources.has(source) }
+    :field_listed_twice(field) => is_chosen_twice(field, rules)
+      or has_twice(ignored_fields, field)
+      or (ignored_fields.has(field) and is_chosen(field, rules))
+    :rule_without_fields => any rule in rules { rule.fields.is_empty() }
+  }
+}
+
+spec fn is_ranked_twice(source: Text, sources: [List<Text>]) -> Bool {
+  any tier, names in sources {
+    has_twice(names, source) or (names.has(source) and is_ranked(source, sources[..tier]))
+  }
+}
+
+spec fn is_chosen_twice(field: Text, rules: [Rule]) -> Bool {
+  any at, rule in rules {
+    rule.repeats(field) or (rule.covers(field) and is_chosen(field, rules[..at]))
+  }
+}
+
+spec fn Rule.repeats(self, name: Text) -> Bool {
+  any at, field in @fields {
+    field.name == name and any earlier in 0..at { @fields[earlier].name == name }
+  }
+}
+
+spec fn has_twice(names: [Text], name: Text) -> Bool {
+  any at, listed in names { listed == name and names[..at].has(name) }
 }

@@ -44,6 +44,16 @@ test "a repeat is refused inside one tier, and among the ignored fields" {
   )
 }
 
+test "a refusal names the one that's at fault, and not the first in its list" {
+  expect Policy.new(
+    [],
+    [Rule.group(["street", "city", "city"], :newest)],
+  ) fails :field_listed_twice("city")
+
+  rule = Rule { ..Rule.field("name", :most_trusted), preferred_sources: ["crm", "fax"] }
+  expect Policy.new([["crm"]], [rule]) fails :preferred_source_not_ranked("fax")
+}
+
 test "each refusal says what's wrong" {
   expect "{PolicyError.source_ranked_twice("crm")}" == "the source crm is ranked twice"
   expect "{PolicyError.preferred_source_not_ranked("crm")}"
