@@ -37,12 +37,14 @@ pub data Rule {
 
 pub fn Rule.field(name: Str, strategy: Strategy) -> Rule {
   claim result.strategy == strategy and result.fields is [only] and only.name == name
+  claim result.has_default_options()
 
   Rule { fields: [Field { name }], strategy }
 }
 
 pub fn Rule.group(names: [Text], strategy: Strategy) -> Rule {
   claim result.strategy == strategy and result.fields.map(field => field.name) == names
+  claim result.has_default_options()
 
   Rule { fields: names.map(name => Field { name }), strategy }
 }
@@ -200,6 +202,15 @@ internal fn Policy.trust(self, rule: Rule, source: Str) -> Int {
 
 pub spec fn Rule.covers(self, name: Str) -> Bool {
   any field in @fields { field.name == name }
+}
+
+spec fn Rule.has_default_options(self) -> Bool {
+  @tie_breakers == [:most_trusted, :newest, :most_votes]
+    and @preferred_sources.is_empty()
+    and every field in @fields {
+      not field.is_required
+        and every value: Text { field.is_valid(value) and field.key(value) == value }
+    }
 }
 
 pub spec fn Rule.covers_all(self, values: Map<Text, Text>) -> Bool {
