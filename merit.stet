@@ -110,10 +110,10 @@ pub spec fn Candidate.wrongs(
 ) -> Bool {
   opaque
   match rule.strategy {
-    :most_trusted => if rule.preferred_sources.first() is some(favorite) {
-      rival.source == favorite and @origin.source != favorite
+    :most_trusted => if rule.preferred_sources.find(@origin.source) is some(place) {
+      rule.preferred_sources[..place].has(rival.source)
     } else {
-      any tier, names in sources {
+      rule.preferred_sources.has(rival.source) or any tier, names in sources {
         names.has(@origin.source) and any higher in 0..tier { sources[higher].has(rival.source) }
       }
     }
