@@ -1,6 +1,7 @@
 #!/bin/sh
 # Adds the package to a new program that brings its own `is_valid` and `key`, and releases that.
 # A guard that only a claim can prove passes the package's own checks, and yet fails there.
+# So does a law whose proof is too long to find again without proofs/found/.
 set -eu
 package=$PWD
 program=$(mktemp -d)
@@ -32,3 +33,38 @@ END
 
 stet release
 test "$(out/main)" = BEA
+
+# The laws come second, since their proofs could stand in for a guard's.
+cat >> src/main.stet <<'END'
+
+pub proof fn order(policy: Policy, a: [Record], b: [Record]) {
+  require every record in a { b.has(record) }
+  require every record in b { a.has(record) }
+  claim if merge(policy, a) returns one { if merge(policy, b) returns other { identical(one, other) } }
+  claim if merge(policy, a) fails one { if merge(policy, b) fails other { one == other } }
+
+  survivor.order_never_matters(policy, a, b)
+  survivor.order_never_changes_a_refusal(policy, a, b)
+}
+
+pub proof fn origins(policy: Policy, records: [Record], field: Text) {
+  claim if merge(policy, records) returns merged {
+    if merged.values.has(field) { merged.origin_of(field) is not none }
+  }
+
+  survivor.origins_are_true(policy, records, field)
+}
+
+pub proof fn best(sources: [List<Text>], policy: Policy, records: [Record], at: Size, index: Size) {
+  require policy.has_ranks(sources), at < policy.rules.size, index < records.size
+  require records[index].may_compete(policy.rules[at])
+  claim if merge(policy, records) returns merged {
+    merged.choices[at].winner is some(winner)
+      and not winner.wrongs(records[index], policy.rules[at], sources, records)
+  }
+
+  survivor.nothing_better_is_passed_over(sources, policy, records, at, index)
+}
+END
+
+stet prove
