@@ -34,7 +34,13 @@ END
 stet release
 test "$(out/main)" = BEA
 
-# The laws come second, since their proofs could stand in for a guard's.
+# A program that mustn't panic is refused for any guard that's left in the package.
+sed -e 's/value\[0\]/(value.get(0) else 0)/' -e '/^import unicode/a\
+must not panic' src/main.stet > safe.txt
+mv safe.txt src/main.stet
+stet release
+
+# The laws come last, since their proofs could stand in for a guard's.
 cat >> src/main.stet <<'END'
 
 pub proof fn order(policy: Policy, a: [Record], b: [Record]) {
