@@ -3,34 +3,47 @@
 ## Open questions about the spec
 - **Does a source that contradicts itself vote twice?** The spec only speaks of repeated copies.
   Here a source has one vote for each different value that it gives, so its old value still counts
-  beside its new one. A caller who wants only the latest word passes only the latest record.
+  beside its new one. So if two of three sources correct a value, and both versions are passed, the
+  old one still wins by 3 votes to 2. A caller who wants only the latest word passes only the latest
+  record. The alternative is to count only the newest version of each source and id.
 - **What if part of a group is invalid?** Here the record's whole group is rejected, since dropping
   the bad part would make an address that no record gave. Its other fields still compete.
 - **What about a source or a field that the policy doesn't mention?** Here the merge is refused. A
   misspelled source would otherwise be a second voter, and a misspelled field would leave its group.
 - **Is a date in the future believed?** Here it is, since the package has no clock. Such a record
   counts as the newest until the caller removes or corrects its date.
+- **Is a value that can't be seen still a value?** Here it is, unless it's all whitespace or
+  zero-width spaces. So a lone direction mark, soft hyphen or NUL from a trusted source beats a real
+  name, unless `is_valid` refuses it. The alternative is to count those as blank.
+- **How large can a policy be?** The spec gives no sizes. Here nothing is indexed by field, which
+  suits hundreds of fields but not many thousands (README.md has the times). An index would add a
+  field to `Merged`, and some work to every small merge.
 
 ## Rules that must always hold
 1. No value is made up. Each one is exactly what the record named as its origin gave for that field.
 2. Grouped fields always come from the same input record, and its gaps aren't filled from another.
 3. Repeated copies from one source count as one vote.
 4. The order of the inputs never changes the result, or a refusal.
-5. An invalid value never wins or votes, and a field is only left empty if it has no valid candidate.
+5. An invalid value never wins or votes, and a rule only has no winner if it has no valid candidate.
 6. The winner is the best candidate by my strategy and then my tie-breakers, and the reason that I'm
    given is the one that decided.
 7. A choice lists every record that has a value for its rule, with that record's own values.
 8. A policy keeps the rules and ranks that it was given.
 9. No input makes the package panic, unless one of my own functions does.
+10. No value or name can add a line to a report or an error, or pass for another part of it.
 
 ## Other rules that a user would notice
 - A merge's `choices` are in the order of the policy's rules.
 - A record that has no value for any of a rule's fields isn't listed in that rule's choice.
 - Rejections are listed in the order that settles a full tie, which is given below.
 - A rejection names only the first of the group's fields that's at fault.
-- `:longest` counts Unicode code points, added up over the fields of a group.
+- `:longest` counts Unicode code points, added up over the fields of a group. Whitespace at either
+  end isn't counted, and that's any character that would be a blank by itself, even a zero-width one.
 - A source that a rule prefers twice keeps the earlier of its two places.
 - A full tie is settled by comparing sources and then ids as text, so "10" comes before "9". Versions
   of one record are then taken oldest first, with no date before any date, and then by their values.
-- Records that share a source and an id but differ otherwise are separate candidates.
+- Records that share a source and an id are separate candidates if they differ in their date or in
+  the rule's values. The report shows no dates, so it gives them the same name.
+- In a report or an error, a name is quoted unless it's made of ASCII letters, digits, `_`, `-` and
+  `.`. A value always is. Quoted text is a JSON string, with whatever is unsafe to print escaped.
 - A field that the policy doesn't mention is refused even if it's blank.

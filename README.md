@@ -84,7 +84,7 @@ have sources or fields that the policy doesn't mention, and lists them all.
 ## The result
 | On a `Merged` | What it gives |
 |-|-|
-| `values` | The combined record. A field with no valid value is left out |
+| `values` | The combined record. A field is left out if its rule has no winner, or the winner has a gap there |
 | `origin_of(field)` | The source, id and date of the record that the value came from |
 | `choices`, `choice_for(field)` | For each rule: its `winner`, the `reason`, the `supporters` that agree with the winner, the `runners_up` that don't, and what was `rejected` and why |
 | `explain()` | All of the choices as text, as above |
@@ -94,7 +94,10 @@ These hold for any records and any `is_valid` and `key` functions, as long as yo
 
 **The policy**
 - `Policy.new` keeps exactly the rules, ranks and ignored fields that you give it. It refuses a
-  policy if it has one of the four faults above, and accepts every other.
+  policy if it has one of the four faults above, and accepts every other. Its error names a fault that
+  the policy really has.
+- `Rule.field` and `Rule.group` give the default tie-breakers and prefer no source. Their fields are
+  optional, accept any value, and agree only with the same text.
 - `merge` fails just when the records have a source or a field that the policy doesn't mention, and
   then lists exactly those, once each and in order.
 
@@ -124,15 +127,24 @@ These hold for any records and any `is_valid` and `key` functions, as long as yo
 - Nothing in the package panics, unless one of your functions does or memory runs out.
 
 The claims are on `Policy.new` and `merge`, and in [laws.stet](laws.stet). [merit.stet](merit.stet)
-says what they mean by one candidate beating another. They take the meaning of "blank", of whitespace
-and of a character from Stet's own libraries.
+says what they mean by one candidate beating another. They take the meaning of "blank" and of a
+character from Stet's own libraries.
 
 ## What's only tested
 - That no rejection is listed twice, and the order of the rejections. Generated merges are compared
   with a slow, separate model.
-- The defaults: the three tie-breakers, and that a field is optional, accepts any value and agrees
-  only with the same text. That your functions are never asked about a blank.
-- Which fault a `PolicyError` names, and the text of `explain` and of the errors.
+- That your functions are never asked about a blank.
+- The text of `explain` and of the errors. Generated reports are read back and compared with their
+  choices, and each character that's unsafe to print is tried in every name and value.
 - That a program with its own `is_valid` and `key` can add the package with no warning about panics,
-  and be released.
-- Time and size. 200,000 records, or 100,000 fields, take about half a second to merge.
+  be released even under `must not panic`, and rely on the laws in its own proofs.
+- Time and size. 200,000 records of one field, or two records of 100,000 fields, take about half a
+  second to merge.
+
+## Large policies
+A merge's work grows with the number of records times the size of the policy, which is its fields,
+tie-breakers and preferred sources, however few fields each record has. 10,000 records under 10,000
+rules take about 3 seconds, and 5,000 under one group of 5,000 fields take 3 GB.
+
+`origin_of` and `choice_for` search through the choices, so calling one for each of 100,000 fields
+takes about 20 seconds. To list every origin of so wide a record, loop over `choices`.

@@ -1,5 +1,5 @@
-// Runs merges that are far larger than usual, each in a different way. Any step that took quadratic
-// time would keep one of them from finishing.
+// Runs merges that are far larger than usual, each in a different way. A step that took time in the
+// square of the records, or of the fields, would make one of them far slower.
 import survivor { Policy, Record, Rule, merge }
 
 data WrongResult { case: Text }

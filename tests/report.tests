@@ -63,7 +63,7 @@ test "no text can add a line or act on a terminal" (text: Text) {
   expect unsafe_chars_in(all_messages(text)) == line_feeds
 }
 
-test "two records never share a name, and an id can't pass for a count of votes" {
+test "different sources and ids never read alike, and an id can't pass for a count of votes" {
   expect "{Origin { source: "eu/crm", id: "1" }}" != "{Origin { source: "eu", id: "crm/1" }}"
 
   merged = merge_by(Rule.field("name", :newest), [record("web/1, 9 votes", [("name", "Ann")])])
