@@ -6,18 +6,9 @@
   beside its new one. So if two of three sources correct a value, and both versions are passed, the
   old one still wins by 3 votes to 2. A caller who wants only the latest word passes only the latest
   record. The alternative is to count only the newest version of each source and id.
-- **What if part of a group is invalid?** Here the record's whole group is rejected, since dropping
-  the bad part would make an address that no record gave. Its other fields still compete.
-- **What about a source or a field that the policy doesn't mention?** Here the merge is refused. A
-  misspelled source would otherwise be a second voter, and a misspelled field would leave its group.
-- **Is a date in the future believed?** Here it is, since the package has no clock. Such a record
-  counts as the newest until the caller removes or corrects its date.
 - **Is a value that can't be seen still a value?** Here it is, unless it's all whitespace or
   zero-width spaces. So a lone direction mark, soft hyphen or NUL from a trusted source beats a real
   name, unless `is_valid` refuses it. The alternative is to count those as blank.
-- **How large can a policy be?** The spec gives no sizes. Here nothing is indexed by field, which
-  suits hundreds of fields but not many thousands (README.md has the times). An index would add a
-  field to `Merged`, and some work to every small merge.
 
 ## Rules that must always hold
 1. No value is made up. Each one is exactly what the record named as its origin gave for that field.
@@ -33,6 +24,10 @@
 10. No value or name can add a line to a report or an error, or pass for another part of it.
 
 ## Other rules that a user would notice
+- A partly invalid group is rejected whole, and the record's other fields still compete.
+- A date in the future is believed, since the package has no clock.
+- Policies of hundreds of fields are enough, but many records must stay quick: 200,000, whether
+  they're all versions of one record or all different.
 - A merge's `choices` are in the order of the policy's rules.
 - A record that has no value for any of a rule's fields isn't listed in that rule's choice.
 - Rejections are listed in the order that settles a full tie, which is given below.
@@ -46,4 +41,4 @@
   the rule's values. The report shows no dates, so it gives them the same name.
 - In a report or an error, a name is quoted unless it's made of ASCII letters, digits, `_`, `-` and
   `.`. A value always is. Quoted text is a JSON string, with whatever is unsafe to print escaped.
-- A field that the policy doesn't mention is refused even if it's blank.
+- A source or a field that the policy doesn't mention is refused, even if the field is blank.
