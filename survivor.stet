@@ -8,6 +8,7 @@ must not panic
 
 part laws, proofs/survivor
 
+import ./blank { is_blank_value }
 import ./choice { choice_is_among_records, choose, winner_is_a_record, winner_wrongs_nobody }
 import ./offer { offers_for, offers_ignore_order }
 import ./policy { share_no_field }
@@ -62,6 +63,11 @@ pub fn merge(policy: Policy, records: [Record]) -> Merged fails NotInPolicy {
     every field, _ in result.values {
       any rule in policy.rules { rule.covers(field) }
     }
+  }
+
+  // No blank is ever in the combined record.
+  claim if succeeds {
+    every _, value in result.values { not is_blank_value(value) }
   }
 
   // All of a rule's values are those of one valid record, which is the one that's named, and each

@@ -1,5 +1,5 @@
 import survivor { Field, Policy, Rule, merge }
-import ./helpers { merge_by, origin_name, record }
+import ./helpers { merge_by, origin_name, record, should_be_blank }
 
 fn has_digits(value: Str, count: Int) -> Bool {
   value.size == count and value.bytes.all(byte => byte.is_digit())
@@ -55,18 +55,18 @@ test "a record with nothing for a group isn't reported as rejected" {
 
 test "without a test of its own, a field accepts any value that isn't blank" (value: Text) {
   merged = merge_by(Rule.field("name", :most_trusted), [record("crm/1", [("name", value)])])
-  expect merged.values.get("name") == if value.is_blank() { none } else { value }
+  expect merged.values.get("name") == if should_be_blank(value) { none } else { value }
   expect merged.choices[0].rejected.is_empty()
 }
 
-fn is_filled(value: Str) -> Bool { not value.is_blank() or panic("asked about a blank") }
+fn is_filled(value: Str) -> Bool { not should_be_blank(value) or panic("asked about a blank") }
 
 fn filled_key(value: Str) -> Text { "{is_filled(value)}" }
 
 test "a caller's functions are never asked about a blank" {
   flat = Field { name: "flat", is_valid: is_filled, key: filled_key }
   merged = merge_by(Rule { fields: [Field { name: "street" }, flat], strategy: :most_votes }, [
-    record("crm/1", [("street", "1 Elm St"), ("flat", each("", " "))]),
+    record("crm/1", [("street", "1 Elm St"), ("flat", each("", " ", "\u{200e}"))]),
     record("web/1", [("street", "1 Elm St")]),
   ])
 

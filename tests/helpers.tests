@@ -30,3 +30,32 @@ pub fn chars_where(is_wanted: fn(Char) -> Bool) -> List<Char> {
 
   chars
 }
+
+const invisible: List<(Int, Int)> = [
+  (0x0000, 0x001f),
+  (0x007f, 0x009f),
+  (0x00ad, 0x00ad),
+  (0x034f, 0x034f),
+  (0x061c, 0x061c),
+  (0x115f, 0x1160),
+  (0x17b4, 0x17b5),
+  (0x180b, 0x180f),
+  (0x200b, 0x200f),
+  (0x202a, 0x202e),
+  (0x2060, 0x206f),
+  (0x3164, 0x3164),
+  (0xfe00, 0xfe0f),
+  (0xfeff, 0xfeff),
+  (0xffa0, 0xffa0),
+  (0xfff0, 0xfff8),
+  (0x1bca0, 0x1bca3),
+  (0x1d173, 0x1d17a),
+  (0xe0000, 0xe0fff),
+]
+
+// Whether a value should count as blank. This calls none of the package's code.
+pub fn should_be_blank(value: Str) -> Bool {
+  value.char_list().all(c => {
+    "{c}".is_blank() or invisible.any(((first, last)) => first <= Int(c) <= last)
+  })
+}

@@ -3,6 +3,7 @@
 import random
 import survivor { Candidate, Choice, Fault, Field, Merged, Origin, Policy, Reason, Record }
 import survivor { Rejection, Rule, RunnerUp, Strategy, merge }
+import ./helpers { should_be_blank }
 
 table Source | tier: Int {
   crm        | 0
@@ -14,10 +15,12 @@ table Source | tier: Int {
 table Cell | text: Str {
   absent   | ""
   blank    | " "
+  unseen   | "\u{200e}\u{0}"
   elm      | "elm"
   loud_elm | "ELM"
   oak      | "oak"
   padded   | " oak  "
+  marked   | "\u{200e}oak\u{ad}"
   willow   | "willow"
   junk     | "?"
 }
@@ -85,7 +88,7 @@ fn model_choice(rule: Rule, records: [Record]) -> Choice {
   var parts = List<Record>()
   for record in records {
     var part = copy record
-    part.values.retain((field, value) => fields.has(field) and value != " ")
+    part.values.retain((field, value) => fields.has(field) and not should_be_blank(value))
     if not part.values.is_empty() { parts.push_unique(part) }
   }
 
@@ -183,7 +186,10 @@ fn is_trusted_more(rule: Rule, a: Str, b: Str) -> Bool {
 
 fn tier(source: Str) -> Int { Source.from_name(source)?.tier else panic("no such source") }
 
-fn length(part: Record) -> Int { part.values.values().sum(value => value.trim().size) }
+// No cell has a blank character between two others.
+fn length(part: Record) -> Int {
+  part.values.values().sum(value => value.char_list().count(c => not should_be_blank("{c}")))
+}
 
 test "a merge is what the model says" (address: Setup, name: Setup, rows: Rows) {
   rules = rules_for(address, name)

@@ -1,5 +1,5 @@
 import survivor { Choice, Record, Rule, Strategy }
-import ./helpers { chars_where, dated, merge_by, origin_name, record }
+import ./helpers { chars_where, dated, merge_by, origin_name, record, should_be_blank }
 
 fn winner(rule: Rule, records: [Record]) -> Text? { origin_name(merge_by(rule, records), "street") }
 
@@ -54,7 +54,7 @@ fn longest_of(values: [Text]) -> Choice {
 }
 
 test "what's blank by itself adds no length around a value, and does inside one" {
-  for c in chars_where(c => "{c}".is_blank()) {
+  for c in chars_where(c => should_be_blank("{c}")) {
     expect longest_of(["{c}"]).winner is none
     expect longest_of(["{c} {c}Elm{c} {c}", "Oak"]).reason == :tie
     expect longest_of(["El{c}m", "Oaks"]).reason == :tie
@@ -62,7 +62,7 @@ test "what's blank by itself adds no length around a value, and does inside one"
 }
 
 test "any other character adds one, wherever it is" (c: Char) {
-  if "{c}".is_blank() { return }
+  if should_be_blank("{c}") { return }
   expect longest_of(["{c}Elm{c}", "Birch"]).reason == :tie
 }
 

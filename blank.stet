@@ -1,0 +1,25 @@
+// Says which values are blank. `Str.is_blank` isn't enough, since it only knows whitespace.
+
+// The claims are written in terms of these definitions.
+
+pub spec fn is_blank_value(value: Str) -> Bool {
+  opaque
+  every c in value.char_list() { counts_as_blank(Int(c)) }
+}
+
+pub spec fn counts_as_blank(code: Int) -> Bool {
+  opaque
+  is_whitespace(code) or code is 0x00..=0x1f | 0x7f..=0x9f or is_ignorable(code)
+}
+
+spec fn is_whitespace(code: Int) -> Bool {
+  code is 0x09..=0x0d | 0x20 | 0x85 | 0xa0 | 0x1680 | 0x2000..=0x200a
+    or code is 0x2028 | 0x2029 | 0x202f | 0x205f | 0x3000
+}
+
+spec fn is_ignorable(code: Int) -> Bool {
+  code is 0xad | 0x34f | 0x61c | 0x115f..=0x1160 | 0x17b4..=0x17b5 | 0x180b..=0x180f
+    or code is 0x200b..=0x200f | 0x202a..=0x202e | 0x2060..=0x206f | 0x3164 | 0xfe00..=0xfe0f
+    or code is 0xfeff | 0xffa0 | 0xfff0..=0xfff8 | 0x1bca0..=0x1bca3 | 0x1d173..=0x1d17a
+    or code is 0xe0000..=0xe0fff
+}
