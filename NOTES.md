@@ -6,9 +6,6 @@
   beside its new one. So if two of three sources correct a value, and both versions are passed, the
   old one still wins by 3 votes to 2. A caller who wants only the latest word passes only the latest
   record. The alternative is to count only the newest version of each source and id.
-- **Is a value that can't be seen still a value?** Here it is, unless it's all whitespace or
-  zero-width spaces. So a lone direction mark, soft hyphen or NUL from a trusted source beats a real
-  name, unless `is_valid` refuses it. The alternative is to count those as blank.
 
 ## Rules that must always hold
 1. No value is made up. Each one is exactly what the record named as its origin gave for that field.
@@ -22,6 +19,7 @@
 8. A policy keeps the rules and ranks that it was given.
 9. No input makes the package panic, unless one of my own functions does.
 10. No value or name can add a line to a report or an error, or pass for another part of it.
+11. No blank value is ever in the combined record. README.md says which characters are blank.
 
 ## Other rules that a user would notice
 - A partly invalid group is rejected whole, and the record's other fields still compete.
@@ -32,8 +30,7 @@
 - A record that has no value for any of a rule's fields isn't listed in that rule's choice.
 - Rejections are listed in the order that settles a full tie, which is given below.
 - A rejection names only the first of the group's fields that's at fault.
-- `:longest` counts Unicode code points, added up over the fields of a group. Whitespace at either
-  end isn't counted, and that's any character that would be a blank by itself, even a zero-width one.
+- `:longest` counts Unicode code points, added up over the fields of a group.
 - A source that a rule prefers twice keeps the earlier of its two places.
 - A full tie is settled by comparing sources and then ids as text, so "10" comes before "9". Versions
   of one record are then taken oldest first, with no date before any date, and then by their values.

@@ -56,6 +56,11 @@ with `stet build demo/main.stet -o tmp/demo`.
 A `Record` has a `source`, an `id`, an optional `updated` time, and `values`, which maps the names
 of fields to text. A field that's absent or blank has no value.
 
+A value is *blank* if it has only whitespace, control characters (U+0000–001F and U+007F–009F) and
+those that Unicode calls default-ignorable, such as direction marks, zero-width spaces and the soft
+hyphen. [blank.stet](blank.stet) lists them. A value with any other character is kept exactly as
+you gave it.
+
 ## Rules
 A `Rule` chooses one field, or a group of fields. Each record's values for those fields are one
 *candidate*, which wins or loses as a whole, gaps included.
@@ -66,7 +71,7 @@ A `Rule` chooses one field, or a group of fields. Each record's values for those
 | `:newest`, `:oldest` | has the later, or the earlier, `updated`. Any date beats none |
 | `:most_votes` | has more sources that agree with it, on every field of the group |
 | `:most_complete` | has values for more of the group's fields |
-| `:longest` | has more characters, not counting whitespace around a value |
+| `:longest` | has more characters, not counting blank ones around a value |
 
 | Option | What it does |
 |-|-|
@@ -104,7 +109,7 @@ These hold for any records and any `is_valid` and `key` functions, as long as yo
 **The values**
 - No value is made up, and grouped fields come from the same record. For each rule, `values` has
   exactly the values and gaps of one input record, and that choice's `winner` names it as its origin.
-  There are no other fields.
+  There are no other fields, and no value is blank.
 - That record's values are valid, and include the required ones. A rule is only left without a
   winner if no record has such values.
 - `origin_of` gives an origin just for the fields that have a value. It names a record that gave
@@ -127,8 +132,8 @@ These hold for any records and any `is_valid` and `key` functions, as long as yo
 - Nothing in the package panics, unless one of your functions does or memory runs out.
 
 The claims are on `Policy.new` and `merge`, and in [laws.stet](laws.stet). [merit.stet](merit.stet)
-says what they mean by one candidate beating another. They take the meaning of "blank" and of a
-character from Stet's own libraries.
+says what they mean by one candidate beating another, and [blank.stet](blank.stet) what they mean by
+"blank". They take the meaning of a character from Stet's own libraries.
 
 ## What's only tested
 - That no rejection is listed twice, and the order of the rejections. Generated merges are compared

@@ -1,5 +1,23 @@
 // Says which values are blank. `Str.is_blank` isn't enough, since it only knows whitespace.
 
+import unicode
+
+internal fn is_blank(value: Str) -> Bool {
+  claim result == is_blank_value(value)
+
+  for c in value.chars {
+    if not is_blank_char(c) { return false }
+  }
+
+  true
+}
+
+internal fn is_blank_char(c: Char) -> Bool {
+  claim result == counts_as_blank(Int(c))
+
+  c.is_space() or c is '\0'..='\u{1f}' | '\u{7f}'..='\u{9f}' or unicode.is_default_ignorable(c)
+}
+
 // The claims are written in terms of these definitions.
 
 pub spec fn is_blank_value(value: Str) -> Bool {

@@ -3,6 +3,7 @@
 
 part proofs/offer
 
+import ./blank { counts_as_blank, is_blank, is_blank_char }
 import ./policy { Field, Policy, Rule }
 import ./quoting { show_name }
 import ./record { Origin, Record }
@@ -54,7 +55,7 @@ fn offer_from(record: Record, rule: Rule) -> Offer {
 }
 
 fn value_in(record: Record, field: Str) -> Text {
-  if record.values.get(field) is some(value) and not value.is_blank() { value } else { "" }
+  if record.values.get(field) is some(value) and not is_blank(value) { value } else { "" }
 }
 
 // Different offers must never tie here, or the order of the inputs would show in the result.
@@ -94,7 +95,7 @@ internal fn Offer.fault(self, rule: Rule) -> Fault? {
 
 internal fn Offer.filled_count(self) -> Int { @values.count(value => not value.is_empty()) }
 
-// Returns the number of characters, without the whitespace around each value. It's an i128 so that
+// Returns the number of characters, without the padding around each value. It's an i128 so that
 // no group is too long to add up.
 internal fn Offer.length(self) -> i128 {
   claim result == @values.sum(value => trimmed_length(value))
@@ -104,18 +105,16 @@ internal fn Offer.length(self) -> i128 {
   total
 }
 
-// Padding is whatever would be a blank by itself. `unicode.trim` leaves the zero-width characters.
+// Padding is whatever would be a blank by itself. `unicode.trim` only takes off whitespace.
 fn unpadded_length(value: Str) -> Size {
   claim is_unpadded_length(result, value.char_list())
 
   chars = value.char_list()
-  first = chars.find_where(c => not is_padding(c)) else return 0
+  first = chars.find_where(c => not is_blank_char(c)) else return 0
   var end = chars.size
-  while end > first and is_padding(chars[end - 1]) { end -= 1 }
+  while end > first and is_blank_char(chars[end - 1]) { end -= 1 }
   end - first
 }
-
-fn is_padding(c: Char) -> Bool { "{c}".is_blank() }
 
 // Returns a number that's higher for a newer offer, and lowest for one with no date.
 internal fn Offer.recency(self) -> Int { @origin.updated?.micros() else Int.min_value() }
@@ -161,15 +160,15 @@ pub spec fn trimmed_length(value: Str) -> Int { unpadded_length(value) }
 // Whether a run of this length has all the characters that aren't blank, and one at each end.
 spec fn is_unpadded_length(length: Int, chars: [Char]) -> Bool {
   if length == 0 {
-    return every c in chars { "{c}".is_blank() }
+    return every c in chars { counts_as_blank(Int(c)) }
   }
 
   any first in 0..chars.size {
     last = first + length - 1
     first <= last < chars.size
-      and not "{chars[first]}".is_blank()
-      and not "{chars[last]}".is_blank()
-      and every at, c in chars { first <= at <= last or "{c}".is_blank() }
+      and not counts_as_blank(Int(chars[first]))
+      and not counts_as_blank(Int(chars[last]))
+      and every at, c in chars { first <= at <= last or counts_as_blank(Int(c)) }
   }
 }
 

@@ -1,5 +1,6 @@
 // The records that go into a merge, and how the result names them.
 
+import ./blank { is_blank_value }
 import ./offer { Fault }
 import ./policy { Field, Rule }
 import ./quoting { show_name }
@@ -24,7 +25,7 @@ pub spec fn Origin.names(self, record: Record) -> Bool {
 
 // Whether the record has a value for a field.
 pub spec fn Record.gives(self, field: Str) -> Bool {
-  @values.get(field) is some(value) and not value.is_blank()
+  @values.get(field) is some(value) and not is_blank_value(value)
 }
 
 // Whether the record has a value for any of a rule's fields.
