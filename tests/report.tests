@@ -1,6 +1,6 @@
 // The text that the package writes for a person, when what goes into it can't be trusted.
 import survivor { Field, NotInPolicy, Origin, Policy, PolicyError, Record, Rule, merge }
-import ./helpers { chars_where, merge_by, record }
+import ./helpers { chars_where, dated, merge_by, record }
 
 test "a line separator or a terminal's code in a record is shown as an escape" {
   merged = merge_by(Rule.field("name", :newest), [
@@ -74,4 +74,21 @@ test "a plain name has no quotes, and a stray space in one can be seen" {
   expect "{Origin { source: "old_CRM.eu", id: "7f-20" }}" == "old_CRM.eu/7f-20"
   expect "{NotInPolicy { sources: ["crm "], fields: [""] }}"
     == `the policy doesn't mention the source "crm ", the field ""`
+}
+
+test "the report shows the dates that decided, and an origin's own text doesn't" {
+  merged = merge_by(Rule.field("name", :newest), [
+    dated("crm/1", 20_513, [("name", "Ann")]),
+    dated("shop/1", 18_262, [("name", "Bea")]),
+    record("web/1", [("name", "Ann")]),
+  ])
+
+  expect merged.explain().lines() == [
+    "name: decided by newest",
+    `  chosen     "Ann" from crm/1 at 2026-03-01T00:00:00.000Z, 2 votes`,
+    `  agrees     "Ann" from web/1`,
+    `  runner-up  "Bea" from shop/1 at 2020-01-01T00:00:00.000Z, 1 vote (decided by newest)`,
+  ]
+
+  expect merged.origin_of("name") is some(origin) and "{origin}" == "crm/1"
 }
