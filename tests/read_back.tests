@@ -18,7 +18,7 @@ table Piece | text: Str {
 }
 
 type Pieces = List<Piece> where it.size <= 3
-data Row { source: Pieces, id: Pieces, first: Pieces, second: Pieces }
+data Row { source: Pieces, id: Pieces, updated: Moment?, first: Pieces, second: Pieces }
 
 fn text_of(pieces: Pieces) -> Text { pieces.map(piece => piece.text).join("") }
 
@@ -57,6 +57,8 @@ fn Reader.name(edit self) -> Text {
   name
 }
 
+fn Reader.date(edit self) -> Text { @next(@rest.find_in(ascii_set(", \n")) else @rest.size) }
+
 fn Reader.expect_record(edit self, choice: Choice, values: Map<Text, Text>, origin: Origin) {
   for at, field in choice.fields {
     if at > 0 { @skip(", ") }
@@ -67,7 +69,9 @@ fn Reader.expect_record(edit self, choice: Choice, values: Map<Text, Text>, orig
   @skip(" from ")
   expect @name() == origin.source
   @skip("/")
-  expect @name() == origin.id
+  id = @name()
+  updated: Text? = if @skip_if(" at ") { @date() } else { none }
+  expect id == origin.id and updated == origin.updated.map(moment => "{moment}")
 }
 
 fn Reader.expect_votes(edit self, votes: Int) {
@@ -115,6 +119,7 @@ test "a report reads back as its choice, and leaves nothing out" (name: Pieces, 
   records = rows.map(row => Record {
     source: text_of(row.source),
     id: text_of(row.id),
+    updated: row.updated,
     values: Map.of_pairs([(copy first.name, text_of(row.first)), ("second", text_of(row.second))]),
   })
 
