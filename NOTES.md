@@ -35,7 +35,7 @@
 - A full tie is settled by comparing sources and then ids as text, so "10" comes before "9". Versions
   of one record are then taken oldest first, with no date before any date, and then by their values.
 - Records that share a source and an id are separate candidates if they differ in their date or in
-  the rule's values. The report shows no dates, so it gives them the same name.
+  the rule's values.
 - In a report or an error, a name is quoted unless it's made of ASCII letters, digits, `_`, `-` and
   `.`. A value always is. Quoted text is a JSON string, with whatever is unsafe to print escaped.
 - A source or a field that the policy doesn't mention is refused, even if the field is blank.

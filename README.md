@@ -92,7 +92,7 @@ have sources or fields that the policy doesn't mention, and lists them all.
 | `values` | The combined record. A field is left out if its rule has no winner, or the winner has a gap there |
 | `origin_of(field)` | The source, id and date of the record that the value came from |
 | `choices`, `choice_for(field)` | For each rule: its `winner`, the `reason`, the `supporters` that agree with the winner, the `runners_up` that don't, and what was `rejected` and why |
-| `explain()` | All of the choices as text, as above |
+| `explain()` | All of the choices as text, as above. A record that has a date is shown with it, as in `crm/1 at 2026-03-01T00:00:00.000Z` |
 
 ## What's proved
 These hold for any records and any `is_valid` and `key` functions, as long as yours return.

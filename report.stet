@@ -32,5 +32,6 @@ fn with_votes(choice: Choice, candidate: Candidate) -> Text {
 
 fn with_origin(choice: Choice, values: Map<Text, Text>, origin: Origin) -> Text {
   quoted = choice.fields.map(field => values.get(field).map(value => quote(value)) else "-")
-  "{quoted.join(", ")} from {origin}"
+  date = origin.updated.map(updated => " at {updated}") else ""
+  "{quoted.join(", ")} from {origin}{date}"
 }

@@ -55,12 +55,12 @@ test "the report admits a tie, and no record can add a line to it" {
 
   expect merged.explain().lines() == [
     "name: tied, so taken in order of origin",
-    `  chosen     "Ann\n  chosen" from web/1, 1 vote`,
-    `  runner-up  "Bea" from web/"2\n", 1 vote (tied, so taken in order of origin)`,
+    `  chosen     "Ann\n  chosen" from web/1 at 1970-01-02T00:00:00.000Z, 1 vote`,
+    `  runner-up  "Bea" from web/"2\n" at 1970-01-02T00:00:00.000Z, 1 vote (tied, so taken in order of origin)`,
   ]
 }
 
 test "the report says when there was no contest" {
   expect merge_by(Rule.field("name", :newest), [named("web/1", 1, "Ann")]).explain().lines()
-    == ["name: uncontested", `  chosen     "Ann" from web/1, 1 vote`]
+    == ["name: uncontested", `  chosen     "Ann" from web/1 at 1970-01-02T00:00:00.000Z, 1 vote`]
 }
