@@ -1,0 +1,101 @@
+// Several versions of one record, which share a source and an id.
+import survivor { Field, NotInPolicy, Policy, Record, Rule, merge }
+import ./helpers { dated, merge_by, record }
+
+const old_day = 18_262  // 2020-01-01
+const new_day = 20_513  // 2026-03-01
+
+fn phone(name: Str, day: Int, number: Str) -> Record { dated(name, day, [("phone", number)]) }
+
+test "a correction isn't outvoted by the value that it corrected" {
+  merged = merge_by(Rule.field("phone", :most_votes), [
+    phone("crm/1", old_day, "111"),
+    phone("crm/1", new_day, "222"),
+    phone("billing/1", old_day, "111"),
+    phone("billing/1", new_day, "222"),
+    record("web/1", [("phone", "111")]),
+  ])
+
+  expect merged.explain().lines() == [
+    "phone: decided by most_votes",
+    `  chosen     "222" from crm/1 at 2026-03-01T00:00:00.000Z, 2 votes`,
+    `  agrees     "222" from billing/1 at 2026-03-01T00:00:00.000Z`,
+    `  runner-up  "111" from web/1, 1 vote (decided by most_votes)`,
+    `  rejected   "111" from billing/1 at 2020-01-01T00:00:00.000Z (superseded)`,
+    `  rejected   "111" from crm/1 at 2020-01-01T00:00:00.000Z (superseded)`,
+  ]
+}
+
+test "an erased value doesn't come back from an older version" {
+  rules = ["name", "phone"].map(field => Rule.field(field, :most_trusted))
+  policy = Policy.new([["crm"], ["billing"], ["web"]], rules)
+  records: List<Record> = [
+    dated("crm/1", old_day, [("name", "Ada"), ("phone", "111")]),
+    dated("crm/1", new_day, [("name", "Ada")]),
+  ]
+
+  merged = merge(policy, records)
+  expect merged.values == Map.of_pairs([("name", "Ada")])
+  expect merged.explain().lines() == [
+    "name: uncontested",
+    `  chosen     "Ada" from crm/1 at 2026-03-01T00:00:00.000Z, 1 vote`,
+    `  rejected   "Ada" from crm/1 at 2020-01-01T00:00:00.000Z (superseded)`,
+    "phone: no valid candidates",
+    `  rejected   "111" from crm/1 at 2020-01-01T00:00:00.000Z (superseded)`,
+  ]
+
+  with_web = merge(policy, records + [phone("web/1", old_day, "333")])
+  expect with_web.values.get("phone") == "333" and with_web.choices[1].reason == :uncontested
+}
+
+fn is_email(value: Str) -> Bool { value.count("@") == 1 }
+
+test "an invalid version supersedes too, and being superseded is the first fault" {
+  rule = Rule { fields: [Field { name: "email", is_valid: is_email }], strategy: :most_trusted }
+  merged = merge_by(rule, [
+    dated("crm/1", new_day, [("email", "none")]),
+    dated("crm/1", old_day, [("email", "a@x")]),
+    record("crm/1", [("email", "n/a")]),
+  ])
+
+  expect merged.values.is_empty()
+  expect merged.explain().lines() == [
+    "email: no valid candidates",
+    `  rejected   "n/a" from crm/1 (superseded)`,
+    `  rejected   "a@x" from crm/1 at 2020-01-01T00:00:00.000Z (superseded)`,
+    `  rejected   "none" from crm/1 at 2026-03-01T00:00:00.000Z (email is invalid)`,
+  ]
+}
+
+test "the oldest is the oldest of the current versions" {
+  merged = merge_by(Rule.field("phone", :oldest), [
+    phone("crm/1", old_day, "111"),
+    phone("crm/1", new_day, "222"),
+    phone("crm/2", 19_358, "333"),
+    phone("billing/1", 19_723, "444"),
+  ])
+
+  expect merged.explain().lines() == [
+    "phone: decided by oldest",
+    `  chosen     "333" from crm/2 at 2023-01-01T00:00:00.000Z, 1 vote`,
+    `  runner-up  "444" from billing/1 at 2024-01-01T00:00:00.000Z, 1 vote (decided by oldest)`,
+    `  runner-up  "222" from crm/1 at 2026-03-01T00:00:00.000Z, 1 vote (decided by oldest)`,
+    `  rejected   "111" from crm/1 at 2020-01-01T00:00:00.000Z (superseded)`,
+  ]
+}
+
+test "versions that share the latest date are all current" {
+  records = [phone("crm/1", new_day, "222"), phone("crm/1", new_day, "111")]
+  choice = merge_by(Rule.field("phone", :newest), records).choices[0]
+  expect choice.winner?.values.get("phone") == "111" and choice.reason == :tie
+  expect choice.runners_up is [other] and other.candidate.values.get("phone") == "222"
+  expect choice.rejected.is_empty()
+}
+
+test "a superseded record's fields still have to be in the policy" {
+  records = [dated("crm/1", old_day, [("fax", "111")]), phone("crm/1", new_day, "222")]
+  expect merge_by(Rule.field("phone", :newest), records) fails NotInPolicy {
+    sources: [],
+    fields: ["fax"],
+  }
+}
