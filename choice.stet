@@ -232,6 +232,10 @@ pub spec fn list_invalid_records(rejected: [Rejection], records: [Record], rule:
     }
 }
 
+pub spec fn Choice.only_rejections_differ(self, other: Choice) -> Bool {
+  identical(self, Choice { ..other, rejected: @rejected })
+}
+
 // Whether two candidates have gaps in the same fields, and equal keys in the others.
 pub spec fn Candidate.agrees_with(self, other: Candidate, rule: Rule) -> Bool {
   opaque

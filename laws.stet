@@ -35,6 +35,19 @@ pub proof fn order_never_changes_a_refusal(policy: Policy, a: [Record], b: [Reco
   }
 }
 
+// Adding records that are superseded, or removing them, changes nothing but the rejections.
+pub proof fn superseded_records_never_matter(policy: Policy, fewer: [Record], more: [Record]) {
+  require every record in fewer { more.has(record) }
+  require every record in more { fewer.has(record) or record.is_superseded_in(fewer) }
+  claim if merge(policy, fewer) returns merged {
+    if merge(policy, more) returns other {
+      merged.values == other.values
+        and merged.choices.size == other.choices.size
+        and every at, choice in merged.choices { choice.only_rejections_differ(other.choices[at]) }
+    }
+  }
+}
+
 // A field has an origin just if it has a value, and that names a record which gave that very value.
 // It's the winner of the field's own rule, so the fields of a group all have the same origin.
 pub proof fn origins_are_true(policy: Policy, records: [Record], field: Text) {

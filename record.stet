@@ -23,6 +23,17 @@ pub spec fn Origin.names(self, record: Record) -> Bool {
   @source == record.source and @id == record.id and @updated == record.updated
 }
 
+// Whether one of the records is a later version of this one. Any date is later than none.
+pub spec fn Record.is_superseded_in(self, records: [Record]) -> Bool {
+  opaque
+  any other in records {
+    other.source == @source
+      and other.id == @id
+      and other.updated is some(later)
+      and (@updated is not some(time) or time < later)
+  }
+}
+
 // Whether the record has a value for a field.
 pub spec fn Record.gives(self, field: Str) -> Bool {
   @values.get(field) is some(value) and not is_blank_value(value)

@@ -92,12 +92,12 @@ fn model_choice(rule: Rule, records: [Record]) -> Choice {
     if not part.values.is_empty() { parts.push_unique(part) }
   }
 
-  // This is the order of last resort. No date comes before any date.
+  // This is the order of last resort.
   parts.sort_by(
     part => (
       copy part.source,
       copy part.id,
-      part.updated?.seconds() else -100_000,
+      seconds(part),
       fields.map(field => part.values.get(field) else ""),
     )
   )
@@ -134,6 +134,15 @@ fn model_choice(rule: Rule, records: [Record]) -> Choice {
 fn origin(part: Record) -> Origin {
   Origin { source: part.source, id: part.id, updated: part.updated }
 }
+
+fn is_superseded(record: Record, records: [Record]) -> Bool {
+  records.any(other => are_versions(other, record) and seconds(other) > seconds(record))
+}
+
+fn are_versions(a: Record, b: Record) -> Bool { a.source == b.source and a.id == b.id }
+
+// No date comes before any date.
+fn seconds(record: Record) -> Int { record.updated?.seconds() else -100_000 }
 
 fn fault_in(rule: Rule, part: Record) -> Fault? {
   for field in rule.fields {
@@ -225,6 +234,23 @@ test "shuffling and repeating the inputs changes nothing" (
   before = real_merge(rules, records)
   after = real_merge(rules, mixed)
   expect after == before and after.values.keys() == before.values.keys()
+}
+
+test "leaving out superseded records changes only the rejections" (
+  setup: Setup,
+  rows: List<Row>,
+  seed: u64,
+) {
+  rules = rules_for(setup, setup)
+  records = rows.map(row => record_for(row))
+  var rng = random.new(seed)
+  fewer = records.filter(record => not is_superseded(record, records) or rng.below(3) == 0)
+  before = real_merge(rules, records)
+  after = real_merge(rules, fewer)
+  expect after.values == before.values and after.values.keys() == before.values.keys()
+  for at, choice in after.choices {
+    expect choice == Choice { ..before.choices[at], rejected: choice.rejected }
+  }
 }
 
 test "copies under new ids don't change a value or its votes" (setup: Setup, rows: List<Row>) {
