@@ -1,18 +1,15 @@
 # Notes
 
 ## Open questions about the spec
-- **Does a source that contradicts itself vote twice?** The spec only speaks of repeated copies.
-  Here a source has one vote for each different value that it gives, so its old value still counts
-  beside its new one. So if two of three sources correct a value, and both versions are passed, the
-  old one still wins by 3 votes to 2. A caller who wants only the latest word passes only the latest
-  record. The alternative is to count only the newest version of each source and id.
+None.
 
 ## Rules that must always hold
 1. No value is made up. Each one is exactly what the record named as its origin gave for that field.
 2. Grouped fields always come from the same input record, and its gaps aren't filled from another.
 3. Repeated copies from one source count as one vote.
-4. The order of the inputs never changes the result, or a refusal.
-5. An invalid value never wins or votes, and a rule only has no winner if it has no valid candidate.
+4. The order of the inputs, or passing one again, never changes the result or a refusal.
+5. An invalid value or a superseded record never wins, supports or votes, and a rule only has no
+   winner if it has no other candidate.
 6. The winner is the best candidate by my strategy and then my tie-breakers, and the reason that I'm
    given is the one that decided.
 7. A choice lists every record that has a value for its rule, with that record's own values.
@@ -20,22 +17,27 @@
 9. No input makes the package panic, unless one of my own functions does.
 10. No value or name can add a line to a report or an error, or pass for another part of it.
 11. No blank value is ever in the combined record. README.md says which characters are blank.
+12. Adding or removing a superseded record changes nothing in a successful merge but its rejections.
 
 ## Other rules that a user would notice
+- A source whose current records differ has one vote for each different value.
 - A partly invalid group is rejected whole, and the record's other fields still compete.
-- A date in the future is believed, since the package has no clock.
+- A date in the future is believed, since the package has no clock. Such a version supersedes
+  the others until the caller removes it or corrects its date.
 - Policies of hundreds of fields are enough, but many records must stay quick: 200,000, whether
   they're all versions of one record or all different.
 - A merge's `choices` are in the order of the policy's rules.
 - A record that has no value for any of a rule's fields isn't listed in that rule's choice.
 - Rejections are listed in the order that settles a full tie, which is given below.
-- A rejection names only the first of the group's fields that's at fault.
+- A rejection gives one fault: that the record is superseded, or else the first of the group's
+  fields that's invalid or missing.
 - `:longest` counts Unicode code points, added up over the fields of a group.
 - A source that a rule prefers twice keeps the earlier of its two places.
-- A full tie is settled by comparing sources and then ids as text, so "10" comes before "9". Versions
-  of one record are then taken oldest first, with no date before any date, and then by their values.
-- Records that share a source and an id are separate candidates if they differ in their date or in
-  the rule's values.
+- A full tie is settled by comparing sources and then ids as text, so "10" comes before "9", and
+  then values. Among rejections, versions of one record go oldest first, with no date before any date.
+- Records that share a source and an id are listed separately if they differ in their date or in
+  the rule's values. If they differ only in their values, the report gives them the same name.
 - In a report or an error, a name is quoted unless it's made of ASCII letters, digits, `_`, `-` and
   `.`. A value always is. Quoted text is a JSON string, with whatever is unsafe to print escaped.
-- A source or a field that the policy doesn't mention is refused, even if the field is blank.
+- A source or a field that the policy doesn't mention is refused, even if the field is blank or
+  the record is superseded.

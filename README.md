@@ -61,6 +61,19 @@ those that Unicode calls default-ignorable, such as direction marks, zero-width 
 hyphen. [blank.stet](blank.stet) lists them. A value with any other character is kept exactly as
 you gave it.
 
+## Versions
+Records that share a source and an id are versions of one record. One is *superseded* if the merge
+has a version with a later date, and any date is later than none. Versions that share the latest
+date, or that are all undated, are all current.
+
+A superseded record never wins, supports or votes, even under `:oldest`. Each rule for which it has
+a value rejects it with the fault `:superseded`, whatever else is wrong with it.
+
+**A version is the whole record.** It supersedes the older ones for every rule, even where its own
+values are absent, blank or invalid. So if your feed sends only the fields that changed, apply each
+change to the version before it, and pass the complete record. Otherwise the fields that didn't
+change are lost.
+
 ## Rules
 A `Rule` chooses one field, or a group of fields. Each record's values for those fields are one
 *candidate*, which wins or loses as a whole, gaps included.

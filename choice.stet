@@ -186,21 +186,21 @@ pub spec fn Choice.candidates(self) -> [Candidate] {
 pub spec fn Candidate.stands_for(self, record: Record, rule: Rule, records: [Record]) -> Bool {
   opaque
   @origin.names(record)
-    and record.may_compete(rule)
+    and record.may_compete(rule, records)
     and record.supplies(@values, rule)
     and rule.covers_all(@values)
     and record.has_votes(@votes, rule, records)
 }
 
 // Whether it names a record that can't compete, and has just that record's values and first fault.
-pub spec fn Rejection.stands_for(self, record: Record, rule: Rule) -> Bool {
+pub spec fn Rejection.stands_for(self, record: Record, rule: Rule, records: [Record]) -> Bool {
   opaque
   @origin.names(record)
     and record.has_part(rule)
-    and not record.may_compete(rule)
+    and not record.may_compete(rule, records)
     and record.supplies(@values, rule)
     and rule.covers_all(@values)
-    and record.first_fault_is(@fault, rule)
+    and record.first_fault_is(@fault, rule, records)
 }
 
 // Whether all that it lists comes from the records, and it leaves out none that has a value.
@@ -215,7 +215,7 @@ pub spec fn list_valid_records(candidates: [Candidate], records: [Record], rule:
     any record in records { listed.stands_for(record, rule, records) }
   })
     and every record in records {
-      if record.may_compete(rule) {
+      if record.may_compete(rule, records) {
         any listed in candidates { listed.stands_for(record, rule, records) }
       }
     }
@@ -223,11 +223,11 @@ pub spec fn list_valid_records(candidates: [Candidate], records: [Record], rule:
 
 pub spec fn list_invalid_records(rejected: [Rejection], records: [Record], rule: Rule) -> Bool {
   (every listed in rejected {
-    any record in records { listed.stands_for(record, rule) }
+    any record in records { listed.stands_for(record, rule, records) }
   })
     and every record in records {
-      if record.has_part(rule) and not record.may_compete(rule) {
-        any listed in rejected { listed.stands_for(record, rule) }
+      if record.has_part(rule) and not record.may_compete(rule, records) {
+        any listed in rejected { listed.stands_for(record, rule, records) }
       }
     }
 }

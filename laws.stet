@@ -12,8 +12,16 @@ pub proof fn order_never_matters(policy: Policy, a: [Record], b: [Record]) {
     if merge(policy, b) returns other { identical(merged, other) }
   }
 
-  prove every rule in policy.rules { identical(offers_for(rule, a), offers_for(rule, b)) } by {
-    offers_ignore_order(rule, a, b, offers_for(rule, a), offers_for(rule, b))
+  prove every rule in policy.rules {
+    identical(offers_for(rule, a, find_superseded(a)), offers_for(rule, b, find_superseded(b)))
+  } by {
+    offers_ignore_order(
+      rule,
+      a,
+      b,
+      offers_for(rule, a, find_superseded(a)),
+      offers_for(rule, b, find_superseded(b)),
+    )
   }
 }
 
@@ -91,7 +99,7 @@ pub proof fn nothing_better_is_passed_over(
   index: Size,
 ) {
   require policy.has_ranks(sources), at < policy.rules.size, index < records.size
-  require records[index].may_compete(policy.rules[at])
+  require records[index].may_compete(policy.rules[at], records)
   claim if merge(policy, records) returns merged {
     merged.choices[at].winner is some(winner)
       and not winner.wrongs(records[index], policy.rules[at], sources, records)

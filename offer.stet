@@ -7,28 +7,35 @@ import ./blank { counts_as_blank, is_blank, is_blank_char }
 import ./policy { Field, Policy, Rule }
 import ./quoting { show_name }
 import ./record { Origin, Record }
+import ./versions { marks_superseded }
 
 // One record's values for all of a rule's fields, in the rule's order. They're only ever moved
 // together. A field that has no value is an empty text.
-internal data Offer { origin: Origin, values: List<Text> }
+internal data Offer { origin: Origin, values: List<Text>, is_superseded: Bool }
 
-// Why a record's values couldn't compete. Each case names the field.
-pub type Fault = invalid(Text) | missing(Text)
+// Why a record's values couldn't compete. The text is the name of the field that's at fault.
+pub type Fault =
+  | invalid(Text)
+  | missing(Text)
+  | superseded  // The merge has a later version of the record.
 
 Fault is Shown {
   fn text(self) -> Text {
     match self {
       :invalid(field) => "{show_name(field)} is invalid"
       :missing(field) => "{show_name(field)} is missing"
+      :superseded => "superseded"
     }
   }
 }
 
 // Returns each different offer once, sorted by its contents.
-internal fn offers_for(rule: Rule, records: [Record]) -> List<Offer> {
+internal fn offers_for(rule: Rule, records: [Record], superseded: [Bool]) -> List<Offer> {
+  require superseded.size == records.size
+  proved require marks_superseded(superseded, records)
   claim are_offers_of(result, rule, records)
 
-  var offers = records.map(record => offer_from(record, rule))
+  var offers = List.filled_by(records.size, at => offer_from(records[at], rule, superseded[at]))
   offers.retain(offer => offer.filled_count() > 0)
   sorted_without_repeats(offers)
 }
@@ -47,11 +54,12 @@ fn sorted_without_repeats(take offers: List<Offer>) -> List<Offer> {
   offers
 }
 
-fn offer_from(record: Record, rule: Rule) -> Offer {
-  claim result.is_from(record, rule)
+fn offer_from(record: Record, rule: Rule, is_superseded: Bool) -> Offer {
+  claim result.has_values_of(record, rule) and result.is_superseded == is_superseded
   claim (result.filled_count() > 0) == record.has_part(rule)
 
-  Offer { origin: record.origin(), values: rule.fields.map(field => value_in(record, field.name)) }
+  values = rule.fields.map(field => value_in(record, field.name))
+  Offer { origin: record.origin(), values, is_superseded }
 }
 
 fn value_in(record: Record, field: Str) -> Text {
@@ -60,8 +68,8 @@ fn value_in(record: Record, field: Str) -> Text {
 
 // Different offers must never tie here, or the order of the inputs would show in the result.
 internal fn comes_before(a: Offer, b: Offer) -> Bool {
-  (a.origin.source[..], a.origin.id[..], a.recency(), a.values[..])
-    < (b.origin.source[..], b.origin.id[..], b.recency(), b.values[..])
+  (a.origin.source[..], a.origin.id[..], a.recency(), a.values[..], a.is_superseded)
+    < (b.origin.source[..], b.origin.id[..], b.recency(), b.values[..], b.is_superseded)
 }
 
 // Returns the value for the rule's field at a position, or none if that's a gap.
@@ -76,12 +84,13 @@ internal fn Offer.value_at(self, at: Size) -> Str? {
   if @values.get(at) is some(value) and not value.is_empty() { value } else { none }
 }
 
-// Returns what's wrong with the first field that's at fault, or none if the offer may compete.
+// Returns the first thing that's wrong with the offer, or none if it may compete.
 internal fn Offer.fault(self, rule: Rule) -> Fault? {
   proved require @values.size == rule.fields.size
   claim (result is none) == @is_valid(rule)
   claim if result is some(fault) { @first_fault_is(fault, rule) }
 
+  if @is_superseded { return :superseded }
   for at, field in rule.fields {
     if @value_at(at) is some(value) {
       if not field.is_valid(value) { return :invalid(field.name) }
@@ -179,7 +188,11 @@ internal spec fn all_fit(offers: [Offer], rule: Rule, policy: Policy) -> Bool {
   }
 }
 
-internal spec fn Offer.is_from(self, record: Record, rule: Rule) -> Bool {
+internal spec fn Offer.is_from(self, record: Record, rule: Rule, records: [Record]) -> Bool {
+  @has_values_of(record, rule) and @is_superseded == record.is_superseded_in(records)
+}
+
+internal spec fn Offer.has_values_of(self, record: Record, rule: Rule) -> Bool {
   opaque
   @origin.names(record) and @values.size == rule.fields.size and every at, field in rule.fields {
     if record.gives(field.name) {
@@ -191,12 +204,13 @@ internal spec fn Offer.is_from(self, record: Record, rule: Rule) -> Bool {
 }
 
 internal spec fn Offer.is_valid(self, rule: Rule) -> Bool {
-  @values.size == rule.fields.size and every at, field in rule.fields {
+  not @is_superseded and @values.size == rule.fields.size and every at, field in rule.fields {
     if @values[at].is_empty() { not field.is_required } else { field.is_valid(@values[at]) }
   }
 }
 
 internal spec fn Offer.first_fault_is(self, fault: Fault, rule: Rule) -> Bool {
+  if @is_superseded { return fault == :superseded }
   @values.size == rule.fields.size and any at, field in rule.fields {
     (every earlier in 0..at { suits(@values[earlier], rule.fields[earlier]) })
       and not suits(@values[at], field)
@@ -250,11 +264,13 @@ internal spec fn Offer.has_votes(self, votes: Int, rule: Rule, offers: [Offer]) 
 internal spec fn are_offers_of(offers: [Offer], rule: Rule, records: [Record]) -> Bool {
   offers.strictly_sorted(comes_before)
     and (every offer in offers {
-      any record in records { record.has_part(rule) and offer.is_from(record, rule) }
+      any record in records {
+        record.has_part(rule) and offer.is_from(record, rule, records)
+      }
     })
     and (every record in records {
       if record.has_part(rule) {
-        any offer in offers { offer.is_from(record, rule) }
+        any offer in offers { offer.is_from(record, rule, records) }
       }
     })
 }

@@ -5,7 +5,8 @@ import ./offer { Fault }
 import ./policy { Field, Rule }
 import ./quoting { show_name }
 
-// One of the duplicates. A field that's absent or blank has no value.
+// One of the duplicates. A field that's absent or blank has no value. Records that share a source
+// and an id are versions of one record, and a later version replaces the whole of an earlier one.
 pub data Record { source: Text, id: Text, updated: Moment? = none, values: Map<Text, Text> }
 
 // Names the record that a value came from.
@@ -44,17 +45,19 @@ pub spec fn Record.has_part(self, rule: Rule) -> Bool {
   any field in rule.fields { @gives(field.name) }
 }
 
-// Whether the record has a value for the rule, lacks no required field, and has no invalid value.
-pub spec fn Record.may_compete(self, rule: Rule) -> Bool {
+// Whether the record is current, has a value for the rule, lacks no required field, and has no
+// invalid value.
+pub spec fn Record.may_compete(self, rule: Rule, records: [Record]) -> Bool {
   opaque
-  @has_part(rule) and every field in rule.fields {
+  not @is_superseded_in(records) and @has_part(rule) and every field in rule.fields {
     if @gives(field.name) { field.is_valid(@values[field.name]) } else { not field.is_required }
   }
 }
 
-// Whether the fault is true of one of a rule's fields, and nothing's wrong with those before it.
-pub spec fn Record.first_fault_is(self, fault: Fault, rule: Rule) -> Bool {
+// Whether the fault is true and comes first. Being superseded does, and then the fields in order.
+pub spec fn Record.first_fault_is(self, fault: Fault, rule: Rule, records: [Record]) -> Bool {
   opaque
+  if @is_superseded_in(records) { return fault == :superseded }
   any at, field in rule.fields {
     (every earlier in 0..at { @suits(rule.fields[earlier]) })
       and not @suits(field)
@@ -101,7 +104,7 @@ pub spec fn Record.is_backed_by(self, sources: Set<Text>, rule: Rule, records: [
   opaque
   every source: Text {
     sources.has(source) == any other in records {
-      other.source == source and other.may_compete(rule) and other.agrees_with(self, rule)
+      other.source == source and other.may_compete(rule, records) and other.agrees_with(self, rule)
     }
   }
 }

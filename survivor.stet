@@ -15,6 +15,7 @@ import ./policy { share_no_field }
 import ./quoting { show_name }
 import ./record
 import ./report { report_lines }
+import ./versions { find_superseded, marks_superseded }
 
 pub type Record = record.Record
 pub type Origin = record.Origin
@@ -77,12 +78,12 @@ pub fn merge(policy: Policy, records: [Record]) -> Merged fails NotInPolicy {
       if result.choices[at].winner is some(winner) {
         any record in records {
           winner.origin.names(record)
-            and record.may_compete(rule)
+            and record.may_compete(rule, records)
             and record.supplies(result.values, rule)
             and record.has_votes(winner.votes, rule, records)
         }
       } else {
-        (every record in records { not record.may_compete(rule) })
+        (every record in records { not record.may_compete(rule, records) })
           and every field in rule.fields { not result.values.has(field.name) }
       }
     }
@@ -112,23 +113,29 @@ pub fn merge(policy: Policy, records: [Record]) -> Merged fails NotInPolicy {
   claim if succeeds { identical(result.values, winning_values(result.choices)) }
   claim if succeeds {
     every at, rule in policy.rules {
-      identical(result.choices[at], choose(policy, rule, offers_for(rule, records)))
+      identical(
+        result.choices[at],
+        choose(policy, rule, offers_for(rule, records, find_superseded(records))),
+      )
     }
   }
 
   check_names(policy, records)
-  choices = policy.rules.map(rule => choose_among(policy, rule, records))
+  superseded = find_superseded(records)
+  choices = policy.rules.map(rule => choose_among(policy, rule, records, superseded))
   values = winning_values(choices)
   proof rules_stay_apart(policy.rules, choices, values)
   Merged { values, choices }
 }
 
-fn choose_among(policy: Policy, rule: Rule, records: [Record]) -> Choice {
+fn choose_among(policy: Policy, rule: Rule, records: [Record], superseded: [Bool]) -> Choice {
+  require superseded.size == records.size
+  proved require marks_superseded(superseded, records)
   proved require rule.repeats_no_field(), every record in records { policy.ranks(record.source) }
-  claim identical(result, choose(policy, rule, offers_for(rule, records)))
+  claim identical(result, choose(policy, rule, offers_for(rule, records, superseded)))
   claim result.accounts_for(records, rule) and result.is_drawn_from(records, rule)
 
-  offers = offers_for(rule, records)
+  offers = offers_for(rule, records, superseded)
   chosen = choose(policy, rule, offers)
   proof choice_is_among_records(chosen, rule, offers, records)
   proof winner_is_a_record(chosen, rule, records)

@@ -116,15 +116,21 @@ proof fn candidate_is_a_record(
   records: [Record],
 ) {
   require are_offers_of(offers, rule, records), listed.shows(offer, rule, offers)
-  require record.has_part(rule), offer.is_from(record, rule)
+  require record.has_part(rule), offer.is_from(record, rule, records)
   claim listed.stands_for(record, rule, records)
 
   same_votes(listed.votes, offer, record, rule, offers, records)
 }
 
-proof fn rejection_is_a_record(listed: Rejection, offer: Offer, record: Record, rule: Rule) {
-  require listed.shows(offer, rule), record.has_part(rule), offer.is_from(record, rule)
-  claim listed.stands_for(record, rule)
+proof fn rejection_is_a_record(
+  listed: Rejection,
+  offer: Offer,
+  record: Record,
+  rule: Rule,
+  records: [Record],
+) {
+  require listed.shows(offer, rule), record.has_part(rule), offer.is_from(record, rule, records)
+  claim listed.stands_for(record, rule, records)
 }
 
 proof fn candidates_are_records(
@@ -138,12 +144,12 @@ proof fn candidates_are_records(
 
   prove every offer in offers {
     every record in records {
-      if record.has_part(rule) and offer.is_from(record, rule) {
-        offer.is_valid(rule) == record.may_compete(rule)
+      if record.has_part(rule) and offer.is_from(record, rule, records) {
+        offer.is_valid(rule) == record.may_compete(rule, records)
       }
     }
   } by {
-    same_validity(offer, record, rule)
+    same_validity(offer, record, rule, records)
   }
 
   prove every listed in candidates {
@@ -151,7 +157,7 @@ proof fn candidates_are_records(
       every record in records {
         if listed.shows(offer, rule, offers)
             and record.has_part(rule)
-            and offer.is_from(record, rule) {
+            and offer.is_from(record, rule, records) {
           listed.stands_for(record, rule, records)
         }
       }
@@ -173,13 +179,15 @@ proof fn rejections_are_records(
   prove every listed in rejected {
     every offer in offers {
       every record in records {
-        if listed.shows(offer, rule) and record.has_part(rule) and offer.is_from(record, rule) {
-          listed.stands_for(record, rule)
+        if listed.shows(offer, rule)
+            and record.has_part(rule)
+            and offer.is_from(record, rule, records) {
+          listed.stands_for(record, rule, records)
         }
       }
     }
   } by {
-    rejection_is_a_record(listed, offer, record, rule)
+    rejection_is_a_record(listed, offer, record, rule, records)
   }
 }
 
@@ -205,12 +213,12 @@ internal spec fn Choice.is_drawn_from(self, records: [Record], rule: Rule) -> Bo
     and if @winner is some(winner) {
       any record in records {
         winner.origin.names(record)
-          and record.may_compete(rule)
+          and record.may_compete(rule, records)
           and record.supplies(winner.values, rule)
           and record.has_votes(winner.votes, rule, records)
       }
     } else {
-      every record in records { not record.may_compete(rule) }
+      every record in records { not record.may_compete(rule, records) }
     }
 }
 

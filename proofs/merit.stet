@@ -118,7 +118,7 @@ internal proof fn winner_wrongs_nobody(
     choice.accounts_for(records, rule),
     choice.is_in_order(rule, policy)
   require any record in records { identical(record, rival) }
-  require rival.may_compete(rule)
+  require rival.may_compete(rule, records)
   claim choice.winner is some(winner) and not winner.wrongs(rival, rule, sources, records)
 
   prove any listed in choice.candidates() { listed.stands_for(rival, rule, records) }

@@ -27,7 +27,7 @@ proof fn same_offers(rule: Rule, a: [Record], b: [Record], from_a: [Offer], from
   // Without these small steps, the proof is too long for a program with its own functions to redo.
   prove every offer in from_a {
     every record in a {
-      if record.has_part(rule) and offer.is_from(record, rule) { from_b.has(offer) }
+      if record.has_part(rule) and offer.has_values_of(record, rule) { from_b.has(offer) }
     }
   } by {
     is_offered(offer, record, rule, b, from_b)
@@ -35,13 +35,13 @@ proof fn same_offers(rule: Rule, a: [Record], b: [Record], from_a: [Offer], from
 }
 
 proof fn is_offered(offer: Offer, record: Record, rule: Rule, records: [Record], offers: [Offer]) {
-  require record.has_part(rule), offer.is_from(record, rule), records.has(record)
+  require record.has_part(rule), offer.has_values_of(record, rule), records.has(record)
   require are_offers_of(offers, rule, records)
   claim offers.has(offer)
 
   // Equal records may keep their fields in different orders, so one can't just stand for the other.
   prove every twin in records {
-    if record == twin { twin.has_part(rule) and offer.is_from(twin, rule) }
+    if record == twin { twin.has_part(rule) and offer.has_values_of(twin, rule) }
   } by {
     twins_offer_alike(offer, record, twin, rule)
   }
@@ -49,7 +49,7 @@ proof fn is_offered(offer: Offer, record: Record, rule: Rule, records: [Record],
   // A record has only one offer.
   prove every twin in records {
     every other in offers {
-      if offer.is_from(twin, rule) and other.is_from(twin, rule) { offer == other }
+      if offer.has_values_of(twin, rule) and other.has_values_of(twin, rule) { offer == other }
     }
   } by {
     one_offer_each(offer, other, twin, rule)  // This keeps an importer's search short.
@@ -57,25 +57,25 @@ proof fn is_offered(offer: Offer, record: Record, rule: Rule, records: [Record],
 }
 
 proof fn twins_offer_alike(offer: Offer, record: Record, twin: Record, rule: Rule) {
-  require record == twin, record.has_part(rule), offer.is_from(record, rule)
-  claim twin.has_part(rule) and offer.is_from(twin, rule)
+  require record == twin, record.has_part(rule), offer.has_values_of(record, rule)
+  claim twin.has_part(rule) and offer.has_values_of(twin, rule)
 
   // This is all that the rule reads of their values.
   prove every field in rule.fields { record.values.get(field.name) == twin.values.get(field.name) }
 }
 
 proof fn one_offer_each(a: Offer, b: Offer, record: Record, rule: Rule) {
-  require a.is_from(record, rule), b.is_from(record, rule)
+  require a.has_values_of(record, rule), b.has_values_of(record, rule)
   claim a == b
 }
 
-internal proof fn same_validity(offer: Offer, record: Record, rule: Rule) {
-  require record.has_part(rule), offer.is_from(record, rule)
-  claim offer.is_valid(rule) == record.may_compete(rule)
+internal proof fn same_validity(offer: Offer, record: Record, rule: Rule, records: [Record]) {
+  require record.has_part(rule), offer.is_from(record, rule, records)
+  claim offer.is_valid(rule) == record.may_compete(rule, records)
 }
 
 proof fn same_agreement(a: Offer, a_record: Record, b: Offer, b_record: Record, rule: Rule) {
-  require a.is_from(a_record, rule), b.is_from(b_record, rule)
+  require a.has_values_of(a_record, rule), b.has_values_of(b_record, rule)
   claim a.agrees_with(b, rule) == a_record.agrees_with(b_record, rule)
 }
 
@@ -87,24 +87,26 @@ proof fn same_backer(
   offers: [Offer],
   records: [Record],
 ) {
-  require are_offers_of(offers, rule, records), offer.is_from(record, rule)
+  require are_offers_of(offers, rule, records), offer.is_from(record, rule, records)
   claim (any other in offers {
     other.origin.source == source and other.is_valid(rule) and other.agrees_with(offer, rule)
   })
     == any other in records {
-      other.source == source and other.may_compete(rule) and other.agrees_with(record, rule)
+      other.source == source
+        and other.may_compete(rule, records)
+        and other.agrees_with(record, rule)
     }
 
   prove every other in offers {
     every its_record in records {
-      if its_record.has_part(rule) and other.is_from(its_record, rule) {
+      if its_record.has_part(rule) and other.is_from(its_record, rule, records) {
         other.origin.source == its_record.source
-          and other.is_valid(rule) == its_record.may_compete(rule)
+          and other.is_valid(rule) == its_record.may_compete(rule, records)
           and other.agrees_with(offer, rule) == its_record.agrees_with(record, rule)
       }
     }
   } by {
-    same_validity(other, its_record, rule)
+    same_validity(other, its_record, rule, records)
     same_agreement(other, its_record, offer, record, rule)
   }
 }
@@ -118,13 +120,15 @@ proof fn same_backers(
   records: [Record],
 ) {
   require are_offers_of(offers, rule, records),
-    offer.is_from(record, rule),
+    offer.is_from(record, rule, records),
     all_back(sources, offer, rule, offers)
   claim record.is_backed_by(sources, rule, records)
 
   prove every source: Text {
     sources.has(source) == any other in records {
-      other.source == source and other.may_compete(rule) and other.agrees_with(record, rule)
+      other.source == source
+        and other.may_compete(rule, records)
+        and other.agrees_with(record, rule)
     }
   } by {
     same_backer(source, offer, record, rule, offers, records)
@@ -141,7 +145,7 @@ internal proof fn same_votes(
   records: [Record],
 ) {
   require are_offers_of(offers, rule, records),
-    offer.is_from(record, rule),
+    offer.is_from(record, rule, records),
     offer.has_votes(votes, rule, offers)
   claim record.has_votes(votes, rule, records)
 

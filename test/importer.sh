@@ -63,7 +63,7 @@ pub proof fn origins(policy: Policy, records: [Record], field: Text) {
 
 pub proof fn best(sources: [List<Text>], policy: Policy, records: [Record], at: Size, index: Size) {
   require policy.has_ranks(sources), at < policy.rules.size, index < records.size
-  require records[index].may_compete(policy.rules[at])
+  require records[index].may_compete(policy.rules[at], records)
   claim if merge(policy, records) returns merged {
     merged.choices[at].winner is some(winner)
       and not winner.wrongs(records[index], policy.rules[at], sources, records)

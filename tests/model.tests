@@ -102,9 +102,13 @@ fn model_choice(rule: Rule, records: [Record]) -> Choice {
     )
   )
 
-  valid = parts.filter(part => fault_in(rule, part) is none)
+  valid = parts.filter(part => fault_in(rule, part, records) is none)
   rejected = parts.filter_map(part => {
-    Rejection { origin: origin(part), values: part.values, fault: try fault_in(rule, part) }
+    Rejection {
+      origin: origin(part),
+      values: part.values,
+      fault: try fault_in(rule, part, records),
+    }
   })
 
   var left = copy valid, ranked = List<Record>()
@@ -144,7 +148,8 @@ fn are_versions(a: Record, b: Record) -> Bool { a.source == b.source and a.id ==
 // No date comes before any date.
 fn seconds(record: Record) -> Int { record.updated?.seconds() else -100_000 }
 
-fn fault_in(rule: Rule, part: Record) -> Fault? {
+fn fault_in(rule: Rule, part: Record, records: [Record]) -> Fault? {
+  if is_superseded(part, records) { return :superseded }
   for field in rule.fields {
     if part.values.get(field.name) == "?" { return :invalid(field.name) }
     if field.is_required and not part.values.has(field.name) { return :missing(field.name) }
@@ -256,8 +261,13 @@ test "leaving out superseded records changes only the rejections" (
 test "copies under new ids don't change a value or its votes" (setup: Setup, rows: List<Row>) {
   rules = rules_for(setup, setup)
   records = rows.map(row => record_for(row))
-  copies = records.first_items(2)
-    .flat_map(record => { List.filled_by(5, n => Record { ..record, id: "copy {n}" }) })
+
+  // Every version is copied, since an old one would be current if it had the new id to itself.
+  copies = records
+    .filter(record => records.first_items(2).any(first => are_versions(first, record)))
+    .flat_map(record => {
+      List.filled_by(5, n => Record { ..record, id: "copy {n} of {record.id}" })
+    })
 
   before = real_merge(rules, records)
   after = real_merge(rules, records + copies)

@@ -106,6 +106,11 @@ fn Reader.expect_choice(edit self, choice: Choice) {
   for rejection in choice.rejected {
     @skip("\n  rejected   ")
     @expect_record(choice, rejection.values, rejection.origin)
+    if rejection.fault == :superseded {
+      @skip(" (superseded)")
+      continue
+    }
+
     @skip(" (")
     field = @name()
     @skip(if rejection.fault == :invalid(field) { " is invalid)" } else { " is missing)" })
