@@ -56,9 +56,14 @@ internal fn choose(policy: Policy, rule: Rule, offers: [Offer]) -> Choice {
   claim result.shows(offers, rule)
   claim result.splits_by_agreement(rule)
 
+  // What's rejected has no say in the rest.
+  claim result.only_rejections_differ(
+    settle(policy, rule, rank(policy, rule, sift(rule, offers).0))
+  )
+
   (valid, rejected) = sift(rule, offers)
   ranked = rank(policy, rule, valid)
-  choice = settle(policy, rule, ranked, rejected)
+  choice = Choice { ..settle(policy, rule, ranked), rejected }
   proof candidates_show_offers(choice.candidates(), ranked, valid, offers, rule)
   choice
 }
@@ -92,17 +97,11 @@ fn sift(rule: Rule, offers: [Offer]) -> (List<Offer>, List<Rejection>) {
 }
 
 // Makes the first contender the winner, and each of the others a supporter or a runner-up.
-fn settle(
-  policy: Policy,
-  rule: Rule,
-  ranked: [Contender],
-  take rejected: List<Rejection>,
-) -> Choice {
+fn settle(policy: Policy, rule: Rule, ranked: [Contender]) -> Choice {
   proved require rule.repeats_no_field()
   proved require every contender in ranked { contender.fits(rule) }
   proved require are_best_first(ranked, rule, policy)
   claim result.fields == rule.fields.map(field => field.name)
-  claim identical(result.rejected, rejected)
   claim result.is_in_order(rule, policy)
   claim are_made_from(result.candidates(), ranked, rule)
   claim result.splits_by_agreement(rule)
@@ -114,7 +113,7 @@ fn settle(
     reason: :no_candidates,
     supporters: [],
     runners_up: [],
-    rejected,
+    rejected: [],
   }
 
   winner = candidate(rule, best)
@@ -152,7 +151,7 @@ fn settle(
     reason: runners_up.first()?.reason else :uncontested,
     supporters,
     runners_up,
-    rejected,
+    rejected: [],
   }
 }
 

@@ -54,6 +54,18 @@ pub proof fn superseded_records_never_matter(policy: Policy, fewer: [Record], mo
         and every at, choice in merged.choices { choice.only_rejections_differ(other.choices[at]) }
     }
   }
+
+  if merge(policy, fewer) returns merged {
+    if merge(policy, more) returns other {
+      prove every at, rule in policy.rules {
+        merged.choices[at].only_rejections_differ(other.choices[at])
+      } by {
+        same_but_rejections(merged.choices[at], other.choices[at], policy, rule, fewer, more)
+      }
+
+      same_values(merged, other, policy.rules)
+    }
+  }
 }
 
 // A field has an origin just if it has a value, and that names a record which gave that very value.

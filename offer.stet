@@ -7,7 +7,7 @@ import ./blank { counts_as_blank, is_blank, is_blank_char }
 import ./policy { Field, Policy, Rule }
 import ./quoting { show_name }
 import ./record { Origin, Record }
-import ./versions { marks_superseded }
+import ./versions { marks_superseded, same_superseded }
 
 // One record's values for all of a rule's fields, in the rule's order. They're only ever moved
 // together. A field that has no value is an empty text.

@@ -9,8 +9,10 @@ must not panic
 part laws, proofs/survivor
 
 import ./blank { is_blank_value }
-import ./choice { choice_is_among_records, choose, winner_is_a_record, winner_wrongs_nobody }
-import ./offer { offers_for, offers_ignore_order }
+import ./choice {
+  choice_is_among_records, choose, only_the_valid_decide, winner_is_a_record, winner_wrongs_nobody,
+}
+import ./offer { offers_for, offers_ignore_order, same_current_offers }
 import ./policy { share_no_field }
 import ./quoting { show_name }
 import ./record
@@ -113,10 +115,11 @@ pub fn merge(policy: Policy, records: [Record]) -> Merged fails NotInPolicy {
   claim if succeeds { identical(result.values, winning_values(result.choices)) }
   claim if succeeds {
     every at, rule in policy.rules {
-      identical(
-        result.choices[at],
-        choose(policy, rule, offers_for(rule, records, find_superseded(records))),
-      )
+      choose(policy, rule, offers_for(rule, records, find_superseded(records))) returns _
+        and identical(
+          result.choices[at],
+          choose(policy, rule, offers_for(rule, records, find_superseded(records))),
+        )
     }
   }
 
@@ -132,6 +135,7 @@ fn choose_among(policy: Policy, rule: Rule, records: [Record], superseded: [Bool
   require superseded.size == records.size
   proved require marks_superseded(superseded, records)
   proved require rule.repeats_no_field(), every record in records { policy.ranks(record.source) }
+  claim choose(policy, rule, offers_for(rule, records, superseded)) returns _
   claim identical(result, choose(policy, rule, offers_for(rule, records, superseded)))
   claim result.accounts_for(records, rule) and result.is_drawn_from(records, rule)
 

@@ -226,3 +226,14 @@ internal proof fn winner_is_a_record(choice: Choice, rule: Rule, records: [Recor
   require choice.accounts_for(records, rule)
   claim choice.is_drawn_from(records, rule)
 }
+
+internal proof fn only_the_valid_decide(policy: Policy, rule: Rule, a: [Offer], b: [Offer]) {
+  require rule.repeats_no_field(), all_fit(a, rule, policy), all_fit(b, rule, policy)
+  require a.strictly_sorted(comes_before), b.strictly_sorted(comes_before)
+  require every offer in a { offer.is_superseded or b.has(offer) }
+  require every offer in b { offer.is_superseded or a.has(offer) }
+  require choose(policy, rule, a) returns _, choose(policy, rule, b) returns _
+  claim choose(policy, rule, a).only_rejections_differ(choose(policy, rule, b))
+
+  same_members_sorted(sift(rule, a).0, sift(rule, b).0, comes_before)
+}

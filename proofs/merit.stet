@@ -35,6 +35,7 @@ proof fn same_last_resort(
   rule: Rule,
 ) {
   require a.is_for(from_a, rule), b.is_for(from_b, rule), comes_before(from_a.offer, from_b.offer)
+  require not from_a.offer.is_superseded, not from_b.offer.is_superseded
   claim a.comes_first(b, rule)
 }
 

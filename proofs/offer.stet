@@ -14,58 +14,109 @@ internal proof fn offers_ignore_order(
   require are_offers_of(from_a, rule, a), are_offers_of(from_b, rule, b)
   claim identical(from_a, from_b)
 
-  same_offers(rule, a, b, from_a, from_b)
-  same_offers(rule, b, a, from_b, from_a)
+  same_superseded(a, b)
+  prove every offer in from_a { from_b.has(offer) } by {
+    stays_offered(offer, rule, a, b, from_a, from_b)
+  }
+
+  prove every offer in from_b { from_a.has(offer) } by {
+    stays_offered(offer, rule, b, a, from_b, from_a)
+  }
+
   same_members_sorted(from_a, from_b, comes_before)
 }
 
-proof fn same_offers(rule: Rule, a: [Record], b: [Record], from_a: [Offer], from_b: [Offer]) {
-  require every record in a { b.has(record) }
-  require are_offers_of(from_a, rule, a), are_offers_of(from_b, rule, b)
-  claim every offer in from_a { from_b.has(offer) }
+internal proof fn same_current_offers(
+  rule: Rule,
+  fewer: [Record],
+  more: [Record],
+  from_fewer: [Offer],
+  from_more: [Offer],
+) {
+  require every record in fewer { more.has(record) }
+  require every record in more { fewer.has(record) or record.is_superseded_in(fewer) }
+  require are_offers_of(from_fewer, rule, fewer), are_offers_of(from_more, rule, more)
+  claim every offer in from_fewer { from_more.has(offer) }
+  claim every offer in from_more { offer.is_superseded or from_fewer.has(offer) }
+
+  same_superseded(fewer, more)
+  prove every offer in from_fewer { from_more.has(offer) } by {
+    stays_offered(offer, rule, fewer, more, from_fewer, from_more)
+  }
+
+  prove every offer in from_more {
+    if not offer.is_superseded { from_fewer.has(offer) }
+  } by {
+    stays_offered(offer, rule, more, fewer, from_more, from_fewer)
+  }
+}
+
+// An offer is still made if `b` has all of the records in `a` that could have made it.
+proof fn stays_offered(
+  offer: Offer,
+  rule: Rule,
+  a: [Record],
+  b: [Record],
+  from_a: [Offer],
+  from_b: [Offer],
+) {
+  require are_offers_of(from_a, rule, a), are_offers_of(from_b, rule, b), from_a.has(offer)
+  require every record in a {
+    if record.is_superseded_in(a) == offer.is_superseded {
+      b.has(record) and record.is_superseded_in(b) == offer.is_superseded
+    }
+  }
+
+  claim from_b.has(offer)
 
   // Without these small steps, the proof is too long for a program with its own functions to redo.
-  prove every offer in from_a {
-    every record in a {
-      if record.has_part(rule) and offer.has_values_of(record, rule) { from_b.has(offer) }
-    }
+  prove every record in a {
+    if record.has_part(rule) and offer.is_from(record, rule, a) { from_b.has(offer) }
   } by {
     is_offered(offer, record, rule, b, from_b)
   }
 }
 
 proof fn is_offered(offer: Offer, record: Record, rule: Rule, records: [Record], offers: [Offer]) {
-  require record.has_part(rule), offer.has_values_of(record, rule), records.has(record)
+  require record.has_part(rule), offer.is_from(record, rule, records), records.has(record)
   require are_offers_of(offers, rule, records)
   claim offers.has(offer)
 
   // Equal records may keep their fields in different orders, so one can't just stand for the other.
   prove every twin in records {
-    if record == twin { twin.has_part(rule) and offer.has_values_of(twin, rule) }
+    if record == twin { twin.has_part(rule) and offer.is_from(twin, rule, records) }
   } by {
-    twins_offer_alike(offer, record, twin, rule)
+    twins_offer_alike(offer, record, twin, rule, records)
   }
 
   // A record has only one offer.
   prove every twin in records {
     every other in offers {
-      if offer.has_values_of(twin, rule) and other.has_values_of(twin, rule) { offer == other }
+      if offer.is_from(twin, rule, records) and other.is_from(twin, rule, records) {
+        offer == other
+      }
     }
   } by {
-    one_offer_each(offer, other, twin, rule)  // This keeps an importer's search short.
+    one_offer_each(offer, other, twin, rule, records)  // This keeps an importer's search short.
   }
 }
 
-proof fn twins_offer_alike(offer: Offer, record: Record, twin: Record, rule: Rule) {
-  require record == twin, record.has_part(rule), offer.has_values_of(record, rule)
-  claim twin.has_part(rule) and offer.has_values_of(twin, rule)
+proof fn twins_offer_alike(
+  offer: Offer,
+  record: Record,
+  twin: Record,
+  rule: Rule,
+  records: [Record],
+) {
+  require record == twin, record.has_part(rule), offer.is_from(record, rule, records)
+  claim twin.has_part(rule) and offer.is_from(twin, rule, records)
 
   // This is all that the rule reads of their values.
   prove every field in rule.fields { record.values.get(field.name) == twin.values.get(field.name) }
 }
 
-proof fn one_offer_each(a: Offer, b: Offer, record: Record, rule: Rule) {
-  require a.has_values_of(record, rule), b.has_values_of(record, rule)
+proof fn one_offer_each(a: Offer, b: Offer, record: Record, rule: Rule, records: [Record]) {
+  require a.is_from(record, rule, records), b.is_from(record, rule, records)
   claim a == b
 }
 

@@ -89,3 +89,41 @@ proof fn same_refusal(
   same_members_sorted(of_a.sources, of_b.sources, is_before)
   same_members_sorted(of_a.fields, of_b.fields, is_before)
 }
+
+proof fn same_but_rejections(
+  a: Choice,
+  b: Choice,
+  policy: Policy,
+  rule: Rule,
+  fewer: [Record],
+  more: [Record],
+) {
+  spec from_fewer = offers_for(rule, fewer, find_superseded(fewer))
+  spec from_more = offers_for(rule, more, find_superseded(more))
+
+  require rule.repeats_no_field(), mentions_all(policy, fewer), mentions_all(policy, more)
+  require every record in fewer { more.has(record) }
+  require every record in more { fewer.has(record) or record.is_superseded_in(fewer) }
+  require choose(policy, rule, from_fewer) returns _, choose(policy, rule, from_more) returns _
+  require identical(a, choose(policy, rule, from_fewer))
+  require identical(b, choose(policy, rule, from_more))
+
+  claim a.only_rejections_differ(b)
+
+  same_current_offers(rule, fewer, more, from_fewer, from_more)
+  only_the_valid_decide(policy, rule, from_fewer, from_more)
+}
+
+proof fn same_values(a: Merged, b: Merged, rules: [Rule]) {
+  require are_the_winners(a.values, a.choices, rules), are_the_winners(b.values, b.choices, rules)
+  require every field, _ in a.values {
+    any rule in rules { rule.covers(field) }
+  }
+
+  require every field, _ in b.values {
+    any rule in rules { rule.covers(field) }
+  }
+
+  require every at, choice in a.choices { choice.only_rejections_differ(b.choices[at]) }
+  claim a.values == b.values
+}
