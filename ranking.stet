@@ -73,7 +73,7 @@ fn best_first(take contenders: List<Contender>) -> List<Contender> {
   spec given = old contenders
   claim is_permutation(result, given)
   claim if every j in 0..given.size {
-    every i in 0..j { comes_before(given[i].offer, given[j].offer) }
+    every i in 0..j { given[i].wins_a_tie_with(given[j]) }
   } {
     every j in 0..result.size {
       every i in 0..j { result[i].is_ahead_of(result[j]) }
@@ -125,7 +125,13 @@ internal spec fn Contender.is_scored(self, rule: Rule, policy: Policy) -> Bool {
 
 internal spec fn Contender.is_ahead_of(self, other: Contender) -> Bool {
   opaque
-  @scores > other.scores or (@scores == other.scores and comes_before(@offer, other.offer))
+  @scores > other.scores or (@scores == other.scores and @wins_a_tie_with(other))
+}
+
+// It's opaque so that the proof about sorting stays short enough for an importer to redo.
+internal spec fn Contender.wins_a_tie_with(self, other: Contender) -> Bool {
+  opaque
+  comes_before(@offer, other.offer)
 }
 
 internal spec fn Contender.first_differs(self, other: Contender, step: Size?) -> Bool {
