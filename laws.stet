@@ -12,16 +12,12 @@ pub proof fn order_never_matters(policy: Policy, a: [Record], b: [Record]) {
     if merge(policy, b) returns other { identical(merged, other) }
   }
 
-  prove every rule in policy.rules {
-    identical(offers_for(rule, a, find_superseded(a)), offers_for(rule, b, find_superseded(b)))
-  } by {
-    offers_ignore_order(
-      rule,
-      a,
-      b,
-      offers_for(rule, a, find_superseded(a)),
-      offers_for(rule, b, find_superseded(b)),
-    )
+  if merge(policy, a) returns merged {
+    if merge(policy, b) returns other {
+      prove every at, rule in policy.rules { identical(merged.choices[at], other.choices[at]) } by {
+        same_choice(merged.choices[at], other.choices[at], policy, rule, a, b)
+      }
+    }
   }
 }
 

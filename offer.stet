@@ -31,11 +31,14 @@ Fault is Shown {
 
 // Returns each different offer once, sorted by its contents.
 internal fn offers_for(rule: Rule, records: [Record], superseded: [Bool]) -> List<Offer> {
-  require superseded.size == records.size
   proved require marks_superseded(superseded, records)
   claim are_offers_of(result, rule, records)
 
-  var offers = List.filled_by(records.size, at => offer_from(records[at], rule, superseded[at]))
+  // Every record has a mark, but an index would be a guard that needs a claim.
+  var offers = List.filled_by(records.size, at => {
+    offer_from(records[at], rule, is_superseded: superseded.get(at) == true)
+  })
+
   offers.retain(offer => offer.filled_count() > 0)
   sorted_without_repeats(offers)
 }

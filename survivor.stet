@@ -12,7 +12,9 @@ import ./blank { is_blank_value }
 import ./choice {
   choice_is_among_records, choose, only_the_valid_decide, winner_is_a_record, winner_wrongs_nobody,
 }
-import ./offer { offers_for, offers_ignore_order, same_current_offers }
+import ./offer {
+  Offer, all_fit, are_offers_of, comes_before, offers_for, offers_ignore_order, same_current_offers,
+}
 import ./policy { share_no_field }
 import ./quoting { show_name }
 import ./record
@@ -111,16 +113,10 @@ pub fn merge(policy: Policy, records: [Record]) -> Merged fails NotInPolicy {
   // The combined record has just what the winners have.
   claim if succeeds { are_the_winners(result.values, result.choices, policy.rules) }
 
-  // The records only reach the result through `offers_for`, which is why their order can't matter.
+  // The records only reach the result through their offers, which is why their order can't matter.
   claim if succeeds { identical(result.values, winning_values(result.choices)) }
   claim if succeeds {
-    every at, rule in policy.rules {
-      choose(policy, rule, offers_for(rule, records, find_superseded(records))) returns _
-        and identical(
-          result.choices[at],
-          choose(policy, rule, offers_for(rule, records, find_superseded(records))),
-        )
-    }
+    every at, rule in policy.rules { is_the_choice(result.choices[at], policy, rule, records) }
   }
 
   check_names(policy, records)
@@ -128,15 +124,18 @@ pub fn merge(policy: Policy, records: [Record]) -> Merged fails NotInPolicy {
   choices = policy.rules.map(rule => choose_among(policy, rule, records, superseded))
   values = winning_values(choices)
   proof rules_stay_apart(policy.rules, choices, values)
+
+  // Without this, the proof is too long for a program with its own functions to redo.
+  proof values_are_from_records(policy.rules, choices, values, records)
   Merged { values, choices }
 }
 
 fn choose_among(policy: Policy, rule: Rule, records: [Record], superseded: [Bool]) -> Choice {
-  require superseded.size == records.size
   proved require marks_superseded(superseded, records)
   proved require rule.repeats_no_field(), every record in records { policy.ranks(record.source) }
-  claim choose(policy, rule, offers_for(rule, records, superseded)) returns _
-  claim identical(result, choose(policy, rule, offers_for(rule, records, superseded)))
+  claim is_the_choice(result, policy, rule, records)
+  claim result.fields == rule.fields.map(field => field.name)
+  claim result.is_in_order(rule, policy) and result.splits_by_agreement(rule)
   claim result.accounts_for(records, rule) and result.is_drawn_from(records, rule)
 
   offers = offers_for(rule, records, superseded)
@@ -215,6 +214,22 @@ pub fn Merged.origin_of(self, field: Str) -> Origin? {
 
 // Returns a report of every choice, for a person to read.
 pub fn Merged.explain(self) -> Text { @choices.flat_map(choice => report_lines(choice)).join("\n") }
+
+// Whether it's just what `choose` makes of the records' offers.
+spec fn is_the_choice(choice: Choice, policy: Policy, rule: Rule, records: [Record]) -> Bool {
+  opaque
+  any offers: List<Offer> {
+    are_offers_of(offers, rule, records) and is_choice_of(choice, policy, rule, offers)
+  }
+}
+
+spec fn is_choice_of(choice: Choice, policy: Policy, rule: Rule, offers: [Offer]) -> Bool {
+  rule.repeats_no_field()
+    and all_fit(offers, rule, policy)
+    and offers.strictly_sorted(comes_before)
+    and choose(policy, rule, offers) returns _
+    and identical(choice, choose(policy, rule, offers))
+}
 
 spec fn mentions_all(policy: Policy, records: [Record]) -> Bool {
   every record in records {

@@ -13,6 +13,31 @@ proof fn rules_stay_apart(rules: [Rule], choices: [Choice], values: Map<Text, Te
   claim are_the_winners(values, choices, rules)
 }
 
+proof fn values_are_from_records(
+  rules: [Rule],
+  choices: [Choice],
+  values: Map<Text, Text>,
+  records: [Record],
+) {
+  require are_the_winners(values, choices, rules)
+  require every at, rule in rules { choices[at].is_drawn_from(records, rule) }
+  require every field, _ in values {
+    any rule in rules { rule.covers(field) }
+  }
+
+  claim every _, value in values { not is_blank_value(value) }
+  claim every at, rule in rules {
+    if choices[at].winner is some(winner) {
+      any record in records {
+        winner.origin.names(record)
+          and record.may_compete(rule, records)
+          and record.supplies(values, rule)
+          and record.has_votes(winner.votes, rule, records)
+      }
+    }
+  }
+}
+
 spec fn Merged.follows(self, rules: [Rule]) -> Bool {
   share_no_field(rules)
     and are_the_winners(@values, @choices, rules)
@@ -90,6 +115,30 @@ proof fn same_refusal(
   same_members_sorted(of_a.fields, of_b.fields, is_before)
 }
 
+proof fn same_choice(
+  of_a: Choice,
+  of_b: Choice,
+  policy: Policy,
+  rule: Rule,
+  a: [Record],
+  b: [Record],
+) {
+  require every record in a { b.has(record) }
+  require every record in b { a.has(record) }
+  require is_the_choice(of_a, policy, rule, a), is_the_choice(of_b, policy, rule, b)
+  claim identical(of_a, of_b)
+
+  prove every from_a: List<Offer> {
+    every from_b: List<Offer> {
+      if are_offers_of(from_a, rule, a) and are_offers_of(from_b, rule, b) {
+        identical(from_a, from_b)
+      }
+    }
+  } by {
+    offers_ignore_order(rule, a, b, from_a, from_b)
+  }
+}
+
 proof fn same_but_rejections(
   a: Choice,
   b: Choice,
@@ -98,20 +147,24 @@ proof fn same_but_rejections(
   fewer: [Record],
   more: [Record],
 ) {
-  spec from_fewer = offers_for(rule, fewer, find_superseded(fewer))
-  spec from_more = offers_for(rule, more, find_superseded(more))
-
-  require rule.repeats_no_field(), mentions_all(policy, fewer), mentions_all(policy, more)
   require every record in fewer { more.has(record) }
   require every record in more { fewer.has(record) or record.is_superseded_in(fewer) }
-  require choose(policy, rule, from_fewer) returns _, choose(policy, rule, from_more) returns _
-  require identical(a, choose(policy, rule, from_fewer))
-  require identical(b, choose(policy, rule, from_more))
-
+  require is_the_choice(a, policy, rule, fewer), is_the_choice(b, policy, rule, more)
   claim a.only_rejections_differ(b)
 
-  same_current_offers(rule, fewer, more, from_fewer, from_more)
-  only_the_valid_decide(policy, rule, from_fewer, from_more)
+  prove every from_fewer: List<Offer> {
+    every from_more: List<Offer> {
+      if are_offers_of(from_fewer, rule, fewer)
+          and is_choice_of(a, policy, rule, from_fewer)
+          and are_offers_of(from_more, rule, more)
+          and is_choice_of(b, policy, rule, from_more) {
+        a.only_rejections_differ(b)
+      }
+    }
+  } by {
+    same_current_offers(rule, fewer, more, from_fewer, from_more)
+    only_the_valid_decide(policy, rule, from_fewer, from_more)
+  }
 }
 
 proof fn same_values(a: Merged, b: Merged, rules: [Rule]) {

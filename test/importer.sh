@@ -53,6 +53,16 @@ pub proof fn order(policy: Policy, a: [Record], b: [Record]) {
   survivor.order_never_changes_a_refusal(policy, a, b)
 }
 
+pub proof fn versions(policy: Policy, a: [Record], b: [Record]) {
+  require every record in a { b.has(record) }
+  require every record in b { a.has(record) or record.is_superseded_in(a) }
+  claim if merge(policy, a) returns one {
+    if merge(policy, b) returns other { one.values == other.values }
+  }
+
+  survivor.superseded_records_never_matter(policy, a, b)
+}
+
 pub proof fn origins(policy: Policy, records: [Record], field: Text) {
   claim if merge(policy, records) returns merged {
     if merged.values.has(field) { merged.origin_of(field) is not none }
