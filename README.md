@@ -123,8 +123,8 @@ These hold for any records and any `is_valid` and `key` functions, as long as yo
 - No value is made up, and grouped fields come from the same record. For each rule, `values` has
   exactly the values and gaps of one input record, and that choice's `winner` names it as its origin.
   There are no other fields, and no value is blank.
-- That record's values are valid, and include the required ones. A rule is only left without a
-  winner if no record has such values.
+- That record isn't superseded, and its values are valid and include the required ones. A rule is
+  only left without a winner if there's no such record.
 - `origin_of` gives an origin just for the fields that have a value. It names a record that gave
   that very value, and is the same across a group. `choice_for` finds the field's own choice.
 
@@ -135,13 +135,17 @@ These hold for any records and any `is_valid` and `key` functions, as long as yo
   is that of its best runner-up, or else says that there was no contest or no candidate.
 - Each supporter, runner-up and rejection has exactly the values of the record that it names, and
   every record that has a value for the rule is listed. Supporters agree with the winner, and
-  runners-up don't. A rejection names the first field that's really at fault.
-- A candidate's `votes` is the number of different sources that have a valid candidate which agrees
-  with it, however many copies each one sent.
+  runners-up don't.
+- A superseded record is only ever a rejection, and its fault is `:superseded`. Any other rejection
+  names the first field that's really at fault.
+- A candidate's `votes` is the number of different sources that have a current, valid record which
+  agrees with it, however many copies each one sent.
 
 **Any call**
 - Reordering the records, or passing one again, changes nothing in the result, down to the order of
   its fields. Nor does it change whether a merge is refused, or what the refusal lists.
+- Adding or removing superseded records changes no value, and nothing in a choice but its
+  rejections, as long as both merges succeed.
 - Nothing in the package panics, unless one of your functions does or memory runs out.
 
 The claims are on `Policy.new` and `merge`, and in [laws.stet](laws.stet). [merit.stet](merit.stet)
@@ -151,15 +155,18 @@ says what they mean by one candidate beating another, and [blank.stet](blank.ste
 ## What's only tested
 - That no rejection is listed twice, and the order of the rejections. Generated merges are compared
   with a slow, separate model.
+- That superseded records don't change the order of the fields in `values`.
 - That your functions are never asked about a blank.
 - The text of `explain` and of the errors. Generated reports are read back and compared with their
   choices, and each character that's unsafe to print is tried in every name and value.
 - That a program with its own `is_valid` and `key` can add the package with no warning about panics,
   be released even under `must not panic`, and rely on the laws in its own proofs.
-- Time and size. 200,000 records of one field, or two records of 100,000 fields, take about half a
-  second to merge.
+- Time and size. 200,000 records of one field take about half a second to merge, whether they're
+  all different or all versions of one record. So do two records of 100,000 fields.
 
 ## Large policies
+The package is meant for policies of up to hundreds of fields.
+
 A merge's work grows with the number of records times the size of the policy, which is its fields,
 tie-breakers and preferred sources, however few fields each record has. 10,000 records under 10,000
 rules take about 3 seconds, and 5,000 under one group of 5,000 fields take 3 GB.
