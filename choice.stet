@@ -77,15 +77,7 @@ fn sift(rule: Rule, offers: [Offer]) -> (List<Offer>, List<Rejection>) {
   claim show_invalid_offers(result.1, offers, rule)
 
   var valid = List<Offer>(), rejected = List<Rejection>()
-  for at, offer in offers {
-    invariant every i in 0..at {
-      if offers[i].is_valid(rule) {
-        valid.has(offers[i])
-      } else {
-        any rejection in rejected { rejection.shows(offers[i], rule) }
-      }
-    }
-
+  for offer in offers {
     if offer.fault(rule) is some(fault) {
       rejected.push(Rejection { origin: offer.origin, values: offer.named_values(rule), fault })
     } else {

@@ -142,16 +142,6 @@ proof fn candidates_are_records(
   require are_offers_of(offers, rule, records), show_valid_offers(candidates, offers, rule)
   claim list_valid_records(candidates, records, rule)
 
-  prove every offer in offers {
-    every record in records {
-      if record.has_part(rule) and offer.is_from(record, rule, records) {
-        offer.is_valid(rule) == record.may_compete(rule, records)
-      }
-    }
-  } by {
-    same_validity(offer, record, rule, records)
-  }
-
   prove every listed in candidates {
     every offer in offers {
       every record in records {

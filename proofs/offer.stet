@@ -19,6 +19,7 @@ internal proof fn offers_ignore_order(
     stays_offered(offer, rule, a, b, from_a, from_b)
   }
 
+  // The same goes the other way around.
   prove every offer in from_b { from_a.has(offer) } by {
     stays_offered(offer, rule, b, a, from_b, from_a)
   }
@@ -39,11 +40,12 @@ internal proof fn same_current_offers(
   claim every offer in from_fewer { from_more.has(offer) }
   claim every offer in from_more { offer.is_superseded or from_fewer.has(offer) }
 
-  same_superseded(fewer, more)
+  same_superseded(fewer, more)  // So a record makes the same offer in both.
   prove every offer in from_fewer { from_more.has(offer) } by {
     stays_offered(offer, rule, fewer, more, from_fewer, from_more)
   }
 
+  // A current offer comes from a current record, and `fewer` has all of those.
   prove every offer in from_more {
     if not offer.is_superseded { from_fewer.has(offer) }
   } by {
@@ -125,11 +127,6 @@ internal proof fn same_validity(offer: Offer, record: Record, rule: Rule, record
   claim offer.is_valid(rule) == record.may_compete(rule, records)
 }
 
-proof fn same_agreement(a: Offer, a_record: Record, b: Offer, b_record: Record, rule: Rule) {
-  require a.has_values_of(a_record, rule), b.has_values_of(b_record, rule)
-  claim a.agrees_with(b, rule) == a_record.agrees_with(b_record, rule)
-}
-
 proof fn same_backer(
   source: Text,
   offer: Offer,
@@ -158,7 +155,6 @@ proof fn same_backer(
     }
   } by {
     same_validity(other, its_record, rule, records)
-    same_agreement(other, its_record, offer, record, rule)
   }
 }
 
