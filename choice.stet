@@ -10,10 +10,11 @@ import ./ranking { Contender, are_best_first, deciding_step, rank, score }
 import ./record { Origin, Record }
 
 // One record's values for a rule's fields. `votes` counts the sources that agree, with its own.
-pub data Candidate { origin: Origin, values: Map<Text, Text>, votes: Size }
+// `date` is the earliest date of those values, or none if one of them has no date.
+pub data Candidate { origin: Origin, values: Map<Text, Text>, date: Moment? = none, votes: Size }
 
 // One record's values for a rule's fields, which weren't allowed to compete.
-pub data Rejection { origin: Origin, values: Map<Text, Text>, fault: Fault }
+pub data Rejection { origin: Origin, values: Map<Text, Text>, date: Moment? = none, fault: Fault }
 
 // Why the winner won.
 pub type Reason =
@@ -79,7 +80,8 @@ fn sift(rule: Rule, offers: [Offer]) -> (List<Offer>, List<Rejection>) {
   var valid = List<Offer>(), rejected = List<Rejection>()
   for offer in offers {
     if offer.fault(rule) is some(fault) {
-      rejected.push(Rejection { origin: offer.origin, values: offer.named_values(rule), fault })
+      values = offer.named_values(rule)
+      rejected.push(Rejection { origin: offer.origin, values, date: offer.date, fault })
     } else {
       valid.push(offer)
     }
@@ -162,7 +164,8 @@ fn candidate(rule: Rule, contender: Contender) -> Candidate {
   claim result.is_for(contender, rule)
 
   offer = contender.offer
-  Candidate { origin: offer.origin, values: offer.named_values(rule), votes: contender.votes }
+  values = offer.named_values(rule)
+  Candidate { origin: offer.origin, values, date: offer.date, votes: contender.votes }
 }
 
 // The claims are written in terms of these definitions.
@@ -173,17 +176,18 @@ pub spec fn Choice.candidates(self) -> [Candidate] {
   [winner] + @supporters + @runners_up.map(loser => loser.candidate)
 }
 
-// Whether it names a valid record, and has just that record's values, gaps and votes.
+// Whether it names a valid record, and has just that record's values, gaps, date and votes.
 pub spec fn Candidate.stands_for(self, record: Record, rule: Rule, records: [Record]) -> Bool {
   opaque
   @origin.names(record)
     and record.may_compete(rule, records)
     and record.supplies(@values, rule)
     and rule.covers_all(@values)
+    and record.has_date(@date, rule)
     and record.has_votes(@votes, rule, records)
 }
 
-// Whether it names a record that can't compete, and has just that record's values and first fault.
+// Whether it names a record that can't compete, and has just its values, date and first fault.
 pub spec fn Rejection.stands_for(self, record: Record, rule: Rule, records: [Record]) -> Bool {
   opaque
   @origin.names(record)
@@ -191,6 +195,7 @@ pub spec fn Rejection.stands_for(self, record: Record, rule: Rule, records: [Rec
     and not record.may_compete(rule, records)
     and record.supplies(@values, rule)
     and rule.covers_all(@values)
+    and record.has_date(@date, rule)
     and record.first_fault_is(@fault, rule, records)
 }
 

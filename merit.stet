@@ -13,10 +13,8 @@ pub spec fn Candidate.is_better(
   opaque
   match strategy {
     :most_trusted => policy.trusts_more(rule, @origin.source, other.origin.source)
-    :newest =>
-      @origin.updated is some(time) and (other.origin.updated is not some(rival) or time > rival)
-    :oldest =>
-      @origin.updated is some(time) and (other.origin.updated is not some(rival) or time < rival)
+    :newest => @date is some(time) and (other.date is not some(rival) or time > rival)
+    :oldest => @date is some(time) and (other.date is not some(rival) or time < rival)
     :most_votes => @votes > other.votes
     :most_complete => @values.size > other.values.size
     :longest => @length(rule) > other.length(rule)
@@ -38,17 +36,20 @@ pub spec fn Candidate.is_level(
     and not other.is_better(self, strategy, rule, policy)
 }
 
-// The order of last resort: by source, id, date and values. No date comes before any date.
+// The order of last resort: by source, id, the record's date, values and the candidate's date.
 pub spec fn Candidate.comes_first(self, other: Candidate, rule: Rule) -> Bool {
   opaque
   (mine, theirs) = (@origin, other.origin)
   if mine.source != theirs.source { return mine.source < theirs.source }
   if mine.id != theirs.id { return mine.id < theirs.id }
-  if mine.updated != theirs.updated {
-    return theirs.updated is some(later) and (mine.updated is not some(time) or time < later)
-  }
+  if mine.updated != theirs.updated { return is_earlier(mine.updated, theirs.updated) }
+  if @in_order(rule) != other.in_order(rule) { return @in_order(rule) < other.in_order(rule) }
+  is_earlier(@date, other.date)
+}
 
-  @in_order(rule) < other.in_order(rule)
+// No date comes before any date.
+pub spec fn is_earlier(a: Moment?, b: Moment?) -> Bool {
+  b is some(later) and (a is not some(time) or time < later)
 }
 
 pub spec fn Candidate.in_order(self, rule: Rule) -> [Text] {
@@ -117,10 +118,12 @@ pub spec fn Candidate.wrongs(
         names.has(@origin.source) and any higher in 0..tier { sources[higher].has(rival.source) }
       }
     }
-    :newest =>
-      rival.updated is some(time) and not (@origin.updated is some(chosen) and chosen >= time)
-    :oldest =>
-      rival.updated is some(time) and not (@origin.updated is some(chosen) and chosen <= time)
+    :newest => any time: Moment {
+      rival.has_date(time, rule) and not (@date is some(chosen) and chosen >= time)
+    }
+    :oldest => any time: Moment {
+      rival.has_date(time, rule) and not (@date is some(chosen) and chosen <= time)
+    }
     :most_votes => not any votes: Size { rival.has_votes(votes, rule, records) and votes <= @votes }
     :most_complete | :longest => false  // There's no plainer way to say these than `is_better`.
   }

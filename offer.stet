@@ -10,8 +10,9 @@ import ./record { Origin, Record }
 import ./versions { marks_superseded, same_superseded }
 
 // One record's values for all of a rule's fields, in the rule's order. They're only ever moved
-// together. A field that has no value is an empty text.
-internal data Offer { origin: Origin, values: List<Text>, is_superseded: Bool }
+// together. A field that has no value is an empty text. `date` is that of the values, which
+// needn't be the origin's.
+internal data Offer { origin: Origin, values: List<Text>, date: Moment?, is_superseded: Bool }
 
 // Why a record's values couldn't compete. The text is the name of the field that's at fault.
 pub type Fault =
@@ -60,9 +61,29 @@ fn sorted_without_repeats(take offers: List<Offer>) -> List<Offer> {
 fn offer_from(record: Record, rule: Rule, is_superseded: Bool) -> Offer {
   claim result.has_values_of(record, rule) and result.is_superseded == is_superseded
   claim (result.filled_count() > 0) == record.has_part(rule)
+  claim if record.has_part(rule) { record.has_date(result.date, rule) }
 
   values = rule.fields.map(field => value_in(record, field.name))
-  Offer { origin: record.origin(), values, is_superseded }
+  Offer { origin: record.origin(), values, date: date_in(record, rule, values), is_superseded }
+}
+
+// Returns the earliest date of the fields that have values, or none if one of them has no date.
+fn date_in(record: Record, rule: Rule, values: [Text]) -> Moment? {
+  proved require values.size == rule.fields.size
+  proved require every at, field in rule.fields {
+    values[at].is_empty() != record.gives(field.name)
+  }
+
+  claim if record.has_part(rule) { record.has_date(result, rule) }
+
+  var earliest: Moment? = none
+  for at, field in rule.fields {
+    if values.get(at) == "" { continue }
+    date = try (record.field_dates.get(field.name) else record.updated)
+    earliest = min(earliest else date, date)
+  }
+
+  earliest
 }
 
 fn value_in(record: Record, field: Str) -> Text {
@@ -70,10 +91,13 @@ fn value_in(record: Record, field: Str) -> Text {
 }
 
 // Different offers must never tie here, or the order of the inputs would show in the result.
-internal fn comes_before(a: Offer, b: Offer) -> Bool {
-  (a.origin.source[..], a.origin.id[..], a.recency(), a.values[..], a.is_superseded)
-    < (b.origin.source[..], b.origin.id[..], b.recency(), b.values[..], b.is_superseded)
+internal fn comes_before(a: Offer, b: Offer) -> Bool { a.sort_key() < b.sort_key() }
+
+fn Offer.sort_key(self) -> (Str, Str, Int, [Text], Int, Bool) {
+  (@origin.source, @origin.id, lateness(@origin.updated), @values, @recency(), @is_superseded)
 }
+
+fn lateness(date: Moment?) -> Int { date?.micros() else Int.min_value() }
 
 // Returns the value for the rule's field at a position, or none if that's a gap.
 internal fn Offer.value_at(self, at: Size) -> Str? {
@@ -129,11 +153,11 @@ fn unpadded_length(value: Str) -> Size {
 }
 
 // Returns a number that's higher for a newer offer, and lowest for one with no date.
-internal fn Offer.recency(self) -> Int { @origin.updated?.micros() else Int.min_value() }
+internal fn Offer.recency(self) -> Int { lateness(@date) }
 
 // Returns a number that's higher for an older offer, and lowest for one with no date.
 internal fn Offer.seniority(self) -> Int {
-  if @origin.updated is some(updated) { -updated.micros() } else { Int.min_value() }
+  if @date is some(date) { -date.micros() } else { Int.min_value() }
 }
 
 // Returns the values by the names of their fields.
@@ -192,7 +216,9 @@ internal spec fn all_fit(offers: [Offer], rule: Rule, policy: Policy) -> Bool {
 }
 
 internal spec fn Offer.is_from(self, record: Record, rule: Rule, records: [Record]) -> Bool {
-  @has_values_of(record, rule) and @is_superseded == record.is_superseded_in(records)
+  @has_values_of(record, rule)
+    and record.has_date(@date, rule)
+    and @is_superseded == record.is_superseded_in(records)
 }
 
 internal spec fn Offer.has_values_of(self, record: Record, rule: Rule) -> Bool {

@@ -19,7 +19,7 @@ fn as_written(value: Str) -> Text { value }
 // A way to say which of two candidates is better.
 pub type Strategy =
   | most_trusted
-  | newest  // A record with no date loses to any that has one, here and under `oldest`.
+  | newest  // A candidate with no date loses to any that has one, here and under `oldest`.
   | oldest
   | most_votes     // The most sources agree with it.
   | most_complete  // It has values for the most fields of its group.

@@ -7,7 +7,14 @@ import ./quoting { show_name }
 
 // One of the duplicates. A field that's absent or blank has no value. Records that share a source
 // and an id are versions of one record, and a later version replaces the whole of an earlier one.
-pub data Record { source: Text, id: Text, updated: Moment? = none, values: Map<Text, Text> }
+pub data Record {
+  source: Text,
+  id: Text,
+  updated: Moment? = none,
+  values: Map<Text, Text>,
+  // When each value was last confirmed. A field that isn't here has the record's own date.
+  field_dates: Map<Text, Moment> = Map(),
+}
 
 // Names the record that a value came from.
 pub data Origin { source: Text, id: Text, updated: Moment? = none }
@@ -38,6 +45,27 @@ pub spec fn Record.is_superseded_in(self, records: [Record]) -> Bool {
 // Whether the record has a value for a field.
 pub spec fn Record.gives(self, field: Str) -> Bool {
   @values.get(field) is some(value) and not is_blank_value(value)
+}
+
+// Whether the record has a field at all, even if that's only a blank or a date.
+pub spec fn Record.mentions(self, field: Str) -> Bool {
+  @values.has(field) or @field_dates.has(field)
+}
+
+pub spec fn Record.date_of(self, field: Str) -> Moment? {
+  if @field_dates.has(field) { @field_dates[field] } else { @updated }
+}
+
+// Whether this is the earliest date of the rule's fields that have values, or none if one of those
+// has no date.
+pub spec fn Record.has_date(self, date: Moment?, rule: Rule) -> Bool {
+  opaque
+  (any field in rule.fields { @gives(field.name) and @date_of(field.name) == date })
+    and every field in rule.fields {
+      if @gives(field.name) and date is some(earliest) {
+        @date_of(field.name) is some(time) and earliest <= time
+      }
+    }
 }
 
 // Whether the record has a value for any of a rule's fields.

@@ -10,7 +10,8 @@ internal fn report_lines(choice: Choice) -> List<Text> {
   var lines: List<Text> = ["{fields.join(", ")}: {choice.reason}"]
   if choice.winner is some(winner) { lines.push("  chosen     {with_votes(choice, winner)}") }
   for supporter in choice.supporters {
-    lines.push("  agrees     {with_origin(choice, supporter.values, supporter.origin)}")
+    values = with_origin(choice, supporter.values, supporter.origin, supporter.date)
+    lines.push("  agrees     {values}")
   }
 
   for other in choice.runners_up {
@@ -18,7 +19,7 @@ internal fn report_lines(choice: Choice) -> List<Text> {
   }
 
   for rejection in choice.rejected {
-    values = with_origin(choice, rejection.values, rejection.origin)
+    values = with_origin(choice, rejection.values, rejection.origin, rejection.date)
     lines.push("  rejected   {values} ({rejection.fault})")
   }
 
@@ -27,11 +28,12 @@ internal fn report_lines(choice: Choice) -> List<Text> {
 
 fn with_votes(choice: Choice, candidate: Candidate) -> Text {
   votes = candidate.votes.with_noun("vote", "votes")
-  "{with_origin(choice, candidate.values, candidate.origin)}, {votes}"
+  "{with_origin(choice, candidate.values, candidate.origin, candidate.date)}, {votes}"
 }
 
-fn with_origin(choice: Choice, values: Map<Text, Text>, origin: Origin) -> Text {
+fn with_origin(choice: Choice, values: Map<Text, Text>, origin: Origin, date: Moment?) -> Text {
   quoted = choice.fields.map(field => values.get(field).map(value => quote(value)) else "-")
-  date = origin.updated.map(updated => " at {updated}") else ""
-  "{quoted.join(", ")} from {origin}{date}"
+  updated = origin.updated.map(time => " at {time}") else ""
+  confirmed = if date != origin.updated and date is some(time) { ", confirmed {time}" } else { "" }
+  "{quoted.join(", ")} from {origin}{updated}{confirmed}"
 }

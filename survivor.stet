@@ -160,19 +160,22 @@ fn check_names(policy: Policy, records: [Record]) fails NotInPolicy {
     }
 
     if not policy.ranks(record.source) { _ = sources.add(record.source) }
-    for field, _ in record.values {
-      invariant every name: Text {
-        fields.has(name)
-          == (is_strange_field(name, policy, records[..at])
-            or (record.values.has(name) and not _rest.has(name) and not policy.knows(name)))
-      }
-
-      if not policy.knows(field) { _ = fields.add(field) }
-    }
+    add_unknown(edit fields, record.values, policy)
+    add_unknown(edit fields, record.field_dates, policy)
   }
 
   if not sources.is_empty() or not fields.is_empty() {
     fail NotInPolicy { sources: in_order(sources), fields: in_order(fields) }
+  }
+}
+
+fn add_unknown<T>(edit unknown: Set<Text>, fields: Map<Text, T>, policy: Policy) {
+  claim every name: Text {
+    unknown.has(name) == ((old unknown).has(name) or (fields.has(name) and not policy.knows(name)))
+  }
+
+  for field, _ in fields {
+    if not policy.knows(field) { _ = unknown.add(field) }
   }
 }
 
@@ -233,7 +236,9 @@ spec fn is_choice_of(choice: Choice, policy: Policy, rule: Rule, offers: [Offer]
 
 spec fn mentions_all(policy: Policy, records: [Record]) -> Bool {
   every record in records {
-    policy.ranks(record.source) and every field, _ in record.values { policy.knows(field) }
+    policy.ranks(record.source)
+      and (every field, _ in record.values { policy.knows(field) })
+      and every field, _ in record.field_dates { policy.knows(field) }
   }
 }
 
@@ -242,7 +247,7 @@ spec fn is_strange_source(source: Str, policy: Policy, records: [Record]) -> Boo
 }
 
 spec fn is_strange_field(field: Str, policy: Policy, records: [Record]) -> Bool {
-  not policy.knows(field) and any record in records { record.values.has(field) }
+  not policy.knows(field) and any record in records { record.mentions(field) }
 }
 
 spec fn is_before(a: Text, b: Text) -> Bool { a < b }

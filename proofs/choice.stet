@@ -5,6 +5,7 @@ part of choice
 spec fn Candidate.is_for(self, contender: Contender, rule: Rule) -> Bool {
   opaque
   @origin == contender.offer.origin
+    and @date == contender.offer.date
     and @votes == contender.votes
     and contender.offer.is_named_in(@values, rule)
     and @values.size == contender.offer.filled_count()
@@ -29,6 +30,7 @@ spec fn Candidate.shows(self, offer: Offer, rule: Rule, offers: [Offer]) -> Bool
   opaque
   offer.is_valid(rule)
     and @origin == offer.origin
+    and @date == offer.date
     and offer.is_named_in(@values, rule)
     and offer.has_votes(@votes, rule, offers)
 }
@@ -37,6 +39,7 @@ spec fn Rejection.shows(self, offer: Offer, rule: Rule) -> Bool {
   opaque
   not offer.is_valid(rule)
     and @origin == offer.origin
+    and @date == offer.date
     and offer.is_named_in(@values, rule)
     and offer.first_fault_is(@fault, rule)
 }

@@ -1,4 +1,5 @@
 import survivor { Merged, Policy, Record, Rule, merge }
+import time
 
 // Returns a record with no date, from a name such as "crm/1".
 pub fn record(name: Str, values: [(Text, Text)]) -> Record {
@@ -9,6 +10,19 @@ pub fn record(name: Str, values: [(Text, Text)]) -> Record {
 // Returns a record that was updated on a day, counted from the start of 1970.
 pub fn dated(name: Str, day: Int, values: [(Text, Text)]) -> Record {
   Record { ..record(name, values), updated: Moment.from_seconds(day * 86_400) }
+}
+
+// Returns midnight UTC of a day such as "2026-03-01".
+pub fn midnight(day: Str) -> Moment { time.parse("{day}T00:00:00Z") else panic("not a day") }
+
+// Returns a record that was updated on a day such as "2026-03-01".
+pub fn updated_on(name: Str, day: Str, values: [(Text, Text)]) -> Record {
+  Record { ..record(name, values), updated: midnight(day) }
+}
+
+// Returns the record with its own dates for some fields.
+pub fn confirming(given: Record, days: [(Text, Text)]) -> Record {
+  Record { ..given, field_dates: Map.of(days, ((field, day)) => (copy field, midnight(day))) }
 }
 
 // Merges under one rule. The crm is trusted most, then billing and the shop equally, then the web.

@@ -26,7 +26,7 @@ table Cell | text: Str {
 }
 
 type Day = Int where -1 <= it <= 1
-data Row { source: Source, is_second: Bool, day: Day?, cells: [Cell; 3] }
+data Row { source: Source, is_second: Bool, day: Day?, cells: [Cell; 3], field_days: [Day?; 3] }
 
 // The model's time grows with the fourth power of the number of rows.
 type Rows = List<Row> where it.size <= 12
@@ -63,17 +63,21 @@ fn rules_for(address: Setup, name: Setup) -> List<Rule> {
   [rule_for(address, field_names[..2]), rule_for(name, field_names[2..])]
 }
 
+fn moment(day: Day) -> Moment { Moment.from_seconds(day * 86_400) }
+
 fn record_for(row: Row) -> Record {
-  var values = Map<Text, Text>()
+  var values = Map<Text, Text>(), field_dates = Map<Text, Moment>()
   for at, cell in row.cells {
     if cell != :absent { values[field_names[at]] = cell.text }
+    if row.field_days[at] is some(day) { field_dates[field_names[at]] = moment(day) }
   }
 
   Record {
     source: row.source.name,
     id: if row.is_second { "2" } else { "1" },
-    updated: row.day.map(day => Moment.from_seconds(day * 86_400)),
+    updated: row.day.map(day => moment(day)),
     values,
+    field_dates,
   }
 }
 
@@ -83,35 +87,48 @@ fn real_merge(rules: [Rule], records: [Record]) -> Merged {
 
 // The model.
 
+// What one record has for one rule.
+data Part { origin: Origin, values: Map<Text, Text>, date: Moment?, fault: Fault? }
+
+fn part_of(record: Record, rule: Rule, records: [Record]) -> Part? {
+  var values = copy record.values
+  values.retain((name, value) => {
+    rule.fields.any(field => field.name == name) and not should_be_blank(value)
+  })
+
+  dates = values.map((field, _) => record.field_dates.get(field) else record.updated)
+  Part {
+    origin: Origin { source: record.source, id: record.id, updated: record.updated },
+    values,
+    date: (try dates.min_by(date => seconds(date))),
+    fault: if is_superseded(record, records) { :superseded } else { fault_in(rule, values) },
+  }
+}
+
 fn model_choice(rule: Rule, records: [Record]) -> Choice {
   fields = rule.fields.map(field => field.name)
-  var parts = List<Record>()
+  var parts = List<Part>()
   for record in records {
-    var part = copy record
-    part.values.retain((field, value) => fields.has(field) and not should_be_blank(value))
-    if not part.values.is_empty() { parts.push_unique(part) }
+    if part_of(record, rule, records) is some(part) { parts.push_unique(part) }
   }
 
   // This is the order of last resort.
   parts.sort_by(
     part => (
-      copy part.source,
-      copy part.id,
-      seconds(part),
+      copy part.origin.source,
+      copy part.origin.id,
+      seconds(part.origin.updated),
       fields.map(field => part.values.get(field) else ""),
+      seconds(part.date),
     )
   )
 
-  valid = parts.filter(part => fault_in(rule, part, records) is none)
+  valid = parts.filter(part => part.fault is none)
   rejected = parts.filter_map(part => {
-    Rejection {
-      origin: origin(part),
-      values: part.values,
-      fault: try fault_in(rule, part, records),
-    }
+    Rejection { origin: part.origin, values: part.values, date: part.date, fault: try part.fault }
   })
 
-  var left = copy valid, ranked = List<Record>()
+  var left = copy valid, ranked = List<Part>()
   while left.find_where(a => not left.any(b => why_beats(rule, valid, b, a) is not none))
       is some(at) {
     ranked.push(left.remove(at))
@@ -119,7 +136,13 @@ fn model_choice(rule: Rule, records: [Record]) -> Choice {
 
   var supporters = List<Candidate>(), runners_up = List<RunnerUp>(), winner: Candidate? = none
   for part in ranked {
-    candidate = Candidate { origin: origin(part), values: part.values, votes: votes(valid, part) }
+    candidate = Candidate {
+      origin: part.origin,
+      values: part.values,
+      date: part.date,
+      votes: votes(valid, part),
+    }
+
     if winner is none {
       winner = candidate
     } else if agree(part, ranked[0]) {
@@ -135,40 +158,39 @@ fn model_choice(rule: Rule, records: [Record]) -> Choice {
   Choice { fields, winner, reason, supporters, runners_up, rejected }
 }
 
-fn origin(part: Record) -> Origin {
-  Origin { source: part.source, id: part.id, updated: part.updated }
-}
-
 fn is_superseded(record: Record, records: [Record]) -> Bool {
-  records.any(other => are_versions(other, record) and seconds(other) > seconds(record))
+  records.any(
+    other => are_versions(other, record) and seconds(other.updated) > seconds(record.updated)
+  )
 }
 
 fn are_versions(a: Record, b: Record) -> Bool { a.source == b.source and a.id == b.id }
 
 // No date comes before any date.
-fn seconds(record: Record) -> Int { record.updated?.seconds() else -100_000 }
+fn seconds(date: Moment?) -> Int { date?.seconds() else -100_000 }
 
-fn fault_in(rule: Rule, part: Record, records: [Record]) -> Fault? {
-  if is_superseded(part, records) { return :superseded }
+fn fault_in(rule: Rule, values: Map<Text, Text>) -> Fault? {
   for field in rule.fields {
-    if part.values.get(field.name) == "?" { return :invalid(field.name) }
-    if field.is_required and not part.values.has(field.name) { return :missing(field.name) }
+    if values.get(field.name) == "?" { return :invalid(field.name) }
+    if field.is_required and not values.has(field.name) { return :missing(field.name) }
   }
 
   none
 }
 
-fn agree(a: Record, b: Record) -> Bool {
+fn agree(a: Part, b: Part) -> Bool {
   a.values.size == b.values.size
     and a.values.all((field, value) => b.values.get(field)?.lower_ascii() == value.lower_ascii())
 }
 
-fn votes(valid: [Record], part: Record) -> Size {
-  Source.all.count(source => valid.any(other => other.source == source.name and agree(other, part)))
+fn votes(valid: [Part], part: Part) -> Size {
+  Source.all.count(
+    source => valid.any(other => other.origin.source == source.name and agree(other, part))
+  )
 }
 
 // Returns why a beats b, or none if it doesn't.
-fn why_beats(rule: Rule, valid: [Record], a: Record, b: Record) -> Reason? {
+fn why_beats(rule: Rule, valid: [Part], a: Part, b: Part) -> Reason? {
   if is_better(rule, rule.strategy, valid, a, b) { return :strategy(rule.strategy) }
   if is_better(rule, rule.strategy, valid, b, a) { return none }
   for step in rule.tie_breakers {
@@ -179,11 +201,11 @@ fn why_beats(rule: Rule, valid: [Record], a: Record, b: Record) -> Reason? {
   none
 }
 
-fn is_better(rule: Rule, strategy: Strategy, valid: [Record], a: Record, b: Record) -> Bool {
+fn is_better(rule: Rule, strategy: Strategy, valid: [Part], a: Part, b: Part) -> Bool {
   match strategy {
-    :most_trusted => is_trusted_more(rule, a.source, b.source)
-    :newest => a.updated is some(time) and (b.updated.map(other => time > other) else true)
-    :oldest => a.updated is some(time) and (b.updated.map(other => time < other) else true)
+    :most_trusted => is_trusted_more(rule, a.origin.source, b.origin.source)
+    :newest => a.date is some(time) and (b.date.map(other => time > other) else true)
+    :oldest => a.date is some(time) and (b.date.map(other => time < other) else true)
     :most_votes => votes(valid, a) > votes(valid, b)
     :most_complete => a.values.size > b.values.size
     :longest => length(a) > length(b)
@@ -201,7 +223,7 @@ fn is_trusted_more(rule: Rule, a: Str, b: Str) -> Bool {
 fn tier(source: Str) -> Int { Source.from_name(source)?.tier else panic("no such source") }
 
 // No cell has a blank character between two others.
-fn length(part: Record) -> Int {
+fn length(part: Part) -> Int {
   part.values.values().sum(value => value.char_list().count(c => not should_be_blank("{c}")))
 }
 
@@ -234,6 +256,9 @@ test "shuffling and repeating the inputs changes nothing" (
     var pairs = record.values.map((field, value) => (copy field, copy value))
     rng.shuffle(edit pairs)
     record.values = Map.of_pairs(pairs)
+    var dates = record.field_dates.map((field, date) => (copy field, date))
+    rng.shuffle(edit dates)
+    record.field_dates = Map.of_pairs(dates)
   }
 
   before = real_merge(rules, records)
@@ -282,7 +307,10 @@ test "a refusal lists each unknown name once, in any order of the inputs" (
   policy = Policy.new([["crm"], ["shop"]], [Rule.field("name", :newest)])
   var records = rows.map(row => record_for(row)), rng = random.new(seed)
   sources = ["billing", "web"].filter(source => records.any(record => record.source == source))
-  fields = ["city", "street"].filter(field => records.any(record => record.values.has(field)))
+  fields = ["city", "street"].filter(field => {
+    records.any(record => record.values.has(field) or record.field_dates.has(field))
+  })
+
   rng.shuffle(edit records)
   if sources.is_empty() and fields.is_empty() {
     expect merge(policy, records) succeeds

@@ -18,7 +18,15 @@ table Piece | text: Str {
 }
 
 type Pieces = List<Piece> where it.size <= 3
-data Row { source: Pieces, id: Pieces, updated: Moment?, first: Pieces, second: Pieces }
+
+data Row {
+  source: Pieces,
+  id: Pieces,
+  updated: Moment?,
+  confirmed: Moment?,
+  first: Pieces,
+  second: Pieces,
+}
 
 fn text_of(pieces: Pieces) -> Text { pieces.map(piece => piece.text).join("") }
 
@@ -59,7 +67,13 @@ fn Reader.name(edit self) -> Text {
 
 fn Reader.date(edit self) -> Text { @next(@rest.find_in(ascii_set(", \n")) else @rest.size) }
 
-fn Reader.expect_record(edit self, choice: Choice, values: Map<Text, Text>, origin: Origin) {
+fn Reader.expect_record(
+  edit self,
+  choice: Choice,
+  values: Map<Text, Text>,
+  origin: Origin,
+  date: Moment?,
+) {
   for at, field in choice.fields {
     if at > 0 { @skip(", ") }
     value: Text? = if @skip_if("-") { none } else { @quoted() }
@@ -72,6 +86,9 @@ fn Reader.expect_record(edit self, choice: Choice, values: Map<Text, Text>, orig
   id = @name()
   updated: Text? = if @skip_if(" at ") { @date() } else { none }
   expect id == origin.id and updated == origin.updated.map(moment => "{moment}")
+  confirmed: Text? = if @skip_if(", confirmed ") { @date() } else { none }
+  expect confirmed != updated or confirmed is none
+  expect (confirmed else updated) == date.map(moment => "{moment}")
 }
 
 fn Reader.expect_votes(edit self, votes: Int) {
@@ -87,25 +104,25 @@ fn Reader.expect_choice(edit self, choice: Choice) {
   @skip(": {choice.reason}")
   if choice.winner is some(winner) {
     @skip("\n  chosen     ")
-    @expect_record(choice, winner.values, winner.origin)
+    @expect_record(choice, winner.values, winner.origin, winner.date)
     @expect_votes(winner.votes)
   }
 
   for supporter in choice.supporters {
     @skip("\n  agrees     ")
-    @expect_record(choice, supporter.values, supporter.origin)
+    @expect_record(choice, supporter.values, supporter.origin, supporter.date)
   }
 
   for loser in choice.runners_up {
     @skip("\n  runner-up  ")
-    @expect_record(choice, loser.candidate.values, loser.candidate.origin)
+    @expect_record(choice, loser.candidate.values, loser.candidate.origin, loser.candidate.date)
     @expect_votes(loser.candidate.votes)
     @skip(" ({loser.reason})")
   }
 
   for rejection in choice.rejected {
     @skip("\n  rejected   ")
-    @expect_record(choice, rejection.values, rejection.origin)
+    @expect_record(choice, rejection.values, rejection.origin, rejection.date)
     if rejection.fault == :superseded {
       @skip(" (superseded)")
       continue
@@ -126,6 +143,11 @@ test "a report reads back as its choice, and leaves nothing out" (name: Pieces, 
     id: text_of(row.id),
     updated: row.updated,
     values: Map.of_pairs([(copy first.name, text_of(row.first)), ("second", text_of(row.second))]),
+    field_dates: if row.confirmed is some(date) {
+      Map.of_pairs([(copy first.name, date)])
+    } else {
+      Map()
+    },
   })
 
   sources = Set.of(records.map(record => record.source)).keys()
