@@ -177,53 +177,75 @@ pub spec fn Choice.candidates(self) -> [Candidate] {
 }
 
 // Whether it names a valid record, and has just that record's values, gaps, date and votes.
-pub spec fn Candidate.stands_for(self, record: Record, rule: Rule, records: [Record]) -> Bool {
+pub spec fn Candidate.stands_for(
+  self,
+  record: Record,
+  rule: Rule,
+  records: [Record],
+  as_of: Moment?,
+) -> Bool {
   opaque
   @origin.names(record)
-    and record.may_compete(rule, records)
+    and record.may_compete(rule, records, as_of)
     and record.supplies(@values, rule)
     and rule.covers_all(@values)
     and record.has_date(@date, rule)
-    and record.has_votes(@votes, rule, records)
+    and record.has_votes(@votes, rule, records, as_of)
 }
 
 // Whether it names a record that can't compete, and has just its values, date and first fault.
-pub spec fn Rejection.stands_for(self, record: Record, rule: Rule, records: [Record]) -> Bool {
+pub spec fn Rejection.stands_for(
+  self,
+  record: Record,
+  rule: Rule,
+  records: [Record],
+  as_of: Moment?,
+) -> Bool {
   opaque
   @origin.names(record)
     and record.has_part(rule)
-    and not record.may_compete(rule, records)
+    and not record.may_compete(rule, records, as_of)
     and record.supplies(@values, rule)
     and rule.covers_all(@values)
     and record.has_date(@date, rule)
-    and record.first_fault_is(@fault, rule, records)
+    and record.first_fault_is(@fault, rule, records, as_of)
 }
 
 // Whether all that it lists comes from the records, and it leaves out none that has a value.
-pub spec fn Choice.accounts_for(self, records: [Record], rule: Rule) -> Bool {
+pub spec fn Choice.accounts_for(self, records: [Record], rule: Rule, as_of: Moment?) -> Bool {
   opaque
-  list_valid_records(@candidates(), records, rule)
-    and list_invalid_records(@rejected, records, rule)
+  list_valid_records(@candidates(), records, rule, as_of)
+    and list_invalid_records(@rejected, records, rule, as_of)
 }
 
-pub spec fn list_valid_records(candidates: [Candidate], records: [Record], rule: Rule) -> Bool {
+pub spec fn list_valid_records(
+  candidates: [Candidate],
+  records: [Record],
+  rule: Rule,
+  as_of: Moment?,
+) -> Bool {
   (every listed in candidates {
-    any record in records { listed.stands_for(record, rule, records) }
+    any record in records { listed.stands_for(record, rule, records, as_of) }
   })
     and every record in records {
-      if record.may_compete(rule, records) {
-        any listed in candidates { listed.stands_for(record, rule, records) }
+      if record.may_compete(rule, records, as_of) {
+        any listed in candidates { listed.stands_for(record, rule, records, as_of) }
       }
     }
 }
 
-pub spec fn list_invalid_records(rejected: [Rejection], records: [Record], rule: Rule) -> Bool {
+pub spec fn list_invalid_records(
+  rejected: [Rejection],
+  records: [Record],
+  rule: Rule,
+  as_of: Moment?,
+) -> Bool {
   (every listed in rejected {
-    any record in records { listed.stands_for(record, rule, records) }
+    any record in records { listed.stands_for(record, rule, records, as_of) }
   })
     and every record in records {
-      if record.has_part(rule) and not record.may_compete(rule, records) {
-        any listed in rejected { listed.stands_for(record, rule, records) }
+      if record.has_part(rule) and not record.may_compete(rule, records, as_of) {
+        any listed in rejected { listed.stands_for(record, rule, records, as_of) }
       }
     }
 }

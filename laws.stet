@@ -42,7 +42,10 @@ pub proof fn order_never_changes_a_refusal(policy: Policy, a: [Record], b: [Reco
 // Adding records that are superseded, or removing them, changes nothing but the rejections.
 pub proof fn superseded_records_never_matter(policy: Policy, fewer: [Record], more: [Record]) {
   require every record in fewer { more.has(record) }
-  require every record in more { fewer.has(record) or record.is_superseded_in(fewer) }
+  require every record in more {
+    fewer.has(record) or record.is_superseded_in(fewer, policy.as_of)
+  }
+
   claim if merge(policy, fewer) returns merged {
     if merge(policy, more) returns other {
       merged.values == other.values
@@ -107,10 +110,10 @@ pub proof fn nothing_better_is_passed_over(
   index: Size,
 ) {
   require policy.has_ranks(sources), at < policy.rules.size, index < records.size
-  require records[index].may_compete(policy.rules[at], records)
+  require records[index].may_compete(policy.rules[at], records, policy.as_of)
   claim if merge(policy, records) returns merged {
     merged.choices[at].winner is some(winner)
-      and not winner.wrongs(records[index], policy.rules[at], sources, records)
+      and not winner.wrongs(records[index], policy.rules[at], sources, records, policy.as_of)
   }
 
   if merge(policy, records) returns merged {

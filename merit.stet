@@ -108,6 +108,7 @@ pub spec fn Candidate.wrongs(
   rule: Rule,
   sources: [List<Text>],
   records: [Record],
+  as_of: Moment?,
 ) -> Bool {
   opaque
   match rule.strategy {
@@ -124,7 +125,9 @@ pub spec fn Candidate.wrongs(
     :oldest => any time: Moment {
       rival.has_date(time, rule) and not (@date is some(chosen) and chosen <= time)
     }
-    :most_votes => not any votes: Size { rival.has_votes(votes, rule, records) and votes <= @votes }
+    :most_votes => not any votes: Size {
+      rival.has_votes(votes, rule, records, as_of) and votes <= @votes
+    }
     :most_complete | :longest => false  // There's no plainer way to say these than `is_better`.
   }
 }

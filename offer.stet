@@ -7,18 +7,19 @@ import ./blank { counts_as_blank, is_blank, is_blank_char }
 import ./policy { Field, Policy, Rule }
 import ./quoting { show_name }
 import ./record { Origin, Record }
-import ./versions { marks_superseded, same_superseded }
+import ./versions { Standing, are_standings, same_superseded, standing_of }
 
 // One record's values for all of a rule's fields, in the rule's order. They're only ever moved
 // together. A field that has no value is an empty text. `date` is that of the values, which
 // needn't be the origin's.
-internal data Offer { origin: Origin, values: List<Text>, date: Moment?, is_superseded: Bool }
+internal data Offer { origin: Origin, values: List<Text>, date: Moment?, standing: Standing }
 
 // Why a record's values couldn't compete. The text is the name of the field that's at fault.
 pub type Fault =
   | invalid(Text)
   | missing(Text)
-  | superseded  // The merge has a later version of the record.
+  | superseded     // The merge has a later version of the record.
+  | in_the_future  // The record has a date that's after the policy's as-of time.
 
 Fault is Shown {
   fn text(self) -> Text {
@@ -26,18 +27,24 @@ Fault is Shown {
       :invalid(field) => "{show_name(field)} is invalid"
       :missing(field) => "{show_name(field)} is missing"
       :superseded => "superseded"
+      :in_the_future => "in the future"
     }
   }
 }
 
 // Returns each different offer once, sorted by its contents.
-internal fn offers_for(rule: Rule, records: [Record], superseded: [Bool]) -> List<Offer> {
-  proved require marks_superseded(superseded, records)
-  claim are_offers_of(result, rule, records)
+internal fn offers_for(
+  rule: Rule,
+  records: [Record],
+  standings: [Standing],
+  as_of: Moment?,
+) -> List<Offer> {
+  proved require are_standings(standings, records, as_of)
+  claim are_offers_of(result, rule, records, as_of)
 
-  // Every record has a mark, but an index would be a guard that needs a claim.
+  // Every record has a standing, but an index would be a guard that needs a claim.
   var offers = List.filled_by(records.size, at => {
-    offer_from(records[at], rule, is_superseded: superseded.get(at) == true)
+    offer_from(records[at], rule, standings.get(at) else :current)
   })
 
   offers.retain(offer => offer.filled_count() > 0)
@@ -58,13 +65,13 @@ fn sorted_without_repeats(take offers: List<Offer>) -> List<Offer> {
   offers
 }
 
-fn offer_from(record: Record, rule: Rule, is_superseded: Bool) -> Offer {
-  claim result.has_values_of(record, rule) and result.is_superseded == is_superseded
+fn offer_from(record: Record, rule: Rule, standing: Standing) -> Offer {
+  claim result.has_values_of(record, rule) and result.standing == standing
   claim (result.filled_count() > 0) == record.has_part(rule)
   claim if record.has_part(rule) { record.has_date(result.date, rule) }
 
   values = rule.fields.map(field => value_in(record, field.name))
-  Offer { origin: record.origin(), values, date: date_in(record, rule, values), is_superseded }
+  Offer { origin: record.origin(), values, date: date_in(record, rule, values), standing }
 }
 
 // Returns the earliest date of the fields that have values, or none if one of them has no date.
@@ -93,8 +100,8 @@ fn value_in(record: Record, field: Str) -> Text {
 // Different offers must never tie here, or the order of the inputs would show in the result.
 internal fn comes_before(a: Offer, b: Offer) -> Bool { a.sort_key() < b.sort_key() }
 
-fn Offer.sort_key(self) -> (Str, Str, Int, [Text], Int, Bool) {
-  (@origin.source, @origin.id, lateness(@origin.updated), @values, @recency(), @is_superseded)
+fn Offer.sort_key(self) -> (Str, Str, Int, [Text], Int, Int) {
+  (@origin.source, @origin.id, lateness(@origin.updated), @values, @recency(), Int(@standing))
 }
 
 fn lateness(date: Moment?) -> Int { date?.micros() else Int.min_value() }
@@ -117,7 +124,12 @@ internal fn Offer.fault(self, rule: Rule) -> Fault? {
   claim (result is none) == @is_valid(rule)
   claim if result is some(fault) { @first_fault_is(fault, rule) }
 
-  if @is_superseded { return :superseded }
+  match @standing {
+    :in_the_future => return :in_the_future
+    :superseded => return :superseded
+    :current => {}
+  }
+
   for at, field in rule.fields {
     if @value_at(at) is some(value) {
       if not field.is_valid(value) { return :invalid(field.name) }
@@ -215,10 +227,16 @@ internal spec fn all_fit(offers: [Offer], rule: Rule, policy: Policy) -> Bool {
   }
 }
 
-internal spec fn Offer.is_from(self, record: Record, rule: Rule, records: [Record]) -> Bool {
+internal spec fn Offer.is_from(
+  self,
+  record: Record,
+  rule: Rule,
+  records: [Record],
+  as_of: Moment?,
+) -> Bool {
   @has_values_of(record, rule)
     and record.has_date(@date, rule)
-    and @is_superseded == record.is_superseded_in(records)
+    and @standing == standing_of(record, records, as_of)
 }
 
 internal spec fn Offer.has_values_of(self, record: Record, rule: Rule) -> Bool {
@@ -233,13 +251,14 @@ internal spec fn Offer.has_values_of(self, record: Record, rule: Rule) -> Bool {
 }
 
 internal spec fn Offer.is_valid(self, rule: Rule) -> Bool {
-  not @is_superseded and @values.size == rule.fields.size and every at, field in rule.fields {
+  @standing == :current and @values.size == rule.fields.size and every at, field in rule.fields {
     if @values[at].is_empty() { not field.is_required } else { field.is_valid(@values[at]) }
   }
 }
 
 internal spec fn Offer.first_fault_is(self, fault: Fault, rule: Rule) -> Bool {
-  if @is_superseded { return fault == :superseded }
+  if @standing == :in_the_future { return fault == :in_the_future }
+  if @standing == :superseded { return fault == :superseded }
   @values.size == rule.fields.size and any at, field in rule.fields {
     (every earlier in 0..at { suits(@values[earlier], rule.fields[earlier]) })
       and not suits(@values[at], field)
@@ -290,16 +309,21 @@ internal spec fn Offer.has_votes(self, votes: Int, rule: Rule, offers: [Offer]) 
   }
 }
 
-internal spec fn are_offers_of(offers: [Offer], rule: Rule, records: [Record]) -> Bool {
+internal spec fn are_offers_of(
+  offers: [Offer],
+  rule: Rule,
+  records: [Record],
+  as_of: Moment?,
+) -> Bool {
   offers.strictly_sorted(comes_before)
     and (every offer in offers {
       any record in records {
-        record.has_part(rule) and offer.is_from(record, rule, records)
+        record.has_part(rule) and offer.is_from(record, rule, records, as_of)
       }
     })
     and (every record in records {
       if record.has_part(rule) {
-        any offer in offers { offer.is_from(record, rule, records) }
+        any offer in offers { offer.is_from(record, rule, records, as_of) }
       }
     })
 }

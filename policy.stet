@@ -73,6 +73,7 @@ PolicyError is Shown {
 // A checked set of rules, which can be used for any number of merges.
 pub type Policy {
   pub readonly rules: List<Rule>,
+  pub readonly as_of: Moment?,
   tiers: Map<Text, Size>,  // Tier 0 is the most trusted.
   known_fields: Set<Text>,
 }
@@ -80,13 +81,16 @@ pub type Policy {
 
 // `sources` lists tiers from the most trusted to the least, and the sources in one tier are trusted
 // equally. `ignored_fields` are those that records may have, but that the result leaves out.
+// A record that has a date after `as_of` is rejected. Without that time, every date is believed.
 pub fn Policy.new(
   sources: [List<Text>],
   take rules: List<Rule>,
   ignored_fields: [Text] = [],
+  as_of: Moment? = none,
 ) -> Policy fails PolicyError {
-  // It keeps the rules, ranks and ignored fields that it's given, and adds none.
+  // It keeps the rules, ranks, ignored fields and time that it's given, and adds none.
   claim if succeeds { identical(result.rules, rules) and result.has_ranks(sources) }
+  claim if succeeds { result.as_of == as_of }
   claim if succeeds {
     every source: Text { result.ranks(source) == is_ranked(source, sources) }
   }
@@ -127,7 +131,7 @@ pub fn Policy.new(
     if not known_fields.add(name) { fail :field_listed_twice(name) }
   }
 
-  Policy { rules, tiers, known_fields }
+  Policy { rules, as_of, tiers, known_fields }
 }
 
 fn tiers_of(sources: [List<Text>]) -> Map<Text, Size> fails PolicyError {

@@ -25,7 +25,7 @@ internal fn deciding_step(a: Contender, b: Contender) -> Size? {
 
 // Offers that tie at every step stay in the order that they're given in.
 internal fn rank(policy: Policy, rule: Rule, offers: [Offer]) -> List<Contender> {
-  proved require all_fit(offers, rule, policy), every offer in offers { not offer.is_superseded }
+  proved require all_fit(offers, rule, policy), every offer in offers { offer.standing == :current }
   claim result.size == offers.size
   claim every contender in result { offers.has(contender.offer) and contender.fits(rule) }
 
@@ -115,7 +115,7 @@ internal spec fn Contender.fits(self, rule: Rule) -> Bool {
 internal spec fn Contender.is_scored(self, rule: Rule, policy: Policy) -> Bool {
   opaque
   policy.ranks(@offer.origin.source)
-    and not @offer.is_superseded
+    and @offer.standing == :current
     and @scores.size == rule.tie_breakers.size + 1
     and @scores[0] == score(policy, rule, rule.strategy, @offer, @votes)
     and every at, step in rule.tie_breakers {

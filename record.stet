@@ -31,12 +31,21 @@ pub spec fn Origin.names(self, record: Record) -> Bool {
   @source == record.source and @id == record.id and @updated == record.updated
 }
 
-// Whether one of the records is a later version of this one. Any date is later than none.
-pub spec fn Record.is_superseded_in(self, records: [Record]) -> Bool {
+// Whether the record's own date, or any that it gives a field, is after the as-of time.
+pub spec fn Record.is_in_the_future(self, as_of: Moment?) -> Bool {
+  opaque
+  now = as_of else return false
+  (@updated is some(time) and time > now) or any _, date in @field_dates { date > now }
+}
+
+// Whether one of the records is a later version of this one, and isn't in the future. Any date is
+// later than none.
+pub spec fn Record.is_superseded_in(self, records: [Record], as_of: Moment?) -> Bool {
   opaque
   any other in records {
     other.source == @source
       and other.id == @id
+      and not other.is_in_the_future(as_of)
       and other.updated is some(later)
       and (@updated is not some(time) or time < later)
   }
@@ -75,17 +84,28 @@ pub spec fn Record.has_part(self, rule: Rule) -> Bool {
 
 // Whether the record is current, has a value for the rule, lacks no required field, and has no
 // invalid value.
-pub spec fn Record.may_compete(self, rule: Rule, records: [Record]) -> Bool {
+pub spec fn Record.may_compete(self, rule: Rule, records: [Record], as_of: Moment?) -> Bool {
   opaque
-  not @is_superseded_in(records) and @has_part(rule) and every field in rule.fields {
-    if @gives(field.name) { field.is_valid(@values[field.name]) } else { not field.is_required }
-  }
+  not @is_in_the_future(as_of)
+    and not @is_superseded_in(records, as_of)
+    and @has_part(rule)
+    and every field in rule.fields {
+      if @gives(field.name) { field.is_valid(@values[field.name]) } else { not field.is_required }
+    }
 }
 
-// Whether the fault is true and comes first. Being superseded does, and then the fields in order.
-pub spec fn Record.first_fault_is(self, fault: Fault, rule: Rule, records: [Record]) -> Bool {
+// Whether the fault is true and comes first. Being in the future does, then being superseded, and
+// then the fields in order.
+pub spec fn Record.first_fault_is(
+  self,
+  fault: Fault,
+  rule: Rule,
+  records: [Record],
+  as_of: Moment?,
+) -> Bool {
   opaque
-  if @is_superseded_in(records) { return fault == :superseded }
+  if @is_in_the_future(as_of) { return fault == :in_the_future }
+  if @is_superseded_in(records, as_of) { return fault == :superseded }
   any at, field in rule.fields {
     (every earlier in 0..at { @suits(rule.fields[earlier]) })
       and not @suits(field)
@@ -122,17 +142,31 @@ pub spec fn Record.agrees_with(self, other: Record, rule: Rule) -> Bool {
 }
 
 // Whether `votes` is the number of different sources that have a valid record which agrees.
-pub spec fn Record.has_votes(self, votes: Int, rule: Rule, records: [Record]) -> Bool {
+pub spec fn Record.has_votes(
+  self,
+  votes: Int,
+  rule: Rule,
+  records: [Record],
+  as_of: Moment?,
+) -> Bool {
   any sources: Set<Text> {
-    sources.size == votes and @is_backed_by(sources, rule, records)
+    sources.size == votes and @is_backed_by(sources, rule, records, as_of)
   }
 }
 
-pub spec fn Record.is_backed_by(self, sources: Set<Text>, rule: Rule, records: [Record]) -> Bool {
+pub spec fn Record.is_backed_by(
+  self,
+  sources: Set<Text>,
+  rule: Rule,
+  records: [Record],
+  as_of: Moment?,
+) -> Bool {
   opaque
   every source: Text {
     sources.has(source) == any other in records {
-      other.source == source and other.may_compete(rule, records) and other.agrees_with(self, rule)
+      other.source == source
+        and other.may_compete(rule, records, as_of)
+        and other.agrees_with(self, rule)
     }
   }
 }

@@ -19,7 +19,7 @@ import ./policy { share_no_field }
 import ./quoting { show_name }
 import ./record
 import ./report { report_lines }
-import ./versions { find_superseded, marks_superseded }
+import ./versions { Standing, are_standings, find_standings }
 
 pub type Record = record.Record
 pub type Origin = record.Origin
@@ -82,12 +82,12 @@ pub fn merge(policy: Policy, records: [Record]) -> Merged fails NotInPolicy {
       if result.choices[at].winner is some(winner) {
         any record in records {
           winner.origin.names(record)
-            and record.may_compete(rule, records)
+            and record.may_compete(rule, records, policy.as_of)
             and record.supplies(result.values, rule)
-            and record.has_votes(winner.votes, rule, records)
+            and record.has_votes(winner.votes, rule, records, policy.as_of)
         }
       } else {
-        (every record in records { not record.may_compete(rule, records) })
+        (every record in records { not record.may_compete(rule, records, policy.as_of) })
           and every field in rule.fields { not result.values.has(field.name) }
       }
     }
@@ -96,7 +96,7 @@ pub fn merge(policy: Policy, records: [Record]) -> Merged fails NotInPolicy {
   // Each candidate and rejection has the values of the record that it names, and no record that has
   // a value for the rule is left out.
   claim if succeeds {
-    every at, rule in policy.rules { result.choices[at].accounts_for(records, rule) }
+    every at, rule in policy.rules { result.choices[at].accounts_for(records, rule, policy.as_of) }
   }
 
   // The supporters agree with the winner, and the runners-up don't.
@@ -120,28 +120,29 @@ pub fn merge(policy: Policy, records: [Record]) -> Merged fails NotInPolicy {
   }
 
   check_names(policy, records)
-  superseded = find_superseded(records)
-  choices = policy.rules.map(rule => choose_among(policy, rule, records, superseded))
+  standings = find_standings(records, policy.as_of)
+  choices = policy.rules.map(rule => choose_among(policy, rule, records, standings))
   values = winning_values(choices)
   proof rules_stay_apart(policy.rules, choices, values)
 
   // Without this, the proof is too long for a program with its own functions to redo.
-  proof values_are_from_records(policy.rules, choices, values, records)
+  proof values_are_from_records(policy.rules, choices, values, records, policy.as_of)
   Merged { values, choices }
 }
 
-fn choose_among(policy: Policy, rule: Rule, records: [Record], superseded: [Bool]) -> Choice {
-  proved require marks_superseded(superseded, records)
+fn choose_among(policy: Policy, rule: Rule, records: [Record], standings: [Standing]) -> Choice {
+  proved require are_standings(standings, records, policy.as_of)
   proved require rule.repeats_no_field(), every record in records { policy.ranks(record.source) }
   claim is_the_choice(result, policy, rule, records)
   claim result.fields == rule.fields.map(field => field.name)
   claim result.is_in_order(rule, policy) and result.splits_by_agreement(rule)
-  claim result.accounts_for(records, rule) and result.is_drawn_from(records, rule)
+  claim result.accounts_for(records, rule, policy.as_of)
+    and result.is_drawn_from(records, rule, policy.as_of)
 
-  offers = offers_for(rule, records, superseded)
+  offers = offers_for(rule, records, standings, policy.as_of)
   chosen = choose(policy, rule, offers)
-  proof choice_is_among_records(chosen, rule, offers, records)
-  proof winner_is_a_record(chosen, rule, records)
+  proof choice_is_among_records(chosen, rule, offers, records, policy.as_of)
+  proof winner_is_a_record(chosen, rule, records, policy.as_of)
   chosen
 }
 
@@ -222,7 +223,8 @@ pub fn Merged.explain(self) -> Text { @choices.flat_map(choice => report_lines(c
 spec fn is_the_choice(choice: Choice, policy: Policy, rule: Rule, records: [Record]) -> Bool {
   opaque
   any offers: List<Offer> {
-    are_offers_of(offers, rule, records) and is_choice_of(choice, policy, rule, offers)
+    are_offers_of(offers, rule, records, policy.as_of)
+      and is_choice_of(choice, policy, rule, offers)
   }
 }
 

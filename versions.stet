@@ -1,40 +1,61 @@
-// Finds the records that a later version has replaced.
+// Finds the records that don't count as of a time: those that are in the future, and those that a
+// later version has replaced.
 
 part proofs/versions
 
 import ./record { Record }
 
-// Returns, for each record, whether it's superseded. A version counts whatever values it has.
-internal fn find_superseded(records: [Record]) -> List<Bool> {
-  claim marks_superseded(result, records)
+internal type Standing = current | superseded | in_the_future
+
+// Returns each record's standing. A version counts whatever values it has.
+internal fn find_standings(records: [Record], as_of: Moment?) -> List<Standing> {
+  claim are_standings(result, records, as_of)
 
   var latest = Map<(Str, Str), Moment>()
   for at, record in records {
     invariant every key, date in latest {
       any i in 0..at {
-        records[i].source == key.0 and records[i].id == key.1 and records[i].updated == date
+        records[i].source == key.0
+          and records[i].id == key.1
+          and records[i].updated == date
+          and not records[i].is_in_the_future(as_of)
       }
     }
 
     invariant every i in 0..at {
-      if records[i].updated is some(time) {
+      if records[i].updated is some(time) and not records[i].is_in_the_future(as_of) {
         latest.get((records[i].source[..], records[i].id[..])) is some(date) and time <= date
       }
     }
 
+    if has_date_after(record, as_of) { continue }
     updated = record.updated else continue
     edit so_far = latest.get_or_insert((record.source[..], record.id[..]), updated)
     so_far = max(so_far, updated)
   }
 
   records.map(record => {
-    latest.get((record.source[..], record.id[..])) is some(date) and record.updated != date
+    if has_date_after(record, as_of) { return Standing.in_the_future }
+    date = latest.get((record.source[..], record.id[..]))
+    if date is none or record.updated == date { :current } else { :superseded }
   })
+}
+
+fn has_date_after(record: Record, as_of: Moment?) -> Bool {
+  claim result == record.is_in_the_future(as_of)
+
+  now = as_of else return false
+  (record.updated is some(time) and time > now) or record.field_dates.any((_, date) => date > now)
 }
 
 // The claims are written in terms of these definitions.
 
-internal spec fn marks_superseded(marks: [Bool], records: [Record]) -> Bool {
-  marks.size == records.size
-    and every at, record in records { marks[at] == record.is_superseded_in(records) }
+internal spec fn standing_of(record: Record, records: [Record], as_of: Moment?) -> Standing {
+  if record.is_in_the_future(as_of) { return :in_the_future }
+  if record.is_superseded_in(records, as_of) { :superseded } else { :current }
+}
+
+internal spec fn are_standings(standings: [Standing], records: [Record], as_of: Moment?) -> Bool {
+  standings.size == records.size
+    and every at, record in records { standings[at] == standing_of(record, records, as_of) }
 }

@@ -117,12 +117,13 @@ proof fn candidate_is_a_record(
   rule: Rule,
   offers: [Offer],
   records: [Record],
+  as_of: Moment?,
 ) {
-  require are_offers_of(offers, rule, records), listed.shows(offer, rule, offers)
-  require record.has_part(rule), offer.is_from(record, rule, records)
-  claim listed.stands_for(record, rule, records)
+  require are_offers_of(offers, rule, records, as_of), listed.shows(offer, rule, offers)
+  require record.has_part(rule), offer.is_from(record, rule, records, as_of)
+  claim listed.stands_for(record, rule, records, as_of)
 
-  same_votes(listed.votes, offer, record, rule, offers, records)
+  same_votes(listed.votes, offer, record, rule, offers, records, as_of)
 }
 
 proof fn rejection_is_a_record(
@@ -131,9 +132,12 @@ proof fn rejection_is_a_record(
   record: Record,
   rule: Rule,
   records: [Record],
+  as_of: Moment?,
 ) {
-  require listed.shows(offer, rule), record.has_part(rule), offer.is_from(record, rule, records)
-  claim listed.stands_for(record, rule, records)
+  require listed.shows(offer, rule),
+    record.has_part(rule),
+    offer.is_from(record, rule, records, as_of)
+  claim listed.stands_for(record, rule, records, as_of)
 }
 
 proof fn candidates_are_records(
@@ -141,22 +145,23 @@ proof fn candidates_are_records(
   rule: Rule,
   offers: [Offer],
   records: [Record],
+  as_of: Moment?,
 ) {
-  require are_offers_of(offers, rule, records), show_valid_offers(candidates, offers, rule)
-  claim list_valid_records(candidates, records, rule)
+  require are_offers_of(offers, rule, records, as_of), show_valid_offers(candidates, offers, rule)
+  claim list_valid_records(candidates, records, rule, as_of)
 
   prove every listed in candidates {
     every offer in offers {
       every record in records {
         if listed.shows(offer, rule, offers)
             and record.has_part(rule)
-            and offer.is_from(record, rule, records) {
-          listed.stands_for(record, rule, records)
+            and offer.is_from(record, rule, records, as_of) {
+          listed.stands_for(record, rule, records, as_of)
         }
       }
     }
   } by {
-    candidate_is_a_record(listed, offer, record, rule, offers, records)
+    candidate_is_a_record(listed, offer, record, rule, offers, records, as_of)
   }
 }
 
@@ -165,22 +170,23 @@ proof fn rejections_are_records(
   rule: Rule,
   offers: [Offer],
   records: [Record],
+  as_of: Moment?,
 ) {
-  require are_offers_of(offers, rule, records), show_invalid_offers(rejected, offers, rule)
-  claim list_invalid_records(rejected, records, rule)
+  require are_offers_of(offers, rule, records, as_of), show_invalid_offers(rejected, offers, rule)
+  claim list_invalid_records(rejected, records, rule, as_of)
 
   prove every listed in rejected {
     every offer in offers {
       every record in records {
         if listed.shows(offer, rule)
             and record.has_part(rule)
-            and offer.is_from(record, rule, records) {
-          listed.stands_for(record, rule, records)
+            and offer.is_from(record, rule, records, as_of) {
+          listed.stands_for(record, rule, records, as_of)
         }
       }
     }
   } by {
-    rejection_is_a_record(listed, offer, record, rule, records)
+    rejection_is_a_record(listed, offer, record, rule, records, as_of)
   }
 }
 
@@ -189,42 +195,48 @@ internal proof fn choice_is_among_records(
   rule: Rule,
   offers: [Offer],
   records: [Record],
+  as_of: Moment?,
 ) {
-  require are_offers_of(offers, rule, records), choice.shows(offers, rule)
-  claim choice.accounts_for(records, rule)
+  require are_offers_of(offers, rule, records, as_of), choice.shows(offers, rule)
+  claim choice.accounts_for(records, rule, as_of)
 
-  candidates_are_records(choice.candidates(), rule, offers, records)
-  rejections_are_records(choice.rejected, rule, offers, records)
+  candidates_are_records(choice.candidates(), rule, offers, records, as_of)
+  rejections_are_records(choice.rejected, rule, offers, records, as_of)
 }
 
 internal spec fn Choice.stays_within(self, rule: Rule) -> Bool {
   @winner is not some(winner) or rule.covers_all(winner.values)
 }
 
-internal spec fn Choice.is_drawn_from(self, records: [Record], rule: Rule) -> Bool {
+internal spec fn Choice.is_drawn_from(self, records: [Record], rule: Rule, as_of: Moment?) -> Bool {
   @stays_within(rule)
     and if @winner is some(winner) {
       any record in records {
         winner.origin.names(record)
-          and record.may_compete(rule, records)
+          and record.may_compete(rule, records, as_of)
           and record.supplies(winner.values, rule)
-          and record.has_votes(winner.votes, rule, records)
+          and record.has_votes(winner.votes, rule, records, as_of)
       }
     } else {
-      every record in records { not record.may_compete(rule, records) }
+      every record in records { not record.may_compete(rule, records, as_of) }
     }
 }
 
-internal proof fn winner_is_a_record(choice: Choice, rule: Rule, records: [Record]) {
-  require choice.accounts_for(records, rule)
-  claim choice.is_drawn_from(records, rule)
+internal proof fn winner_is_a_record(
+  choice: Choice,
+  rule: Rule,
+  records: [Record],
+  as_of: Moment?,
+) {
+  require choice.accounts_for(records, rule, as_of)
+  claim choice.is_drawn_from(records, rule, as_of)
 }
 
 internal proof fn only_the_valid_decide(policy: Policy, rule: Rule, a: [Offer], b: [Offer]) {
   require rule.repeats_no_field(), all_fit(a, rule, policy), all_fit(b, rule, policy)
   require a.strictly_sorted(comes_before), b.strictly_sorted(comes_before)
-  require every offer in a { offer.is_superseded or b.has(offer) }
-  require every offer in b { offer.is_superseded or a.has(offer) }
+  require every offer in a { offer.standing != :current or b.has(offer) }
+  require every offer in b { offer.standing != :current or a.has(offer) }
   require choose(policy, rule, a) returns _, choose(policy, rule, b) returns _
   claim choose(policy, rule, a).only_rejections_differ(choose(policy, rule, b))
 

@@ -35,7 +35,7 @@ proof fn same_last_resort(
   rule: Rule,
 ) {
   require a.is_for(from_a, rule), b.is_for(from_b, rule), comes_before(from_a.offer, from_b.offer)
-  require not from_a.offer.is_superseded, not from_b.offer.is_superseded
+  require from_a.offer.standing == :current, from_b.offer.standing == :current
   claim a.comes_first(b, rule)
 }
 
@@ -116,13 +116,14 @@ internal proof fn winner_wrongs_nobody(
   records: [Record],
 ) {
   require policy.has_ranks(sources),
-    choice.accounts_for(records, rule),
+    choice.accounts_for(records, rule, policy.as_of),
     choice.is_in_order(rule, policy)
   require any record in records { identical(record, rival) }
-  require rival.may_compete(rule, records)
-  claim choice.winner is some(winner) and not winner.wrongs(rival, rule, sources, records)
+  require rival.may_compete(rule, records, policy.as_of)
+  claim choice.winner is some(winner)
+    and not winner.wrongs(rival, rule, sources, records, policy.as_of)
 
-  prove any listed in choice.candidates() { listed.stands_for(rival, rule, records) }
+  prove any listed in choice.candidates() { listed.stands_for(rival, rule, records, policy.as_of) }
 
   if choice.winner is some(winner) {
     nothing_is_better_than_the_winner(choice, winner, rule, policy)

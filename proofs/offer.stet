@@ -8,20 +8,21 @@ internal proof fn offers_ignore_order(
   b: [Record],
   from_a: [Offer],
   from_b: [Offer],
+  as_of: Moment?,
 ) {
   require every record in a { b.has(record) }
   require every record in b { a.has(record) }
-  require are_offers_of(from_a, rule, a), are_offers_of(from_b, rule, b)
+  require are_offers_of(from_a, rule, a, as_of), are_offers_of(from_b, rule, b, as_of)
   claim identical(from_a, from_b)
 
-  same_superseded(a, b)
+  same_superseded(a, b, as_of)
   prove every offer in from_a { from_b.has(offer) } by {
-    stays_offered(offer, rule, a, b, from_a, from_b)
+    stays_offered(offer, rule, a, b, from_a, from_b, as_of)
   }
 
   // The same goes the other way around.
   prove every offer in from_b { from_a.has(offer) } by {
-    stays_offered(offer, rule, b, a, from_b, from_a)
+    stays_offered(offer, rule, b, a, from_b, from_a, as_of)
   }
 
   same_members_sorted(from_a, from_b, comes_before)
@@ -33,23 +34,24 @@ internal proof fn same_current_offers(
   more: [Record],
   from_fewer: [Offer],
   from_more: [Offer],
+  as_of: Moment?,
 ) {
   require every record in fewer { more.has(record) }
-  require every record in more { fewer.has(record) or record.is_superseded_in(fewer) }
-  require are_offers_of(from_fewer, rule, fewer), are_offers_of(from_more, rule, more)
+  require every record in more { fewer.has(record) or record.is_superseded_in(fewer, as_of) }
+  require are_offers_of(from_fewer, rule, fewer, as_of), are_offers_of(from_more, rule, more, as_of)
   claim every offer in from_fewer { from_more.has(offer) }
-  claim every offer in from_more { offer.is_superseded or from_fewer.has(offer) }
+  claim every offer in from_more { offer.standing != :current or from_fewer.has(offer) }
 
-  same_superseded(fewer, more)  // So a record makes the same offer in both.
+  same_superseded(fewer, more, as_of)  // So a record makes the same offer in both.
   prove every offer in from_fewer { from_more.has(offer) } by {
-    stays_offered(offer, rule, fewer, more, from_fewer, from_more)
+    stays_offered(offer, rule, fewer, more, from_fewer, from_more, as_of)
   }
 
   // A current offer comes from a current record, and `fewer` has all of those.
   prove every offer in from_more {
-    if not offer.is_superseded { from_fewer.has(offer) }
+    if offer.standing == :current { from_fewer.has(offer) }
   } by {
-    stays_offered(offer, rule, more, fewer, from_more, from_fewer)
+    stays_offered(offer, rule, more, fewer, from_more, from_fewer, as_of)
   }
 }
 
@@ -61,11 +63,14 @@ proof fn stays_offered(
   b: [Record],
   from_a: [Offer],
   from_b: [Offer],
+  as_of: Moment?,
 ) {
-  require are_offers_of(from_a, rule, a), are_offers_of(from_b, rule, b), from_a.has(offer)
+  require are_offers_of(from_a, rule, a, as_of),
+    are_offers_of(from_b, rule, b, as_of),
+    from_a.has(offer)
   require every record in a {
-    if record.is_superseded_in(a) == offer.is_superseded {
-      b.has(record) and record.is_superseded_in(b) == offer.is_superseded
+    if standing_of(record, a, as_of) == offer.standing {
+      b.has(record) and standing_of(record, b, as_of) == offer.standing
     }
   }
 
@@ -73,33 +78,43 @@ proof fn stays_offered(
 
   // Without these small steps, the proof is too long for a program with its own functions to redo.
   prove every record in a {
-    if record.has_part(rule) and offer.is_from(record, rule, a) { from_b.has(offer) }
+    if record.has_part(rule) and offer.is_from(record, rule, a, as_of) { from_b.has(offer) }
   } by {
-    is_offered(offer, record, rule, b, from_b)
+    is_offered(offer, record, rule, b, from_b, as_of)
   }
 }
 
-proof fn is_offered(offer: Offer, record: Record, rule: Rule, records: [Record], offers: [Offer]) {
-  require record.has_part(rule), offer.is_from(record, rule, records), records.has(record)
-  require are_offers_of(offers, rule, records)
+proof fn is_offered(
+  offer: Offer,
+  record: Record,
+  rule: Rule,
+  records: [Record],
+  offers: [Offer],
+  as_of: Moment?,
+) {
+  require record.has_part(rule), offer.is_from(record, rule, records, as_of), records.has(record)
+  require are_offers_of(offers, rule, records, as_of)
   claim offers.has(offer)
 
   // Equal records may keep their fields in different orders, so one can't just stand for the other.
   prove every twin in records {
-    if record == twin { twin.has_part(rule) and offer.is_from(twin, rule, records) }
+    if record == twin {
+      twin.has_part(rule) and offer.is_from(twin, rule, records, as_of)
+    }
   } by {
-    twins_offer_alike(offer, record, twin, rule, records)
+    twins_offer_alike(offer, record, twin, rule, records, as_of)
   }
 
   // A record has only one offer.
   prove every twin in records {
     every other in offers {
-      if offer.is_from(twin, rule, records) and other.is_from(twin, rule, records) {
+      if offer.is_from(twin, rule, records, as_of) and other.is_from(twin, rule, records, as_of) {
         offer == other
       }
     }
   } by {
-    one_offer_each(offer, other, twin, rule, records)  // This keeps an importer's search short.
+    // This keeps an importer's search short.
+    one_offer_each(offer, other, twin, rule, records, as_of)
   }
 }
 
@@ -109,22 +124,36 @@ proof fn twins_offer_alike(
   twin: Record,
   rule: Rule,
   records: [Record],
+  as_of: Moment?,
 ) {
-  require record == twin, record.has_part(rule), offer.is_from(record, rule, records)
-  claim twin.has_part(rule) and offer.is_from(twin, rule, records)
+  require record == twin, record.has_part(rule), offer.is_from(record, rule, records, as_of)
+  claim twin.has_part(rule) and offer.is_from(twin, rule, records, as_of)
 
   // This is all that the rule reads of their values.
   prove every field in rule.fields { record.values.get(field.name) == twin.values.get(field.name) }
 }
 
-proof fn one_offer_each(a: Offer, b: Offer, record: Record, rule: Rule, records: [Record]) {
-  require a.is_from(record, rule, records), b.is_from(record, rule, records)
+proof fn one_offer_each(
+  a: Offer,
+  b: Offer,
+  record: Record,
+  rule: Rule,
+  records: [Record],
+  as_of: Moment?,
+) {
+  require a.is_from(record, rule, records, as_of), b.is_from(record, rule, records, as_of)
   claim a == b
 }
 
-internal proof fn same_validity(offer: Offer, record: Record, rule: Rule, records: [Record]) {
-  require record.has_part(rule), offer.is_from(record, rule, records)
-  claim offer.is_valid(rule) == record.may_compete(rule, records)
+internal proof fn same_validity(
+  offer: Offer,
+  record: Record,
+  rule: Rule,
+  records: [Record],
+  as_of: Moment?,
+) {
+  require record.has_part(rule), offer.is_from(record, rule, records, as_of)
+  claim offer.is_valid(rule) == record.may_compete(rule, records, as_of)
 }
 
 proof fn same_backer(
@@ -134,27 +163,28 @@ proof fn same_backer(
   rule: Rule,
   offers: [Offer],
   records: [Record],
+  as_of: Moment?,
 ) {
-  require are_offers_of(offers, rule, records), offer.is_from(record, rule, records)
+  require are_offers_of(offers, rule, records, as_of), offer.is_from(record, rule, records, as_of)
   claim (any other in offers {
     other.origin.source == source and other.is_valid(rule) and other.agrees_with(offer, rule)
   })
     == any other in records {
       other.source == source
-        and other.may_compete(rule, records)
+        and other.may_compete(rule, records, as_of)
         and other.agrees_with(record, rule)
     }
 
   prove every other in offers {
     every its_record in records {
-      if its_record.has_part(rule) and other.is_from(its_record, rule, records) {
+      if its_record.has_part(rule) and other.is_from(its_record, rule, records, as_of) {
         other.origin.source == its_record.source
-          and other.is_valid(rule) == its_record.may_compete(rule, records)
+          and other.is_valid(rule) == its_record.may_compete(rule, records, as_of)
           and other.agrees_with(offer, rule) == its_record.agrees_with(record, rule)
       }
     }
   } by {
-    same_validity(other, its_record, rule, records)
+    same_validity(other, its_record, rule, records, as_of)
   }
 }
 
@@ -165,20 +195,21 @@ proof fn same_backers(
   rule: Rule,
   offers: [Offer],
   records: [Record],
+  as_of: Moment?,
 ) {
-  require are_offers_of(offers, rule, records),
-    offer.is_from(record, rule, records),
+  require are_offers_of(offers, rule, records, as_of),
+    offer.is_from(record, rule, records, as_of),
     all_back(sources, offer, rule, offers)
-  claim record.is_backed_by(sources, rule, records)
+  claim record.is_backed_by(sources, rule, records, as_of)
 
   prove every source: Text {
     sources.has(source) == any other in records {
       other.source == source
-        and other.may_compete(rule, records)
+        and other.may_compete(rule, records, as_of)
         and other.agrees_with(record, rule)
     }
   } by {
-    same_backer(source, offer, record, rule, offers, records)
+    same_backer(source, offer, record, rule, offers, records, as_of)
   }
 }
 
@@ -190,15 +221,16 @@ internal proof fn same_votes(
   rule: Rule,
   offers: [Offer],
   records: [Record],
+  as_of: Moment?,
 ) {
-  require are_offers_of(offers, rule, records),
-    offer.is_from(record, rule, records),
+  require are_offers_of(offers, rule, records, as_of),
+    offer.is_from(record, rule, records, as_of),
     offer.has_votes(votes, rule, offers)
-  claim record.has_votes(votes, rule, records)
+  claim record.has_votes(votes, rule, records, as_of)
 
   prove every sources: Set<Text> {
-    if all_back(sources, offer, rule, offers) { record.is_backed_by(sources, rule, records) }
+    if all_back(sources, offer, rule, offers) { record.is_backed_by(sources, rule, records, as_of) }
   } by {
-    same_backers(sources, offer, record, rule, offers, records)
+    same_backers(sources, offer, record, rule, offers, records, as_of)
   }
 }

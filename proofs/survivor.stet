@@ -18,9 +18,10 @@ proof fn values_are_from_records(
   choices: [Choice],
   values: Map<Text, Text>,
   records: [Record],
+  as_of: Moment?,
 ) {
   require are_the_winners(values, choices, rules)
-  require every at, rule in rules { choices[at].is_drawn_from(records, rule) }
+  require every at, rule in rules { choices[at].is_drawn_from(records, rule, as_of) }
   require every field, _ in values {
     any rule in rules { rule.covers(field) }
   }
@@ -30,9 +31,9 @@ proof fn values_are_from_records(
     if choices[at].winner is some(winner) {
       any record in records {
         winner.origin.names(record)
-          and record.may_compete(rule, records)
+          and record.may_compete(rule, records, as_of)
           and record.supplies(values, rule)
-          and record.has_votes(winner.votes, rule, records)
+          and record.has_votes(winner.votes, rule, records, as_of)
       }
     }
   }
@@ -130,12 +131,13 @@ proof fn same_choice(
 
   prove every from_a: List<Offer> {
     every from_b: List<Offer> {
-      if are_offers_of(from_a, rule, a) and are_offers_of(from_b, rule, b) {
+      if are_offers_of(from_a, rule, a, policy.as_of)
+          and are_offers_of(from_b, rule, b, policy.as_of) {
         identical(from_a, from_b)
       }
     }
   } by {
-    offers_ignore_order(rule, a, b, from_a, from_b)
+    offers_ignore_order(rule, a, b, from_a, from_b, policy.as_of)
   }
 }
 
@@ -148,21 +150,24 @@ proof fn same_but_rejections(
   more: [Record],
 ) {
   require every record in fewer { more.has(record) }
-  require every record in more { fewer.has(record) or record.is_superseded_in(fewer) }
+  require every record in more {
+    fewer.has(record) or record.is_superseded_in(fewer, policy.as_of)
+  }
+
   require is_the_choice(a, policy, rule, fewer), is_the_choice(b, policy, rule, more)
   claim a.only_rejections_differ(b)
 
   prove every from_fewer: List<Offer> {
     every from_more: List<Offer> {
-      if are_offers_of(from_fewer, rule, fewer)
+      if are_offers_of(from_fewer, rule, fewer, policy.as_of)
           and is_choice_of(a, policy, rule, from_fewer)
-          and are_offers_of(from_more, rule, more)
+          and are_offers_of(from_more, rule, more, policy.as_of)
           and is_choice_of(b, policy, rule, from_more) {
         a.only_rejections_differ(b)
       }
     }
   } by {
-    same_current_offers(rule, fewer, more, from_fewer, from_more)
+    same_current_offers(rule, fewer, more, from_fewer, from_more, policy.as_of)
     only_the_valid_decide(policy, rule, from_fewer, from_more)
   }
 }

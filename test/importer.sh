@@ -55,7 +55,7 @@ pub proof fn order(policy: Policy, a: [Record], b: [Record]) {
 
 pub proof fn versions(policy: Policy, a: [Record], b: [Record]) {
   require every record in a { b.has(record) }
-  require every record in b { a.has(record) or record.is_superseded_in(a) }
+  require every record in b { a.has(record) or record.is_superseded_in(a, policy.as_of) }
   claim if merge(policy, a) returns one {
     if merge(policy, b) returns other { one.values == other.values }
   }
@@ -73,10 +73,10 @@ pub proof fn origins(policy: Policy, records: [Record], field: Text) {
 
 pub proof fn best(sources: [List<Text>], policy: Policy, records: [Record], at: Size, index: Size) {
   require policy.has_ranks(sources), at < policy.rules.size, index < records.size
-  require records[index].may_compete(policy.rules[at], records)
+  require records[index].may_compete(policy.rules[at], records, policy.as_of)
   claim if merge(policy, records) returns merged {
     merged.choices[at].winner is some(winner)
-      and not winner.wrongs(records[index], policy.rules[at], sources, records)
+      and not winner.wrongs(records[index], policy.rules[at], sources, records, policy.as_of)
   }
 
   survivor.nothing_better_is_passed_over(sources, policy, records, at, index)

@@ -30,6 +30,11 @@ pub fn merge_by(rule: Rule, records: [Record]) -> Merged {
   merge(Policy.new([["crm"], ["billing", "shop"], ["web"]], [rule]), records)
 }
 
+// Merges as of a time, with the same sources.
+pub fn merge_as_of(as_of: Moment?, rules: [Rule], records: [Record]) -> Merged {
+  merge(Policy.new([["crm"], ["billing", "shop"], ["web"]], copy rules, as_of: as_of), records)
+}
+
 // Returns the name of the record that a field came from.
 pub fn origin_name(merged: Merged, field: Str) -> Text? {
   merged.origin_of(field).map(origin => "{origin}")

@@ -1,9 +1,9 @@
 // Compares whole merges with a slow model, which calls none of the package's code. The world is
 // small, so that generated records often agree, tie and share an id.
 import random
-import survivor { Candidate, Choice, Fault, Field, Merged, Origin, Policy, Reason, Record }
+import survivor { Candidate, Choice, Fault, Field, Origin, Policy, Reason, Record }
 import survivor { Rejection, Rule, RunnerUp, Strategy, merge }
-import ./helpers { should_be_blank }
+import ./helpers { merge_as_of, should_be_blank }
 
 table Source | tier: Int {
   crm        | 0
@@ -81,16 +81,12 @@ fn record_for(row: Row) -> Record {
   }
 }
 
-fn real_merge(rules: [Rule], records: [Record]) -> Merged {
-  merge(Policy.new([["crm"], ["billing", "shop"], ["web"]], copy rules), records)
-}
-
 // The model.
 
 // What one record has for one rule.
 data Part { origin: Origin, values: Map<Text, Text>, date: Moment?, fault: Fault? }
 
-fn part_of(record: Record, rule: Rule, records: [Record]) -> Part? {
+fn part_of(record: Record, rule: Rule, records: [Record], as_of: Moment?) -> Part? {
   var values = copy record.values
   values.retain((name, value) => {
     rule.fields.any(field => field.name == name) and not should_be_blank(value)
@@ -101,15 +97,15 @@ fn part_of(record: Record, rule: Rule, records: [Record]) -> Part? {
     origin: Origin { source: record.source, id: record.id, updated: record.updated },
     values,
     date: (try dates.min_by(date => seconds(date))),
-    fault: if is_superseded(record, records) { :superseded } else { fault_in(rule, values) },
+    fault: fault_of(record, records, as_of) else fault_in(rule, values),
   }
 }
 
-fn model_choice(rule: Rule, records: [Record]) -> Choice {
+fn model_choice(rule: Rule, records: [Record], as_of: Moment?) -> Choice {
   fields = rule.fields.map(field => field.name)
   var parts = List<Part>()
   for record in records {
-    if part_of(record, rule, records) is some(part) { parts.push_unique(part) }
+    if part_of(record, rule, records, as_of) is some(part) { parts.push_unique(part) }
   }
 
   // This is the order of last resort.
@@ -120,6 +116,7 @@ fn model_choice(rule: Rule, records: [Record]) -> Choice {
       seconds(part.origin.updated),
       fields.map(field => part.values.get(field) else ""),
       seconds(part.date),
+      part.fault == :in_the_future,
     )
   )
 
@@ -158,9 +155,21 @@ fn model_choice(rule: Rule, records: [Record]) -> Choice {
   Choice { fields, winner, reason, supporters, runners_up, rejected }
 }
 
-fn is_superseded(record: Record, records: [Record]) -> Bool {
+fn fault_of(record: Record, records: [Record], as_of: Moment?) -> Fault? {
+  if is_in_the_future(record, as_of) { return :in_the_future }
+  if is_superseded(record, records, as_of) { :superseded } else { none }
+}
+
+fn is_in_the_future(record: Record, as_of: Moment?) -> Bool {
+  dates = record.field_dates.values().map(date => date.seconds()) + [seconds(record.updated)]
+  as_of is not none and dates.any(date => date > seconds(as_of))
+}
+
+fn is_superseded(record: Record, records: [Record], as_of: Moment?) -> Bool {
   records.any(
-    other => are_versions(other, record) and seconds(other.updated) > seconds(record.updated)
+    other => not is_in_the_future(other, as_of)
+      and are_versions(other, record)
+      and seconds(other.updated) > seconds(record.updated)
   )
 }
 
@@ -227,11 +236,12 @@ fn length(part: Part) -> Int {
   part.values.values().sum(value => value.char_list().count(c => not should_be_blank("{c}")))
 }
 
-test "a merge is what the model says" (address: Setup, name: Setup, rows: Rows) {
+test "a merge is what the model says" (address: Setup, name: Setup, today: Day?, rows: Rows) {
+  as_of = today.map(day => moment(day))
   rules = rules_for(address, name)
   records = rows.map(row => record_for(row))
-  choices = rules.map(rule => model_choice(rule, records))
-  merged = real_merge(rules, records)
+  choices = rules.map(rule => model_choice(rule, records, as_of))
+  merged = merge_as_of(as_of, rules, records)
   expect merged.choices == choices
   for field in field_names {
     choice = choices[if field == "name" { 1 } else { 0 }]
@@ -245,9 +255,11 @@ test "a merge is what the model says" (address: Setup, name: Setup, rows: Rows) 
 
 test "shuffling and repeating the inputs changes nothing" (
   setup: Setup,
+  today: Day?,
   rows: List<Row>,
   seed: u64,
 ) {
+  as_of = today.map(day => moment(day))
   rules = rules_for(setup, setup)
   records = rows.map(row => record_for(row))
   var rng = random.new(seed), mixed = records + records.filter(_ => rng.below(2) == 0)
@@ -261,29 +273,36 @@ test "shuffling and repeating the inputs changes nothing" (
     record.field_dates = Map.of_pairs(dates)
   }
 
-  before = real_merge(rules, records)
-  after = real_merge(rules, mixed)
+  before = merge_as_of(as_of, rules, records)
+  after = merge_as_of(as_of, rules, mixed)
   expect after == before and after.values.keys() == before.values.keys()
 }
 
-test "leaving out superseded records changes only the rejections" (
+test "leaving out records that are superseded or in the future changes only the rejections" (
   setup: Setup,
+  today: Day?,
   rows: List<Row>,
   seed: u64,
 ) {
+  as_of = today.map(day => moment(day))
   rules = rules_for(setup, setup)
   records = rows.map(row => record_for(row))
   var rng = random.new(seed)
-  fewer = records.filter(record => not is_superseded(record, records) or rng.below(3) == 0)
-  before = real_merge(rules, records)
-  after = real_merge(rules, fewer)
+  fewer = records.filter(record => fault_of(record, records, as_of) is none or rng.below(3) == 0)
+  before = merge_as_of(as_of, rules, records)
+  after = merge_as_of(as_of, rules, fewer)
   expect after.values == before.values and after.values.keys() == before.values.keys()
   for at, choice in after.choices {
     expect choice == Choice { ..before.choices[at], rejected: choice.rejected }
   }
 }
 
-test "copies under new ids don't change a value or its votes" (setup: Setup, rows: List<Row>) {
+test "copies under new ids don't change a value or its votes" (
+  setup: Setup,
+  today: Day?,
+  rows: List<Row>,
+) {
+  as_of = today.map(day => moment(day))
   rules = rules_for(setup, setup)
   records = rows.map(row => record_for(row))
 
@@ -294,8 +313,8 @@ test "copies under new ids don't change a value or its votes" (setup: Setup, row
       List.filled_by(5, n => Record { ..record, id: "copy {n} of {record.id}" })
     })
 
-  before = real_merge(rules, records)
-  after = real_merge(rules, records + copies)
+  before = merge_as_of(as_of, rules, records)
+  after = merge_as_of(as_of, rules, records + copies)
   expect after.values == before.values
   expect after.choices.map(choice => choice.winner) == before.choices.map(choice => choice.winner)
 }

@@ -1,7 +1,7 @@
 // Reads a report as a person would, and expects to learn just what the choice says. The names and
 // values are made from the report's own punctuation.
 import json
-import survivor { Choice, Field, Origin, Policy, Record, Rule, merge }
+import survivor { Choice, Fault, Field, Origin, Policy, Record, Rule, merge }
 
 table Piece | text: Str {
   word      | "a"
@@ -91,6 +91,16 @@ fn Reader.expect_record(
   expect (confirmed else updated) == date.map(moment => "{moment}")
 }
 
+fn Reader.fault(edit self) -> Fault {
+  if @skip_if(" (superseded)") { return :superseded }
+  if @skip_if(" (in the future)") { return :in_the_future }
+  @skip(" (")
+  field = @name()
+  if @skip_if(" is invalid)") { return :invalid(field) }
+  @skip(" is missing)")
+  :missing(field)
+}
+
 fn Reader.expect_votes(edit self, votes: Int) {
   @skip(if votes == 1 { ", 1 vote" } else { ", {votes} votes" })
 }
@@ -123,19 +133,15 @@ fn Reader.expect_choice(edit self, choice: Choice) {
   for rejection in choice.rejected {
     @skip("\n  rejected   ")
     @expect_record(choice, rejection.values, rejection.origin, rejection.date)
-    if rejection.fault == :superseded {
-      @skip(" (superseded)")
-      continue
-    }
-
-    @skip(" (")
-    field = @name()
-    @skip(if rejection.fault == :invalid(field) { " is invalid)" } else { " is missing)" })
-    expect rejection.fault == :invalid(field) or rejection.fault == :missing(field)
+    expect @fault() == rejection.fault
   }
 }
 
-test "a report reads back as its choice, and leaves nothing out" (name: Pieces, rows: List<Row>) {
+test "a report reads back as its choice, and leaves nothing out" (
+  name: Pieces,
+  as_of: Moment?,
+  rows: List<Row>,
+) {
   first = Field { name: text_of(name), is_required: true, is_valid: is_not_junk }
   rule = Rule { fields: [first, Field { name: "second" }], strategy: :most_votes }
   records = rows.map(row => Record {
@@ -151,7 +157,7 @@ test "a report reads back as its choice, and leaves nothing out" (name: Pieces, 
   })
 
   sources = Set.of(records.map(record => record.source)).keys()
-  merged = merge(Policy.new([sources], [rule]), records)
+  merged = merge(Policy.new([sources], [rule], as_of: as_of), records)
   var reader = Reader { rest: merged.explain() }
   reader.expect_choice(merged.choices[0])
   expect reader.rest == ""
