@@ -47,6 +47,7 @@ pub data Choice {
   supporters: List<Candidate>,  // The other candidates that agree with the winner, best first.
   runners_up: List<RunnerUp>,  // Best first.
   rejected: List<Rejection>,
+  is_stale: Bool = false,  // Every candidate is stale, so the winner should be confirmed.
 }
 
 internal fn choose(policy: Policy, rule: Rule, offers: [Offer]) -> Choice {
@@ -77,9 +78,13 @@ fn sift(rule: Rule, offers: [Offer]) -> (List<Offer>, List<Rejection>) {
   claim are_the_valid(result.0, offers, rule) and result.0.strictly_sorted(comes_before)
   claim show_invalid_offers(result.1, offers, rule)
 
+  rejects_stale = offers.any(offer => offer.is_stale)
+    and offers.any(offer => not offer.is_stale and offer.fault(rule) is none)
+
   var valid = List<Offer>(), rejected = List<Rejection>()
   for offer in offers {
-    if offer.fault(rule) is some(fault) {
+    staleness: Fault? = if rejects_stale and offer.is_stale { :stale } else { none }
+    if (offer.fault(rule) else staleness) is some(fault) {
       values = offer.named_values(rule)
       rejected.push(Rejection { origin: offer.origin, values, date: offer.date, fault })
     } else {
@@ -146,6 +151,7 @@ fn settle(policy: Policy, rule: Rule, ranked: [Contender]) -> Choice {
     supporters,
     runners_up,
     rejected: [],
+    is_stale: best.offer.is_stale,  // A stale offer only competes if they all are.
   }
 }
 

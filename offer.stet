@@ -12,7 +12,13 @@ import ./versions { Standing, are_standings, same_superseded, standing_of }
 // One record's values for all of a rule's fields, in the rule's order. They're only ever moved
 // together. A field that has no value is an empty text. `date` is that of the values, which
 // needn't be the origin's.
-internal data Offer { origin: Origin, values: List<Text>, date: Moment?, standing: Standing }
+internal data Offer {
+  origin: Origin,
+  values: List<Text>,
+  date: Moment?,
+  standing: Standing,
+  is_stale: Bool,
+}
 
 // Why a record's values couldn't compete. The text is the name of the field that's at fault.
 pub type Fault =
@@ -20,6 +26,7 @@ pub type Fault =
   | missing(Text)
   | superseded     // The merge has a later version of the record.
   | in_the_future  // The record has a date that's after the policy's as-of time.
+  | stale          // The values are past their shelf life, and the rule has fresh ones.
 
 Fault is Shown {
   fn text(self) -> Text {
@@ -28,6 +35,7 @@ Fault is Shown {
       :missing(field) => "{show_name(field)} is missing"
       :superseded => "superseded"
       :in_the_future => "in the future"
+      :stale => "stale"
     }
   }
 }
@@ -44,7 +52,7 @@ internal fn offers_for(
 
   // Every record has a standing, but an index would be a guard that needs a claim.
   var offers = List.filled_by(records.size, at => {
-    offer_from(records[at], rule, standings.get(at) else :current)
+    offer_from(records[at], rule, standings.get(at) else :current, as_of)
   })
 
   offers.retain(offer => offer.filled_count() > 0)
@@ -65,13 +73,17 @@ fn sorted_without_repeats(take offers: List<Offer>) -> List<Offer> {
   offers
 }
 
-fn offer_from(record: Record, rule: Rule, standing: Standing) -> Offer {
+fn offer_from(record: Record, rule: Rule, standing: Standing, as_of: Moment?) -> Offer {
   claim result.has_values_of(record, rule) and result.standing == standing
   claim (result.filled_count() > 0) == record.has_part(rule)
-  claim if record.has_part(rule) { record.has_date(result.date, rule) }
+  claim if record.has_part(rule) {
+    record.has_date(result.date, rule) and result.is_stale == record.is_stale(rule, as_of)
+  }
 
   values = rule.fields.map(field => value_in(record, field.name))
-  Offer { origin: record.origin(), values, date: date_in(record, rule, values), standing }
+  date = date_in(record, rule, values)
+  is_stale = rule.is_stale(record.source, date, as_of)
+  Offer { origin: record.origin(), values, date, standing, is_stale }
 }
 
 // Returns the earliest date of the fields that have values, or none if one of them has no date.
@@ -100,8 +112,16 @@ fn value_in(record: Record, field: Str) -> Text {
 // Different offers must never tie here, or the order of the inputs would show in the result.
 internal fn comes_before(a: Offer, b: Offer) -> Bool { a.sort_key() < b.sort_key() }
 
-fn Offer.sort_key(self) -> (Str, Str, Int, [Text], Int, Int) {
-  (@origin.source, @origin.id, lateness(@origin.updated), @values, @recency(), Int(@standing))
+fn Offer.sort_key(self) -> (Str, Str, Int, [Text], Int, Int, Bool) {
+  (
+    @origin.source,
+    @origin.id,
+    lateness(@origin.updated),
+    @values,
+    @recency(),
+    Int(@standing),
+    @is_stale,
+  )
 }
 
 fn lateness(date: Moment?) -> Int { date?.micros() else Int.min_value() }
@@ -118,7 +138,8 @@ internal fn Offer.value_at(self, at: Size) -> Str? {
   if @values.get(at) is some(value) and not value.is_empty() { value } else { none }
 }
 
-// Returns the first thing that's wrong with the offer, or none if it may compete.
+// Returns the first thing that's wrong with the offer itself, or none if it's valid. Whether it's
+// rejected for being stale depends on the other offers.
 internal fn Offer.fault(self, rule: Rule) -> Fault? {
   proved require @values.size == rule.fields.size
   claim (result is none) == @is_valid(rule)
@@ -237,6 +258,7 @@ internal spec fn Offer.is_from(
   @has_values_of(record, rule)
     and record.has_date(@date, rule)
     and @standing == standing_of(record, records, as_of)
+    and @is_stale == record.is_stale(rule, as_of)
 }
 
 internal spec fn Offer.has_values_of(self, record: Record, rule: Rule) -> Bool {
@@ -256,9 +278,19 @@ internal spec fn Offer.is_valid(self, rule: Rule) -> Bool {
   }
 }
 
+internal spec fn has_fresh_offer(offers: [Offer], rule: Rule) -> Bool {
+  opaque
+  any offer in offers { offer.is_valid(rule) and not offer.is_stale }
+}
+
+internal spec fn Offer.may_compete(self, rule: Rule, offers: [Offer]) -> Bool {
+  @is_valid(rule) and not (@is_stale and has_fresh_offer(offers, rule))
+}
+
 internal spec fn Offer.first_fault_is(self, fault: Fault, rule: Rule) -> Bool {
   if @standing == :in_the_future { return fault == :in_the_future }
   if @standing == :superseded { return fault == :superseded }
+  if @is_valid(rule) { return fault == :stale and @is_stale }
   @values.size == rule.fields.size and any at, field in rule.fields {
     (every earlier in 0..at { suits(@values[earlier], rule.fields[earlier]) })
       and not suits(@values[at], field)
@@ -293,12 +325,14 @@ internal spec fn Offer.agrees_with(self, other: Offer, rule: Rule) -> Bool {
     }
 }
 
-// Whether these are exactly the sources that have a valid offer which agrees with this one.
+// Whether these are exactly the sources whose offers compete and agree with this one.
 internal spec fn all_back(sources: Set<Text>, offer: Offer, rule: Rule, offers: [Offer]) -> Bool {
   opaque
   every source: Text {
     sources.has(source) == any other in offers {
-      other.origin.source == source and other.is_valid(rule) and other.agrees_with(offer, rule)
+      other.origin.source == source
+        and other.may_compete(rule, offers)
+        and other.agrees_with(offer, rule)
     }
   }
 }

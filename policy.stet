@@ -33,6 +33,11 @@ pub data Rule {
   tie_breakers: List<Strategy> = [:most_trusted, :newest, :most_votes],
   // For this rule alone, these sources are trusted above all others, and the first of them most.
   preferred_sources: List<Text> = [],
+  // A candidate that's older than this at the policy's as-of time, or has no date, is stale. It
+  // only competes if the rule has no fresh one.
+  shelf_life: Duration? = none,
+  // A source's own shelf life replaces the general one.
+  source_shelf_lives: Map<Text, Duration> = Map(),
 }
 
 pub fn Rule.field(name: Str, strategy: Strategy) -> Rule {
@@ -51,6 +56,12 @@ pub fn Rule.group(names: [Text], strategy: Strategy) -> Rule {
 
 // Returns the strategies in the order in which they're tried.
 internal fn Rule.steps(self) -> List<Strategy> { [@strategy] + @tie_breakers }
+
+internal fn Rule.is_stale(self, source: Str, date: Moment?, as_of: Moment?) -> Bool {
+  now = as_of else return false  // Such a policy has no shelf lives.
+  shelf_life = (@source_shelf_lives.get(source) else @shelf_life) else return false
+  date is not some(time) or now - time > shelf_life
+}
 
 pub type PolicyError =
   | source_ranked_twice(Text)
@@ -211,10 +222,19 @@ pub spec fn Rule.covers(self, name: Str) -> Bool {
 spec fn Rule.has_default_options(self) -> Bool {
   @tie_breakers == [:most_trusted, :newest, :most_votes]
     and @preferred_sources.is_empty()
+    and not @has_shelf_life()
     and every field in @fields {
       not field.is_required
         and every value: Text { field.is_valid(value) and field.key(value) == value }
     }
+}
+
+spec fn Rule.has_shelf_life(self) -> Bool {
+  @shelf_life is not none or not @source_shelf_lives.is_empty()
+}
+
+pub spec fn Rule.shelf_life_of(self, source: Str) -> Duration? {
+  if @source_shelf_lives.has(source) { @source_shelf_lives[source] } else { @shelf_life }
 }
 
 pub spec fn Rule.covers_all(self, values: Map<Text, Text>) -> Bool {

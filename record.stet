@@ -83,8 +83,8 @@ pub spec fn Record.has_part(self, rule: Rule) -> Bool {
 }
 
 // Whether the record is current, has a value for the rule, lacks no required field, and has no
-// invalid value.
-pub spec fn Record.may_compete(self, rule: Rule, records: [Record], as_of: Moment?) -> Bool {
+// invalid value. It may still be stale.
+pub spec fn Record.is_valid(self, rule: Rule, records: [Record], as_of: Moment?) -> Bool {
   opaque
   not @is_in_the_future(as_of)
     and not @is_superseded_in(records, as_of)
@@ -94,8 +94,31 @@ pub spec fn Record.may_compete(self, rule: Rule, records: [Record], as_of: Momen
     }
 }
 
-// Whether the fault is true and comes first. Being in the future does, then being superseded, and
-// then the fields in order.
+// Whether a shelf life applies, and one of the rule's values has no date or is older than that.
+pub spec fn Record.is_stale(self, rule: Rule, as_of: Moment?) -> Bool {
+  opaque
+  as_of is some(now) and rule.shelf_life_of(@source) is some(life) and any field in rule.fields {
+    @gives(field.name)
+      and (@date_of(field.name) is not some(time) or now.micros() - time.micros() > life.micros())
+  }
+}
+
+pub spec fn has_fresh_record(records: [Record], rule: Rule, as_of: Moment?) -> Bool {
+  opaque
+  any record in records {
+    record.is_valid(rule, records, as_of) and not record.is_stale(rule, as_of)
+  }
+}
+
+// Whether the record is valid, and is either fresh or has no fresh rival.
+pub spec fn Record.may_compete(self, rule: Rule, records: [Record], as_of: Moment?) -> Bool {
+  opaque
+  @is_valid(rule, records, as_of)
+    and not (@is_stale(rule, as_of) and has_fresh_record(records, rule, as_of))
+}
+
+// Whether the fault is true and comes first. Being in the future does, then being superseded, then
+// the fields in order, and then being stale.
 pub spec fn Record.first_fault_is(
   self,
   fault: Fault,
@@ -106,6 +129,7 @@ pub spec fn Record.first_fault_is(
   opaque
   if @is_in_the_future(as_of) { return fault == :in_the_future }
   if @is_superseded_in(records, as_of) { return fault == :superseded }
+  if @is_valid(rule, records, as_of) { return fault == :stale and @is_stale(rule, as_of) }
   any at, field in rule.fields {
     (every earlier in 0..at { @suits(rule.fields[earlier]) })
       and not @suits(field)
@@ -141,7 +165,7 @@ pub spec fn Record.agrees_with(self, other: Record, rule: Rule) -> Bool {
   }
 }
 
-// Whether `votes` is the number of different sources that have a valid record which agrees.
+// Whether `votes` is the number of different sources whose records compete and agree.
 pub spec fn Record.has_votes(
   self,
   votes: Int,

@@ -7,7 +7,8 @@ import ./record { Origin }
 
 internal fn report_lines(choice: Choice) -> List<Text> {
   fields = choice.fields.map(field => show_name(field))
-  var lines: List<Text> = ["{fields.join(", ")}: {choice.reason}"]
+  mark = if choice.is_stale { " (stale)" } else { "" }
+  var lines: List<Text> = ["{fields.join(", ")}: {choice.reason}{mark}"]
   if choice.winner is some(winner) { lines.push("  chosen     {with_votes(choice, winner)}") }
   for supporter in choice.supporters {
     values = with_origin(choice, supporter.values, supporter.origin, supporter.date)

@@ -1,4 +1,4 @@
-import survivor { Merged, Policy, Record, Rule, merge }
+import survivor { Fault, Merged, Policy, Record, Rule, merge }
 import time
 
 // Returns a record with no date, from a name such as "crm/1".
@@ -33,6 +33,11 @@ pub fn merge_by(rule: Rule, records: [Record]) -> Merged {
 // Merges as of a time, with the same sources.
 pub fn merge_as_of(as_of: Moment?, rules: [Rule], records: [Record]) -> Merged {
   merge(Policy.new([["crm"], ["billing", "shop"], ["web"]], copy rules, as_of: as_of), records)
+}
+
+// Returns the first choice's rejections, each as the name of its record and its fault.
+pub fn rejections(merged: Merged) -> List<(Text, Fault)> {
+  merged.choices[0].rejected.map(rejection => ("{rejection.origin}", rejection.fault))
 }
 
 // Returns the name of the record that a field came from.

@@ -32,11 +32,15 @@ data Row { source: Source, is_second: Bool, day: Day?, cells: [Cell; 3], field_d
 type Rows = List<Row> where it.size <= 12
 type TieBreakers = List<Strategy> where it.size <= 6
 
+type Days = Int where 0 <= it <= 2
+
 data Setup {
   strategy: Strategy,
   tie_breakers: TieBreakers,
   preferred: List<Source>,
   requires_first_field: Bool,
+  shelf_life: Days?,
+  source_shelf_lives: List<(Source, Days)>,
 }
 
 const field_names: List<Text> = ["street", "city", "name"]
@@ -45,8 +49,8 @@ fn is_not_junk(value: Str) -> Bool { value != "?" }
 
 fn lower(value: Str) -> Text { value.lower_ascii() }
 
-fn rule_for(setup: Setup, names: [Text]) -> Rule {
-  Rule {
+fn rule_for(setup: Setup, names: [Text], as_of: Moment?) -> Rule {
+  rule = Rule {
     fields: names.map(name => Field {
       name,
       is_required: setup.requires_first_field and name == names[0],
@@ -57,10 +61,19 @@ fn rule_for(setup: Setup, names: [Text]) -> Rule {
     tie_breakers: setup.tie_breakers,
     preferred_sources: setup.preferred.map(source => "{source.name}"),
   }
+
+  // A policy can only have shelf lives if it has an as-of time.
+  if as_of is none { return rule }
+  own = setup.source_shelf_lives.map(((source, days)) => ("{source.name}", 24h * days))
+  Rule {
+    ..rule,
+    shelf_life: setup.shelf_life.map(days => 24h * days),
+    source_shelf_lives: Map.of_pairs(own),
+  }
 }
 
-fn rules_for(address: Setup, name: Setup) -> List<Rule> {
-  [rule_for(address, field_names[..2]), rule_for(name, field_names[2..])]
+fn rules_for(address: Setup, name: Setup, as_of: Moment?) -> List<Rule> {
+  [rule_for(address, field_names[..2], as_of), rule_for(name, field_names[2..], as_of)]
 }
 
 fn moment(day: Day) -> Moment { Moment.from_seconds(day * 86_400) }
@@ -120,6 +133,11 @@ fn model_choice(rule: Rule, records: [Record], as_of: Moment?) -> Choice {
     )
   )
 
+  has_fresh = parts.any(part => part.fault is none and not is_stale(part, rule, as_of))
+  for edit part in parts {
+    if has_fresh and part.fault is none and is_stale(part, rule, as_of) { part.fault = :stale }
+  }
+
   valid = parts.filter(part => part.fault is none)
   rejected = parts.filter_map(part => {
     Rejection { origin: part.origin, values: part.values, date: part.date, fault: try part.fault }
@@ -152,7 +170,25 @@ fn model_choice(rule: Rule, records: [Record], as_of: Moment?) -> Choice {
 
   var reason: Reason = if valid.is_empty() { :no_candidates } else { :uncontested }
   if runners_up is [closest, ..] { reason = closest.reason }
-  Choice { fields, winner, reason, supporters, runners_up, rejected }
+  Choice {
+    fields,
+    winner,
+    reason,
+    supporters,
+    runners_up,
+    rejected,
+    is_stale: not valid.is_empty() and not has_fresh,
+  }
+}
+
+fn is_stale(part: Part, rule: Rule, as_of: Moment?) -> Bool {
+  var shelf_life = rule.shelf_life
+  for source, own in rule.source_shelf_lives {
+    if source == part.origin.source { shelf_life = own }
+  }
+
+  shelf_life is some(life)
+    and (part.date is none or seconds(part.date) + life.seconds() < seconds(as_of))
 }
 
 fn fault_of(record: Record, records: [Record], as_of: Moment?) -> Fault? {
@@ -238,7 +274,7 @@ fn length(part: Part) -> Int {
 
 test "a merge is what the model says" (address: Setup, name: Setup, today: Day?, rows: Rows) {
   as_of = today.map(day => moment(day))
-  rules = rules_for(address, name)
+  rules = rules_for(address, name, as_of)
   records = rows.map(row => record_for(row))
   choices = rules.map(rule => model_choice(rule, records, as_of))
   merged = merge_as_of(as_of, rules, records)
@@ -260,7 +296,7 @@ test "shuffling and repeating the inputs changes nothing" (
   seed: u64,
 ) {
   as_of = today.map(day => moment(day))
-  rules = rules_for(setup, setup)
+  rules = rules_for(setup, setup, as_of)
   records = rows.map(row => record_for(row))
   var rng = random.new(seed), mixed = records + records.filter(_ => rng.below(2) == 0)
   rng.shuffle(edit mixed)
@@ -285,7 +321,7 @@ test "leaving out records that are superseded or in the future changes only the 
   seed: u64,
 ) {
   as_of = today.map(day => moment(day))
-  rules = rules_for(setup, setup)
+  rules = rules_for(setup, setup, as_of)
   records = rows.map(row => record_for(row))
   var rng = random.new(seed)
   fewer = records.filter(record => fault_of(record, records, as_of) is none or rng.below(3) == 0)
@@ -297,13 +333,29 @@ test "leaving out records that are superseded or in the future changes only the 
   }
 }
 
+test "a shelf life never costs a rule its winner, and changes nothing else if all are stale" (
+  setup: Setup,
+  today: Day,
+  rows: List<Row>,
+) {
+  records = rows.map(row => record_for(row))
+  with_lives = merge_as_of(moment(today), rules_for(setup, setup, moment(today)), records)
+  without = merge_as_of(moment(today), rules_for(setup, setup, none), records)
+  for at, choice in with_lives.choices {
+    expect (choice.winner is none) == (without.choices[at].winner is none)
+    if choice.is_stale {
+      expect without.choices[at] == Choice { ..choice, is_stale: false }
+    }
+  }
+}
+
 test "copies under new ids don't change a value or its votes" (
   setup: Setup,
   today: Day?,
   rows: List<Row>,
 ) {
   as_of = today.map(day => moment(day))
-  rules = rules_for(setup, setup)
+  rules = rules_for(setup, setup, as_of)
   records = rows.map(row => record_for(row))
 
   // Every version is copied, since an old one would be current if it had the new id to itself.

@@ -94,6 +94,7 @@ fn Reader.expect_record(
 fn Reader.fault(edit self) -> Fault {
   if @skip_if(" (superseded)") { return :superseded }
   if @skip_if(" (in the future)") { return :in_the_future }
+  if @skip_if(" (stale)") { return :stale }
   @skip(" (")
   field = @name()
   if @skip_if(" is invalid)") { return :invalid(field) }
@@ -112,6 +113,7 @@ fn Reader.expect_choice(edit self, choice: Choice) {
   }
 
   @skip(": {choice.reason}")
+  expect @skip_if(" (stale)") == choice.is_stale
   if choice.winner is some(winner) {
     @skip("\n  chosen     ")
     @expect_record(choice, winner.values, winner.origin, winner.date)
@@ -140,10 +142,16 @@ fn Reader.expect_choice(edit self, choice: Choice) {
 test "a report reads back as its choice, and leaves nothing out" (
   name: Pieces,
   as_of: Moment?,
+  shelf_life: Duration?,
   rows: List<Row>,
 ) {
   first = Field { name: text_of(name), is_required: true, is_valid: is_not_junk }
-  rule = Rule { fields: [first, Field { name: "second" }], strategy: :most_votes }
+  rule = Rule {
+    fields: [first, Field { name: "second" }],
+    strategy: :most_votes,
+    shelf_life: if as_of is none { none } else { shelf_life?.abs() },
+  }
+
   records = rows.map(row => Record {
     source: text_of(row.source),
     id: text_of(row.id),
