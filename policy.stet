@@ -68,6 +68,10 @@ pub type PolicyError =
   | preferred_source_not_ranked(Text)
   | field_listed_twice(Text)
   | rule_without_fields
+  // Each of these names the rule by its first field.
+  | shelf_life_without_as_of(Text)
+  | negative_shelf_life(Text)
+  | shelf_life_source_not_ranked(Text)
 
 PolicyError is Shown {
   fn text(self) -> Text {
@@ -77,6 +81,11 @@ PolicyError is Shown {
         "the preferred source {show_name(source)} isn't ranked"
       :field_listed_twice(field) => "the field {show_name(field)} is listed twice"
       :rule_without_fields => "a rule has no fields"
+      :shelf_life_without_as_of(field) =>
+        "the rule for {show_name(field)} has a shelf life, but the policy has no as-of time"
+      :negative_shelf_life(field) => "the rule for {show_name(field)} has a negative shelf life"
+      :shelf_life_source_not_ranked(field) =>
+        "the rule for {show_name(field)} has a shelf life for a source that isn't ranked"
     }
   }
 }
@@ -116,20 +125,24 @@ pub fn Policy.new(
   claim succeeds
     == (ranks_none_twice(sources)
       and are_sound(rules, sources)
-      and are_spare(ignored_fields, rules))
-  claim if fails error { error.is_true_of(sources, rules, ignored_fields) }
+      and are_spare(ignored_fields, rules)
+      and every rule in rules { rule.has_sound_shelf_lives(sources, as_of) })
+  claim if fails error { error.is_true_of(sources, rules, ignored_fields, as_of) }
 
   tiers = tiers_of(sources)
   var known_fields = Set<Text>()
   for done, rule in rules {
     invariant every name: Text { known_fields.has(name) == is_chosen(name, rules[..done]) }
     invariant are_sound(rules[..done], sources)
+    invariant every i in 0..done { rules[i].has_sound_shelf_lives(sources, as_of) }
 
-    if rule.fields.is_empty() { fail :rule_without_fields }
+    first = rule.fields.first() else fail :rule_without_fields
     add_fields(edit known_fields, rule)
     for source in rule.preferred_sources {
       if not tiers.has(source) { fail :preferred_source_not_ranked(source) }
     }
+
+    check_shelf_lives(rule, first.name, tiers, as_of)
   }
 
   for at, name in ignored_fields {
@@ -198,6 +211,20 @@ fn add_fields(edit known: Set<Text>, rule: Rule) fails PolicyError {
 
     if not known.add(field.name) { fail :field_listed_twice(field.name) }
   }
+}
+
+fn check_shelf_lives(rule: Rule, name: Str, tiers: Map<Text, Size>, as_of: Moment?)
+    fails PolicyError {
+  own = rule.source_shelf_lives
+  if as_of is none and (rule.shelf_life is not none or not own.is_empty()) {
+    fail :shelf_life_without_as_of(name)
+  }
+
+  if (rule.shelf_life is some(general) and general < 0s) or own.any((_, life) => life < 0s) {
+    fail :negative_shelf_life(name)
+  }
+
+  if own.any((source, _) => not tiers.has(source)) { fail :shelf_life_source_not_ranked(name) }
 }
 
 internal fn Policy.ranks(self, source: Str) -> Bool { @tiers.has(source) }
@@ -299,6 +326,25 @@ spec fn are_sound(rules: [Rule], sources: [List<Text>]) -> Bool {
   }
 }
 
+spec fn Rule.has_sound_shelf_lives(self, sources: [List<Text>], as_of: Moment?) -> Bool {
+  (as_of is not none or not @has_shelf_life())
+    and not @has_negative_shelf_life()
+    and not @has_unranked_shelf_life(sources)
+}
+
+spec fn Rule.has_negative_shelf_life(self) -> Bool {
+  (@shelf_life is some(general) and general < 0s)
+    or any _, life in @source_shelf_lives { life < 0s }
+}
+
+spec fn Rule.has_unranked_shelf_life(self, sources: [List<Text>]) -> Bool {
+  any source, _ in @source_shelf_lives { not is_ranked(source, sources) }
+}
+
+spec fn Rule.starts_with(self, field: Text) -> Bool {
+  @fields is [first, ..] and first.name == field
+}
+
 // Whether each ignored field is listed once, and has no rule.
 spec fn are_spare(ignored_fields: [Text], rules: [Rule]) -> Bool {
   ignored_fields.all_distinct(name => name)
@@ -311,6 +357,7 @@ spec fn PolicyError.is_true_of(
   sources: [List<Text>],
   rules: [Rule],
   ignored_fields: [Text],
+  as_of: Moment?,
 ) -> Bool {
   match self {
     :source_ranked_twice(source) => is_ranked_twice(source, sources)
@@ -320,6 +367,14 @@ spec fn PolicyError.is_true_of(
       or has_twice(ignored_fields, field)
       or (ignored_fields.has(field) and is_chosen(field, rules))
     :rule_without_fields => any rule in rules { rule.fields.is_empty() }
+    :shelf_life_without_as_of(field) => as_of is none
+      and any rule in rules { rule.starts_with(field) and rule.has_shelf_life() }
+    :negative_shelf_life(field) => any rule in rules {
+      rule.starts_with(field) and rule.has_negative_shelf_life()
+    }
+    :shelf_life_source_not_ranked(field) => any rule in rules {
+      rule.starts_with(field) and rule.has_unranked_shelf_life(sources)
+    }
   }
 }
 

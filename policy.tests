@@ -54,10 +54,42 @@ test "a refusal names the one that's at fault, and not the first in its list" {
   expect Policy.new([["crm"]], [rule]) fails :preferred_source_not_ranked("fax")
 }
 
+fn phone_policy(general: Duration?, own: [(Text, Duration)], as_of: Moment?) -> Policy {
+  rule = Rule {
+    ..Rule.group(["phone", "extension"], :newest),
+    shelf_life: general,
+    source_shelf_lives: Map.of_pairs(own),
+  }
+
+  Policy.new([["crm"], ["web"]], [Rule.field("name", :newest), rule], as_of: as_of)
+}
+
+test "a shelf life needs an as-of time" {
+  expect phone_policy(none, [("web", 24h)], none) fails :shelf_life_without_as_of("phone")
+  expect phone_policy(0s, [], none) fails :shelf_life_without_as_of("phone")
+}
+
+test "a shelf life can be zero, but not negative" {
+  now = Moment.epoch()
+  expect phone_policy(0s, [("web", 0s)], now) succeeds
+  expect phone_policy(each(-1s, -1us), [], now) fails :negative_shelf_life("phone")
+  expect phone_policy(24h, [("crm", 24h), ("web", -1s)], now) fails :negative_shelf_life("phone")
+}
+
+test "only a ranked source can have its own shelf life" {
+  own: List<(Text, Duration)> = [("web", 24h), ("fax", 24h)]
+  expect phone_policy(none, own, Moment.epoch()) fails :shelf_life_source_not_ranked("phone")
+}
+
 test "each refusal says what's wrong" {
   expect "{PolicyError.source_ranked_twice("crm")}" == "the source crm is ranked twice"
   expect "{PolicyError.preferred_source_not_ranked("crm")}"
     == "the preferred source crm isn't ranked"
   expect "{PolicyError.field_listed_twice("zip")}" == "the field zip is listed twice"
   expect "{PolicyError.rule_without_fields}" == "a rule has no fields"
+  expect "{PolicyError.shelf_life_without_as_of("zip")}"
+    == "the rule for zip has a shelf life, but the policy has no as-of time"
+  expect "{PolicyError.negative_shelf_life("zip")}" == "the rule for zip has a negative shelf life"
+  expect "{PolicyError.shelf_life_source_not_ranked("zip")}"
+    == "the rule for zip has a shelf life for a source that isn't ranked"
 }

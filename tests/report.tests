@@ -41,6 +41,9 @@ fn all_messages(text: Text) -> List<Text> {
     "{PolicyError.source_ranked_twice(text)}",
     "{PolicyError.preferred_source_not_ranked(text)}",
     "{PolicyError.field_listed_twice(text)}",
+    "{PolicyError.shelf_life_without_as_of(text)}",
+    "{PolicyError.negative_shelf_life(text)}",
+    "{PolicyError.shelf_life_source_not_ranked(text)}",
   ]
 }
 
