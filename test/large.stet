@@ -37,6 +37,43 @@ fn many_dates(count: Size, is_one_record: Bool) -> Bool {
   choice.winner?.origin.updated == Moment.epoch() + 1s * (count - 1) and losers == count - 1
 }
 
+// Each record has its own source, shelf life and field date. A third of them are stale, a third are
+// fresh and a third are in the future.
+fn many_shelf_lives(third: Size) -> Bool {
+  sources = List.filled_by(3 * third, n => "source {n}")
+  records = List.filled_by(sources.size, n => Record {
+    source: sources[n],
+    id: "1",
+    updated: Moment.epoch(),
+    values: Map.of_pairs([("name", "name {n}")]),
+    field_dates: Map.of_pairs([("name", Moment.epoch() + 1s * (n + 1))]),
+  })
+
+  source_shelf_lives = Map.of(sources, source => (copy source, 1s * (third - 1)))
+  rule = Rule { ..Rule.field("name", :newest), source_shelf_lives }
+  policy = Policy.new([sources], [rule], as_of: Moment.epoch() + 2s * third)
+  choice = merge(policy, records).choices[0]
+  choice.winner?.date == policy.as_of
+    and choice.runners_up.size == third - 1
+    and choice.rejected.count(rejection => rejection.fault == :stale) == third
+    and choice.rejected.count(rejection => rejection.fault == :in_the_future) == third
+}
+
+// The records differ only in a field's date, and they're all stale.
+fn many_confirmations(count: Size) -> Bool {
+  records = List.filled_by(count, n => Record {
+    source: "crm",
+    id: "1",
+    values: Map.of_pairs([("name", "Ann")]),
+    field_dates: Map.of_pairs([("name", Moment.epoch() + 1s * (n * 7_919 % count))]),
+  })
+
+  rule = Rule { ..Rule.field("name", :newest), shelf_life: 0s }
+  policy = Policy.new([["crm"]], [rule], as_of: Moment.epoch() + 1s * count)
+  choice = merge(policy, records).choices[0]
+  choice.is_stale and choice.winner?.votes == 1 and choice.supporters.size == count - 1
+}
+
 fn many_fields(count: Size, is_one_group: Bool) -> Bool {
   fields = List.filled_by(count, n => "field {n}")
   rules: List<Rule> = if is_one_group {
@@ -77,6 +114,8 @@ fn main() {
   check("200,000 records", () => many_records(200_000))
   check("200,000 ids", () => many_dates(200_000, is_one_record: false))
   check("200,000 versions", () => many_dates(200_000, is_one_record: true))
+  check("210,000 shelf lives", () => many_shelf_lives(70_000))
+  check("200,000 field dates", () => many_confirmations(200_000))
   check("100,000 rules", () => many_fields(100_000, is_one_group: false))
   check("a group of 100,000 fields", () => many_fields(100_000, is_one_group: true))
   check("10,000 merges", () => many_merges(10_000))
