@@ -50,12 +50,13 @@ internal fn offers_for(
   proved require are_standings(standings, records, as_of)
   claim are_offers_of(result, rule, records, as_of)
 
-  // Every record has a standing, but an index would be a guard that needs a claim.
-  var offers = List.filled_by(records.size, at => {
-    offer_from(records[at], rule, standings.get(at) else :current, as_of)
-  })
+  var offers = List<Offer>()
+  for at, record in records {
+    // Every record has a standing, but an index would be a guard that needs a claim.
+    standing = standings.get(at) else :current
+    if offer_from(record, rule, standing, as_of) is some(offer) { offers.push(offer) }
+  }
 
-  offers.retain(offer => offer.filled_count() > 0)
   sorted_without_repeats(offers)
 }
 
@@ -73,14 +74,18 @@ fn sorted_without_repeats(take offers: List<Offer>) -> List<Offer> {
   offers
 }
 
-fn offer_from(record: Record, rule: Rule, standing: Standing, as_of: Moment?) -> Offer {
-  claim result.has_values_of(record, rule) and result.standing == standing
-  claim (result.filled_count() > 0) == record.has_part(rule)
-  claim if record.has_part(rule) {
-    record.has_date(result.date, rule) and result.is_stale == record.is_stale(rule, as_of)
+// Returns none if the record has no value for the rule.
+fn offer_from(record: Record, rule: Rule, standing: Standing, as_of: Moment?) -> Offer? {
+  claim (result is not none) == record.has_part(rule)
+  claim if result is some(offer) {
+    offer.has_values_of(record, rule)
+      and record.has_date(offer.date, rule)
+      and offer.standing == standing
+      and offer.is_stale == record.is_stale(rule, as_of)
   }
 
   values = rule.fields.map(field => value_in(record, field.name))
+  if values.all(value => value.is_empty()) { return none }
   date = date_in(record, rule, values)
   is_stale = rule.is_stale(record.source, date, as_of)
   Offer { origin: record.origin(), values, date, standing, is_stale }
