@@ -3,11 +3,12 @@
 part merit, proofs/choice, proofs/merit
 
 import ./offer {
-  Fault, Offer, all_fit, are_offers_of, comes_before, same_validity, same_votes, trimmed_length,
+  Fault, Offer, all_fit, are_offers_of, comes_before, has_fresh_offer, same_eligibility, same_votes,
+  trimmed_length,
 }
 import ./policy { Policy, Rule, Strategy }
 import ./ranking { Contender, are_best_first, deciding_step, rank, score }
-import ./record { Origin, Record }
+import ./record { Origin, Record, has_fresh_record }
 
 // One record's values for a rule's fields. `votes` counts the sources that agree, with its own.
 // `date` is the earliest date of those values, or none if one of them has no date.
@@ -57,6 +58,7 @@ internal fn choose(policy: Policy, rule: Rule, offers: [Offer]) -> Choice {
   claim result.fields == rule.fields.map(field => field.name)
   claim result.shows(offers, rule)
   claim result.splits_by_agreement(rule)
+  claim result.is_stale == (result.winner is not none and not has_fresh_offer(offers, rule))
 
   // What's rejected has no say in the rest.
   claim result.only_rejections_differ(
@@ -81,12 +83,26 @@ fn sift(rule: Rule, offers: [Offer]) -> (List<Offer>, List<Rejection>) {
   rejects_stale = offers.any(offer => offer.is_stale)
     and offers.any(offer => not offer.is_stale and offer.fault(rule) is none)
 
+  prove rejects_stale == (has_fresh_offer(offers, rule) and any offer in offers { offer.is_stale })
+
   var valid = List<Offer>(), rejected = List<Rejection>()
-  for offer in offers {
+  for at, offer in offers {
+    invariant every listed in rejected {
+      any i in 0..at { listed.shows(offers[i], rule, offers) }
+    }
+
+    invariant every i in 0..at {
+      if not offers[i].may_compete(rule, offers) {
+        any listed in rejected { listed.shows(offers[i], rule, offers) }
+      }
+    }
+
     staleness: Fault? = if rejects_stale and offer.is_stale { :stale } else { none }
     if (offer.fault(rule) else staleness) is some(fault) {
       values = offer.named_values(rule)
-      rejected.push(Rejection { origin: offer.origin, values, date: offer.date, fault })
+      rejection = Rejection { origin: offer.origin, values, date: offer.date, fault }
+      prove rejection.shows(offer, rule, offers)
+      rejected.push(rejection)
     } else {
       valid.push(offer)
     }
@@ -104,6 +120,8 @@ fn settle(policy: Policy, rule: Rule, ranked: [Contender]) -> Choice {
   claim result.is_in_order(rule, policy)
   claim are_made_from(result.candidates(), ranked, rule)
   claim result.splits_by_agreement(rule)
+  claim (result.winner is none) == ranked.is_empty()
+  claim result.is_stale == (ranked.first() is some(best) and best.offer.is_stale)
 
   fields = rule.fields.map(field => field.name)
   best = ranked.first() else return Choice {
@@ -254,6 +272,16 @@ pub spec fn list_invalid_records(
         any listed in rejected { listed.stands_for(record, rule, records, as_of) }
       }
     }
+}
+
+pub spec fn Choice.is_marked_truly(self, records: [Record], rule: Rule, as_of: Moment?) -> Bool {
+  @is_stale == (@winner is not none and not has_fresh_record(records, rule, as_of))
+}
+
+pub spec fn Candidate.is_within_shelf_life(self, rule: Rule, as_of: Moment?) -> Bool {
+  life = rule.shelf_life_of(@origin.source) else return true
+  now = as_of else return true
+  @date is some(date) and date.micros() + life.micros() >= now.micros()
 }
 
 pub spec fn Choice.only_rejections_differ(self, other: Choice) -> Bool {

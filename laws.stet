@@ -54,16 +54,46 @@ pub proof fn superseded_records_never_matter(policy: Policy, fewer: [Record], mo
     }
   }
 
-  if merge(policy, fewer) returns merged {
-    if merge(policy, more) returns other {
-      prove every at, rule in policy.rules {
-        merged.choices[at].only_rejections_differ(other.choices[at])
-      } by {
-        same_but_rejections(merged.choices[at], other.choices[at], policy, rule, fewer, more)
-      }
+  only_current_records_matter(policy, fewer, more)
+}
 
-      same_values(merged, other, policy.rules)
+// Nor does adding or removing records that are in the future.
+pub proof fn future_records_never_matter(policy: Policy, fewer: [Record], more: [Record]) {
+  require every record in fewer { more.has(record) }
+  require every record in more { fewer.has(record) or record.is_in_the_future(policy.as_of) }
+  claim if merge(policy, fewer) returns merged {
+    if merge(policy, more) returns other {
+      merged.values == other.values
+        and merged.choices.size == other.choices.size
+        and every at, choice in merged.choices { choice.only_rejections_differ(other.choices[at]) }
     }
+  }
+
+  only_current_records_matter(policy, fewer, more)
+}
+
+// A rule that has a valid record has a winner, however old that is. If the record is fresh, the
+// choice isn't marked, and whatever wins, supports or is a runner-up is within its shelf life. This
+// is worded without `may_compete`, and by the dates that the result gives.
+pub proof fn stale_values_are_a_last_resort(
+  policy: Policy,
+  records: [Record],
+  at: Size,
+  index: Size,
+) {
+  require at < policy.rules.size, index < records.size
+  require records[index].is_valid(policy.rules[at], records, policy.as_of)
+  claim if merge(policy, records) returns merged { merged.choices[at].winner is not none }
+  claim if merge(policy, records) returns merged {
+    if not records[index].is_stale(policy.rules[at], policy.as_of) {
+      not merged.choices[at].is_stale and every listed in merged.choices[at].candidates() {
+        listed.is_within_shelf_life(policy.rules[at], policy.as_of)
+      }
+    }
+  }
+
+  if merge(policy, records) returns merged {
+    stale_ones_give_way(merged.choices[at], index, policy.rules[at], records, policy.as_of)
   }
 }
 

@@ -6,8 +6,8 @@ part proofs/offer
 import ./blank { counts_as_blank, is_blank, is_blank_char }
 import ./policy { Field, Policy, Rule }
 import ./quoting { show_name }
-import ./record { Origin, Record }
-import ./versions { Standing, are_standings, same_superseded, standing_of }
+import ./record { Origin, Record, has_fresh_record }
+import ./versions { Standing, are_standings, same_standings, adds_nothing_current, standing_of }
 
 // One record's values for all of a rule's fields, in the rule's order. They're only ever moved
 // together. A field that has no value is an empty text. `date` is that of the values, which
@@ -52,6 +52,18 @@ internal fn offers_for(
 
   var offers = List<Offer>()
   for at, record in records {
+    invariant every offer in offers {
+      any i in 0..at {
+        records[i].has_part(rule) and offer.is_from(records[i], rule, records, as_of)
+      }
+    }
+
+    invariant every i in 0..at {
+      if records[i].has_part(rule) {
+        any offer in offers { offer.is_from(records[i], rule, records, as_of) }
+      }
+    }
+
     // Every record has a standing, but an index would be a guard that needs a claim.
     standing = standings.get(at) else :current
     if offer_from(record, rule, standing, as_of) is some(offer) { offers.push(offer) }
@@ -65,6 +77,7 @@ fn sorted_without_repeats(take offers: List<Offer>) -> List<Offer> {
   claim every offer in result { (old offers).has(offer) }
   claim every offer in old offers { result.has(offer) }
 
+  proof offers_can_be_sorted(offers)
   offers.sort_with(comes_before)
   prove offers.sorted(comes_before)
   offers.dedup()
@@ -82,6 +95,7 @@ fn offer_from(record: Record, rule: Rule, standing: Standing, as_of: Moment?) ->
       and record.has_date(offer.date, rule)
       and offer.standing == standing
       and offer.is_stale == record.is_stale(rule, as_of)
+      and offer.is_marked_by(rule, as_of)
   }
 
   values = rule.fields.map(field => value_in(record, field.name))
@@ -102,6 +116,19 @@ fn date_in(record: Record, rule: Rule, values: [Text]) -> Moment? {
 
   var earliest: Moment? = none
   for at, field in rule.fields {
+    invariant if earliest is some(so_far) {
+      any i in 0..at {
+        not values[i].is_empty() and record.date_of(rule.fields[i].name) == so_far
+      }
+    }
+
+    invariant every i in 0..at {
+      values[i].is_empty()
+        or (earliest is some(so_far)
+          and record.date_of(rule.fields[i].name) is some(time)
+          and so_far <= time)
+    }
+
     if values.get(at) == "" { continue }
     date = try (record.field_dates.get(field.name) else record.updated)
     earliest = min(earliest else date, date)
@@ -246,10 +273,19 @@ spec fn is_unpadded_length(length: Int, chars: [Char]) -> Bool {
   }
 }
 
-// Whether each offer has a place for each of the rule's fields, and comes from a ranked source.
+// Whether the mark follows from the source and the date. If so, it can never settle a tie.
+internal spec fn Offer.is_marked_by(self, rule: Rule, as_of: Moment?) -> Bool {
+  opaque
+  @is_stale == rule.is_stale(@origin.source, @date, as_of)
+}
+
+// Whether each offer has a place for each of the rule's fields, comes from a ranked source, and is
+// rightly marked.
 internal spec fn all_fit(offers: [Offer], rule: Rule, policy: Policy) -> Bool {
   every offer in offers {
-    offer.values.size == rule.fields.size and policy.ranks(offer.origin.source)
+    offer.values.size == rule.fields.size
+      and policy.ranks(offer.origin.source)
+      and offer.is_marked_by(rule, policy.as_of)
   }
 }
 
@@ -264,6 +300,7 @@ internal spec fn Offer.is_from(
     and record.has_date(@date, rule)
     and @standing == standing_of(record, records, as_of)
     and @is_stale == record.is_stale(rule, as_of)
+    and @is_marked_by(rule, as_of)
 }
 
 internal spec fn Offer.has_values_of(self, record: Record, rule: Rule) -> Bool {

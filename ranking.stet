@@ -34,14 +34,14 @@ internal fn rank(policy: Policy, rule: Rule, offers: [Offer]) -> List<Contender>
   }
 
   claim if offers.strictly_sorted(comes_before) { are_best_first(result, rule, policy) }
-  claim if every offer in offers { offer.is_valid(rule) } {
+  claim if every offer in offers { offer.may_compete(rule, offers) } {
     every contender in result { contender.offer.has_votes(contender.votes, rule, offers) }
   }
 
   steps = rule.steps()
   ballots = offers.map(offer => ballot_for(rule, offer))
   votes = count_votes(ballots)
-  prove if every offer in offers { offer.is_valid(rule) } {
+  prove if every offer in offers { offer.may_compete(rule, offers) } {
     every at, offer in offers { offer.has_votes(votes[at], rule, offers) }
   } by {
     prove every at, offer in offers { offer.has_votes(votes[at], rule, offers) } by {
@@ -116,6 +116,7 @@ internal spec fn Contender.is_scored(self, rule: Rule, policy: Policy) -> Bool {
   opaque
   policy.ranks(@offer.origin.source)
     and @offer.standing == :current
+    and @offer.is_marked_by(rule, policy.as_of)
     and @scores.size == rule.tie_breakers.size + 1
     and @scores[0] == score(policy, rule, rule.strategy, @offer, @votes)
     and every at, step in rule.tie_breakers {

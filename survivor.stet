@@ -10,16 +10,18 @@ part laws, proofs/survivor
 
 import ./blank { is_blank_value }
 import ./choice {
-  choice_is_among_records, choose, only_the_valid_decide, winner_is_a_record, winner_wrongs_nobody,
+  choice_is_among_records, choose, only_the_valid_decide, stale_ones_give_way, winner_is_a_record,
+  winner_wrongs_nobody,
 }
 import ./offer {
   Offer, all_fit, are_offers_of, comes_before, offers_for, offers_ignore_order, same_current_offers,
+  same_freshness,
 }
 import ./policy { share_no_field }
 import ./quoting { show_name }
 import ./record
 import ./report { report_lines }
-import ./versions { Standing, are_standings, find_standings }
+import ./versions { Standing, adds_nothing_current, are_standings, find_standings }
 
 pub type Record = record.Record
 pub type Origin = record.Origin
@@ -99,6 +101,13 @@ pub fn merge(policy: Policy, records: [Record]) -> Merged fails NotInPolicy {
     every at, rule in policy.rules { result.choices[at].accounts_for(records, rule, policy.as_of) }
   }
 
+  // A choice is marked just when it has a winner, and no valid record is fresh.
+  claim if succeeds {
+    every at, rule in policy.rules {
+      result.choices[at].is_marked_truly(records, rule, policy.as_of)
+    }
+  }
+
   // The supporters agree with the winner, and the runners-up don't.
   claim if succeeds {
     every at, rule in policy.rules { result.choices[at].splits_by_agreement(rule) }
@@ -135,6 +144,7 @@ fn choose_among(policy: Policy, rule: Rule, records: [Record], standings: [Stand
   proved require rule.repeats_no_field(), every record in records { policy.ranks(record.source) }
   claim is_the_choice(result, policy, rule, records)
   claim result.fields == rule.fields.map(field => field.name)
+  claim result.is_marked_truly(records, rule, policy.as_of)
   claim result.is_in_order(rule, policy) and result.splits_by_agreement(rule)
   claim result.accounts_for(records, rule, policy.as_of)
     and result.is_drawn_from(records, rule, policy.as_of)
@@ -142,6 +152,7 @@ fn choose_among(policy: Policy, rule: Rule, records: [Record], standings: [Stand
   offers = offers_for(rule, records, standings, policy.as_of)
   chosen = choose(policy, rule, offers)
   proof choice_is_among_records(chosen, rule, offers, records, policy.as_of)
+  proof same_freshness(rule, offers, records, policy.as_of)
   proof winner_is_a_record(chosen, rule, records, policy.as_of)
   chosen
 }

@@ -59,3 +59,10 @@ internal spec fn are_standings(standings: [Standing], records: [Record], as_of: 
   standings.size == records.size
     and every at, record in records { standings[at] == standing_of(record, records, as_of) }
 }
+
+// Whether `more` only adds records that are superseded or in the future.
+internal spec fn adds_nothing_current(fewer: [Record], more: [Record], as_of: Moment?) -> Bool {
+  (every record in fewer { more.has(record) }) and every record in more {
+    fewer.has(record) or standing_of(record, fewer, as_of) != :current
+  }
+}

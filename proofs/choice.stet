@@ -21,23 +21,24 @@ spec fn are_made_from(candidates: [Candidate], ranked: [Contender], rule: Rule) 
 }
 
 spec fn are_the_valid(valid: [Offer], offers: [Offer], rule: Rule) -> Bool {
-  (every kept in valid { kept.is_valid(rule) and offers.has(kept) }) and every offer in offers {
-    if offer.is_valid(rule) { valid.has(offer) }
-  }
+  (every kept in valid { kept.may_compete(rule, offers) and offers.has(kept) })
+    and every offer in offers {
+      if offer.may_compete(rule, offers) { valid.has(offer) }
+    }
 }
 
 spec fn Candidate.shows(self, offer: Offer, rule: Rule, offers: [Offer]) -> Bool {
   opaque
-  offer.is_valid(rule)
+  offer.may_compete(rule, offers)
     and @origin == offer.origin
     and @date == offer.date
     and offer.is_named_in(@values, rule)
     and offer.has_votes(@votes, rule, offers)
 }
 
-spec fn Rejection.shows(self, offer: Offer, rule: Rule) -> Bool {
+spec fn Rejection.shows(self, offer: Offer, rule: Rule, offers: [Offer]) -> Bool {
   opaque
-  not offer.is_valid(rule)
+  not offer.may_compete(rule, offers)
     and @origin == offer.origin
     and @date == offer.date
     and offer.is_named_in(@values, rule)
@@ -49,7 +50,7 @@ spec fn show_valid_offers(candidates: [Candidate], offers: [Offer], rule: Rule) 
     any offer in offers { listed.shows(offer, rule, offers) }
   })
     and every offer in offers {
-      if offer.is_valid(rule) {
+      if offer.may_compete(rule, offers) {
         any listed in candidates { listed.shows(offer, rule, offers) }
       }
     }
@@ -57,11 +58,11 @@ spec fn show_valid_offers(candidates: [Candidate], offers: [Offer], rule: Rule) 
 
 spec fn show_invalid_offers(rejected: [Rejection], offers: [Offer], rule: Rule) -> Bool {
   (every listed in rejected {
-    any offer in offers { listed.shows(offer, rule) }
+    any offer in offers { listed.shows(offer, rule, offers) }
   })
     and every offer in offers {
-      if not offer.is_valid(rule) {
-        any listed in rejected { listed.shows(offer, rule) }
+      if not offer.may_compete(rule, offers) {
+        any listed in rejected { listed.shows(offer, rule, offers) }
       }
     }
 }
@@ -71,7 +72,7 @@ internal spec fn Choice.shows(self, offers: [Offer], rule: Rule) -> Bool {
   show_valid_offers(@candidates(), offers, rule) and show_invalid_offers(@rejected, offers, rule)
 }
 
-// An invalid offer has no vote, so leaving it out changes no count.
+// A rejected offer has no vote, so leaving it out changes no count.
 proof fn votes_ignore_the_invalid(
   votes: Int,
   offer: Offer,
@@ -123,6 +124,8 @@ proof fn candidate_is_a_record(
   require record.has_part(rule), offer.is_from(record, rule, records, as_of)
   claim listed.stands_for(record, rule, records, as_of)
 
+  same_eligibility(offer, record, rule, offers, records, as_of)
+
   same_votes(listed.votes, offer, record, rule, offers, records, as_of)
 }
 
@@ -131,13 +134,17 @@ proof fn rejection_is_a_record(
   offer: Offer,
   record: Record,
   rule: Rule,
+  offers: [Offer],
   records: [Record],
   as_of: Moment?,
 ) {
-  require listed.shows(offer, rule),
+  require are_offers_of(offers, rule, records, as_of)
+  require listed.shows(offer, rule, offers),
     record.has_part(rule),
     offer.is_from(record, rule, records, as_of)
   claim listed.stands_for(record, rule, records, as_of)
+
+  same_eligibility(offer, record, rule, offers, records, as_of)
 }
 
 proof fn candidates_are_records(
@@ -178,7 +185,7 @@ proof fn rejections_are_records(
   prove every listed in rejected {
     every offer in offers {
       every record in records {
-        if listed.shows(offer, rule)
+        if listed.shows(offer, rule, offers)
             and record.has_part(rule)
             and offer.is_from(record, rule, records, as_of) {
           listed.stands_for(record, rule, records, as_of)
@@ -186,7 +193,7 @@ proof fn rejections_are_records(
       }
     }
   } by {
-    rejection_is_a_record(listed, offer, record, rule, records, as_of)
+    rejection_is_a_record(listed, offer, record, rule, offers, records, as_of)
   }
 }
 
@@ -230,6 +237,22 @@ internal proof fn winner_is_a_record(
 ) {
   require choice.accounts_for(records, rule, as_of)
   claim choice.is_drawn_from(records, rule, as_of)
+}
+
+internal proof fn stale_ones_give_way(
+  choice: Choice,
+  index: Size,
+  rule: Rule,
+  records: [Record],
+  as_of: Moment?,
+) {
+  require choice.accounts_for(records, rule, as_of)
+  require index < records.size, records[index].is_valid(rule, records, as_of)
+  claim choice.winner is not none
+  claim if not records[index].is_stale(rule, as_of) {
+    has_fresh_record(records, rule, as_of)
+      and every listed in choice.candidates() { listed.is_within_shelf_life(rule, as_of) }
+  }
 }
 
 internal proof fn only_the_valid_decide(policy: Policy, rule: Rule, a: [Offer], b: [Offer]) {

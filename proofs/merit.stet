@@ -33,9 +33,11 @@ proof fn same_last_resort(
   b: Candidate,
   from_b: Contender,
   rule: Rule,
+  as_of: Moment?,
 ) {
   require a.is_for(from_a, rule), b.is_for(from_b, rule), comes_before(from_a.offer, from_b.offer)
   require from_a.offer.standing == :current, from_b.offer.standing == :current
+  require from_a.offer.is_marked_by(rule, as_of), from_b.offer.is_marked_by(rule, as_of)
   claim a.comes_first(b, rule)
 }
 
@@ -64,7 +66,7 @@ proof fn the_step_decides(
     scores_show_merit(b, from_b, a, from_a, strategy, rule, policy)  // When b is.
   }
 
-  if step is none { same_last_resort(a, from_a, b, from_b, rule) }
+  if step is none { same_last_resort(a, from_a, b, from_b, rule, policy.as_of) }
 }
 
 proof fn earlier_ones_outrank(

@@ -2,6 +2,26 @@
 
 part of offer
 
+proof fn offers_can_be_sorted(offers: [Offer]) {
+  claim is_strict_weak_order(offers, comes_before)
+
+  // With so long a key, a program can only redo this proof if it's about three offers at a time.
+  prove every a in offers {
+    every b in offers {
+      every c in offers { are_ordered(a, b, c) }
+    }
+  } by {
+    three_are_ordered(a, b, c)
+  }
+}
+
+spec fn are_ordered(a: Offer, b: Offer, c: Offer) -> Bool {
+  not (comes_before(a, b) and comes_before(b, a))
+    and (not comes_before(a, c) or comes_before(a, b) or comes_before(b, c))
+}
+
+proof fn three_are_ordered(a: Offer, b: Offer, c: Offer) { claim are_ordered(a, b, c) }
+
 internal proof fn offers_ignore_order(
   rule: Rule,
   a: [Record],
@@ -15,7 +35,7 @@ internal proof fn offers_ignore_order(
   require are_offers_of(from_a, rule, a, as_of), are_offers_of(from_b, rule, b, as_of)
   claim identical(from_a, from_b)
 
-  same_superseded(a, b, as_of)
+  same_standings(a, b, as_of)
   prove every offer in from_a { from_b.has(offer) } by {
     stays_offered(offer, rule, a, b, from_a, from_b, as_of)
   }
@@ -36,13 +56,12 @@ internal proof fn same_current_offers(
   from_more: [Offer],
   as_of: Moment?,
 ) {
-  require every record in fewer { more.has(record) }
-  require every record in more { fewer.has(record) or record.is_superseded_in(fewer, as_of) }
+  require adds_nothing_current(fewer, more, as_of)
   require are_offers_of(from_fewer, rule, fewer, as_of), are_offers_of(from_more, rule, more, as_of)
   claim every offer in from_fewer { from_more.has(offer) }
   claim every offer in from_more { offer.standing != :current or from_fewer.has(offer) }
 
-  same_superseded(fewer, more, as_of)  // So a record makes the same offer in both.
+  same_standings(fewer, more, as_of)  // So a record makes the same offer in both.
   prove every offer in from_fewer { from_more.has(offer) } by {
     stays_offered(offer, rule, fewer, more, from_fewer, from_more, as_of)
   }
@@ -145,7 +164,7 @@ proof fn one_offer_each(
   claim a == b
 }
 
-internal proof fn same_validity(
+proof fn same_validity(
   offer: Offer,
   record: Record,
   rule: Rule,
@@ -153,7 +172,44 @@ internal proof fn same_validity(
   as_of: Moment?,
 ) {
   require record.has_part(rule), offer.is_from(record, rule, records, as_of)
-  claim offer.is_valid(rule) == record.may_compete(rule, records, as_of)
+  claim offer.is_valid(rule) == record.is_valid(rule, records, as_of)
+}
+
+internal proof fn same_freshness(rule: Rule, offers: [Offer], records: [Record], as_of: Moment?) {
+  require are_offers_of(offers, rule, records, as_of)
+  claim has_fresh_offer(offers, rule) == has_fresh_record(records, rule, as_of)
+
+  prove every offer in offers {
+    every record in records {
+      if record.has_part(rule) and offer.is_from(record, rule, records, as_of) {
+        offer.is_valid(rule) == record.is_valid(rule, records, as_of)
+      }
+    }
+  } by {
+    same_validity(offer, record, rule, records, as_of)
+  }
+}
+
+internal proof fn same_eligibility(
+  offer: Offer,
+  record: Record,
+  rule: Rule,
+  offers: [Offer],
+  records: [Record],
+  as_of: Moment?,
+) {
+  require are_offers_of(offers, rule, records, as_of)
+  require record.has_part(rule), offer.is_from(record, rule, records, as_of)
+  claim offer.may_compete(rule, offers) == record.may_compete(rule, records, as_of)
+  claim offer.is_valid(rule) == record.is_valid(rule, records, as_of)
+
+  same_validity(offer, record, rule, records, as_of)
+  same_freshness(rule, offers, records, as_of)
+}
+
+proof fn same_agreement(a: Offer, of_a: Record, b: Offer, of_b: Record, rule: Rule) {
+  require a.has_values_of(of_a, rule), b.has_values_of(of_b, rule)
+  claim a.agrees_with(b, rule) == of_a.agrees_with(of_b, rule)
 }
 
 proof fn same_backer(
@@ -167,7 +223,9 @@ proof fn same_backer(
 ) {
   require are_offers_of(offers, rule, records, as_of), offer.is_from(record, rule, records, as_of)
   claim (any other in offers {
-    other.origin.source == source and other.is_valid(rule) and other.agrees_with(offer, rule)
+    other.origin.source == source
+      and other.may_compete(rule, offers)
+      and other.agrees_with(offer, rule)
   })
     == any other in records {
       other.source == source
@@ -179,12 +237,15 @@ proof fn same_backer(
     every its_record in records {
       if its_record.has_part(rule) and other.is_from(its_record, rule, records, as_of) {
         other.origin.source == its_record.source
-          and other.is_valid(rule) == its_record.may_compete(rule, records, as_of)
+          and other.may_compete(rule, offers) == its_record.may_compete(rule, records, as_of)
           and other.agrees_with(offer, rule) == its_record.agrees_with(record, rule)
       }
     }
   } by {
-    same_validity(other, its_record, rule, records, as_of)
+    same_eligibility(other, its_record, rule, offers, records, as_of)
+
+    // This keeps an importer's search short.
+    same_agreement(other, its_record, offer, record, rule)
   }
 }
 

@@ -149,11 +149,7 @@ proof fn same_but_rejections(
   fewer: [Record],
   more: [Record],
 ) {
-  require every record in fewer { more.has(record) }
-  require every record in more {
-    fewer.has(record) or record.is_superseded_in(fewer, policy.as_of)
-  }
-
+  require adds_nothing_current(fewer, more, policy.as_of)
   require is_the_choice(a, policy, rule, fewer), is_the_choice(b, policy, rule, more)
   claim a.only_rejections_differ(b)
 
@@ -169,6 +165,29 @@ proof fn same_but_rejections(
   } by {
     same_current_offers(rule, fewer, more, from_fewer, from_more, policy.as_of)
     only_the_valid_decide(policy, rule, from_fewer, from_more)
+  }
+}
+
+proof fn only_current_records_matter(policy: Policy, fewer: [Record], more: [Record]) {
+  require adds_nothing_current(fewer, more, policy.as_of)
+  claim if merge(policy, fewer) returns merged {
+    if merge(policy, more) returns other {
+      merged.values == other.values
+        and merged.choices.size == other.choices.size
+        and every at, choice in merged.choices { choice.only_rejections_differ(other.choices[at]) }
+    }
+  }
+
+  if merge(policy, fewer) returns merged {
+    if merge(policy, more) returns other {
+      prove every at, rule in policy.rules {
+        merged.choices[at].only_rejections_differ(other.choices[at])
+      } by {
+        same_but_rejections(merged.choices[at], other.choices[at], policy, rule, fewer, more)
+      }
+
+      same_values(merged, other, policy.rules)
+    }
   }
 }
 

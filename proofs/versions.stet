@@ -2,15 +2,15 @@
 
 part of versions
 
-// Whatever a superseded record supersedes, its own later version does too.
-internal proof fn same_superseded(fewer: [Record], more: [Record], as_of: Moment?) {
-  require every record in fewer { more.has(record) }
-  require every record in more { fewer.has(record) or record.is_superseded_in(fewer, as_of) }
+// Whatever a superseded record supersedes, its own later version does too. A record that's in the
+// future supersedes nothing.
+internal proof fn same_standings(fewer: [Record], more: [Record], as_of: Moment?) {
+  require adds_nothing_current(fewer, more, as_of)
   claim every record in fewer {
-    record.is_superseded_in(fewer, as_of) == record.is_superseded_in(more, as_of)
+    standing_of(record, fewer, as_of) == standing_of(record, more, as_of)
   }
 
   claim every record in more {
-    record.is_superseded_in(fewer, as_of) == record.is_superseded_in(more, as_of)
+    standing_of(record, fewer, as_of) == standing_of(record, more, as_of)
   }
 }

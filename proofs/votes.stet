@@ -10,7 +10,10 @@ internal proof fn ballots_stand_for_offers(
   ballots: [Ballot],
 ) {
   require 0 <= at < offers.size, ballots.size == offers.size
-  require every i, offer in offers { offer.is_valid(rule) and ballots[i].is_for(offer, rule) }
+  require every i, offer in offers {
+    offer.may_compete(rule, offers) and ballots[i].is_for(offer, rule)
+  }
+
   require all_cast(sources, ballots[at].keys, ballots)
   claim all_back(sources, offers[at], rule, offers)
 }

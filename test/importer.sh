@@ -63,6 +63,24 @@ pub proof fn versions(policy: Policy, a: [Record], b: [Record]) {
   survivor.superseded_records_never_matter(policy, a, b)
 }
 
+pub proof fn future(policy: Policy, a: [Record], b: [Record]) {
+  require every record in a { b.has(record) }
+  require every record in b { a.has(record) or record.is_in_the_future(policy.as_of) }
+  claim if merge(policy, a) returns one {
+    if merge(policy, b) returns other { one.values == other.values }
+  }
+
+  survivor.future_records_never_matter(policy, a, b)
+}
+
+pub proof fn stale(policy: Policy, records: [Record], at: Size, index: Size) {
+  require at < policy.rules.size, index < records.size
+  require records[index].is_valid(policy.rules[at], records, policy.as_of)
+  claim if merge(policy, records) returns merged { merged.choices[at].winner is not none }
+
+  survivor.stale_values_are_a_last_resort(policy, records, at, index)
+}
+
 pub proof fn origins(policy: Policy, records: [Record], field: Text) {
   claim if merge(policy, records) returns merged {
     if merged.values.has(field) { merged.origin_of(field) is not none }
