@@ -56,6 +56,9 @@ with `stet build demo/main.stet -o tmp/demo`.
 A `Record` has a `source`, an `id`, an optional `updated` time, and `values`, which maps the names
 of fields to text. A field that's absent or blank has no value.
 
+`field_dates` may give any field its own date, which is when that value was last confirmed. A field
+without one has the record's date.
+
 A value is *blank* if it has only whitespace, control characters (U+0000–001F and U+007F–009F) and
 those that Unicode calls default-ignorable, such as direction marks, zero-width spaces and the soft
 hyphen. [blank.stet](blank.stet) lists them. A value with any other character is kept exactly as
@@ -63,11 +66,12 @@ you gave it.
 
 ## Versions
 Records that share a source and an id are versions of one record. One is *superseded* if the merge
-has a version with a later date, and any date is later than none. Versions that share the latest
-date, or that are all undated, are all current.
+has a version with a later `updated` that isn't [in the future](#the-as-of-time). Any date is later
+than none, and field dates don't count. Versions that share the latest date, or that are all
+undated, are all current.
 
 A superseded record never wins, supports or votes, even under `:oldest`. Each rule for which it has
-a value rejects it with the fault `:superseded`, whatever else is wrong with it.
+a value rejects it with the fault `:superseded`, whatever is wrong with its values.
 
 **A version is the whole record.** It supersedes the older ones for every rule, even where its own
 values are absent, blank or invalid. So if your feed sends only the fields that changed, apply each
@@ -76,12 +80,13 @@ change are lost.
 
 ## Rules
 A `Rule` chooses one field, or a group of fields. Each record's values for those fields are one
-*candidate*, which wins or loses as a whole, gaps included.
+*candidate*, which wins or loses as a whole, gaps included. A candidate's *date* is the earliest
+date of the fields for which it has values, or none if one of those has none.
 
 | Strategy | The better candidate |
 |-|-|
 | `:most_trusted` | comes from a source in an earlier tier |
-| `:newest`, `:oldest` | has the later, or the earlier, `updated`. Any date beats none |
+| `:newest`, `:oldest` | has the later, or the earlier, date. Any date beats none |
 | `:most_votes` | has more sources that agree with it, on every field of the group |
 | `:most_complete` | has values for more of the group's fields |
 | `:longest` | has more characters, not counting blank ones around a value |
@@ -90,79 +95,165 @@ A `Rule` chooses one field, or a group of fields. Each record's values for those
 |-|-|
 | A rule's `tie_breakers` | Strategies to try in turn after its own. The default is `[:most_trusted, :newest, :most_votes]`. If they all tie, the first by source and id wins, and the reason is `:tie` |
 | A rule's `preferred_sources` | Trusts these sources above all others for this rule, the first of them most |
+| A rule's `shelf_life`, `source_shelf_lives` | How long a candidate stays [fresh](#shelf-lives), in general and for named sources |
 | A field's `is_valid` | A named function. If it's false for a value, that whole candidate is rejected |
 | A field's `is_required` | Rejects a candidate that has other fields of the group, but not this one |
 | A field's `key` | A named function, such as `unicode.name_key`. Values agree if their keys are equal. Without one, they have to be the same text. The winner keeps its own spelling |
 | A policy's `ignored_fields` | Fields that records may have, but that the result leaves out |
+| A policy's `as_of` | The time at which ages are measured. Records with a later date are rejected |
 
 `Policy.new` fails with a `PolicyError` if a source is ranked twice, a field is listed twice, a rule
-has no fields, or a preferred source isn't ranked. `merge` fails with `NotInPolicy` if the records
-have sources or fields that the policy doesn't mention, and lists them all.
+has no fields, or a preferred source isn't ranked. It also fails, and names the rule's first field,
+if a shelf life has no as-of time, is negative, or is for a source that isn't ranked. `merge` fails
+with `NotInPolicy` if the records have sources, fields or dates for fields that the policy doesn't
+mention, and lists them all.
+
+## The as-of time
+The package has no clock, so it believes every date unless you give the policy an `as_of` time. A
+record is then *in the future* if its own date, or any of its field dates, is after that time. It
+never wins, supports, votes or supersedes, so an earlier time gives the result as it stood then. Each
+rule for which it has a value rejects it with the fault `:in_the_future`, before any other.
+
+A policy keeps the time that it was given. To merge as of now, make a new one with `Clock.now()`.
+
+## Shelf lives
+A candidate is *stale* if a shelf life applies to it, and it has no date or its age at the as-of time
+is more than that. Otherwise it's *fresh*. One that has another fault is neither. A source's own
+shelf life replaces the rule's general one, and a rule may have either without the other.
+
+- If a rule has a fresh candidate, its stale ones are rejected with the fault `:stale`. That holds
+  under every strategy, for preferred sources too, and even if they agree with the winner.
+- If they're all stale, they compete as they would with no shelf life. The choice is then marked by
+  `is_stale`, so that you can have it confirmed.
+
+```stet
+import data/survivor { Policy, Record, Rule, merge }
+import time
+
+fn midnight(day: Str) -> Moment { time.parse("{day}T00:00:00Z") else panic("not a day") }
+
+fn main() {
+  day = 24h
+  rules = [
+    Rule { ..Rule.field("city", :most_trusted), shelf_life: day * 365 },
+    Rule {
+      ..Rule.field("phone", :most_trusted),
+      shelf_life: day * 365,
+      source_shelf_lives: Map.of_pairs([("web", day * 90)]),
+    },
+  ]
+
+  policy = Policy.new([["crm"], ["web"]], rules, as_of: midnight("2027-01-01"))
+  merged = merge(policy, [
+    Record {
+      source: "crm",
+      id: "1",
+      updated: midnight("2026-12-01"),
+      values: Map.of_pairs([("city", "Leeds")]),
+      field_dates: Map.of_pairs([("city", midnight("2015-06-01"))]),
+    },
+    Record {
+      source: "web",
+      id: "1",
+      updated: midnight("2026-06-01"),
+      values: Map.of_pairs([("city", "York"), ("phone", "222")]),
+    },
+    Record {
+      source: "web",
+      id: "1",
+      updated: midnight("9999-01-01"),
+      values: Map.of_pairs([("phone", "999")]),
+    },
+  ])
+
+  Console.print(merged.explain())
+  for choice in merged.choices {
+    if choice.is_stale { Console.print("Please confirm: {choice.fields.join(", ")}") }
+  }
+}
+```
+```text
+city: uncontested
+  chosen     "York" from web/1 at 2026-06-01T00:00:00.000Z, 1 vote
+  rejected   "Leeds" from crm/1 at 2026-12-01T00:00:00.000Z, confirmed 2015-06-01T00:00:00.000Z (stale)
+phone: uncontested (stale)
+  chosen     "222" from web/1 at 2026-06-01T00:00:00.000Z, 1 vote
+  rejected   "999" from web/1 at 9999-01-01T00:00:00.000Z (in the future)
+Please confirm: phone
+```
 
 ## The result
 | On a `Merged` | What it gives |
 |-|-|
 | `values` | The combined record. A field is left out if its rule has no winner, or the winner has a gap there |
 | `origin_of(field)` | The source, id and date of the record that the value came from |
-| `choices`, `choice_for(field)` | For each rule: its `winner`, the `reason`, the `supporters` that agree with the winner, the `runners_up` that don't, and what was `rejected` and why |
-| `explain()` | All of the choices as text, as above. A record that has a date is shown with it, as in `crm/1 at 2026-03-01T00:00:00.000Z` |
+| `choices`, `choice_for(field)` | For each rule: its `winner`, the `reason`, the `supporters` that agree with the winner, the `runners_up` that don't, what was `rejected` and why, and whether it `is_stale`. Each candidate and rejection has its `date` |
+| `explain()` | All of the choices as text, as above. A record that has a date is shown with it, as in `crm/1 at 2026-03-01T00:00:00.000Z`. A candidate's date follows `, confirmed` if it's different |
 
 ## What's proved
 These hold for any records and any `is_valid` and `key` functions, as long as yours return.
 
 **The policy**
-- `Policy.new` keeps exactly the rules, ranks and ignored fields that you give it. It refuses a
-  policy if it has one of the four faults above, and accepts every other. Its error names a fault that
-  the policy really has.
-- `Rule.field` and `Rule.group` give the default tie-breakers and prefer no source. Their fields are
-  optional, accept any value, and agree only with the same text.
-- `merge` fails just when the records have a source or a field that the policy doesn't mention, and
-  then lists exactly those, once each and in order.
+- `Policy.new` keeps exactly the rules, ranks, ignored fields and as-of time that you give it. It
+  refuses a policy if it has one of the seven faults above, and accepts every other. Its error names
+  a fault that the policy really has.
+- `Rule.field` and `Rule.group` give the default tie-breakers, prefer no source and have no shelf
+  life. Their fields are optional, accept any value, and agree only with the same text.
+- `merge` fails just when the records have a source or a field that the policy doesn't mention, even
+  if they only date that field. It then lists exactly those, once each and in order.
 
 **The values**
 - No value is made up, and grouped fields come from the same record. For each rule, `values` has
   exactly the values and gaps of one input record, and that choice's `winner` names it as its origin.
   There are no other fields, and no value is blank.
-- That record isn't superseded, and its values are valid and include the required ones. A rule is
-  only left without a winner if there's no such record.
+- That record is *valid*: it isn't superseded or in the future, and its values pass your tests and
+  include the required ones. A rule is only left without a winner if no record is valid, so a shelf
+  life never costs it one.
+- The records that *compete* are the fresh valid ones, or all the valid ones if none is fresh. No
+  other record wins, supports, is a runner-up or votes.
 - `origin_of` gives an origin just for the fields that have a value. It names a record that gave
   that very value, and is the same across a group. `choice_for` finds the field's own choice.
 
 **The choices**
-- The winner beats every other valid candidate by your strategy, then your tie-breakers in turn, and
-  then by source, id, date and values. The supporters and the runners-up are each best first.
+- The winner beats every other candidate that competes by your strategy, then your tie-breakers in
+  turn, and then by source, id, the record's date, values and the candidate's date. The supporters
+  and the runners-up are each best first.
 - A runner-up's reason is the first of those steps that tells it from the winner. The choice's reason
   is that of its best runner-up, or else says that there was no contest or no candidate.
-- Each supporter, runner-up and rejection has exactly the values of the record that it names, and
-  every record that has a value for the rule is listed. Supporters agree with the winner, and
-  runners-up don't.
-- A superseded record is only ever a rejection, and its fault is `:superseded`. Any other rejection
-  names the first field that's really at fault.
-- A candidate's `votes` is the number of different sources that have a current, valid record which
+- Each candidate and rejection has exactly the values of the record that it names, and the earliest
+  of their dates. Every record that has a value for the rule is listed. Supporters agree with the
+  winner, and runners-up don't.
+- Only a record that doesn't compete is rejected. Its fault is the first that's true: it's in the
+  future, it's superseded, a field is invalid or missing (the first such), or it's stale.
+- A choice is marked stale just when it has a winner and no valid record is fresh.
+- A candidate's `votes` is the number of different sources that have a record which competes and
   agrees with it, however many copies each one sent.
 
 **Any call**
 - Reordering the records, or passing one again, changes nothing in the result, down to the order of
   its fields. Nor does it change whether a merge is refused, or what the refusal lists.
-- Adding or removing superseded records changes no value, and nothing in a choice but its
-  rejections, as long as both merges succeed.
+- Adding or removing records that are superseded, or that are in the future, changes no value, and
+  nothing in a choice but its rejections, as long as both merges succeed.
 - Nothing in the package panics, unless one of your functions does or memory runs out.
 
 The claims are on `Policy.new` and `merge`, and in [laws.stet](laws.stet). [merit.stet](merit.stet)
-says what they mean by one candidate beating another, and [blank.stet](blank.stet) what they mean by
-"blank". They take the meaning of a character from Stet's own libraries.
+says what they mean by one candidate beating another, [record.stet](record.stet) by "stale" and "in
+the future", and [blank.stet](blank.stet) by "blank". They take the meaning of a character from
+Stet's own libraries.
 
 ## What's only tested
 - That no rejection is listed twice, and the order of the rejections. Generated merges are compared
   with a slow, separate model.
-- That superseded records don't change the order of the fields in `values`.
+- That records which are superseded or in the future don't change the order of the fields in `values`.
+- That a marked choice is otherwise identical to the one that its rule makes with no shelf life.
 - That your functions are never asked about a blank.
 - The text of `explain` and of the errors. Generated reports are read back and compared with their
   choices, and each character that's unsafe to print is tried in every name and value.
 - That a program with its own `is_valid` and `key` can add the package with no warning about panics,
   be released even under `must not panic`, and rely on the laws in its own proofs.
 - Time and size. 200,000 records of one field take about half a second to merge, whether they're
-  all different or all versions of one record. So do two records of 100,000 fields.
+  all different or all versions of one record, and with or without field dates, an as-of time and
+  shelf lives. So do two records of 100,000 fields.
 
 ## Large policies
 The package is meant for policies of up to hundreds of fields.
