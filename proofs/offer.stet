@@ -10,8 +10,6 @@ proof fn offers_can_be_sorted(offers: [Offer]) {
     every b in offers {
       every c in offers { are_ordered(a, b, c) }
     }
-  } by {
-    three_are_ordered(a, b, c)
   }
 }
 
@@ -19,8 +17,6 @@ spec fn are_ordered(a: Offer, b: Offer, c: Offer) -> Bool {
   not (comes_before(a, b) and comes_before(b, a))
     and (not comes_before(a, c) or comes_before(a, b) or comes_before(b, c))
 }
-
-proof fn three_are_ordered(a: Offer, b: Offer, c: Offer) { claim are_ordered(a, b, c) }
 
 internal proof fn offers_ignore_order(
   rule: Rule,
@@ -204,7 +200,7 @@ internal proof fn same_eligibility(
   claim offer.is_valid(rule) == record.is_valid(rule, records, as_of)
 
   same_validity(offer, record, rule, records, as_of)
-  same_freshness(rule, offers, records, as_of)
+  same_freshness(rule, offers, records, as_of)  // So a stale one gives way in both, or in neither.
 }
 
 proof fn same_agreement(a: Offer, of_a: Record, b: Offer, of_b: Record, rule: Rule) {
