@@ -111,15 +111,15 @@ mention, and lists them all.
 ## The as-of time
 The package has no clock, so it believes every date unless you give the policy an `as_of` time. A
 record is then *in the future* if its own date, or any of its field dates, is after that time. It
-never wins, supports, votes or supersedes, so an earlier time gives the result as it stood then. Each
-rule for which it has a value rejects it with the fault `:in_the_future`, before any other.
+never wins, supports, votes or supersedes, so an earlier time gives the result as it stood then.
+Each rule for which it has a value rejects it with the fault `:in_the_future`, before any other.
 
 A policy keeps the time that it was given. To merge as of now, make a new one with `Clock.now()`.
 
 ## Shelf lives
-A candidate is *stale* if a shelf life applies to it, and it has no date or its age at the as-of time
-is more than that. Otherwise it's *fresh*. One that has another fault is neither. A source's own
-shelf life replaces the rule's general one, and a rule may have either without the other.
+A candidate is *stale* if a shelf life applies to it, and it has no date or its age at the as-of
+time is more than that. Otherwise it's *fresh*. One that has another fault is neither. A source's
+own shelf life replaces the rule's general one, and a rule may have either without the other.
 
 - If a rule has a fresh candidate, its stale ones are rejected with the fault `:stale`. That holds
   under every strategy, for preferred sources too, and even if they agree with the winner.
@@ -244,7 +244,8 @@ Stet's own libraries.
 ## What's only tested
 - That no rejection is listed twice, and the order of the rejections. Generated merges are compared
   with a slow, separate model.
-- That records which are superseded or in the future don't change the order of the fields in `values`.
+- That records which are superseded or in the future don't change the order of the fields in
+  `values`.
 - That a marked choice is otherwise identical to the one that its rule makes with no shelf life.
 - That your functions are never asked about a blank.
 - The text of `explain` and of the errors. Generated reports are read back and compared with their
@@ -260,7 +261,7 @@ The package is meant for policies of up to hundreds of fields.
 
 A merge's work grows with the number of records times the size of the policy, which is its fields,
 tie-breakers and preferred sources, however few fields each record has. 10,000 records under 10,000
-rules take about 3 seconds, and 5,000 under one group of 5,000 fields take 3 GB.
+rules take about 1.5 seconds, and 5,000 under one group of 5,000 fields take 3 GB.
 
 `origin_of` and `choice_for` search through the choices, so calling one for each of 100,000 fields
 takes about 20 seconds. To list every origin of so wide a record, loop over `choices`.

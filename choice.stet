@@ -20,7 +20,7 @@ pub data Rejection { origin: Origin, values: Map<Text, Text>, date: Moment? = no
 // Why the winner won.
 pub type Reason =
   | no_candidates  // No record has valid values, so there's no winner.
-  | uncontested    // No valid candidate disagrees with it.
+  | uncontested    // No candidate that competes disagrees with it.
   | strategy(Strategy)
   | tie_breaker(Strategy)
   | tie  // Nothing in the rule could separate them, so the first by source and id was taken.
@@ -200,7 +200,7 @@ pub spec fn Choice.candidates(self) -> [Candidate] {
   [winner] + @supporters + @runners_up.map(loser => loser.candidate)
 }
 
-// Whether it names a valid record, and has just that record's values, gaps, date and votes.
+// Whether it names a record that competes, and has just that record's values, gaps, date and votes.
 pub spec fn Candidate.stands_for(
   self,
   record: Record,

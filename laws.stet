@@ -129,9 +129,9 @@ pub proof fn origins_are_true(policy: Policy, records: [Record], field: Text) {
   }
 }
 
-// No valid record that's more trusted, newer, older or better backed is passed over, if that's what
-// the rule asks for. This is worded without `is_better`, so that a slip in that definition can't
-// hide the same slip in the code.
+// No competing record that's more trusted, newer, older or better backed is passed over, if that's
+// what the rule asks for. This is worded without `is_better`, so that a slip in that definition
+// can't hide the same slip in the code.
 pub proof fn nothing_better_is_passed_over(
   sources: [List<Text>],
   policy: Policy,
