@@ -1,18 +1,21 @@
 # Notes
 
 ## Open questions about the spec
-None.
+- Should a pin bring back a value that's stale or invalid? The ticket doesn't name rules 5 and 14,
+  so they outrank it, and such a pin is unmet. After ringing the customer, give the field a new date.
+- Should a merge be refused if it pins the fields of one group to different records? For now it
+  succeeds: rule 2 holds, one record wins as given below, and the other pins are unmet.
 
 ## Rules that must always hold
 1. No value is made up. Each one is exactly what the record named as its origin gave for that field.
 2. Grouped fields always come from the same input record, and its gaps aren't filled from another.
 3. Repeated copies from one source count as one vote.
 4. The order of the inputs, or passing one again, never changes the result or a refusal, field dates
-   included.
+   and pins included.
 5. An invalid value, a superseded record or one that's in the future never wins, supports or votes,
    and a rule only has no winner if it has no other candidate.
-6. The winner is the best candidate by my strategy and then my tie-breakers, and the reason that I'm
-   given is the one that decided.
+6. The winner is the best candidate by my pins, then my strategy and then my tie-breakers, and the
+   reason that I'm given is the one that decided.
 7. A choice lists every record that has a value for its rule, with that record's own values.
 8. A policy keeps the rules and ranks that it was given.
 9. No input makes the package panic, unless one of my own functions does.
@@ -22,6 +25,10 @@ None.
 13. Nor does adding or removing a record that's in the future.
 14. A stale value never wins, supports or votes while its rule has a fresh one, and a shelf life
     never costs a rule its winner.
+15. In a successful merge, every pin on a field that a rule chooses is either followed or listed as
+    unmet, and never both.
+16. A pin changes no choice but the one that covers its field.
+17. An unmet pin has no effect on who wins.
 
 ## Other rules that a user would notice
 - A source whose current records differ has one vote for each different value.
@@ -31,7 +38,8 @@ None.
 - A field's date may be later than its record's own.
 - A field's date can put a record in the future even if that field is absent, blank or ignored.
 - Policies of hundreds of fields are enough, but many records must stay quick: 200,000, whether
-  they're all versions of one record or all different, and with or without dates and shelf lives.
+  they're all versions of one record or all different, and with or without dates, shelf lives and
+  pins.
 - A merge's `choices` are in the order of the policy's rules.
 - A record that has no value for any of a rule's fields isn't listed in that rule's choice.
 - Rejections are listed in the order that settles a full tie, which is given below.
@@ -50,4 +58,9 @@ None.
 - In a report or an error, a name is quoted unless it's made of ASCII letters, digits, `_`, `-` and
   `.`. A value always is. Quoted text is a JSON string, with whatever is unsafe to print escaped.
 - A source or a field that the policy doesn't mention is refused, even if the field is blank or
-  the record is superseded or in the future.
+  the record is superseded or in the future. So is a pin's source, even if its field is ignored.
+- A candidate that meets more of its rule's pins goes ahead of one that meets fewer, among the
+  supporters and the runners-up too. Those that meet as many keep their order, and the reason
+  between them is the usual one. That settles a group whose pins name different records, and a
+  pinned record that has several current versions.
+- A choice lists its unmet pins in the order of the rule's fields.
