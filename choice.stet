@@ -6,6 +6,7 @@ import ./offer {
   Fault, Offer, all_fit, are_offers_of, comes_before, has_fresh_offer, same_eligibility, same_votes,
   trimmed_length,
 }
+import ./pin { Pin }
 import ./policy { Policy, Rule, Strategy }
 import ./ranking { Contender, are_best_first, deciding_step, rank, score }
 import ./record { Origin, Record, has_fresh_record }
@@ -21,6 +22,7 @@ pub data Rejection { origin: Origin, values: Map<Text, Text>, date: Moment? = no
 pub type Reason =
   | no_candidates  // No record has valid values, so there's no winner.
   | uncontested    // No candidate that competes disagrees with it.
+  | pin            // It meets more of the merge's pins than the other does.
   | strategy(Strategy)
   | tie_breaker(Strategy)
   | tie  // Nothing in the rule could separate them, so the first by source and id was taken.
@@ -30,6 +32,7 @@ Reason is Shown {
     match self {
       :no_candidates => "no valid candidates"
       :uncontested => "uncontested"
+      :pin => "decided by pin"
       :strategy(strategy) => "decided by {strategy.name}"
       :tie_breaker(strategy) => "tie broken by {strategy.name}"
       :tie => "tied, so taken in order of origin"
@@ -51,7 +54,7 @@ pub data Choice {
   is_stale: Bool = false,  // Every candidate is stale, so the winner should be confirmed.
 }
 
-internal fn choose(policy: Policy, rule: Rule, offers: [Offer]) -> Choice {
+internal fn choose(policy: Policy, rule: Rule, offers: [Offer], pins: [Pin]) -> Choice {
   proved require rule.repeats_no_field(), all_fit(offers, rule, policy)
   proved require offers.strictly_sorted(comes_before)
   claim result.is_in_order(rule, policy)
@@ -62,11 +65,11 @@ internal fn choose(policy: Policy, rule: Rule, offers: [Offer]) -> Choice {
 
   // What's rejected has no say in the rest.
   claim result.only_rejections_differ(
-    settle(policy, rule, rank(policy, rule, sift(rule, offers).0))
+    settle(policy, rule, rank(policy, rule, sift(rule, offers).0, pins))
   )
 
   (valid, rejected) = sift(rule, offers)
-  ranked = rank(policy, rule, valid)
+  ranked = rank(policy, rule, valid, pins)
   choice = Choice { ..settle(policy, rule, ranked), rejected }
   proof candidates_show_offers(choice.candidates(), ranked, valid, offers, rule)
   choice
@@ -156,7 +159,7 @@ fn settle(policy: Policy, rule: Rule, ranked: [Contender]) -> Choice {
       supporters.push(other)
     } else {
       step = deciding_step(best, ranked[at])
-      reason = reason_at(rule, step)
+      reason = if best.pins_met > ranked[at].pins_met { Reason.pin } else { reason_at(rule, step) }
       proof the_step_decides(winner, best, other, ranked[at], step, rule, policy)
       runners_up.push(RunnerUp { candidate: other, reason })
     }

@@ -15,7 +15,7 @@ pub proof fn order_never_matters(policy: Policy, a: [Record], b: [Record]) {
   if merge(policy, a) returns merged {
     if merge(policy, b) returns other {
       prove every at, rule in policy.rules { identical(merged.choices[at], other.choices[at]) } by {
-        same_choice(merged.choices[at], other.choices[at], policy, rule, a, b)
+        same_choice(merged.choices[at], other.choices[at], policy, rule, a, b, [])
       }
     }
   }

@@ -76,7 +76,7 @@ pub spec fn Candidate.beats(
     :tie => @is_level(other, rule.strategy, rule, policy)
       and (every step in rule.tie_breakers { @is_level(other, step, rule, policy) })
       and @comes_first(other, rule)
-    :no_candidates | :uncontested => false
+    :no_candidates | :uncontested | :pin => false
   }
 }
 

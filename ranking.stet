@@ -1,11 +1,19 @@
 // Puts a rule's valid offers in order, from the best to the worst.
 
 import ./offer { Offer, all_back, all_fit, comes_before }
+import ./pin { Pin, count_met }
 import ./policy { Policy, Rule, Strategy }
 import ./votes { Ballot, all_cast, ballot_for, ballots_stand_for_offers, count_votes }
 
-// An offer, with a score for each of its rule's steps. A higher score is better.
-internal data Contender { offer: Offer, ballot: Ballot, votes: Size, scores: List<i128> }
+// An offer, with a score for each of its rule's steps. A higher score is better, and meeting more
+// pins comes before any score.
+internal data Contender {
+  offer: Offer,
+  ballot: Ballot,
+  votes: Size,
+  pins_met: Size,
+  scores: List<i128>,
+}
 
 internal fn Contender.agrees_with(self, other: Contender) -> Bool {
   @ballot.keys == other.ballot.keys
@@ -24,7 +32,7 @@ internal fn deciding_step(a: Contender, b: Contender) -> Size? {
 }
 
 // Offers that tie at every step stay in the order that they're given in.
-internal fn rank(policy: Policy, rule: Rule, offers: [Offer]) -> List<Contender> {
+internal fn rank(policy: Policy, rule: Rule, offers: [Offer], pins: [Pin]) -> List<Contender> {
   proved require all_fit(offers, rule, policy), every offer in offers { offer.standing == :current }
   claim result.size == offers.size
   claim every contender in result { offers.has(contender.offer) and contender.fits(rule) }
@@ -63,7 +71,8 @@ internal fn rank(policy: Policy, rule: Rule, offers: [Offer]) -> List<Contender>
     }
 
     scores = steps.map(step => score(policy, rule, step, offer, votes[at]))
-    contenders.push(Contender { offer, ballot: ballots[at], votes: votes[at], scores })
+    pins_met = count_met(pins, offer, rule)
+    contenders.push(Contender { offer, ballot: ballots[at], votes: votes[at], pins_met, scores })
   }
 
   best_first(contenders)
@@ -85,7 +94,9 @@ fn best_first(take contenders: List<Contender>) -> List<Contender> {
   contenders
 }
 
-fn scores_higher(a: Contender, b: Contender) -> Bool { a.scores > b.scores }
+fn scores_higher(a: Contender, b: Contender) -> Bool {
+  if a.pins_met != b.pins_met { a.pins_met > b.pins_met } else { a.scores > b.scores }
+}
 
 internal fn score(
   policy: Policy,

@@ -17,6 +17,7 @@ import ./offer {
   Offer, all_fit, are_offers_of, comes_before, offers_for, offers_ignore_order, same_current_offers,
   same_freshness,
 }
+import ./pin { pins_for }
 import ./policy { share_no_field }
 import ./quoting { show_name }
 import ./record
@@ -25,6 +26,10 @@ import ./versions { Standing, adds_nothing_current, are_standings, find_standing
 
 pub type Record = record.Record
 pub type Origin = record.Origin
+
+pub type RecordId = pin.RecordId
+pub type Pins = pin.Pins
+pub type Pin = pin.Pin
 
 pub type Field = policy.Field
 pub type Strategy = policy.Strategy
@@ -54,8 +59,9 @@ NotInPolicy is Shown {
   }
 }
 
-// Combines records that all describe the same thing.
-pub fn merge(policy: Policy, records: [Record]) -> Merged fails NotInPolicy {
+// Combines records that all describe the same thing. `pins` says which record a field should come
+// from, in this merge alone.
+pub fn merge(policy: Policy, records: [Record], pins: Pins = Map()) -> Merged fails NotInPolicy {
   claim fails == not mentions_all(policy, records)
   claim if fails refusal { refusal.lists_strangers(policy, records) }
   claim if succeeds { result.choices.size == policy.rules.size }
@@ -125,12 +131,15 @@ pub fn merge(policy: Policy, records: [Record]) -> Merged fails NotInPolicy {
   // The records only reach the result through their offers, which is why their order can't matter.
   claim if succeeds { identical(result.values, winning_values(result.choices)) }
   claim if succeeds {
-    every at, rule in policy.rules { is_the_choice(result.choices[at], policy, rule, records) }
+    every at, rule in policy.rules {
+      is_the_choice(result.choices[at], policy, rule, records, pins_for(rule, pins))
+    }
   }
 
   check_names(policy, records)
   standings = find_standings(records, policy.as_of)
-  choices = policy.rules.map(rule => choose_among(policy, rule, records, standings))
+  choices =
+    policy.rules.map(rule => choose_among(policy, rule, records, standings, pins_for(rule, pins)))
   values = winning_values(choices)
   proof rules_stay_apart(policy.rules, choices, values)
 
@@ -139,10 +148,16 @@ pub fn merge(policy: Policy, records: [Record]) -> Merged fails NotInPolicy {
   Merged { values, choices }
 }
 
-fn choose_among(policy: Policy, rule: Rule, records: [Record], standings: [Standing]) -> Choice {
+fn choose_among(
+  policy: Policy,
+  rule: Rule,
+  records: [Record],
+  standings: [Standing],
+  pins: [Pin],
+) -> Choice {
   proved require are_standings(standings, records, policy.as_of)
   proved require rule.repeats_no_field(), every record in records { policy.ranks(record.source) }
-  claim is_the_choice(result, policy, rule, records)
+  claim is_the_choice(result, policy, rule, records, pins)
   claim result.fields == rule.fields.map(field => field.name)
   claim result.is_marked_truly(records, rule, policy.as_of)
   claim result.is_in_order(rule, policy) and result.splits_by_agreement(rule)
@@ -150,7 +165,7 @@ fn choose_among(policy: Policy, rule: Rule, records: [Record], standings: [Stand
     and result.is_drawn_from(records, rule, policy.as_of)
 
   offers = offers_for(rule, records, standings, policy.as_of)
-  chosen = choose(policy, rule, offers)
+  chosen = choose(policy, rule, offers, pins)
   proof choice_is_among_records(chosen, rule, offers, records, policy.as_of)
   proof same_freshness(rule, offers, records, policy.as_of)
   proof winner_is_a_record(chosen, rule, records, policy.as_of)
@@ -231,20 +246,32 @@ pub fn Merged.origin_of(self, field: Str) -> Origin? {
 pub fn Merged.explain(self) -> Text { @choices.flat_map(choice => report_lines(choice)).join("\n") }
 
 // Whether it's just what `choose` makes of the records' offers.
-spec fn is_the_choice(choice: Choice, policy: Policy, rule: Rule, records: [Record]) -> Bool {
+spec fn is_the_choice(
+  choice: Choice,
+  policy: Policy,
+  rule: Rule,
+  records: [Record],
+  pins: [Pin],
+) -> Bool {
   opaque
   any offers: List<Offer> {
     are_offers_of(offers, rule, records, policy.as_of)
-      and is_choice_of(choice, policy, rule, offers)
+      and is_choice_of(choice, policy, rule, offers, pins)
   }
 }
 
-spec fn is_choice_of(choice: Choice, policy: Policy, rule: Rule, offers: [Offer]) -> Bool {
+spec fn is_choice_of(
+  choice: Choice,
+  policy: Policy,
+  rule: Rule,
+  offers: [Offer],
+  pins: [Pin],
+) -> Bool {
   rule.repeats_no_field()
     and all_fit(offers, rule, policy)
     and offers.strictly_sorted(comes_before)
-    and choose(policy, rule, offers) returns _
-    and identical(choice, choose(policy, rule, offers))
+    and choose(policy, rule, offers, pins) returns _
+    and identical(choice, choose(policy, rule, offers, pins))
 }
 
 spec fn mentions_all(policy: Policy, records: [Record]) -> Bool {

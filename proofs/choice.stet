@@ -255,13 +255,19 @@ internal proof fn stale_ones_give_way(
   }
 }
 
-internal proof fn only_the_valid_decide(policy: Policy, rule: Rule, a: [Offer], b: [Offer]) {
+internal proof fn only_the_valid_decide(
+  policy: Policy,
+  rule: Rule,
+  a: [Offer],
+  b: [Offer],
+  pins: [Pin],
+) {
   require rule.repeats_no_field(), all_fit(a, rule, policy), all_fit(b, rule, policy)
   require a.strictly_sorted(comes_before), b.strictly_sorted(comes_before)
   require every offer in a { offer.standing != :current or b.has(offer) }
   require every offer in b { offer.standing != :current or a.has(offer) }
-  require choose(policy, rule, a) returns _, choose(policy, rule, b) returns _
-  claim choose(policy, rule, a).only_rejections_differ(choose(policy, rule, b))
+  require choose(policy, rule, a, pins) returns _, choose(policy, rule, b, pins) returns _
+  claim choose(policy, rule, a, pins).only_rejections_differ(choose(policy, rule, b, pins))
 
   same_members_sorted(sift(rule, a).0, sift(rule, b).0, comes_before)
 }

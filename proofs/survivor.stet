@@ -123,10 +123,11 @@ proof fn same_choice(
   rule: Rule,
   a: [Record],
   b: [Record],
+  pins: [Pin],
 ) {
   require every record in a { b.has(record) }
   require every record in b { a.has(record) }
-  require is_the_choice(of_a, policy, rule, a), is_the_choice(of_b, policy, rule, b)
+  require is_the_choice(of_a, policy, rule, a, pins), is_the_choice(of_b, policy, rule, b, pins)
   claim identical(of_a, of_b)
 
   prove every from_a: List<Offer> {
@@ -148,23 +149,24 @@ proof fn same_but_rejections(
   rule: Rule,
   fewer: [Record],
   more: [Record],
+  pins: [Pin],
 ) {
   require adds_nothing_current(fewer, more, policy.as_of)
-  require is_the_choice(a, policy, rule, fewer), is_the_choice(b, policy, rule, more)
+  require is_the_choice(a, policy, rule, fewer, pins), is_the_choice(b, policy, rule, more, pins)
   claim a.only_rejections_differ(b)
 
   prove every from_fewer: List<Offer> {
     every from_more: List<Offer> {
       if are_offers_of(from_fewer, rule, fewer, policy.as_of)
-          and is_choice_of(a, policy, rule, from_fewer)
+          and is_choice_of(a, policy, rule, from_fewer, pins)
           and are_offers_of(from_more, rule, more, policy.as_of)
-          and is_choice_of(b, policy, rule, from_more) {
+          and is_choice_of(b, policy, rule, from_more, pins) {
         a.only_rejections_differ(b)
       }
     }
   } by {
     same_current_offers(rule, fewer, more, from_fewer, from_more, policy.as_of)
-    only_the_valid_decide(policy, rule, from_fewer, from_more)
+    only_the_valid_decide(policy, rule, from_fewer, from_more, pins)
   }
 }
 
@@ -183,7 +185,7 @@ proof fn only_current_records_matter(policy: Policy, fewer: [Record], more: [Rec
       prove every at, rule in policy.rules {
         merged.choices[at].only_rejections_differ(other.choices[at])
       } by {
-        same_but_rejections(merged.choices[at], other.choices[at], policy, rule, fewer, more)
+        same_but_rejections(merged.choices[at], other.choices[at], policy, rule, fewer, more, [])
       }
 
       same_values(merged, other, policy.rules)

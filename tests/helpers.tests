@@ -1,4 +1,4 @@
-import survivor { Fault, Merged, Policy, Record, Rule, merge }
+import survivor { Fault, Merged, Pins, Policy, Record, RecordId, Rule, merge }
 import time
 
 // Returns a record with no date, from a name such as "crm/1".
@@ -25,14 +25,23 @@ pub fn confirming(given: Record, days: [(Text, Text)]) -> Record {
   Record { ..given, field_dates: Map.of(days, ((field, day)) => (copy field, midnight(day))) }
 }
 
+// Returns pins from pairs such as ("phone", "web/1").
+pub fn pinning(pairs: [(Text, Text)]) -> Pins {
+  Map.of(pairs, ((field, name)) => {
+    named = record(name, [])
+    (copy field, RecordId { source: named.source, id: named.id })
+  })
+}
+
 // Merges under one rule. The crm is trusted most, then billing and the shop equally, then the web.
 pub fn merge_by(rule: Rule, records: [Record]) -> Merged {
   merge(Policy.new([["crm"], ["billing", "shop"], ["web"]], [rule]), records)
 }
 
 // Merges as of a time, with the same sources.
-pub fn merge_as_of(as_of: Moment?, rules: [Rule], records: [Record]) -> Merged {
-  merge(Policy.new([["crm"], ["billing", "shop"], ["web"]], copy rules, as_of: as_of), records)
+pub fn merge_as_of(as_of: Moment?, rules: [Rule], records: [Record], pins: Pins = Map()) -> Merged {
+  policy = Policy.new([["crm"], ["billing", "shop"], ["web"]], copy rules, as_of: as_of)
+  merge(policy, records, pins)
 }
 
 // Returns the first choice's rejections, each as the name of its record and its fault.

@@ -1,8 +1,8 @@
 // Compares whole merges with a slow model, which calls none of the package's code. The world is
 // small, so that generated records often agree, tie and share an id.
 import random
-import survivor { Candidate, Choice, Fault, Field, Origin, Policy, Reason, Record }
-import survivor { Rejection, Rule, RunnerUp, Strategy, merge }
+import survivor { Candidate, Choice, Fault, Field, Origin, Pins, Policy, Reason, Record }
+import survivor { RecordId, Rejection, Rule, RunnerUp, Strategy, merge }
 import ./helpers { merge_as_of, should_be_blank }
 
 table Source | tier: Int {
@@ -42,6 +42,10 @@ data Setup {
   shelf_life: Days?,
   source_shelf_lives: List<(Source, Days)>,
 }
+
+// A pin either names the record of one of the rows, which is likely to be met, or any record.
+type Target = row(u8) | record(Source, Bool)
+type Targets = [Target?; 3]
 
 const field_names: List<Text> = ["street", "city", "name"]
 
@@ -94,12 +98,34 @@ fn record_for(row: Row) -> Record {
   }
 }
 
+fn pins_to(targets: Targets, rows: [Row]) -> Pins {
+  var pins = Pins()
+  for at, target in targets {
+    (source, is_second) = match target {
+      some(:row(n)) if not rows.is_empty() =>
+        (rows[n % rows.size].source, rows[n % rows.size].is_second)
+      some(:record(source, is_second)) => (source, is_second)
+      else => continue
+    }
+
+    pins[field_names[at]] = RecordId { source: source.name, id: if is_second { "2" } else { "1" } }
+  }
+
+  pins
+}
+
 // The model.
 
 // What one record has for one rule.
-data Part { origin: Origin, values: Map<Text, Text>, date: Moment?, fault: Fault? }
+data Part {
+  origin: Origin,
+  values: Map<Text, Text>,
+  date: Moment?,
+  fault: Fault?,
+  pinned_fields: List<Text>,
+}
 
-fn part_of(record: Record, rule: Rule, records: [Record], as_of: Moment?) -> Part? {
+fn part_of(record: Record, rule: Rule, records: [Record], as_of: Moment?, pins: Pins) -> Part? {
   var values = copy record.values
   values.retain((name, value) => {
     rule.fields.any(field => field.name == name) and not should_be_blank(value)
@@ -111,14 +137,16 @@ fn part_of(record: Record, rule: Rule, records: [Record], as_of: Moment?) -> Par
     values,
     date: (try dates.min_by(date => seconds(date))),
     fault: fault_of(record, records, as_of) else fault_in(rule, values),
+    pinned_fields: values.keys()
+      .filter(field => pins.get(field) == RecordId { source: record.source, id: record.id }),
   }
 }
 
-fn model_choice(rule: Rule, records: [Record], as_of: Moment?) -> Choice {
+fn model_choice(rule: Rule, records: [Record], as_of: Moment?, pins: Pins) -> Choice {
   fields = rule.fields.map(field => field.name)
   var parts = List<Part>()
   for record in records {
-    if part_of(record, rule, records, as_of) is some(part) { parts.push_unique(part) }
+    if part_of(record, rule, records, as_of, pins) is some(part) { parts.push_unique(part) }
   }
 
   // This is the order of last resort.
@@ -236,6 +264,8 @@ fn votes(valid: [Part], part: Part) -> Size {
 
 // Returns why a beats b, or none if it doesn't.
 fn why_beats(rule: Rule, valid: [Part], a: Part, b: Part) -> Reason? {
+  if a.pinned_fields.size > b.pinned_fields.size { return :pin }
+  if b.pinned_fields.size > a.pinned_fields.size { return none }
   if is_better(rule, rule.strategy, valid, a, b) { return :strategy(rule.strategy) }
   if is_better(rule, rule.strategy, valid, b, a) { return none }
   for step in rule.tie_breakers {
@@ -272,12 +302,19 @@ fn length(part: Part) -> Int {
   part.values.values().sum(value => value.char_list().count(c => not should_be_blank("{c}")))
 }
 
-test "a merge is what the model says" (address: Setup, name: Setup, today: Day?, rows: Rows) {
+test "a merge is what the model says" (
+  address: Setup,
+  name: Setup,
+  today: Day?,
+  rows: Rows,
+  targets: Targets,
+) {
+  pins = if each(false, true) { pins_to(targets, rows) } else { Pins() }
   as_of = today.map(day => moment(day))
   rules = rules_for(address, name, as_of)
   records = rows.map(row => record_for(row))
-  choices = rules.map(rule => model_choice(rule, records, as_of))
-  merged = merge_as_of(as_of, rules, records)
+  choices = rules.map(rule => model_choice(rule, records, as_of, pins))
+  merged = merge_as_of(as_of, rules, records, pins)
   expect merged.choices == choices
   for field in field_names {
     choice = choices[if field == "name" { 1 } else { 0 }]
@@ -293,8 +330,10 @@ test "shuffling and repeating the inputs changes nothing" (
   setup: Setup,
   today: Day?,
   rows: List<Row>,
+  targets: Targets,
   seed: u64,
 ) {
+  pins = if each(false, true) { pins_to(targets, rows) } else { Pins() }
   as_of = today.map(day => moment(day))
   rules = rules_for(setup, setup, as_of)
   records = rows.map(row => record_for(row))
@@ -309,8 +348,10 @@ test "shuffling and repeating the inputs changes nothing" (
     record.field_dates = Map.of_pairs(dates)
   }
 
-  before = merge_as_of(as_of, rules, records)
-  after = merge_as_of(as_of, rules, mixed)
+  var pin_pairs = pins.map((field, record) => (copy field, copy record))
+  rng.shuffle(edit pin_pairs)
+  before = merge_as_of(as_of, rules, records, pins)
+  after = merge_as_of(as_of, rules, mixed, Map.of_pairs(pin_pairs))
   expect after == before and after.values.keys() == before.values.keys()
 }
 
@@ -318,15 +359,17 @@ test "leaving out records that are superseded or in the future changes only the 
   setup: Setup,
   today: Day?,
   rows: List<Row>,
+  targets: Targets,
   seed: u64,
 ) {
+  pins = if each(false, true) { pins_to(targets, rows) } else { Pins() }
   as_of = today.map(day => moment(day))
   rules = rules_for(setup, setup, as_of)
   records = rows.map(row => record_for(row))
   var rng = random.new(seed)
   fewer = records.filter(record => fault_of(record, records, as_of) is none or rng.below(3) == 0)
-  before = merge_as_of(as_of, rules, records)
-  after = merge_as_of(as_of, rules, fewer)
+  before = merge_as_of(as_of, rules, records, pins)
+  after = merge_as_of(as_of, rules, fewer, pins)
   expect after.values == before.values and after.values.keys() == before.values.keys()
   for at, choice in after.choices {
     expect choice == Choice { ..before.choices[at], rejected: choice.rejected }
@@ -337,10 +380,12 @@ test "a shelf life never costs a rule its winner, and changes nothing else if al
   setup: Setup,
   today: Day,
   rows: List<Row>,
+  targets: Targets,
 ) {
+  pins = if each(false, true) { pins_to(targets, rows) } else { Pins() }
   records = rows.map(row => record_for(row))
-  with_lives = merge_as_of(moment(today), rules_for(setup, setup, moment(today)), records)
-  without = merge_as_of(moment(today), rules_for(setup, setup, none), records)
+  with_lives = merge_as_of(moment(today), rules_for(setup, setup, moment(today)), records, pins)
+  without = merge_as_of(moment(today), rules_for(setup, setup, none), records, pins)
   for at, choice in with_lives.choices {
     expect (choice.winner is none) == (without.choices[at].winner is none)
     if choice.is_stale {

@@ -1,0 +1,130 @@
+import survivor { Choice, Field, Merged, Policy, Reason, Record, Rule, merge }
+import ./helpers { midnight, origin_name, pinning, record, updated_on }
+
+const sources: List<List<Text>> = [["crm"], ["billing"], ["web"]]
+
+fn merge_pinned(rules: [Rule], records: [Record], pins: [(Text, Text)]) -> Merged {
+  merge(Policy.new(sources, copy rules), records, pinning(pins))
+}
+
+fn by_trust(field: Str) -> Rule { Rule.field(field, :most_trusted) }
+
+fn phone(name: Str, value: Str) -> Record { record(name, [("phone", value)]) }
+
+fn losers(choice: Choice) -> List<(Text, Reason)> {
+  choice.runners_up.map(loser => ("{loser.candidate.origin}", loser.reason))
+}
+
+fn lower(value: Str) -> Text { value.lower_ascii() }
+
+test "a pin decides its own field, in its own merge" {
+  policy = Policy.new(sources, [by_trust("name"), by_trust("phone")])
+  records = [
+    record("crm/1", [("name", "A."), ("phone", "111")]),
+    record("billing/1", [("name", "Ada"), ("phone", "222")]),
+    record("web/1", [("name", "Ada O"), ("phone", "333")]),
+  ]
+
+  merged = merge(policy, records, pinning([("phone", "web/1")]))
+  expect merged.values == Map.of_pairs([("name", "A."), ("phone", "333")])
+  expect origin_name(merged, "phone") == "web/1"
+  expect merged.explain().lines() == [
+    "name: decided by most_trusted",
+    `  chosen     "A." from crm/1, 1 vote`,
+    `  runner-up  "Ada" from billing/1, 1 vote (decided by most_trusted)`,
+    `  runner-up  "Ada O" from web/1, 1 vote (decided by most_trusted)`,
+    "phone: decided by pin",
+    `  chosen     "333" from web/1, 1 vote`,
+    `  runner-up  "111" from crm/1, 1 vote (decided by pin)`,
+    `  runner-up  "222" from billing/1, 1 vote (decided by pin)`,
+  ]
+
+  expect merge(policy, records).values == Map.of_pairs([("name", "A."), ("phone", "111")])
+}
+
+test "a pin changes no votes, and the others keep their order" {
+  rules = [Rule.field("phone", :most_votes)]
+  records = [phone("crm/1", "111"), phone("billing/1", "111"), phone("web/1", "222")]
+  expect merge_pinned(rules, records, [("phone", "web/1")]).explain().lines() == [
+    "phone: decided by pin",
+    `  chosen     "222" from web/1, 1 vote`,
+    `  runner-up  "111" from crm/1, 2 votes (decided by pin)`,
+    `  runner-up  "111" from billing/1, 2 votes (decided by pin)`,
+  ]
+
+  expect merge_pinned(rules, records, [("phone", "billing/1")]).explain().lines() == [
+    "phone: decided by pin",
+    `  chosen     "111" from billing/1, 2 votes`,
+    `  agrees     "111" from crm/1`,
+    `  runner-up  "222" from web/1, 1 vote (decided by pin)`,
+  ]
+}
+
+test "a pin picks the spelling, even if nothing disagrees" {
+  rule = Rule { fields: [Field { name: "name", key: lower }], strategy: :most_trusted }
+  records = [record("crm/1", [("name", "ADA")]), record("web/1", [("name", "Ada")])]
+  expect merge_pinned([rule], records, [("name", "web/1")]).explain().lines() == [
+    "name: uncontested",
+    `  chosen     "Ada" from web/1, 2 votes`,
+    `  agrees     "ADA" from crm/1`,
+  ]
+}
+
+test "a pin follows its record as new versions arrive" {
+  rules = [Rule.field("phone", :newest)]
+  var records: List<Record> = [
+    updated_on("crm/1", "2026-12-01", [("phone", "111")]),
+    updated_on("web/1", "2020-01-01", [("phone", "222")]),
+  ]
+
+  before = merge_pinned(rules, records, [("phone", "web/1")])
+  expect before.values.get("phone") == "222" and before.choices[0].reason == :pin
+
+  records.push(updated_on("web/1", "2026-03-01", [("phone", "333")]))
+  after = merge_pinned(rules, records, [("phone", "web/1")])
+  expect after.values.get("phone") == "333" and after.choices[0].reason == :pin
+  expect after.origin_of("phone")?.updated == midnight("2026-03-01")
+}
+
+test "a pin comes before a preferred source, and names only one of a source's records" {
+  rule = Rule { ..by_trust("phone"), preferred_sources: ["billing"] }
+  records = [phone("billing/2", "111"), phone("web/1", "222"), phone("web/2", "333")]
+  merged = merge_pinned([rule], records, [("phone", "web/2")])
+  expect origin_name(merged, "phone") == "web/2"
+  expect losers(merged.choices[0]) == [("billing/2", :pin), ("web/1", :pin)]
+}
+
+test "the rule decides between the current versions of a pinned record, and admits a tie" {
+  records = [phone("crm/1", "111"), phone("web/1", "333"), phone("web/1", "222")]
+  merged = merge_pinned([by_trust("phone")], records, [("phone", "web/1")])
+  expect merged.values.get("phone") == "222" and merged.choices[0].reason == :tie
+  expect losers(merged.choices[0]) == [("web/1", :tie), ("crm/1", :pin)]
+}
+
+const address: List<Text> = ["street", "flat", "city"]
+
+test "a pin on one field of a group brings the whole group, with its gaps" {
+  merged = merge_pinned(
+    [Rule.group(address, :most_trusted)],
+    [
+      record("crm/1", [("street", "1 Elm St"), ("flat", "4B"), ("city", "Leeds")]),
+      record("web/1", [("street", "2 Oak Row"), ("city", "York")]),
+    ],
+    [(each("street", "city"), "web/1")],
+  )
+
+  expect merged.values == Map.of_pairs([("street", "2 Oak Row"), ("city", "York")])
+}
+
+test "of a pinned record's current versions, the one that meets every pin wins" {
+  merged = merge_pinned(
+    [Rule.group(address, :most_trusted)],
+    [
+      record("web/1", [("street", "2 Oak Row")]),
+      record("web/1", [("street", "2 Oak Row"), ("flat", "4B")]),
+    ],
+    [("street", "web/1"), ("flat", "web/1")],
+  )
+
+  expect merged.values.get("flat") == "4B" and merged.choices[0].reason == :pin
+}
