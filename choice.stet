@@ -51,7 +51,8 @@ pub data Choice {
   supporters: List<Candidate>,  // The other candidates that agree with the winner, best first.
   runners_up: List<RunnerUp>,  // Best first.
   rejected: List<Rejection>,
-  is_stale: Bool = false,  // Every candidate is stale, so the winner should be confirmed.
+  is_stale: Bool = false,      // Every candidate is stale, so the winner should be confirmed.
+  unmet_pins: List<Pin> = [],  // The pins on these fields that weren't followed.
 }
 
 internal fn choose(policy: Policy, rule: Rule, offers: [Offer], pins: [Pin]) -> Choice {
@@ -65,12 +66,12 @@ internal fn choose(policy: Policy, rule: Rule, offers: [Offer], pins: [Pin]) -> 
 
   // What's rejected has no say in the rest.
   claim result.only_rejections_differ(
-    settle(policy, rule, rank(policy, rule, sift(rule, offers).0, pins))
+    settle(policy, rule, rank(policy, rule, sift(rule, offers).0, pins), pins)
   )
 
   (valid, rejected) = sift(rule, offers)
   ranked = rank(policy, rule, valid, pins)
-  choice = Choice { ..settle(policy, rule, ranked), rejected }
+  choice = Choice { ..settle(policy, rule, ranked, pins), rejected }
   proof candidates_show_offers(choice.candidates(), ranked, valid, offers, rule)
   choice
 }
@@ -115,7 +116,7 @@ fn sift(rule: Rule, offers: [Offer]) -> (List<Offer>, List<Rejection>) {
 }
 
 // Makes the first contender the winner, and each of the others a supporter or a runner-up.
-fn settle(policy: Policy, rule: Rule, ranked: [Contender]) -> Choice {
+fn settle(policy: Policy, rule: Rule, ranked: [Contender], pins: [Pin]) -> Choice {
   proved require rule.repeats_no_field()
   proved require every contender in ranked { contender.fits(rule) }
   proved require are_best_first(ranked, rule, policy)
@@ -134,6 +135,7 @@ fn settle(policy: Policy, rule: Rule, ranked: [Contender]) -> Choice {
     supporters: [],
     runners_up: [],
     rejected: [],
+    unmet_pins: copy pins,
   }
 
   winner = candidate(rule, best)
@@ -165,6 +167,7 @@ fn settle(policy: Policy, rule: Rule, ranked: [Contender]) -> Choice {
     }
   }
 
+  unmet_pins = pins.filter(pin => not pin.is_met_by(winner.origin, winner.values))
   Choice {
     fields,
     winner,
@@ -173,6 +176,7 @@ fn settle(policy: Policy, rule: Rule, ranked: [Contender]) -> Choice {
     runners_up,
     rejected: [],
     is_stale: best.offer.is_stale,  // A stale offer only competes if they all are.
+    unmet_pins,
   }
 }
 

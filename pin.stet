@@ -2,6 +2,7 @@
 
 import ./offer { Offer }
 import ./policy { Rule }
+import ./quoting { show_name }
 import ./record { Origin }
 
 // Names a record, whichever version of it is current.
@@ -12,6 +13,12 @@ pub type Pins = Map<Text, RecordId>
 
 // One of a merge's pins.
 pub data Pin { field: Text, record: RecordId }
+
+Pin is Shown {
+  fn text(self) -> Text {
+    "{show_name(@field)} to {show_name(@record.source)}/{show_name(@record.id)}"
+  }
+}
 
 // Returns the pins on a rule's fields, in the rule's order. The rule's choice sees no others.
 internal fn pins_for(rule: Rule, pins: Pins) -> List<Pin> {

@@ -24,6 +24,7 @@ internal fn report_lines(choice: Choice) -> List<Text> {
     lines.push("  rejected   {values} ({rejection.fault})")
   }
 
+  for pin in choice.unmet_pins { lines.push("  unmet pin  {pin}") }
   lines
 }
 

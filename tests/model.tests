@@ -1,8 +1,8 @@
 // Compares whole merges with a slow model, which calls none of the package's code. The world is
 // small, so that generated records often agree, tie and share an id.
 import random
-import survivor { Candidate, Choice, Fault, Field, Origin, Pins, Policy, Reason, Record }
-import survivor { RecordId, Rejection, Rule, RunnerUp, Strategy, merge }
+import survivor { Candidate, Choice, Fault, Field, Origin, Pin, Pins, Policy, Reason }
+import survivor { Record, RecordId, Rejection, Rule, RunnerUp, Strategy, merge }
 import ./helpers { merge_as_of, should_be_blank }
 
 table Source | tier: Int {
@@ -198,6 +198,12 @@ fn model_choice(rule: Rule, records: [Record], as_of: Moment?, pins: Pins) -> Ch
 
   var reason: Reason = if valid.is_empty() { :no_candidates } else { :uncontested }
   if runners_up is [closest, ..] { reason = closest.reason }
+  var unmet_pins = List<Pin>()
+  for field in fields {
+    if ranked is [best, ..] and best.pinned_fields.has(field) { continue }
+    if pins.get(field) is some(record) { unmet_pins.push(Pin { field, record }) }
+  }
+
   Choice {
     fields,
     winner,
@@ -206,6 +212,7 @@ fn model_choice(rule: Rule, records: [Record], as_of: Moment?, pins: Pins) -> Ch
     runners_up,
     rejected,
     is_stale: not valid.is_empty() and not has_fresh,
+    unmet_pins,
   }
 }
 
@@ -390,6 +397,30 @@ test "a shelf life never costs a rule its winner, and changes nothing else if al
     expect (choice.winner is none) == (without.choices[at].winner is none)
     if choice.is_stale {
       expect without.choices[at] == Choice { ..choice, is_stale: false }
+    }
+  }
+}
+
+test "an unmet pin has no effect on who wins, and a pin has none on another rule's choice" (
+  setup: Setup,
+  today: Day?,
+  rows: List<Row>,
+  targets: Targets,
+) {
+  as_of = today.map(day => moment(day))
+  rules = rules_for(setup, setup, as_of)
+  records = rows.map(row => record_for(row))
+  pins = pins_to(targets, rows)
+  before = merge_as_of(as_of, rules, records, pins)
+  for field, _ in pins {
+    var fewer = copy pins
+    _ = fewer.swap_remove(field)
+    after = merge_as_of(as_of, rules, records, fewer)
+    for at, choice in before.choices {
+      if not choice.fields.has(field) { expect after.choices[at] == choice }
+      if choice.unmet_pins.any(pin => pin.field == field) {
+        expect after.choices[at].winner == choice.winner
+      }
     }
   }
 }

@@ -1,4 +1,4 @@
-import survivor { Choice, Field, Merged, Policy, Reason, Record, Rule, merge }
+import survivor { Choice, Field, Merged, Pin, Policy, Reason, Record, RecordId, Rule, merge }
 import ./helpers { midnight, origin_name, pinning, record, updated_on }
 
 const sources: List<List<Text>> = [["crm"], ["billing"], ["web"]]
@@ -14,6 +14,12 @@ fn phone(name: Str, value: Str) -> Record { record(name, [("phone", value)]) }
 fn losers(choice: Choice) -> List<(Text, Reason)> {
   choice.runners_up.map(loser => ("{loser.candidate.origin}", loser.reason))
 }
+
+fn unmet(merged: Merged) -> List<Text> {
+  merged.choices.flat_map(choice => choice.unmet_pins.map(pin => "{pin}"))
+}
+
+fn is_not_junk(value: Str) -> Bool { value != "?" }
 
 fn lower(value: Str) -> Text { value.lower_ascii() }
 
@@ -127,4 +133,93 @@ test "of a pinned record's current versions, the one that meets every pin wins" 
   )
 
   expect merged.values.get("flat") == "4B" and merged.choices[0].reason == :pin
+  expect unmet(merged).is_empty()
+}
+
+test "a pin to no record, or to one with no value, is listed as unmet" {
+  merged = merge_pinned(
+    [by_trust("name"), by_trust("phone")],
+    [phone("crm/1", "111"), phone("web/1", "222")],
+    [("phone", "web/9"), ("name", "crm/1")],
+  )
+
+  expect merged.choice_for("phone")?.unmet_pins
+    == [Pin { field: "phone", record: RecordId { source: "web", id: "9" } }]
+  expect merged.explain().lines() == [
+    "name: no valid candidates",
+    "  unmet pin  name to crm/1",
+    "phone: decided by most_trusted",
+    `  chosen     "111" from crm/1, 1 vote`,
+    `  runner-up  "222" from web/1, 1 vote (decided by most_trusted)`,
+    "  unmet pin  phone to web/9",
+  ]
+}
+
+test "a pin can't bring back a value that's blank, invalid, superseded, in the future or stale" {
+  rule = Rule {
+    fields: [Field { name: "phone", is_valid: is_not_junk }],
+    strategy: :most_trusted,
+    shelf_life: 24h * 365,
+  }
+
+  cases: List<List<Record>> = [
+    [updated_on("web/1", "2026-12-01", [("phone", " ")])],
+    [updated_on("web/1", "2026-12-01", [("phone", "?")])],
+    [updated_on("web/1", "2026-11-01", [("phone", "222")]), updated_on("web/1", "2026-12-01", [])],
+    [updated_on("web/1", "2027-02-01", [("phone", "222")])],
+    [updated_on("web/1", "2020-01-01", [("phone", "222")])],
+  ]
+
+  policy = Policy.new(sources, [rule], as_of: midnight("2027-01-01"))
+  records = cases[each(0..cases.size)] + [updated_on("crm/1", "2026-12-01", [("phone", "111")])]
+  merged = merge(policy, records, pinning([("phone", "web/1")]))
+  expect merged.values.get("phone") == "111"
+  expect merged.explain() == "{merge(policy, records).explain()}\n  unmet pin  phone to web/1"
+}
+
+test "a pin is followed if every candidate is stale, and the choice is still marked" {
+  rule = Rule { ..by_trust("phone"), shelf_life: 24h }
+  policy = Policy.new(sources, [rule], as_of: midnight("2027-01-01"))
+  records = [phone("crm/1", "111"), phone("web/1", "222")]
+  merged = merge(policy, records, pinning([("phone", "web/1")]))
+  expect merged.values.get("phone") == "222" and unmet(merged).is_empty()
+  expect merged.explain().lines()[0] == "phone: decided by pin (stale)"
+}
+
+const addresses: List<Record> = [
+  record("crm/1", [("street", "1 Elm St"), ("flat", "4B"), ("city", "Leeds")]),
+  record("billing/1", [("street", "2 Oak Row"), ("city", "York")]),
+  record("web/1", [("street", "3 Ash Way"), ("flat", "9"), ("city", "Hull")]),
+]
+
+test "a pin to a gap in a group is unmet, whether or not its record wins" {
+  rules = [Rule.group(address, :most_trusted)]
+  alone = merge_pinned(rules, addresses, [("flat", "billing/1")])
+  expect alone.values == addresses[0].values and unmet(alone) == ["flat to billing/1"]
+
+  both = merge_pinned(rules, addresses, [("flat", "billing/1"), ("city", "billing/1")])
+  expect both.values == addresses[1].values and unmet(both) == ["flat to billing/1"]
+}
+
+test "pins to different records don't split a group, and the rule decides between them" {
+  pins: List<(Text, Text)> = [("street", "web/1"), ("city", "billing/1")]
+  expect merge_pinned([Rule.group(address, :most_trusted)], addresses, pins).explain().lines() == [
+    "street, flat, city: decided by most_trusted",
+    `  chosen     "2 Oak Row", -, "York" from billing/1, 1 vote`,
+    `  runner-up  "3 Ash Way", "9", "Hull" from web/1, 1 vote (decided by most_trusted)`,
+    `  runner-up  "1 Elm St", "4B", "Leeds" from crm/1, 1 vote (decided by pin)`,
+    "  unmet pin  street to web/1",
+  ]
+}
+
+test "the record that meets the most of a group's pins wins" {
+  pins: List<(Text, Text)> = [("street", "web/1"), ("flat", "web/1"), ("city", "crm/1")]
+  merged = merge_pinned([Rule.group(address, :most_trusted)], addresses, pins)
+  expect merged.values == addresses[2].values and unmet(merged) == ["city to crm/1"]
+}
+
+test "unmet pins are listed in the order of the rule's fields" {
+  pins: List<(Text, Text)> = [("city", "crm/8"), ("street", "web/9")]
+  expect unmet(merge_pinned([Rule.group(address, :newest)], addresses, pins))
+    == ["street to web/9", "city to crm/8"]
 }

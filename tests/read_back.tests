@@ -1,7 +1,7 @@
 // Reads a report as a person would, and expects to learn just what the choice says. The names and
 // values are made from the report's own punctuation.
 import json
-import survivor { Choice, Fault, Field, Origin, Policy, Record, Rule, merge }
+import survivor { Choice, Fault, Field, Origin, Pins, Policy, Record, RecordId, Rule, merge }
 
 table Piece | text: Str {
   word      | "a"
@@ -137,6 +137,15 @@ fn Reader.expect_choice(edit self, choice: Choice) {
     @expect_record(choice, rejection.values, rejection.origin, rejection.date)
     expect @fault() == rejection.fault
   }
+
+  for pin in choice.unmet_pins {
+    @skip("\n  unmet pin  ")
+    expect @name() == pin.field
+    @skip(" to ")
+    expect @name() == pin.record.source
+    @skip("/")
+    expect @name() == pin.record.id
+  }
 }
 
 test "a report reads back as its choice, and leaves nothing out" (
@@ -144,6 +153,7 @@ test "a report reads back as its choice, and leaves nothing out" (
   as_of: Moment?,
   shelf_life: Duration?,
   rows: List<Row>,
+  pinned_id: Pieces?,
 ) {
   first = Field { name: text_of(name), is_required: true, is_valid: is_not_junk }
   rule = Rule {
@@ -165,7 +175,12 @@ test "a report reads back as its choice, and leaves nothing out" (
   })
 
   sources = Set.of(records.map(record => record.source)).keys()
-  merged = merge(Policy.new([sources], [rule], as_of: as_of), records)
+  var pins = Pins()
+  if pinned_id is some(id) and sources is [source, ..] {
+    pins[first.name] = RecordId { source, id: text_of(id) }
+  }
+
+  merged = merge(Policy.new([sources], [rule], as_of: as_of), records, pins)
   var reader = Reader { rest: merged.explain() }
   reader.expect_choice(merged.choices[0])
   expect reader.rest == ""

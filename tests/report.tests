@@ -1,5 +1,5 @@
 // The text that the package writes for a person, when what goes into it can't be trusted.
-import survivor { Field, NotInPolicy, Origin, Policy, PolicyError, Record, Rule, merge }
+import survivor { Field, NotInPolicy, Origin, Policy, PolicyError, Record, RecordId, Rule, merge }
 import ./helpers { chars_where, dated, merge_by, record }
 
 test "a line separator or a terminal's code in a record is shown as an escape" {
@@ -34,8 +34,9 @@ fn all_messages(text: Text) -> List<Text> {
   })
 
   policy = Policy.new([[text]], [Rule { fields, strategy: :newest }])
+  pins = Map.of_pairs([("a{text}", RecordId { source: text, id: "9{text}" })])
   [
-    merge(policy, records).explain(),
+    merge(policy, records, pins).explain(),
     "{records[0].origin()}",
     "{NotInPolicy { sources: [text], fields: [text] }}",
     "{PolicyError.source_ranked_twice(text)}",
@@ -53,8 +54,8 @@ fn unsafe_chars_in(messages: [Text]) -> List<Char> {
   messages.flat_map(message => message.char_list()).filter(c => c.is_unsafe_to_print())
 }
 
-// The report has a heading and five records, and so five line feeds of its own.
-const line_feeds: List<Char> = List.filled(5, '\n')
+// The report has a heading, five records and an unmet pin, and so six line feeds of its own.
+const line_feeds: List<Char> = List.filled(6, '\n')
 
 test "no character can add a line or act on a terminal, wherever it's put" {
   for c in chars_where(c => c.is_unsafe_to_print()) {
