@@ -47,8 +47,8 @@ pub type Choice = choice.Choice
 // The combined record, and one choice for each of the policy's rules, in their order.
 pub data Merged { values: Map<Text, Text>, choices: List<Choice> }
 
-// The sources and fields that the records have and the policy doesn't mention, each list sorted.
-// A misspelled source would count as a second voter, and a misspelled field would be lost.
+// The sources and fields that the records or pins have and the policy doesn't mention, each list
+// sorted. A misspelled source would count as a second voter, and a misspelled field would be lost.
 pub data NotInPolicy { sources: List<Text>, fields: List<Text> }
 
 NotInPolicy is Shown {
@@ -136,7 +136,7 @@ pub fn merge(policy: Policy, records: [Record], pins: Pins = Map()) -> Merged fa
     }
   }
 
-  check_names(policy, records)
+  check_names(policy, records, pins)
   standings = find_standings(records, policy.as_of)
   choices =
     policy.rules.map(rule => choose_among(policy, rule, records, standings, pins_for(rule, pins)))
@@ -172,7 +172,7 @@ fn choose_among(
   chosen
 }
 
-fn check_names(policy: Policy, records: [Record]) fails NotInPolicy {
+fn check_names(policy: Policy, records: [Record], pins: Pins) fails NotInPolicy {
   claim fails == not mentions_all(policy, records)
   claim if fails refusal { refusal.lists_strangers(policy, records) }
 
@@ -189,6 +189,11 @@ fn check_names(policy: Policy, records: [Record]) fails NotInPolicy {
     if not policy.ranks(record.source) { _ = sources.add(record.source) }
     add_unknown(edit fields, record.values, policy)
     add_unknown(edit fields, record.field_dates, policy)
+  }
+
+  add_unknown(edit fields, pins, policy)
+  for _, pinned in pins {
+    if not policy.ranks(pinned.source) { _ = sources.add(pinned.source) }
   }
 
   if not sources.is_empty() or not fields.is_empty() {

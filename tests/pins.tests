@@ -1,4 +1,6 @@
-import survivor { Choice, Field, Merged, Pin, Policy, Reason, Record, RecordId, Rule, merge }
+import survivor {
+  Choice, Field, Merged, NotInPolicy, Pin, Policy, Reason, Record, RecordId, Rule, merge,
+}
 import ./helpers { midnight, origin_name, pinning, record, updated_on }
 
 const sources: List<List<Text>> = [["crm"], ["billing"], ["web"]]
@@ -222,4 +224,38 @@ test "unmet pins are listed in the order of the rule's fields" {
   pins: List<(Text, Text)> = [("city", "crm/8"), ("street", "web/9")]
   expect unmet(merge_pinned([Rule.group(address, :newest)], addresses, pins))
     == ["street to web/9", "city to crm/8"]
+}
+
+fn ignoring_notes() -> Policy {
+  Policy.new(sources, [by_trust("phone")], ignored_fields: ["notes"])
+}
+
+test "a pin's source and field have to be in the policy" {
+  expect merge(ignoring_notes(), [phone("crm/1", "111")], pinning([
+    ("fone", "fax/1"),
+  ])) fails refusal and "{refusal}" == "the policy doesn't mention the source fax, the field fone"
+  expect merge(ignoring_notes(), [], pinning([("fone", "crm/1")])) fails NotInPolicy {
+    sources: [],
+    fields: ["fone"],
+  }
+
+  expect merge(ignoring_notes(), [], pinning([
+    (each("phone", "notes"), "fax/1"),
+  ])) fails NotInPolicy { sources: ["fax"], fields: [] }
+}
+
+test "a pin's unknown names are listed among the records', once each and in order" {
+  records = [record("fax/1", [("fone", "111"), ("zip", "1")])]
+  pins = pinning([("fone", "fax/1"), ("age", "app/1")])
+  expect merge(ignoring_notes(), records, pins) fails NotInPolicy {
+    sources: ["app", "fax"],
+    fields: ["age", "fone", "zip"],
+  }
+}
+
+test "a pin on an ignored field does nothing" {
+  records = [record("crm/1", [("phone", "111"), ("notes", "Call back")]), phone("web/1", "222")]
+  plain = merge(ignoring_notes(), records)
+  pinned = merge(ignoring_notes(), records, pinning([("notes", each("crm/1", "web/1", "web/9"))]))
+  expect pinned == plain and pinned.explain() == plain.explain()
 }
