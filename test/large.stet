@@ -1,6 +1,6 @@
 // Runs merges that are far larger than usual, each in a different way. A step that took time in the
 // square of the records, or of the fields, would make one of them far slower.
-import survivor { Policy, Record, Rule, merge }
+import survivor { Pins, Policy, Record, RecordId, Rule, merge }
 
 data WrongResult { case: Text }
 
@@ -74,7 +74,23 @@ fn many_confirmations(count: Size) -> Bool {
   choice.is_stale and choice.winner?.votes == 1 and choice.supporters.size == count - 1
 }
 
-fn many_fields(count: Size, is_one_group: Bool) -> Bool {
+// The pin names one of many records, or a record whose many versions are all current.
+fn many_with_a_pin(count: Size, is_one_record: Bool) -> Bool {
+  records = List.filled_by(count, n => Record {
+    source: "crm",
+    id: if is_one_record { "1" } else { "{n}" },
+    values: Map.of_pairs([("name", "name {n * 7_919 % count}")]),
+  })
+
+  pins: Pins = Map.of_pairs([("name", RecordId { source: "crm", id: "1" })])
+  choice = merge(Policy.new([["crm"]], [Rule.field("name", :newest)]), records, pins).choices[0]
+  choice.winner?.origin.id == "1"
+    and choice.reason == (if is_one_record { :tie } else { :pin })
+    and choice.runners_up.size == count - 1
+    and choice.unmet_pins.is_empty()
+}
+
+fn many_fields(count: Size, is_one_group: Bool, is_pinned: Bool = false) -> Bool {
   fields = List.filled_by(count, n => "field {n}")
   rules: List<Rule> = if is_one_group {
     [Rule.group(fields, :most_trusted)]
@@ -88,8 +104,10 @@ fn many_fields(count: Size, is_one_group: Bool) -> Bool {
     values: Map.of(fields, field => (copy field, "{source} {field}")),
   })
 
-  merged = merge(Policy.new([["crm"], ["web"]], rules), records)
-  merged.values == records[1].values and merged.explain().size > count
+  pinned_fields = fields.filter(_ => is_pinned)
+  pins = Map.of(pinned_fields, field => (copy field, RecordId { source: "web", id: "1" }))
+  merged = merge(Policy.new([["crm"], ["web"]], rules), records, pins)
+  merged.values == records[if is_pinned { 0 } else { 1 }].values and merged.explain().size > count
 }
 
 // This is the usual job: a few duplicates at a time, under one policy.
@@ -118,5 +136,9 @@ fn main() {
   check("200,000 field dates", () => many_confirmations(200_000))
   check("100,000 rules", () => many_fields(100_000, is_one_group: false))
   check("a group of 100,000 fields", () => many_fields(100_000, is_one_group: true))
+  check("200,000 ids and a pin", () => many_with_a_pin(200_000, is_one_record: false))
+  check("200,000 pinned versions", () => many_with_a_pin(200_000, is_one_record: true))
+  check("100,000 pinned rules", () => many_fields(100_000, is_one_group: false, is_pinned: true))
+  check("100,000 pins in a group", () => many_fields(100_000, is_one_group: true, is_pinned: true))
   check("10,000 merges", () => many_merges(10_000))
 }
