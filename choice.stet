@@ -6,7 +6,7 @@ import ./offer {
   Fault, Offer, all_fit, are_offers_of, comes_before, has_fresh_offer, same_eligibility, same_votes,
   trimmed_length,
 }
-import ./pin { Pin }
+import ./pin { Pin, Pins }
 import ./policy { Policy, Rule, Strategy }
 import ./ranking { Contender, are_best_first, deciding_step, rank, score }
 import ./record { Origin, Record, has_fresh_record }
@@ -58,7 +58,7 @@ pub data Choice {
 internal fn choose(policy: Policy, rule: Rule, offers: [Offer], pins: [Pin]) -> Choice {
   proved require rule.repeats_no_field(), all_fit(offers, rule, policy)
   proved require offers.strictly_sorted(comes_before)
-  claim result.is_in_order(rule, policy)
+  claim result.is_in_order(rule, policy, pins) and result.lists_unmet(pins)
   claim result.fields == rule.fields.map(field => field.name)
   claim result.shows(offers, rule)
   claim result.splits_by_agreement(rule)
@@ -119,9 +119,9 @@ fn sift(rule: Rule, offers: [Offer]) -> (List<Offer>, List<Rejection>) {
 fn settle(policy: Policy, rule: Rule, ranked: [Contender], pins: [Pin]) -> Choice {
   proved require rule.repeats_no_field()
   proved require every contender in ranked { contender.fits(rule) }
-  proved require are_best_first(ranked, rule, policy)
+  proved require are_best_first(ranked, rule, policy, pins)
   claim result.fields == rule.fields.map(field => field.name)
-  claim result.is_in_order(rule, policy)
+  claim result.is_in_order(rule, policy, pins) and result.lists_unmet(pins)
   claim are_made_from(result.candidates(), ranked, rule)
   claim result.splits_by_agreement(rule)
   claim (result.winner is none) == ranked.is_empty()
@@ -156,13 +156,13 @@ fn settle(policy: Policy, rule: Rule, ranked: [Contender], pins: [Pin]) -> Choic
     }
 
     other = candidate(rule, ranked[at])
-    proof earlier_ones_outrank(other, at, ranked, rule, policy)
+    proof earlier_ones_outrank(other, at, ranked, rule, policy, pins)
     if ranked[at].agrees_with(best) {
       supporters.push(other)
     } else {
       step = deciding_step(best, ranked[at])
       reason = if best.pins_met > ranked[at].pins_met { Reason.pin } else { reason_at(rule, step) }
-      proof the_step_decides(winner, best, other, ranked[at], step, rule, policy)
+      proof the_step_decides(winner, best, other, ranked[at], step, rule, policy, pins)
       runners_up.push(RunnerUp { candidate: other, reason })
     }
   }
@@ -283,6 +283,13 @@ pub spec fn list_invalid_records(
 
 pub spec fn Choice.is_marked_truly(self, records: [Record], rule: Rule, as_of: Moment?) -> Bool {
   @is_stale == (@winner is not none and not has_fresh_record(records, rule, as_of))
+}
+
+// Whether it lists just those of the pins that its winner doesn't meet, in their order.
+pub spec fn Choice.lists_unmet(self, pins: [Pin]) -> Bool {
+  opaque
+  winner = @winner else return @unmet_pins == pins
+  @unmet_pins == pins.filter(pin => not winner.meets(pin))
 }
 
 pub spec fn Candidate.is_within_shelf_life(self, rule: Rule, as_of: Moment?) -> Bool {

@@ -8,16 +8,12 @@ part of survivor
 pub proof fn order_never_matters(policy: Policy, a: [Record], b: [Record]) {
   require every record in a { b.has(record) }
   require every record in b { a.has(record) }
-  claim if merge(policy, a) returns merged {
-    if merge(policy, b) returns other { identical(merged, other) }
-  }
-
-  if merge(policy, a) returns merged {
-    if merge(policy, b) returns other {
-      prove every at, rule in policy.rules { identical(merged.choices[at], other.choices[at]) } by {
-        same_choice(merged.choices[at], other.choices[at], policy, rule, a, b, [])
-      }
+  claim every pins: Pins {
+    if merge(policy, a, pins) returns merged {
+      if merge(policy, b, pins) returns other { identical(merged, other) }
     }
+  } by {
+    same_merge(policy, a, b, pins, pins)
   }
 }
 
@@ -25,17 +21,16 @@ pub proof fn order_never_matters(policy: Policy, a: [Record], b: [Record]) {
 pub proof fn order_never_changes_a_refusal(policy: Policy, a: [Record], b: [Record]) {
   require every record in a { b.has(record) }
   require every record in b { a.has(record) }
-  claim mentions_all(policy, a) == mentions_all(policy, b)
-  claim if merge(policy, a) fails refusal {
-    if merge(policy, b) fails other { refusal == other }
+  claim every pins: Pins {
+    mentions_all(policy, a, pins) == mentions_all(policy, b, pins)
   }
 
-  prove every of_a: NotInPolicy {
-    every of_b: NotInPolicy {
-      if of_a.lists_strangers(policy, a) and of_b.lists_strangers(policy, b) { of_a == of_b }
+  claim every pins: Pins {
+    if merge(policy, a, pins) fails refusal {
+      if merge(policy, b, pins) fails other { refusal == other }
     }
   } by {
-    same_refusal(of_a, of_b, policy, a, b)
+    refused_alike(policy, a, b, pins, pins)
   }
 }
 
@@ -46,30 +41,38 @@ pub proof fn superseded_records_never_matter(policy: Policy, fewer: [Record], mo
     fewer.has(record) or record.is_superseded_in(fewer, policy.as_of)
   }
 
-  claim if merge(policy, fewer) returns merged {
-    if merge(policy, more) returns other {
-      merged.values == other.values
-        and merged.choices.size == other.choices.size
-        and every at, choice in merged.choices { choice.only_rejections_differ(other.choices[at]) }
+  claim every pins: Pins {
+    if merge(policy, fewer, pins) returns merged {
+      if merge(policy, more, pins) returns other {
+        merged.values == other.values
+          and merged.choices.size == other.choices.size
+          and every at, choice in merged.choices {
+            choice.only_rejections_differ(other.choices[at])
+          }
+      }
     }
+  } by {
+    only_current_records_matter(policy, fewer, more, pins)
   }
-
-  only_current_records_matter(policy, fewer, more)
 }
 
 // Nor does adding or removing records that are in the future.
 pub proof fn future_records_never_matter(policy: Policy, fewer: [Record], more: [Record]) {
   require every record in fewer { more.has(record) }
   require every record in more { fewer.has(record) or record.is_in_the_future(policy.as_of) }
-  claim if merge(policy, fewer) returns merged {
-    if merge(policy, more) returns other {
-      merged.values == other.values
-        and merged.choices.size == other.choices.size
-        and every at, choice in merged.choices { choice.only_rejections_differ(other.choices[at]) }
+  claim every pins: Pins {
+    if merge(policy, fewer, pins) returns merged {
+      if merge(policy, more, pins) returns other {
+        merged.values == other.values
+          and merged.choices.size == other.choices.size
+          and every at, choice in merged.choices {
+            choice.only_rejections_differ(other.choices[at])
+          }
+      }
     }
+  } by {
+    only_current_records_matter(policy, fewer, more, pins)
   }
-
-  only_current_records_matter(policy, fewer, more)
 }
 
 // A rule that has a valid record has a winner, however old that is. If the record is fresh, the
@@ -83,55 +86,64 @@ pub proof fn stale_values_are_a_last_resort(
 ) {
   require at < policy.rules.size, index < records.size
   require records[index].is_valid(policy.rules[at], records, policy.as_of)
-  claim if merge(policy, records) returns merged { merged.choices[at].winner is not none }
-  claim if merge(policy, records) returns merged {
-    if not records[index].is_stale(policy.rules[at], policy.as_of) {
-      not merged.choices[at].is_stale and every listed in merged.choices[at].candidates() {
-        listed.is_within_shelf_life(policy.rules[at], policy.as_of)
-      }
+  claim every pins: Pins {
+    if merge(policy, records, pins) returns merged {
+      merged.choices[at].winner is not none
+        and if not records[index].is_stale(policy.rules[at], policy.as_of) {
+          not merged.choices[at].is_stale and every listed in merged.choices[at].candidates() {
+            listed.is_within_shelf_life(policy.rules[at], policy.as_of)
+          }
+        }
     }
-  }
-
-  if merge(policy, records) returns merged {
-    stale_ones_give_way(merged.choices[at], index, policy.rules[at], records, policy.as_of)
+  } by {
+    if merge(policy, records, pins) returns merged {
+      stale_ones_give_way(merged.choices[at], index, policy.rules[at], records, policy.as_of)
+    }
   }
 }
 
 // A field has an origin just if it has a value, and that names a record which gave that very value.
 // It's the winner of the field's own rule, so the fields of a group all have the same origin.
 pub proof fn origins_are_true(policy: Policy, records: [Record], field: Text) {
-  claim if merge(policy, records) returns merged {
-    if merged.origin_of(field) is some(origin) {
-      any record in records {
-        origin.names(record)
-          and record.gives(field)
-          and merged.values.get(field) == record.values.get(field)
+  claim every pins: Pins {
+    if merge(policy, records, pins) returns merged {
+      if merged.origin_of(field) is some(origin) {
+        any record in records {
+          origin.names(record)
+            and record.gives(field)
+            and merged.values.get(field) == record.values.get(field)
+        }
+      } else {
+        not merged.values.has(field)
       }
-    } else {
-      not merged.values.has(field)
+    }
+  } by {
+    if merge(policy, records, pins) returns merged {
+      origin_gave_the_value(merged, policy.rules, records, field)
     }
   }
 
-  claim if merge(policy, records) returns merged {
-    every at, rule in policy.rules {
-      if rule.covers(field) {
-        merged.choice_for(field) is some(choice)
-          and identical(choice, merged.choices[at])
-          and merged.origin_of(field)
-            == if merged.values.has(field) { choice.winner?.origin } else { none }
+  claim every pins: Pins {
+    if merge(policy, records, pins) returns merged {
+      every at, rule in policy.rules {
+        if rule.covers(field) {
+          merged.choice_for(field) is some(choice)
+            and identical(choice, merged.choices[at])
+            and merged.origin_of(field)
+              == if merged.values.has(field) { choice.winner?.origin } else { none }
+        }
       }
     }
-  }
-
-  if merge(policy, records) returns merged {
-    origin_is_the_winners(merged, policy.rules, field)
-    origin_gave_the_value(merged, policy.rules, records, field)
+  } by {
+    if merge(policy, records, pins) returns merged {
+      origin_is_the_winners(merged, policy.rules, field)
+    }
   }
 }
 
 // No competing record that's more trusted, newer, older or better backed is passed over, if that's
-// what the rule asks for. This is worded without `is_better`, so that a slip in that definition
-// can't hide the same slip in the code.
+// what the rule asks for and the winner isn't pinned. This is worded without `is_better`, so that a
+// slip in that definition can't hide the same slip in the code.
 pub proof fn nothing_better_is_passed_over(
   sources: [List<Text>],
   policy: Policy,
@@ -141,19 +153,23 @@ pub proof fn nothing_better_is_passed_over(
 ) {
   require policy.has_ranks(sources), at < policy.rules.size, index < records.size
   require records[index].may_compete(policy.rules[at], records, policy.as_of)
-  claim if merge(policy, records) returns merged {
-    merged.choices[at].winner is some(winner)
-      and not winner.wrongs(records[index], policy.rules[at], sources, records, policy.as_of)
-  }
-
-  if merge(policy, records) returns merged {
-    winner_wrongs_nobody(
-      merged.choices[at],
-      records[index],
-      policy.rules[at],
-      sources,
-      policy,
-      records,
-    )
+  claim every pins: Pins {
+    if merge(policy, records, pins) returns merged {
+      merged.choices[at].winner is some(winner)
+        and (winner.is_pinned_in(pins)
+          or not winner.wrongs(records[index], policy.rules[at], sources, records, policy.as_of))
+    }
+  } by {
+    if merge(policy, records, pins) returns merged {
+      winner_wrongs_nobody(
+        merged.choices[at],
+        records[index],
+        policy.rules[at],
+        sources,
+        policy,
+        records,
+        pins_for(policy.rules[at], pins),
+      )
+    }
   }
 }

@@ -56,8 +56,34 @@ pub spec fn Candidate.in_order(self, rule: Rule) -> [Text] {
   rule.fields.map(field => @values.get(field.name) else "")
 }
 
+// Whether it's from the pinned record, and has a value for the pinned field.
+pub spec fn Candidate.meets(self, pin: Pin) -> Bool {
+  @origin.source == pin.record.source and @origin.id == pin.record.id and @values.has(pin.field)
+}
+
+pub spec fn Candidate.is_pinned_in(self, pins: Pins) -> Bool {
+  any field, pinned in pins {
+    @values.has(field) and pinned.source == @origin.source and pinned.id == @origin.id
+  }
+}
+
+pub spec fn Candidate.pins_met(self, pins: [Pin]) -> Int { pins.count(pin => @meets(pin)) }
+
 // Whether it beats the other for just this reason: they're level at each step that's tried sooner.
 pub spec fn Candidate.beats(
+  self,
+  other: Candidate,
+  reason: Reason,
+  rule: Rule,
+  policy: Policy,
+  pins: [Pin],
+) -> Bool {
+  opaque
+  if reason == :pin { return @pins_met(pins) > other.pins_met(pins) }
+  @pins_met(pins) == other.pins_met(pins) and @beats_by_rule(other, reason, rule, policy)
+}
+
+pub spec fn Candidate.beats_by_rule(
   self,
   other: Candidate,
   reason: Reason,
@@ -80,23 +106,29 @@ pub spec fn Candidate.beats(
   }
 }
 
-pub spec fn Candidate.outranks(self, other: Candidate, rule: Rule, policy: Policy) -> Bool {
+pub spec fn Candidate.outranks(
+  self,
+  other: Candidate,
+  rule: Rule,
+  policy: Policy,
+  pins: [Pin],
+) -> Bool {
   opaque
-  any reason: Reason { @beats(other, reason, rule, policy) }
+  any reason: Reason { @beats(other, reason, rule, policy, pins) }
 }
 
 // Whether the winner beats every other candidate, each list is best first, and each reason is true.
-pub spec fn Choice.is_in_order(self, rule: Rule, policy: Policy) -> Bool {
+pub spec fn Choice.is_in_order(self, rule: Rule, policy: Policy, pins: [Pin]) -> Bool {
   opaque
   winner = @winner else return @reason == :no_candidates
   @reason == (@runners_up.first()?.reason else :uncontested)
     and (every at, supporter in @supporters {
-      winner.outranks(supporter, rule, policy)
-        and every ahead in 0..at { @supporters[ahead].outranks(supporter, rule, policy) }
+      winner.outranks(supporter, rule, policy, pins)
+        and every ahead in 0..at { @supporters[ahead].outranks(supporter, rule, policy, pins) }
     })
     and every at, loser in @runners_up {
-      winner.beats(loser.candidate, loser.reason, rule, policy) and every ahead in 0..at {
-        @runners_up[ahead].candidate.outranks(loser.candidate, rule, policy)
+      winner.beats(loser.candidate, loser.reason, rule, policy, pins) and every ahead in 0..at {
+        @runners_up[ahead].candidate.outranks(loser.candidate, rule, policy, pins)
       }
     }
 }

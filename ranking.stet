@@ -1,5 +1,7 @@
 // Puts a rule's valid offers in order, from the best to the worst.
 
+part proofs/ranking
+
 import ./offer { Offer, all_back, all_fit, comes_before }
 import ./pin { Pin, count_met }
 import ./policy { Policy, Rule, Strategy }
@@ -33,6 +35,7 @@ internal fn deciding_step(a: Contender, b: Contender) -> Size? {
 
 // Offers that tie at every step stay in the order that they're given in.
 internal fn rank(policy: Policy, rule: Rule, offers: [Offer], pins: [Pin]) -> List<Contender> {
+  proved require rule.repeats_no_field()
   proved require all_fit(offers, rule, policy), every offer in offers { offer.standing == :current }
   claim result.size == offers.size
   claim every contender in result { offers.has(contender.offer) and contender.fits(rule) }
@@ -41,7 +44,7 @@ internal fn rank(policy: Policy, rule: Rule, offers: [Offer], pins: [Pin]) -> Li
     any contender in result { contender.offer == offer }
   }
 
-  claim if offers.strictly_sorted(comes_before) { are_best_first(result, rule, policy) }
+  claim if offers.strictly_sorted(comes_before) { are_best_first(result, rule, policy, pins) }
   claim if every offer in offers { offer.may_compete(rule, offers) } {
     every contender in result { contender.offer.has_votes(contender.votes, rule, offers) }
   }
@@ -67,7 +70,7 @@ internal fn rank(policy: Policy, rule: Rule, offers: [Offer], pins: [Pin]) -> Li
       contenders[i].offer == offers[i]
         and contenders[i].votes == votes[i]
         and contenders[i].fits(rule)
-        and contenders[i].is_scored(rule, policy)
+        and contenders[i].is_scored(rule, policy, pins)
     }
 
     scores = steps.map(step => score(policy, rule, step, offer, votes[at]))
@@ -90,7 +93,9 @@ fn best_first(take contenders: List<Contender>) -> List<Contender> {
   }
 
   // The sort is stable, which is what settles a full tie.
+  proof contenders_can_be_sorted(contenders)
   contenders.sort_with(scores_higher)
+  proof ties_stay_settled(contenders, given)
   contenders
 }
 
@@ -123,11 +128,12 @@ internal spec fn Contender.fits(self, rule: Rule) -> Bool {
   @ballot.is_for(@offer, rule) and @scores.size == rule.tie_breakers.size + 1
 }
 
-internal spec fn Contender.is_scored(self, rule: Rule, policy: Policy) -> Bool {
+internal spec fn Contender.is_scored(self, rule: Rule, policy: Policy, pins: [Pin]) -> Bool {
   opaque
   policy.ranks(@offer.origin.source)
     and @offer.standing == :current
     and @offer.is_marked_by(rule, policy.as_of)
+    and @pins_met == pins.count(pin => pin.is_met_in(@offer, rule))
     and @scores.size == rule.tie_breakers.size + 1
     and @scores[0] == score(policy, rule, rule.strategy, @offer, @votes)
     and every at, step in rule.tie_breakers {
@@ -137,6 +143,7 @@ internal spec fn Contender.is_scored(self, rule: Rule, policy: Policy) -> Bool {
 
 internal spec fn Contender.is_ahead_of(self, other: Contender) -> Bool {
   opaque
+  if @pins_met != other.pins_met { return @pins_met > other.pins_met }
   @scores > other.scores or (@scores == other.scores and @wins_a_tie_with(other))
 }
 
@@ -154,9 +161,14 @@ internal spec fn Contender.first_differs(self, other: Contender, step: Size?) ->
     and every sooner in 0..at { @scores[sooner] == other.scores[sooner] }
 }
 
-internal spec fn are_best_first(ranked: [Contender], rule: Rule, policy: Policy) -> Bool {
+internal spec fn are_best_first(
+  ranked: [Contender],
+  rule: Rule,
+  policy: Policy,
+  pins: [Pin],
+) -> Bool {
   every at, contender in ranked {
-    contender.is_scored(rule, policy)
+    contender.is_scored(rule, policy, pins)
       and every ahead in 0..at { ranked[ahead].is_ahead_of(contender) }
   }
 }

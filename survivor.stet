@@ -17,7 +17,7 @@ import ./offer {
   Offer, all_fit, are_offers_of, comes_before, offers_for, offers_ignore_order, same_current_offers,
   same_freshness,
 }
-import ./pin { pins_for }
+import ./pin { pins_for, same_pins }
 import ./policy { share_no_field }
 import ./quoting { show_name }
 import ./record
@@ -62,8 +62,8 @@ NotInPolicy is Shown {
 // Combines records that all describe the same thing. `pins` says which record a field should come
 // from, in this merge alone.
 pub fn merge(policy: Policy, records: [Record], pins: Pins = Map()) -> Merged fails NotInPolicy {
-  claim fails == not mentions_all(policy, records)
-  claim if fails refusal { refusal.lists_strangers(policy, records) }
+  claim fails == not mentions_all(policy, records, pins)
+  claim if fails refusal { refusal.lists_strangers(policy, records, pins) }
   claim if succeeds { result.choices.size == policy.rules.size }
   claim if succeeds {
     every at, rule in policy.rules {
@@ -119,10 +119,18 @@ pub fn merge(policy: Policy, records: [Record], pins: Pins = Map()) -> Merged fa
     every at, rule in policy.rules { result.choices[at].splits_by_agreement(rule) }
   }
 
-  // The winner beats every other candidate, by the strategy and then the tie-breakers. Each reason
-  // is the first of those that tells two apart, and the choice's own is about the best runner-up.
+  // The winner beats every other candidate, by the pins, the strategy and then the tie-breakers.
+  // Each reason is the first of those that tells two apart, and the choice's own is about the best
+  // runner-up.
   claim if succeeds {
-    every at, rule in policy.rules { result.choices[at].is_in_order(rule, policy) }
+    every at, rule in policy.rules {
+      result.choices[at].is_in_order(rule, policy, pins_for(rule, pins))
+    }
+  }
+
+  // A choice lists just the pins on its fields that its winner doesn't meet.
+  claim if succeeds {
+    every at, rule in policy.rules { result.choices[at].lists_unmet(pins_for(rule, pins)) }
   }
 
   // The combined record has just what the winners have.
@@ -160,7 +168,8 @@ fn choose_among(
   claim is_the_choice(result, policy, rule, records, pins)
   claim result.fields == rule.fields.map(field => field.name)
   claim result.is_marked_truly(records, rule, policy.as_of)
-  claim result.is_in_order(rule, policy) and result.splits_by_agreement(rule)
+  claim result.is_in_order(rule, policy, pins) and result.splits_by_agreement(rule)
+  claim result.lists_unmet(pins)
   claim result.accounts_for(records, rule, policy.as_of)
     and result.is_drawn_from(records, rule, policy.as_of)
 
@@ -173,17 +182,17 @@ fn choose_among(
 }
 
 fn check_names(policy: Policy, records: [Record], pins: Pins) fails NotInPolicy {
-  claim fails == not mentions_all(policy, records)
-  claim if fails refusal { refusal.lists_strangers(policy, records) }
+  claim fails == not mentions_all(policy, records, pins)
+  claim if fails refusal { refusal.lists_strangers(policy, records, pins) }
 
   var sources = Set<Text>(), fields = Set<Text>()
   for at, record in records {
     invariant every source: Text {
-      sources.has(source) == is_strange_source(source, policy, records[..at])
+      sources.has(source) == is_strange_source(source, policy, records[..at], Map())
     }
 
     invariant every field: Text {
-      fields.has(field) == is_strange_field(field, policy, records[..at])
+      fields.has(field) == is_strange_field(field, policy, records[..at], Map())
     }
 
     if not policy.ranks(record.source) { _ = sources.add(record.source) }
@@ -192,10 +201,7 @@ fn check_names(policy: Policy, records: [Record], pins: Pins) fails NotInPolicy 
   }
 
   add_unknown(edit fields, pins, policy)
-  for _, pinned in pins {
-    if not policy.ranks(pinned.source) { _ = sources.add(pinned.source) }
-  }
-
+  add_unranked(edit sources, pins, policy)
   if not sources.is_empty() or not fields.is_empty() {
     fail NotInPolicy { sources: in_order(sources), fields: in_order(fields) }
   }
@@ -208,6 +214,18 @@ fn add_unknown<T>(edit unknown: Set<Text>, fields: Map<Text, T>, policy: Policy)
 
   for field, _ in fields {
     if not policy.knows(field) { _ = unknown.add(field) }
+  }
+}
+
+fn add_unranked(edit unranked: Set<Text>, pins: Pins, policy: Policy) {
+  claim every source: Text {
+    unranked.has(source)
+      == ((old unranked).has(source)
+        or (not policy.ranks(source) and any _, pinned in pins { pinned.source == source }))
+  }
+
+  for _, pinned in pins {
+    if not policy.ranks(pinned.source) { _ = unranked.add(pinned.source) }
   }
 }
 
@@ -279,33 +297,37 @@ spec fn is_choice_of(
     and identical(choice, choose(policy, rule, offers, pins))
 }
 
-spec fn mentions_all(policy: Policy, records: [Record]) -> Bool {
-  every record in records {
-    policy.ranks(record.source)
-      and (every field, _ in record.values { policy.knows(field) })
-      and every field, _ in record.field_dates { policy.knows(field) }
-  }
+spec fn mentions_all(policy: Policy, records: [Record], pins: Pins) -> Bool {
+  (every field, pinned in pins { policy.knows(field) and policy.ranks(pinned.source) })
+    and every record in records {
+      policy.ranks(record.source)
+        and (every field, _ in record.values { policy.knows(field) })
+        and every field, _ in record.field_dates { policy.knows(field) }
+    }
 }
 
-spec fn is_strange_source(source: Str, policy: Policy, records: [Record]) -> Bool {
-  not policy.ranks(source) and any record in records { record.source == source }
+spec fn is_strange_source(source: Str, policy: Policy, records: [Record], pins: Pins) -> Bool {
+  not policy.ranks(source)
+    and ((any record in records { record.source == source })
+      or any _, pinned in pins { pinned.source == source })
 }
 
-spec fn is_strange_field(field: Str, policy: Policy, records: [Record]) -> Bool {
-  not policy.knows(field) and any record in records { record.mentions(field) }
+spec fn is_strange_field(field: Str, policy: Policy, records: [Record], pins: Pins) -> Bool {
+  not policy.knows(field) and (pins.has(field) or any record in records { record.mentions(field) })
 }
 
 spec fn is_before(a: Text, b: Text) -> Bool { a < b }
 
-// Whether it lists just the names that the records have and the policy doesn't, once and in order.
-spec fn NotInPolicy.lists_strangers(self, policy: Policy, records: [Record]) -> Bool {
+// Whether it lists just the names that the records or pins have and the policy doesn't, once and in
+// order.
+spec fn NotInPolicy.lists_strangers(self, policy: Policy, records: [Record], pins: Pins) -> Bool {
   @sources.strictly_sorted(is_before)
     and @fields.strictly_sorted(is_before)
     and (every source: Text {
-      @sources.has(source) == is_strange_source(source, policy, records)
+      @sources.has(source) == is_strange_source(source, policy, records, pins)
     })
     and every field: Text {
-      @fields.has(field) == is_strange_field(field, policy, records)
+      @fields.has(field) == is_strange_field(field, policy, records, pins)
     }
 }
 

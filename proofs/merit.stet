@@ -7,6 +7,13 @@ proof fn same_length(listed: Candidate, contender: Contender, rule: Rule) {
   claim listed.length(rule) == contender.offer.values.sum(value => trimmed_length(value))
 }
 
+proof fn same_pins_met(listed: Candidate, contender: Contender, rule: Rule, pins: [Pin]) {
+  require listed.is_for(contender, rule)
+  claim listed.pins_met(pins) == pins.count(pin => pin.is_met_in(contender.offer, rule))
+
+  prove every pin in pins { listed.meets(pin) == pin.is_met_in(contender.offer, rule) }
+}
+
 proof fn scores_show_merit(
   a: Candidate,
   from_a: Contender,
@@ -49,12 +56,19 @@ proof fn the_step_decides(
   step: Size?,
   rule: Rule,
   policy: Policy,
+  pins: [Pin],
 ) {
-  require a.is_for(from_a, rule), from_a.is_scored(rule, policy)
-  require b.is_for(from_b, rule), from_b.is_scored(rule, policy)
+  require a.is_for(from_a, rule), from_a.is_scored(rule, policy, pins)
+  require b.is_for(from_b, rule), from_b.is_scored(rule, policy, pins)
   require from_a.is_ahead_of(from_b), from_a.first_differs(from_b, step)
-  claim a.beats(b, reason_at(rule, step), rule, policy)
+  claim if from_a.pins_met > from_b.pins_met {
+    a.beats(b, :pin, rule, policy, pins)
+  } else {
+    a.beats(b, reason_at(rule, step), rule, policy, pins)
+  }
 
+  same_pins_met(a, from_a, rule, pins)
+  same_pins_met(b, from_b, rule, pins)
   scores_show_merit(a, from_a, b, from_b, rule.strategy, rule, policy)
 
   // The score after the strategy's is the first tie-breaker's, and so on.
@@ -66,7 +80,9 @@ proof fn the_step_decides(
     scores_show_merit(b, from_b, a, from_a, strategy, rule, policy)  // When b is.
   }
 
-  if step is none { same_last_resort(a, from_a, b, from_b, rule, policy.as_of) }
+  if step is none and from_a.pins_met == from_b.pins_met {
+    same_last_resort(a, from_a, b, from_b, rule, policy.as_of)
+  }
 }
 
 proof fn earlier_ones_outrank(
@@ -75,13 +91,14 @@ proof fn earlier_ones_outrank(
   ranked: [Contender],
   rule: Rule,
   policy: Policy,
+  pins: [Pin],
 ) {
   require 0 <= at < ranked.size,
     later.is_for(ranked[at], rule),
-    are_best_first(ranked, rule, policy)
+    are_best_first(ranked, rule, policy, pins)
   claim every earlier: Candidate {
     every i in 0..at {
-      if earlier.is_for(ranked[i], rule) { earlier.outranks(later, rule, policy) }
+      if earlier.is_for(ranked[i], rule) { earlier.outranks(later, rule, policy, pins) }
     }
   } by {
     the_step_decides(
@@ -92,6 +109,7 @@ proof fn earlier_ones_outrank(
       deciding_step(ranked[i], ranked[at]),
       rule,
       policy,
+      pins,
     )
   }
 }
@@ -101,11 +119,14 @@ proof fn nothing_is_better_than_the_winner(
   winner: Candidate,
   rule: Rule,
   policy: Policy,
+  pins: [Pin],
 ) {
-  require choice.is_in_order(rule, policy),
+  require choice.is_in_order(rule, policy, pins),
     choice.winner is some(first) and identical(first, winner)
   claim every listed in choice.candidates() {
-    not listed.is_better(winner, rule.strategy, rule, policy)
+    listed.pins_met(pins) < winner.pins_met(pins)
+      or (listed.pins_met(pins) == winner.pins_met(pins)
+        and not listed.is_better(winner, rule.strategy, rule, policy))
   }
 }
 
@@ -116,18 +137,20 @@ internal proof fn winner_wrongs_nobody(
   sources: [List<Text>],
   policy: Policy,
   records: [Record],
+  pins: [Pin],
 ) {
   require policy.has_ranks(sources),
     choice.accounts_for(records, rule, policy.as_of),
-    choice.is_in_order(rule, policy)
+    choice.is_in_order(rule, policy, pins)
   require any record in records { identical(record, rival) }
   require rival.may_compete(rule, records, policy.as_of)
   claim choice.winner is some(winner)
-    and not winner.wrongs(rival, rule, sources, records, policy.as_of)
+    and ((any pin in pins { winner.meets(pin) })
+      or not winner.wrongs(rival, rule, sources, records, policy.as_of))
 
   prove any listed in choice.candidates() { listed.stands_for(rival, rule, records, policy.as_of) }
 
   if choice.winner is some(winner) {
-    nothing_is_better_than_the_winner(choice, winner, rule, policy)
+    nothing_is_better_than_the_winner(choice, winner, rule, policy, pins)
   }
 }

@@ -86,16 +86,17 @@ proof fn origin_gave_the_value(merged: Merged, rules: [Rule], records: [Record],
   origin_is_the_winners(merged, rules, field)
 }
 
-proof fn same_strangers(policy: Policy, a: [Record], b: [Record]) {
+proof fn same_strangers(policy: Policy, a: [Record], b: [Record], a_pins: Pins, b_pins: Pins) {
+  require a_pins == b_pins
   require every record in a { b.has(record) }
   require every record in b { a.has(record) }
-  claim mentions_all(policy, a) == mentions_all(policy, b)
+  claim mentions_all(policy, a, a_pins) == mentions_all(policy, b, b_pins)
   claim every source: Text {
-    is_strange_source(source, policy, a) == is_strange_source(source, policy, b)
+    is_strange_source(source, policy, a, a_pins) == is_strange_source(source, policy, b, b_pins)
   }
 
   claim every field: Text {
-    is_strange_field(field, policy, a) == is_strange_field(field, policy, b)
+    is_strange_field(field, policy, a, a_pins) == is_strange_field(field, policy, b, b_pins)
   }
 }
 
@@ -105,15 +106,37 @@ proof fn same_refusal(
   policy: Policy,
   a: [Record],
   b: [Record],
+  a_pins: Pins,
+  b_pins: Pins,
 ) {
+  require a_pins == b_pins
   require every record in a { b.has(record) }
   require every record in b { a.has(record) }
-  require of_a.lists_strangers(policy, a), of_b.lists_strangers(policy, b)
+  require of_a.lists_strangers(policy, a, a_pins), of_b.lists_strangers(policy, b, b_pins)
   claim of_a == of_b
 
-  same_strangers(policy, a, b)
+  same_strangers(policy, a, b, a_pins, b_pins)
   same_members_sorted(of_a.sources, of_b.sources, is_before)
   same_members_sorted(of_a.fields, of_b.fields, is_before)
+}
+
+proof fn refused_alike(policy: Policy, a: [Record], b: [Record], a_pins: Pins, b_pins: Pins) {
+  require a_pins == b_pins
+  require every record in a { b.has(record) }
+  require every record in b { a.has(record) }
+  claim if merge(policy, a, a_pins) fails refusal {
+    if merge(policy, b, b_pins) fails other { refusal == other }
+  }
+
+  prove every of_a: NotInPolicy {
+    every of_b: NotInPolicy {
+      if of_a.lists_strangers(policy, a, a_pins) and of_b.lists_strangers(policy, b, b_pins) {
+        of_a == of_b
+      }
+    }
+  } by {
+    same_refusal(of_a, of_b, policy, a, b, a_pins, b_pins)
+  }
 }
 
 proof fn same_choice(
@@ -139,6 +162,32 @@ proof fn same_choice(
     }
   } by {
     offers_ignore_order(rule, a, b, from_a, from_b, policy.as_of)
+  }
+}
+
+proof fn same_merge(policy: Policy, a: [Record], b: [Record], a_pins: Pins, b_pins: Pins) {
+  require a_pins == b_pins
+  require every record in a { b.has(record) }
+  require every record in b { a.has(record) }
+  claim if merge(policy, a, a_pins) returns merged {
+    if merge(policy, b, b_pins) returns other { identical(merged, other) }
+  }
+
+  if merge(policy, a, a_pins) returns merged {
+    if merge(policy, b, b_pins) returns other {
+      prove every at, rule in policy.rules { identical(merged.choices[at], other.choices[at]) } by {
+        same_pins(rule, a_pins, b_pins)
+        same_choice(
+          merged.choices[at],
+          other.choices[at],
+          policy,
+          rule,
+          a,
+          b,
+          pins_for(rule, a_pins),
+        )
+      }
+    }
   }
 }
 
@@ -170,22 +219,30 @@ proof fn same_but_rejections(
   }
 }
 
-proof fn only_current_records_matter(policy: Policy, fewer: [Record], more: [Record]) {
+proof fn only_current_records_matter(policy: Policy, fewer: [Record], more: [Record], pins: Pins) {
   require adds_nothing_current(fewer, more, policy.as_of)
-  claim if merge(policy, fewer) returns merged {
-    if merge(policy, more) returns other {
+  claim if merge(policy, fewer, pins) returns merged {
+    if merge(policy, more, pins) returns other {
       merged.values == other.values
         and merged.choices.size == other.choices.size
         and every at, choice in merged.choices { choice.only_rejections_differ(other.choices[at]) }
     }
   }
 
-  if merge(policy, fewer) returns merged {
-    if merge(policy, more) returns other {
+  if merge(policy, fewer, pins) returns merged {
+    if merge(policy, more, pins) returns other {
       prove every at, rule in policy.rules {
         merged.choices[at].only_rejections_differ(other.choices[at])
       } by {
-        same_but_rejections(merged.choices[at], other.choices[at], policy, rule, fewer, more, [])
+        same_but_rejections(
+          merged.choices[at],
+          other.choices[at],
+          policy,
+          rule,
+          fewer,
+          more,
+          pins_for(rule, pins),
+        )
       }
 
       same_values(merged, other, policy.rules)
