@@ -1,13 +1,13 @@
 // Makes one rule's choice among the offers.
 
-part merit, proofs/choice, proofs/merit
+part merit, proofs/choice, proofs/merit, proofs/pinned
 
 import ./offer {
   Fault, Offer, all_fit, are_offers_of, comes_before, has_fresh_offer, same_eligibility, same_votes,
   trimmed_length,
 }
-import ./pin { Pin, Pins }
-import ./policy { Policy, Rule, Strategy }
+import ./pin { Pin, Pins, pins_for, pins_on }
+import ./policy { Field, Policy, Rule, Strategy }
 import ./ranking { Contender, are_best_first, deciding_step, rank, score }
 import ./record { Origin, Record, has_fresh_record }
 

@@ -173,3 +173,151 @@ pub proof fn nothing_better_is_passed_over(
     }
   }
 }
+
+// A choice lists a pin as unmet just if it was given for one of the choice's fields, and that field
+// didn't come from the pinned record. So each of those pins is followed or unmet, and never both.
+pub proof fn pins_are_followed_or_unmet(
+  policy: Policy,
+  records: [Record],
+  pins: Pins,
+  at: Size,
+  pin: Pin,
+) {
+  require at < policy.rules.size
+  claim if merge(policy, records, pins) returns merged {
+    merged.choices[at].unmet_pins.has(pin)
+      == (policy.rules[at].covers(pin.field)
+        and pins.get(pin.field) == pin.record
+        and not merged.has_followed(pin))
+  }
+
+  if merge(policy, records, pins) returns merged {
+    unmet_unless_followed(merged, policy.rules, at, pins_for(policy.rules[at], pins), pin)
+  }
+}
+
+// No pin on a rule's fields is unmet if one record that competes can meet them all.
+pub proof fn pins_are_followed_if_they_can_be(
+  policy: Policy,
+  records: [Record],
+  pins: Pins,
+  at: Size,
+  index: Size,
+) {
+  require at < policy.rules.size, index < records.size
+  require records[index].may_compete(policy.rules[at], records, policy.as_of)
+  require every field, pinned in pins {
+    if policy.rules[at].covers(field) {
+      pinned.source == records[index].source
+        and pinned.id == records[index].id
+        and records[index].gives(field)
+    }
+  }
+
+  claim if merge(policy, records, pins) returns merged { merged.choices[at].unmet_pins.is_empty() }
+
+  if merge(policy, records, pins) returns merged {
+    winner_meets_them_all(
+      merged.choices[at],
+      index,
+      policy.rules[at],
+      policy,
+      records,
+      pins_for(policy.rules[at], pins),
+    )
+  }
+}
+
+// A choice only depends on the pins on its own fields.
+pub proof fn pins_change_no_other_choice(
+  policy: Policy,
+  records: [Record],
+  a: Pins,
+  b: Pins,
+  at: Size,
+) {
+  require at < policy.rules.size
+  require every field in policy.rules[at].fields { a.get(field.name) == b.get(field.name) }
+  claim if merge(policy, records, a) returns merged {
+    if merge(policy, records, b) returns other { identical(merged.choices[at], other.choices[at]) }
+  }
+
+  if merge(policy, records, a) returns merged {
+    if merge(policy, records, b) returns other {
+      rule = policy.rules[at]
+      same_pins(rule, a, b)
+      same_choice(
+        merged.choices[at],
+        other.choices[at],
+        policy,
+        rule,
+        records,
+        records,
+        pins_for(rule, a),
+      )
+    }
+  }
+}
+
+// The result doesn't depend on the order of the pins, or on those for fields that no rule chooses.
+// Nor does their order change a refusal.
+pub proof fn only_pins_on_chosen_fields_matter(
+  policy: Policy,
+  records: [Record],
+  a: Pins,
+  b: Pins,
+) {
+  require every rule in policy.rules {
+    every field in rule.fields { a.get(field.name) == b.get(field.name) }
+  }
+
+  claim if merge(policy, records, a) returns merged {
+    if merge(policy, records, b) returns other { identical(merged, other) }
+  }
+
+  claim if a == b and merge(policy, records, a) fails refusal {
+    if merge(policy, records, b) fails other { refusal == other }
+  }
+
+  same_merge(policy, records, records, a, b)
+  if a == b { refused_alike(policy, records, records, a, b) }
+}
+
+// Taking away pins that are unmet doesn't change a choice's winner.
+pub proof fn unmet_pins_never_decide(
+  policy: Policy,
+  records: [Record],
+  fewer: Pins,
+  more: Pins,
+  at: Size,
+) {
+  require at < policy.rules.size
+  require every field, pinned in fewer { more.get(field) == pinned }
+  claim if merge(policy, records, more) returns merged {
+    if merge(policy, records, fewer) returns other {
+      if every field, record in more {
+        fewer.has(field) or merged.choices[at].unmet_pins.has(Pin { field, record })
+      } {
+        merged.choices[at].winner == other.choices[at].winner
+      }
+    }
+  }
+
+  if merge(policy, records, more) returns merged {
+    if merge(policy, records, fewer) returns other {
+      if every field, record in more {
+        fewer.has(field) or merged.choices[at].unmet_pins.has(Pin { field, record })
+      } {
+        same_winner(
+          other.choices[at],
+          merged.choices[at],
+          policy.rules[at],
+          policy,
+          records,
+          fewer,
+          more,
+        )
+      }
+    }
+  }
+}

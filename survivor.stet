@@ -10,8 +10,8 @@ part laws, proofs/survivor
 
 import ./blank { is_blank_value }
 import ./choice {
-  choice_is_among_records, choose, only_the_valid_decide, stale_ones_give_way, winner_is_a_record,
-  winner_wrongs_nobody,
+  choice_is_among_records, choose, only_the_valid_decide, same_winner, stale_ones_give_way,
+  winner_is_a_record, winner_meets_them_all, winner_wrongs_nobody,
 }
 import ./offer {
   Offer, all_fit, are_offers_of, comes_before, offers_for, offers_ignore_order, same_current_offers,
@@ -267,6 +267,13 @@ pub fn Merged.origin_of(self, field: Str) -> Origin? {
 
 // Returns a report of every choice, for a person to read.
 pub fn Merged.explain(self) -> Text { @choices.flat_map(choice => report_lines(choice)).join("\n") }
+
+// Whether the pinned field has a value, which came from the pinned record.
+pub spec fn Merged.has_followed(self, pin: Pin) -> Bool {
+  @origin_of(pin.field) is some(origin)
+    and origin.source == pin.record.source
+    and origin.id == pin.record.id
+}
 
 // Whether it's just what `choose` makes of the records' offers.
 spec fn is_the_choice(

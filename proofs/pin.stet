@@ -9,7 +9,7 @@ internal proof fn same_pins(rule: Rule, a: Pins, b: Pins) {
   same_pins_on(rule.fields, a, b)
 }
 
-spec fn pins_on(fields: [Field], pins: Pins) -> [Pin] {
+internal spec fn pins_on(fields: [Field], pins: Pins) -> [Pin] {
   last = fields.last() else return []
   before = pins_on(fields[..fields.size - 1], pins)
   if pins.get(last.name) is some(record) {

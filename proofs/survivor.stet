@@ -86,6 +86,17 @@ proof fn origin_gave_the_value(merged: Merged, rules: [Rule], records: [Record],
   origin_is_the_winners(merged, rules, field)
 }
 
+proof fn unmet_unless_followed(merged: Merged, rules: [Rule], at: Size, pins: [Pin], pin: Pin) {
+  require merged.follows(rules), at < rules.size, merged.choices[at].lists_unmet(pins)
+  require every listed in pins { rules[at].covers(listed.field) }
+  claim merged.choices[at].unmet_pins.has(pin) == (pins.has(pin) and not merged.has_followed(pin))
+
+  origin_is_the_winners(merged, rules, pin.field)
+  prove if pins.has(pin) {
+    merged.has_followed(pin) == (merged.choices[at].winner is some(winner) and winner.meets(pin))
+  }
+}
+
 proof fn same_strangers(policy: Policy, a: [Record], b: [Record], a_pins: Pins, b_pins: Pins) {
   require a_pins == b_pins
   require every record in a { b.has(record) }
@@ -166,7 +177,10 @@ proof fn same_choice(
 }
 
 proof fn same_merge(policy: Policy, a: [Record], b: [Record], a_pins: Pins, b_pins: Pins) {
-  require a_pins == b_pins
+  require every rule in policy.rules {
+    every field in rule.fields { a_pins.get(field.name) == b_pins.get(field.name) }
+  }
+
   require every record in a { b.has(record) }
   require every record in b { a.has(record) }
   claim if merge(policy, a, a_pins) returns merged {

@@ -13,7 +13,7 @@ stet add "$package" data/survivor > added.txt 2>&1 || { cat added.txt; exit 1; }
 if grep panic added.txt; then exit 1; fi
 
 cat > src/main.stet <<'END'
-import data/survivor { Field, Policy, Record, Rule, merge }
+import data/survivor { Field, Pin, Pins, Policy, Record, Rule, merge }
 import unicode
 
 fn is_capitalized(value: Str) -> Bool { value[0] is 'A'..='Z' }
@@ -98,6 +98,38 @@ pub proof fn best(sources: [List<Text>], policy: Policy, records: [Record], at: 
   }
 
   survivor.nothing_better_is_passed_over(sources, policy, records, at, index)
+}
+
+pub proof fn unmet(policy: Policy, records: [Record], pins: Pins, at: Size, pin: Pin) {
+  require at < policy.rules.size
+  claim if merge(policy, records, pins) returns merged {
+    not (merged.has_followed(pin) and merged.choices[at].unmet_pins.has(pin))
+  }
+
+  survivor.pins_are_followed_or_unmet(policy, records, pins, at, pin)
+}
+
+pub proof fn followed(policy: Policy, records: [Record], pins: Pins, at: Size, index: Size) {
+  require at < policy.rules.size, index < records.size
+  require records[index].may_compete(policy.rules[at], records, policy.as_of)
+  require every field, pinned in pins {
+    pinned.source == records[index].source and pinned.id == records[index].id and records[index].gives(field)
+  }
+
+  claim if merge(policy, records, pins) returns merged { merged.choices[at].unmet_pins.is_empty() }
+
+  survivor.pins_are_followed_if_they_can_be(policy, records, pins, at, index)
+}
+
+pub proof fn same_pins(policy: Policy, records: [Record], a: Pins, b: Pins, at: Size) {
+  require at < policy.rules.size, a == b
+  claim if merge(policy, records, a) returns one {
+    if merge(policy, records, b) returns other { identical(one, other) }
+  }
+
+  survivor.only_pins_on_chosen_fields_matter(policy, records, a, b)
+  survivor.pins_change_no_other_choice(policy, records, a, b, at)
+  survivor.unmet_pins_never_decide(policy, records, a, b, at)
 }
 END
 
