@@ -92,10 +92,10 @@ fn best_first(take contenders: List<Contender>) -> List<Contender> {
     }
   }
 
-  // The sort is stable, which is what settles a full tie.
   proof contenders_can_be_sorted(contenders)
+
+  // The sort is stable, which is what settles a full tie.
   contenders.sort_with(scores_higher)
-  proof ties_stay_settled(contenders, given)
   contenders
 }
 

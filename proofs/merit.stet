@@ -10,8 +10,6 @@ proof fn same_length(listed: Candidate, contender: Contender, rule: Rule) {
 proof fn same_pins_met(listed: Candidate, contender: Contender, rule: Rule, pins: [Pin]) {
   require listed.is_for(contender, rule)
   claim listed.pins_met(pins) == pins.count(pin => pin.is_met_in(contender.offer, rule))
-
-  prove every pin in pins { listed.meets(pin) == pin.is_met_in(contender.offer, rule) }
 }
 
 proof fn scores_show_merit(

@@ -5,10 +5,9 @@ part of pin
 internal proof fn same_pins(rule: Rule, a: Pins, b: Pins) {
   require every field in rule.fields { a.get(field.name) == b.get(field.name) }
   claim identical(pins_for(rule, a), pins_for(rule, b))
-
-  same_pins_on(rule.fields, a, b)
 }
 
+// What `pins_for` returns, in a form that suits a proof by induction.
 internal spec fn pins_on(fields: [Field], pins: Pins) -> [Pin] {
   last = fields.last() else return []
   before = pins_on(fields[..fields.size - 1], pins)
@@ -17,11 +16,4 @@ internal spec fn pins_on(fields: [Field], pins: Pins) -> [Pin] {
   } else {
     before
   }
-}
-
-proof fn same_pins_on(fields: [Field], a: Pins, b: Pins) {
-  require every field in fields { a.get(field.name) == b.get(field.name) }
-  claim pins_on(fields, a) == pins_on(fields, b)
-
-  if fields.size > 0 { same_pins_on(fields[..fields.size - 1], a, b) }
 }

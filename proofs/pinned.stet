@@ -36,11 +36,6 @@ internal proof fn winner_meets_them_all(
   }
 }
 
-proof fn same_size(a: Set<Text>, b: Set<Text>) {
-  require every source: Text { a.has(source) == b.has(source) }
-  claim a.size == b.size
-}
-
 proof fn one_candidate_each(
   a: Candidate,
   b: Candidate,
@@ -59,8 +54,6 @@ proof fn one_candidate_each(
         of_a.size == of_b.size
       }
     }
-  } by {
-    same_size(of_a, of_b)
   }
 }
 
@@ -78,7 +71,6 @@ proof fn lists_the_winner(
   }
 
   if other.winner is some(winner) {
-    prove any record in records { winner.stands_for(record, rule, records, as_of) }
     prove every record in records {
       every listed in choice.candidates() {
         if winner.stands_for(record, rule, records, as_of)
@@ -92,6 +84,8 @@ proof fn lists_the_winner(
   }
 }
 
+// Equal candidates may keep their fields in different orders, so one can't just stand for the
+// other.
 proof fn same_merit(a: Candidate, twin: Candidate, other: Candidate, rule: Rule, policy: Policy) {
   require a == twin
   claim every strategy: Strategy {
@@ -104,8 +98,6 @@ proof fn same_merit(a: Candidate, twin: Candidate, other: Candidate, rule: Rule,
   claim other.comes_first(a, rule) == other.comes_first(twin, rule)
 
   prove every field in rule.fields { a.values.get(field.name) == twin.values.get(field.name) }
-  prove a.length(rule) == twin.length(rule)
-  prove a.in_order(rule) == twin.in_order(rule)
 }
 
 proof fn winner_outranks(
@@ -120,10 +112,6 @@ proof fn winner_outranks(
     choice.winner is some(first) and identical(first, winner)
   require any listed in choice.candidates() { listed == rival }
   claim winner == rival or winner.outranks(rival, rule, policy, pins)
-
-  prove every listed in choice.candidates() {
-    identical(listed, winner) or winner.outranks(listed, rule, policy, pins)
-  }
 
   prove every listed in choice.candidates() {
     every reason: Reason {
@@ -143,12 +131,6 @@ proof fn only_one_beats(a: Candidate, b: Candidate, rule: Rule, policy: Policy) 
       not (a.beats_by_rule(b, reason, rule, policy) and b.beats_by_rule(a, other, rule, policy))
     }
   }
-
-  prove every strategy: Strategy {
-    not (a.is_better(b, strategy, rule, policy) and b.is_better(a, strategy, rule, policy))
-  }
-
-  prove not (a.comes_first(b, rule) and b.comes_first(a, rule))
 }
 
 // Taking pins away can only lower a count, and only if the candidate met one of them.
@@ -166,6 +148,8 @@ proof fn meets_no_more(listed: Candidate, fields: [Field], fewer: Pins, more: Pi
   }
 }
 
+// If the winners differed, each would outrank the other under its own pins. Neither could do so by
+// meeting more of them, so each would have to beat the other by the rule.
 internal proof fn same_winner(
   a: Choice,
   b: Choice,

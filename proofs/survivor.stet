@@ -91,10 +91,8 @@ proof fn unmet_unless_followed(merged: Merged, rules: [Rule], at: Size, pins: [P
   require every listed in pins { rules[at].covers(listed.field) }
   claim merged.choices[at].unmet_pins.has(pin) == (pins.has(pin) and not merged.has_followed(pin))
 
+  // A field's origin is its choice's winner, so a pin is followed just if that meets it.
   origin_is_the_winners(merged, rules, pin.field)
-  prove if pins.has(pin) {
-    merged.has_followed(pin) == (merged.choices[at].winner is some(winner) and winner.meets(pin))
-  }
 }
 
 proof fn same_strangers(policy: Policy, a: [Record], b: [Record], a_pins: Pins, b_pins: Pins) {
