@@ -2,7 +2,7 @@
 
 ## Open questions about the spec
 - Should a pin bring back a value that's stale or invalid? The ticket doesn't name rules 5 and 14,
-  so they outrank it, and such a pin is unmet. After ringing the customer, give the field a new date.
+  so they outrank it, and such a pin is unmet. A stale value can be given a new field date.
 - Should a merge be refused if it pins the fields of one group to different records? For now it
   succeeds: rule 2 holds, one record wins as given below, and the other pins are unmet.
 

@@ -105,8 +105,8 @@ date of the fields for which it has values, or none if one of those has none.
 `Policy.new` fails with a `PolicyError` if a source is ranked twice, a field is listed twice, a rule
 has no fields, or a preferred source isn't ranked. It also fails, and names the rule's first field,
 if a shelf life has no as-of time, is negative, or is for a source that isn't ranked. `merge` fails
-with `NotInPolicy` if the records have sources, fields or dates for fields that the policy doesn't
-mention, and lists them all.
+with `NotInPolicy` if the records or [pins](#pins) have sources, fields or dates for fields that the
+policy doesn't mention, and lists them all.
 
 ## The as-of time
 The package has no clock, so it believes every date unless you give the policy an `as_of` time. A
@@ -182,16 +182,71 @@ phone: uncontested (stale)
 Please confirm: phone
 ```
 
+## Pins
+When you know which record is right, *pin* the field to it. Pins belong to one merge, so keep them
+with your customer and pass them each time. They map a field to a record's source and id, and have
+no date, so a pin follows its record as new versions arrive.
+
+```stet
+import data/survivor { Pins, Policy, Record, RecordId, Rule, merge }
+
+fn main() {
+  rules = [Rule.field("name", :most_trusted), Rule.field("phone", :most_trusted)]
+  policy = Policy.new([["crm"], ["web"]], rules)
+  records = [
+    Record { source: "crm", id: "1", values: Map.of_pairs([("name", "Ada"), ("phone", "111")]) },
+    Record { source: "web", id: "1", values: Map.of_pairs([("phone", "333")]) },
+  ]
+
+  pins: Pins = Map.of_pairs([
+    ("phone", RecordId { source: "web", id: "1" }),
+    ("name", RecordId { source: "web", id: "9" }),
+  ])
+
+  merged = merge(policy, records, pins)
+  Console.print(merged.explain())
+  for choice in merged.choices {
+    for pin in choice.unmet_pins { Console.print("Please check: {pin.field}") }
+  }
+}
+```
+```text
+name: uncontested
+  chosen     "Ada" from crm/1, 1 vote
+  unmet pin  name to web/9
+phone: decided by pin
+  chosen     "333" from web/1, 1 vote
+  runner-up  "111" from crm/1, 1 vote (decided by pin)
+Please check: name
+```
+
+A candidate *meets* a pin if it's from that record, and has a value for that field. Pins are tried
+before the strategy and the tie-breakers, and a runner-up that loses to one has the reason `:pin`.
+Votes are unchanged, and the candidates that meet no pin keep their order.
+
+A pin that the winner doesn't meet is *unmet*. It has no effect on who wins, and the choice lists it
+in `unmet_pins`. A pin on an ignored field does nothing, and isn't listed.
+
+- **A pin can't bring back a rejected value.** It never reaches a version that's superseded or in
+  the future, and it's unmet if the current one is invalid, or is stale while the rule has a fresh
+  candidate. If you've just confirmed a stale value, say so in its record's `field_dates`, and use
+  an as-of time that's no earlier.
+- **A pin on one field of a group brings the whole group,** gaps included. If a group's pins name
+  different records, the candidate that meets the most of them wins.
+- If several candidates meet as many pins, the strategy and the tie-breakers decide between them,
+  and give the reason. That also settles a pinned record that has several current versions.
+
 ## The result
 | On a `Merged` | What it gives |
 |-|-|
 | `values` | The combined record. A field is left out if its rule has no winner, or the winner has a gap there |
 | `origin_of(field)` | The source, id and date of the record that the value came from |
-| `choices`, `choice_for(field)` | For each rule: its `winner`, the `reason`, the `supporters` that agree with the winner, the `runners_up` that don't, what was `rejected` and why, and whether it `is_stale`. Each candidate and rejection has its `date` |
+| `choices`, `choice_for(field)` | For each rule: its `winner`, the `reason`, the `supporters` that agree with the winner, the `runners_up` that don't, what was `rejected` and why, its `unmet_pins`, and whether it `is_stale`. Each candidate and rejection has its `date` |
 | `explain()` | All of the choices as text, as above. A record that has a date is shown with it, as in `crm/1 at 2026-03-01T00:00:00.000Z`. A candidate's date follows `, confirmed` if it's different |
 
 ## What's proved
-These hold for any records and any `is_valid` and `key` functions, as long as yours return.
+These hold for any records and pins, and any `is_valid` and `key` functions, as long as yours
+return.
 
 **The policy**
 - `Policy.new` keeps exactly the rules, ranks, ignored fields and as-of time that you give it. It
@@ -199,8 +254,9 @@ These hold for any records and any `is_valid` and `key` functions, as long as yo
   a fault that the policy really has.
 - `Rule.field` and `Rule.group` give the default tie-breakers, prefer no source and have no shelf
   life. Their fields are optional, accept any value, and agree only with the same text.
-- `merge` fails just when the records have a source or a field that the policy doesn't mention, even
-  if they only date that field. It then lists exactly those, once each and in order.
+- `merge` fails just when the records or the pins have a source or a field that the policy doesn't
+  mention, even if a record only dates that field. It then lists exactly those, once each and in
+  order.
 
 **The values**
 - No value is made up, and grouped fields come from the same record. For each rule, `values` has
@@ -215,9 +271,9 @@ These hold for any records and any `is_valid` and `key` functions, as long as yo
   that very value, and is the same across a group. `choice_for` finds the field's own choice.
 
 **The choices**
-- The winner beats every other candidate that competes by your strategy, then your tie-breakers in
-  turn, and then by source, id, the record's date, values and the candidate's date. The supporters
-  and the runners-up are each best first.
+- The winner beats every other candidate that competes by the number of pins that it meets, then
+  your strategy, then your tie-breakers in turn, and then by source, id, the record's date, values
+  and the candidate's date. The supporters and the runners-up are each best first.
 - A runner-up's reason is the first of those steps that tells it from the winner. The choice's reason
   is that of its best runner-up, or else says that there was no contest or no candidate.
 - Each candidate and rejection has exactly the values of the record that it names, and the earliest
@@ -229,6 +285,15 @@ These hold for any records and any `is_valid` and `key` functions, as long as yo
 - A candidate's `votes` is the number of different sources that have a record which competes and
   agrees with it, however many copies each one sent.
 
+**The pins**
+- Each pin on a field that a rule chooses is either followed, so that `origin_of` names its record,
+  or listed as unmet by that rule's choice, and never both. No other pin is listed.
+- If one record that competes can meet all of a rule's pins, none of them is unmet.
+- Taking away unmet pins doesn't change the winner.
+- A pin changes no choice but the one that covers its field, and one on an ignored field changes
+  nothing in the result, as long as both merges succeed.
+- The order of the pins changes neither the result nor a refusal.
+
 **Any call**
 - Reordering the records, or passing one again, changes nothing in the result, down to the order of
   its fields. Nor does it change whether a merge is refused, or what the refusal lists.
@@ -237,9 +302,9 @@ These hold for any records and any `is_valid` and `key` functions, as long as yo
 - Nothing in the package panics, unless one of your functions does or memory runs out.
 
 The claims are on `Policy.new` and `merge`, and in [laws.stet](laws.stet). [merit.stet](merit.stet)
-says what they mean by one candidate beating another, [record.stet](record.stet) by "stale" and "in
-the future", and [blank.stet](blank.stet) by "blank". They take the meaning of a character from
-Stet's own libraries.
+says what they mean by one candidate meeting a pin or beating another, [record.stet](record.stet) by
+"stale" and "in the future", and [blank.stet](blank.stet) by "blank". They take the meaning of a
+character from Stet's own libraries.
 
 ## What's only tested
 - That no rejection is listed twice, and the order of the rejections. Generated merges are compared
@@ -253,8 +318,9 @@ Stet's own libraries.
 - That a program with its own `is_valid` and `key` can add the package with no warning about panics,
   be released even under `must not panic`, and rely on the laws in its own proofs.
 - Time and size. 200,000 records of one field take about half a second to merge, whether they're
-  all different or all versions of one record, and with or without field dates, an as-of time and
-  shelf lives. So do two records of 100,000 fields.
+  all different or all versions of one record, and with or without field dates, an as-of time, shelf
+  lives and a pin. So do two records of 100,000 fields, even if each field is pinned. It's nearer a
+  second if all 200,000 are current versions of the pinned record.
 
 ## Large policies
 The package is meant for policies of up to hundreds of fields.

@@ -113,7 +113,9 @@ pub proof fn followed(policy: Policy, records: [Record], pins: Pins, at: Size, i
   require at < policy.rules.size, index < records.size
   require records[index].may_compete(policy.rules[at], records, policy.as_of)
   require every field, pinned in pins {
-    pinned.source == records[index].source and pinned.id == records[index].id and records[index].gives(field)
+    pinned.source == records[index].source
+      and pinned.id == records[index].id
+      and records[index].gives(field)
   }
 
   claim if merge(policy, records, pins) returns merged { merged.choices[at].unmet_pins.is_empty() }
