@@ -246,7 +246,7 @@ in `unmet_pins`. A pin on an ignored field does nothing, and isn't listed.
 
 ## What's proved
 These hold for any records and pins, and any `is_valid` and `key` functions, as long as yours
-return.
+return. A rule that compares two results only applies if both merges succeed.
 
 **The policy**
 - `Policy.new` keeps exactly the rules, ranks, ignored fields and as-of time that you give it. It
@@ -255,8 +255,7 @@ return.
 - `Rule.field` and `Rule.group` give the default tie-breakers, prefer no source and have no shelf
   life. Their fields are optional, accept any value, and agree only with the same text.
 - `merge` fails just when the records or the pins have a source or a field that the policy doesn't
-  mention, even if a record only dates that field. It then lists exactly those, once each and in
-  order.
+  mention, even one that's only in `field_dates`. It then lists exactly those, sorted and once each.
 
 **The values**
 - No value is made up, and grouped fields come from the same record. For each rule, `values` has
@@ -271,9 +270,10 @@ return.
   that very value, and is the same across a group. `choice_for` finds the field's own choice.
 
 **The choices**
-- The winner beats every other candidate that competes by the number of pins that it meets, then
-  your strategy, then your tie-breakers in turn, and then by source, id, the record's date, values
-  and the candidate's date. The supporters and the runners-up are each best first.
+- The winner is the best of the candidates that compete. They're compared first by how many pins
+  they meet, then by your strategy, and then by each tie-breaker. A full tie is settled by source,
+  id, the record's date, values and the candidate's date, in that order. The supporters and the
+  runners-up are each listed best first.
 - A runner-up's reason is the first of those steps that tells it from the winner. The choice's reason
   is that of its best runner-up, or else says that there was no contest or no candidate.
 - Each candidate and rejection has exactly the values of the record that it names, and the earliest
@@ -288,17 +288,19 @@ return.
 **The pins**
 - Each pin on a field that a rule chooses is either followed, so that `origin_of` names its record,
   or listed as unmet by that rule's choice, and never both. No other pin is listed.
-- If one record that competes can meet all of a rule's pins, none of them is unmet.
-- Taking away unmet pins doesn't change the winner.
+- If a rule's pins all name one record, and it competes and has a value for each pinned field, they
+  are all followed. A pin never makes a rejected record compete.
+- Taking away unmet pins doesn't change the winner. In a group, it can still change the reasons, and
+  the order of the other candidates.
 - A pin changes no choice but the one that covers its field, and one on an ignored field changes
-  nothing in the result, as long as both merges succeed.
+  nothing in the result.
 - The order of the pins changes neither the result nor a refusal.
 
 **Any call**
 - Reordering the records, or passing one again, changes nothing in the result, down to the order of
   its fields. Nor does it change whether a merge is refused, or what the refusal lists.
 - Adding or removing records that are superseded, or that are in the future, changes no value, and
-  nothing in a choice but its rejections, as long as both merges succeed.
+  nothing in a choice but its rejections.
 - Nothing in the package panics, unless one of your functions does or memory runs out.
 
 The claims are on `Policy.new` and `merge`, and in [laws.stet](laws.stet). [merit.stet](merit.stet)
