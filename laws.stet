@@ -75,6 +75,18 @@ pub proof fn future_records_never_matter(policy: Policy, fewer: [Record], more: 
   }
 }
 
+// A record with no id is never rejected as superseded, whatever other records there are.
+pub proof fn blank_ids_are_never_superseded(policy: Policy, records: [Record], at: Size) {
+  require at < policy.rules.size
+  claim every pins: Pins {
+    if merge(policy, records, pins) returns merged {
+      every rejection in merged.choices[at].rejected {
+        if is_blank_value(rejection.origin.id) { rejection.fault != :superseded }
+      }
+    }
+  }
+}
+
 // A rule that has a valid record has a winner, however old that is. If the record is fresh, the
 // choice isn't marked, and whatever wins, supports or is a runner-up is within its shelf life. This
 // is worded without `may_compete`, and by the dates that the result gives.

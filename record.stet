@@ -39,10 +39,10 @@ pub spec fn Record.is_in_the_future(self, as_of: Moment?) -> Bool {
 }
 
 // Whether one of the records is a later version of this one, and isn't in the future. Any date is
-// later than none.
+// later than none. A record whose id is blank has no other versions.
 pub spec fn Record.is_superseded_in(self, records: [Record], as_of: Moment?) -> Bool {
   opaque
-  any other in records {
+  not is_blank_value(@id) and any other in records {
     other.source == @source
       and other.id == @id
       and not other.is_in_the_future(as_of)

@@ -12,6 +12,13 @@ table Source | tier: Int {
   web        | 2
 }
 
+table Id | text: Str {
+  first  | "1"
+  second | "2"
+  empty  | ""
+  unseen | " \u{200b}"
+}
+
 table Cell | text: Str {
   absent   | ""
   blank    | " "
@@ -26,7 +33,7 @@ table Cell | text: Str {
 }
 
 type Day = Int where -1 <= it <= 1
-data Row { source: Source, is_second: Bool, day: Day?, cells: [Cell; 3], field_days: [Day?; 3] }
+data Row { source: Source, id: Id, day: Day?, cells: [Cell; 3], field_days: [Day?; 3] }
 
 // The model's time grows with the fourth power of the number of rows.
 type Rows = List<Row> where it.size <= 12
@@ -44,7 +51,7 @@ data Setup {
 }
 
 // A pin either names the record of one of the rows, which is likely to be met, or any record.
-type Target = row(u8) | record(Source, Bool)
+type Target = row(u8) | record(Source, Id)
 type Targets = [Target?; 3]
 
 const field_names: List<Text> = ["street", "city", "name"]
@@ -91,7 +98,7 @@ fn record_for(row: Row) -> Record {
 
   Record {
     source: row.source.name,
-    id: if row.is_second { "2" } else { "1" },
+    id: row.id.text,
     updated: row.day.map(day => moment(day)),
     values,
     field_dates,
@@ -101,14 +108,13 @@ fn record_for(row: Row) -> Record {
 fn pins_to(targets: Targets, rows: [Row]) -> Pins {
   var pins = Pins()
   for at, target in targets {
-    (source, is_second) = match target {
-      some(:row(n)) if not rows.is_empty() =>
-        (rows[n % rows.size].source, rows[n % rows.size].is_second)
-      some(:record(source, is_second)) => (source, is_second)
+    (source, id) = match target {
+      some(:row(n)) if not rows.is_empty() => (rows[n % rows.size].source, rows[n % rows.size].id)
+      some(:record(source, id)) => (source, id)
       else => continue
     }
 
-    pins[field_names[at]] = RecordId { source: source.name, id: if is_second { "2" } else { "1" } }
+    pins[field_names[at]] = RecordId { source: source.name, id: id.text }
   }
 
   pins
@@ -244,7 +250,9 @@ fn is_superseded(record: Record, records: [Record], as_of: Moment?) -> Bool {
   )
 }
 
-fn are_versions(a: Record, b: Record) -> Bool { a.source == b.source and a.id == b.id }
+fn are_versions(a: Record, b: Record) -> Bool {
+  a.source == b.source and a.id == b.id and not should_be_blank(a.id)
+}
 
 // No date comes before any date.
 fn seconds(date: Moment?) -> Int { date?.seconds() else -100_000 }
@@ -445,6 +453,34 @@ test "copies under new ids don't change a value or its votes" (
   after = merge_as_of(as_of, rules, records + copies)
   expect after.values == before.values
   expect after.choices.map(choice => choice.winner) == before.choices.map(choice => choice.winner)
+}
+
+test "records with no id fare just as they would if each had an id of its own" (
+  setup: Setup,
+  today: Day?,
+  rows: List<Row>,
+) {
+  as_of = today.map(day => moment(day))
+  rules = rules_for(setup, setup, as_of)
+  records = rows.map(row => record_for(row))
+  var numbered = copy records
+  for at, record in records {
+    if should_be_blank(record.id) { numbered[at].id = "form {at}" }
+  }
+
+  before = merge_as_of(as_of, rules, records)
+  after = merge_as_of(as_of, rules, numbered)
+  for at, choice in before.choices { expect fates(choice) == fates(after.choices[at]) }
+}
+
+// Returns what became of each source's values, whichever record had them: their votes, or a fault.
+fn fates(choice: Choice) -> Set<Text> {
+  winners = [choice.winner].filter_map(winner => copy winner)
+  competing = winners + choice.supporters + choice.runners_up.map(loser => loser.candidate)
+  Set.of(
+    competing.map(listed => "{listed.origin.source} {listed.values} {listed.votes}")
+      + choice.rejected.map(listed => "{listed.origin.source} {listed.values} {listed.fault}")
+  )
 }
 
 test "a refusal lists each unknown name once, in any order of the inputs" (
