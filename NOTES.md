@@ -29,6 +29,7 @@
     unmet, and never both.
 16. A pin changes no choice but the one that covers its field.
 17. An unmet pin has no effect on who wins.
+18. A record with a blank id is never superseded, and never supersedes.
 
 ## Other rules that a user would notice
 - A source whose current records differ has one vote for each different value.
@@ -38,8 +39,8 @@
 - A field's date may be later than its record's own.
 - A field's date can put a record in the future even if that field is absent, blank or ignored.
 - Policies of hundreds of fields are enough, but many records must stay quick: 200,000, whether
-  they're all versions of one record or all different, and with or without dates, shelf lives and
-  pins.
+  they're all versions of one record, all different or all without ids, and with or without dates,
+  shelf lives and pins.
 - A merge's `choices` are in the order of the policy's rules.
 - A record that has no value for any of a rule's fields isn't listed in that rule's choice.
 - Rejections are listed in the order that settles a full tie, which is given below.
@@ -63,4 +64,5 @@
   supporters and the runners-up too. Those that meet as many keep their order, and the reason
   between them is the usual one. That settles a group whose pins name different records, and a
   pinned record that has several current versions.
+- Blank ids are still compared as text, so a pin to the id "" doesn't name a record whose id is " ".
 - A choice lists its unmet pins in the order of the rule's fields.

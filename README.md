@@ -78,6 +78,10 @@ values are absent, blank or invalid. So if your feed sends only the fields that 
 change to the version before it, and pass the complete record. Otherwise the fields that didn't
 change are lost.
 
+**A record whose id is blank is no version of any other,** so pass `""` for one that has none, such
+as a web form. It never supersedes, and is never superseded. Its source still has one vote for each
+value, and a pin to that source and id names every record that has them.
+
 ## Rules
 A `Rule` chooses one field, or a group of fields. Each record's values for those fields are one
 *candidate*, which wins or loses as a whole, gaps included. A candidate's *date* is the earliest
@@ -281,6 +285,7 @@ return. A rule that compares two results only applies if both merges succeed.
   winner, and runners-up don't.
 - Only a record that doesn't compete is rejected. Its fault is the first that's true: it's in the
   future, it's superseded, a field is invalid or missing (the first such), or it's stale.
+- A record whose id is blank is never superseded, and supersedes no other.
 - A choice is marked stale just when it has a winner and no valid record is fresh.
 - A candidate's `votes` is the number of different sources that have a record which competes and
   agrees with it, however many copies each one sent.
@@ -320,9 +325,9 @@ character from Stet's own libraries.
 - That a program with its own `is_valid` and `key` can add the package with no warning about panics,
   be released even under `must not panic`, and rely on the laws in its own proofs.
 - Time and size. 200,000 records of one field take about half a second to merge, whether they're
-  all different or all versions of one record, and with or without field dates, an as-of time, shelf
-  lives and a pin. So do two records of 100,000 fields, even if each field is pinned. It's nearer a
-  second if all 200,000 are current versions of the pinned record.
+  all different, all versions of one record or all without ids, and with or without field dates, an
+  as-of time, shelf lives and a pin. So do two records of 100,000 fields, even if each field is
+  pinned. It's nearer a second if all 200,000 are current versions of the pinned record.
 
 ## Large policies
 The package is meant for policies of up to hundreds of fields.

@@ -7,6 +7,7 @@ import ./quoting { show_name }
 
 // One of the duplicates. A field that's absent or blank has no value. Records that share a source
 // and an id are versions of one record, and a later version replaces the whole of an earlier one.
+// A record whose id is blank is no version of any other.
 pub data Record {
   source: Text,
   id: Text,

@@ -3,18 +3,20 @@
 
 part proofs/versions
 
+import ./blank { is_blank, is_blank_value }
 import ./record { Record }
 
 internal type Standing = current | superseded | in_the_future
 
-// Returns each record's standing. A version counts whatever values it has.
+// Returns each record's standing. A version counts whatever values it has. A record whose id is
+// blank is no version of any other.
 internal fn find_standings(records: [Record], as_of: Moment?) -> List<Standing> {
   claim are_standings(result, records, as_of)
 
   var latest = Map<(Str, Str), Moment>()
   for at, record in records {
     invariant every key, date in latest {
-      any i in 0..at {
+      not is_blank_value(key.1) and any i in 0..at {
         records[i].source == key.0
           and records[i].id == key.1
           and records[i].updated == date
@@ -23,12 +25,14 @@ internal fn find_standings(records: [Record], as_of: Moment?) -> List<Standing> 
     }
 
     invariant every i in 0..at {
-      if records[i].updated is some(time) and not records[i].is_in_the_future(as_of) {
+      if records[i].updated is some(time)
+          and not records[i].is_in_the_future(as_of)
+          and not is_blank_value(records[i].id) {
         latest.get((records[i].source[..], records[i].id[..])) is some(date) and time <= date
       }
     }
 
-    if has_date_after(record, as_of) { continue }
+    if is_blank(record.id) or has_date_after(record, as_of) { continue }
     updated = record.updated else continue
     edit so_far = latest.get_or_insert((record.source[..], record.id[..]), updated)
     so_far = max(so_far, updated)

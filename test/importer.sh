@@ -73,6 +73,17 @@ pub proof fn future(policy: Policy, a: [Record], b: [Record]) {
   survivor.future_records_never_matter(policy, a, b)
 }
 
+pub proof fn no_id(policy: Policy, records: [Record], at: Size) {
+  require at < policy.rules.size
+  claim if merge(policy, records) returns merged {
+    every rejection in merged.choices[at].rejected {
+      if rejection.origin.id == "" { rejection.fault != :superseded }
+    }
+  }
+
+  survivor.blank_ids_are_never_superseded(policy, records, at)
+}
+
 pub proof fn stale(policy: Policy, records: [Record], at: Size, index: Size) {
   require at < policy.rules.size, index < records.size
   require records[index].is_valid(policy.rules[at], records, policy.as_of)

@@ -23,17 +23,17 @@ fn many_records(count: Size) -> Bool {
   choice.winner?.votes == count / 2 and choice.runners_up.size == count / 2
 }
 
-// One source has dated records, out of order. They're versions of one record, or all different.
-fn many_dates(count: Size, is_one_record: Bool) -> Bool {
+// One source has dated records, out of order. They all have the given id, or else each has its own.
+fn many_dates(count: Size, id: Str?) -> Bool {
   records = List.filled_by(count, n => Record {
     source: "crm",
-    id: if is_one_record { "1" } else { "{n}" },
+    id: if id is some(same) { same } else { "{n}" },
     updated: Moment.epoch() + 1s * (n * 7_919 % count),
     values: Map.of_pairs([("name", "name {n}")]),
   })
 
   choice = merge(Policy.new([["crm"]], [Rule.field("name", :newest)]), records).choices[0]
-  losers = if is_one_record { choice.rejected.size } else { choice.runners_up.size }
+  losers = if id == "1" { choice.rejected.size } else { choice.runners_up.size }
   choice.winner?.origin.updated == Moment.epoch() + 1s * (count - 1) and losers == count - 1
 }
 
@@ -130,8 +130,9 @@ fn many_merges(count: Size) -> Bool {
 
 fn main() {
   check("200,000 records", () => many_records(200_000))
-  check("200,000 ids", () => many_dates(200_000, is_one_record: false))
-  check("200,000 versions", () => many_dates(200_000, is_one_record: true))
+  check("200,000 ids", () => many_dates(200_000, id: none))
+  check("200,000 versions", () => many_dates(200_000, id: "1"))
+  check("200,000 blank ids", () => many_dates(200_000, id: ""))
   check("210,000 shelf lives", () => many_shelf_lives(70_000))
   check("200,000 field dates", () => many_confirmations(200_000))
   check("100,000 rules", () => many_fields(100_000, is_one_group: false))
