@@ -1,5 +1,5 @@
-// What counts as no value, and as padding around one.
-import survivor { Field, Rule }
+// What counts as no value, and as filler around one or inside it.
+import survivor { Field, Merged, Rule }
 import ./helpers { merge_by, origin_name, record }
 
 test "a name that nobody can see isn't listed" {
@@ -18,6 +18,28 @@ test "direction marks around a name add no length, but are kept" {
   longest = merge_by(Rule.field("name", :longest), records)
   expect longest.values.get("name") == "Anna" and longest.choices[0].reason == :strategy(:longest)
   expect merge_by(Rule.field("name", :most_trusted), records).values.get("name") == marked
+}
+
+fn longest_name(from_crm: Text, from_web: Text) -> Merged {
+  records = [record("crm/1", [("name", from_crm)]), record("web/1", [("name", from_web)])]
+  merge_by(Rule.field("name", :longest), records)
+}
+
+test "soft hyphens and a fixed-width export's spaces don't beat a longer name" {
+  (name, filled) = each(("Anna", "A\u{ad}n\u{ad}n"), ("Ren\u{e9}e", "R.     O"))
+  merged = longest_name(name, filled)
+  expect merged.values.get("name") == name and merged.choices[0].reason == :strategy(:longest)
+}
+
+test "a run of blanks that has whitespace is as long as one space" {
+  merged = longest_name("A B", "A\u{200b}\t B")
+  expect origin_name(merged, "name") == "crm/1"
+  expect merged.choices[0].reason == :tie_breaker(:most_trusted)
+}
+
+test "a run of spaces is longer than none, and is kept" {
+  merged = longest_name("AB", "A   B")
+  expect merged.values.get("name") == "A   B" and merged.choices[0].reason == :strategy(:longest)
 }
 
 test "a required field that nobody can see is missing" {
