@@ -30,7 +30,7 @@ pub spec fn counts_as_blank(code: Int) -> Bool {
   is_whitespace(code) or code is 0x00..=0x1f | 0x7f..=0x9f or is_ignorable(code)
 }
 
-spec fn is_whitespace(code: Int) -> Bool {
+pub spec fn is_whitespace(code: Int) -> Bool {
   code is 0x09..=0x0d | 0x20 | 0x85 | 0xa0 | 0x1680 | 0x2000..=0x200a
     or code is 0x2028 | 0x2029 | 0x202f | 0x205f | 0x3000
 }

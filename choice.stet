@@ -4,7 +4,7 @@ part merit, proofs/choice, proofs/merit, proofs/pinned
 
 import ./offer {
   Fault, Offer, all_fit, are_offers_of, comes_before, has_fresh_offer, same_eligibility, same_votes,
-  trimmed_length,
+  visible_length,
 }
 import ./pin { Pin, Pins, pins_for, pins_on }
 import ./policy { Field, Policy, Rule, Strategy }

@@ -22,7 +22,7 @@ pub spec fn Candidate.is_better(
 }
 
 pub spec fn Candidate.length(self, rule: Rule) -> Int {
-  rule.fields.sum(field => trimmed_length(@values.get(field.name) else ""))
+  rule.fields.sum(field => visible_length(@values.get(field.name) else ""))
 }
 
 pub spec fn Candidate.is_level(

@@ -3,7 +3,7 @@
 
 part proofs/offer
 
-import ./blank { counts_as_blank, is_blank, is_blank_char }
+import ./blank { counts_as_blank, is_blank, is_blank_char, is_whitespace }
 import ./policy { Field, Policy, Rule }
 import ./quoting { show_name }
 import ./record { Origin, Record, has_fresh_record }
@@ -199,7 +199,7 @@ internal fn Offer.filled_count(self) -> Int { @values.count(value => not value.i
 // Returns the number of characters, without the padding around each value. It's an i128 so that
 // no group is too long to add up.
 internal fn Offer.length(self) -> i128 {
-  claim result == @values.sum(value => trimmed_length(value))
+  claim result == @values.sum(value => visible_length(value))
 
   var total: i128 = 0
   for value in @values { total += unpadded_length(value) }
@@ -208,7 +208,7 @@ internal fn Offer.length(self) -> i128 {
 
 // Padding is whatever would be a blank by itself. `unicode.trim` only takes off whitespace.
 fn unpadded_length(value: Str) -> Size {
-  claim is_unpadded_length(result, value.char_list())
+  claim result == visible_length(value)
 
   chars = value.char_list()
   first = chars.find_where(c => not is_blank_char(c)) else return 0
@@ -256,20 +256,21 @@ internal fn Offer.named_values(self, rule: Rule) -> Map<Text, Text> {
 
 // The claims are written in terms of these definitions.
 
-pub spec fn trimmed_length(value: Str) -> Int { unpadded_length(value) }
+// Each character that isn't blank counts as one, and so does each break between two words.
+pub spec fn visible_length(value: Str) -> Int {
+  opaque
+  chars = value.char_list()
+  chars.count(c => not counts_as_blank(Int(c)))
+    + range_list(0, chars.size).count(at => starts_a_later_word(chars, at))
+}
 
-// Whether a run of this length has all the characters that aren't blank, and one at each end.
-spec fn is_unpadded_length(length: Int, chars: [Char]) -> Bool {
-  if length == 0 {
-    return every c in chars { counts_as_blank(Int(c)) }
-  }
-
-  any first in 0..chars.size {
-    last = first + length - 1
-    first <= last < chars.size
-      and not counts_as_blank(Int(chars[first]))
-      and not counts_as_blank(Int(chars[last]))
-      and every at, c in chars { first <= at <= last or counts_as_blank(Int(c)) }
+// Whether this character isn't blank, and a run of blanks that has whitespace lies between it and
+// another that isn't.
+spec fn starts_a_later_word(chars: [Char], at: Int) -> Bool {
+  0 <= at < chars.size and not counts_as_blank(Int(chars[at])) and any last in 0..at {
+    not counts_as_blank(Int(chars[last]))
+      and (every i in last + 1..at { counts_as_blank(Int(chars[i])) })
+      and any i in last + 1..at { is_whitespace(Int(chars[i])) }
   }
 }
 

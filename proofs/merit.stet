@@ -4,7 +4,7 @@ part of choice
 
 proof fn same_length(listed: Candidate, contender: Contender, rule: Rule) {
   require listed.is_for(contender, rule)
-  claim listed.length(rule) == contender.offer.values.sum(value => trimmed_length(value))
+  claim listed.length(rule) == contender.offer.values.sum(value => visible_length(value))
 }
 
 proof fn same_pins_met(listed: Candidate, contender: Contender, rule: Rule, pins: [Pin]) {

@@ -86,6 +86,16 @@ const invisible: List<(Int, Int)> = [
   (0xe0000, 0xe0fff),
 ]
 
+// Returns a value's words with a space between each two, and nothing that can't be seen. This calls
+// none of the package's code.
+pub fn without_filler(value: Str) -> Text {
+  spaced = value.char_list().map(c => {
+    if c.is_space() { " " } else if should_be_blank("{c}") { "" } else { "{c}" }
+  })
+
+  spaced.join("").words().list().join(" ")
+}
+
 // Whether a value should count as blank. This calls none of the package's code.
 pub fn should_be_blank(value: Str) -> Bool {
   value.char_list().all(c => {

@@ -3,7 +3,7 @@
 import random
 import survivor { Candidate, Choice, Fault, Field, Origin, Pin, Pins, Policy, Reason }
 import survivor { Record, RecordId, Rejection, Rule, RunnerUp, Strategy, merge }
-import ./helpers { merge_as_of, should_be_blank }
+import ./helpers { merge_as_of, should_be_blank, without_filler }
 
 table Source | tier: Int {
   crm        | 0
@@ -28,6 +28,8 @@ table Cell | text: Str {
   oak      | "oak"
   padded   | " oak  "
   marked   | "\u{200e}oak\u{ad}"
+  stuffed  | "o\u{ad}a\u{200b}\u{0}k"
+  spread   | "o\u{ad}\t\u{a0}\u{ad}k"
   willow   | "willow"
   junk     | "?"
 }
@@ -312,9 +314,8 @@ fn is_trusted_more(rule: Rule, a: Str, b: Str) -> Bool {
 
 fn tier(source: Str) -> Int { Source.from_name(source)?.tier else panic("no such source") }
 
-// No cell has a blank character between two others.
 fn length(part: Part) -> Int {
-  part.values.values().sum(value => value.char_list().count(c => not should_be_blank("{c}")))
+  part.values.values().sum(value => without_filler(value).char_count())
 }
 
 test "a merge is what the model says" (

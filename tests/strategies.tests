@@ -1,5 +1,7 @@
 import survivor { Choice, Record, Rule, Strategy }
-import ./helpers { chars_where, dated, merge_by, origin_name, record, should_be_blank }
+import ./helpers {
+  chars_where, dated, merge_by, origin_name, record, should_be_blank, without_filler,
+}
 
 fn winner(rule: Rule, records: [Record]) -> Text? { origin_name(merge_by(rule, records), "street") }
 
@@ -53,12 +55,32 @@ fn longest_of(values: [Text]) -> Choice {
   merge_by(Rule { ..address(:longest), tie_breakers: [] }, records).choices[0]
 }
 
-test "what's blank by itself adds no length around a value, and does inside one" {
+test "a run of blanks adds no length, unless it's inside a value and has whitespace" {
   for c in chars_where(c => should_be_blank("{c}")) {
     expect longest_of(["{c}"]).winner is none
     expect longest_of(["{c} {c}Elm{c} {c}", "Oak"]).reason == :tie
-    expect longest_of(["El{c}m", "Oaks"]).reason == :tie
+    rival = if c.is_space() { "Oaks" } else { "Oak" }
+    expect longest_of(["El{c}m", rival]).reason == :tie
+    expect longest_of(["El{c}{c}m", rival]).reason == :tie
+    expect longest_of(["El{c} {c}m", "Oaks"]).reason == :tie
   }
+}
+
+table Piece | text: Str {
+  letter    | "a"
+  accent    | "\u{301}"
+  space     | " "
+  tab       | "\t"
+  wide      | "\u{3000}"
+  control   | "\u{1f}"
+  hyphen    | "\u{ad}"
+  tag       | "\u{e0041}"
+}
+
+test "a value is just as long as it would be without its filler" (pieces: List<Piece>) {
+  value = pieces.map(piece => piece.text).join("")
+  if should_be_blank(value) { return }
+  expect longest_of([value, "x".repeat(without_filler(value).char_count())]).reason == :tie
 }
 
 test "any other character adds one, wherever it is" (c: Char) {
