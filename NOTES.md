@@ -48,7 +48,8 @@
   the first of the group's fields that's invalid or missing, or the candidate is stale.
 - If a rule's shelf lives have several faults, a missing as-of time is reported first, then a
   negative shelf life, and then a source that isn't ranked.
-- `:longest` counts Unicode code points, added up over the fields of a group.
+- `:longest` counts Unicode code points, added up over the fields of a group. Whitespace there is
+  what Unicode calls White_Space, so a zero-width space or joiner adds no length.
 - A source that a rule prefers twice keeps the earlier of its two places.
 - A full tie is settled by comparing sources and then ids as text, so "10" comes before "9", and
   then values, and then the candidates' dates. Among rejections, versions of one record go by their

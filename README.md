@@ -93,7 +93,7 @@ date of the fields for which it has values, or none if one of those has none.
 | `:newest`, `:oldest` | has the later, or the earlier, date. Any date beats none |
 | `:most_votes` | has more sources that agree with it, on every field of the group |
 | `:most_complete` | has values for more of the group's fields |
-| `:longest` | has more characters, not counting blank ones around a value |
+| `:longest` | has more characters. A run of blank ones inside a value counts as one if it has any whitespace, and otherwise as none. Those around a value count as none |
 
 | Option | What it does |
 |-|-|

@@ -196,25 +196,38 @@ internal fn Offer.fault(self, rule: Rule) -> Fault? {
 
 internal fn Offer.filled_count(self) -> Int { @values.count(value => not value.is_empty()) }
 
-// Returns the number of characters, without the padding around each value. It's an i128 so that
+// Returns the number of characters, without the filler in each value. It's an i128 so that
 // no group is too long to add up.
 internal fn Offer.length(self) -> i128 {
   claim result == @values.sum(value => visible_length(value))
 
   var total: i128 = 0
-  for value in @values { total += unpadded_length(value) }
+  for value in @values { total += length_without_filler(value) }
   total
 }
 
-// Padding is whatever would be a blank by itself. `unicode.trim` only takes off whitespace.
-fn unpadded_length(value: Str) -> Size {
+// A run of blank characters counts as one if it's inside the value and has whitespace, and
+// otherwise as none.
+fn length_without_filler(value: Str) -> Size {
   claim result == visible_length(value)
 
   chars = value.char_list()
-  first = chars.find_where(c => not is_blank_char(c)) else return 0
-  var end = chars.size
-  while end > first and is_blank_char(chars[end - 1]) { end -= 1 }
-  end - first
+  var visible = 0, breaks = 0, is_in_a_break = false
+  for at, c in chars {
+    invariant visible == chars[..at].count(done => not counts_as_blank(Int(done)))
+    invariant breaks == range_list(0, at).count(i => starts_a_later_word(chars, i))
+    invariant is_in_a_break == follows_a_break(chars, at)
+
+    if not is_blank_char(c) {
+      visible += 1
+      if is_in_a_break { breaks += 1 }
+      is_in_a_break = false
+    } else if visible > 0 and c.is_space() {
+      is_in_a_break = true
+    }
+  }
+
+  visible + breaks
 }
 
 // Returns a number that's higher for a newer offer, and lowest for one with no date.
@@ -264,10 +277,14 @@ pub spec fn visible_length(value: Str) -> Int {
     + range_list(0, chars.size).count(at => starts_a_later_word(chars, at))
 }
 
-// Whether this character isn't blank, and a run of blanks that has whitespace lies between it and
-// another that isn't.
 spec fn starts_a_later_word(chars: [Char], at: Int) -> Bool {
-  0 <= at < chars.size and not counts_as_blank(Int(chars[at])) and any last in 0..at {
+  0 <= at < chars.size and not counts_as_blank(Int(chars[at])) and follows_a_break(chars, at)
+}
+
+// Whether what comes just before this position is a run of blanks that has whitespace, and that
+// isn't at the start.
+spec fn follows_a_break(chars: [Char], at: Int) -> Bool {
+  at <= chars.size and any last in 0..at {
     not counts_as_blank(Int(chars[last]))
       and (every i in last + 1..at { counts_as_blank(Int(chars[i])) })
       and any i in last + 1..at { is_whitespace(Int(chars[i])) }

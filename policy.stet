@@ -23,7 +23,7 @@ pub type Strategy =
   | oldest
   | most_votes     // The most sources agree with it.
   | most_complete  // It has values for the most fields of its group.
-  | longest        // It has the most characters, not counting blank ones around a value.
+  | longest        // It has the most characters, not counting filler, as README.md describes.
 
 // Chooses one field, or a group of fields that all have to come from the same record.
 pub data Rule {

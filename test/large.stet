@@ -74,6 +74,18 @@ fn many_confirmations(count: Size) -> Bool {
   choice.is_stale and choice.winner?.votes == 1 and choice.supporters.size == count - 1
 }
 
+// Each value is two words with filler between them, and only one has a longer word.
+fn many_lengths(count: Size) -> Bool {
+  records = List.filled_by(count, n => {
+    filler = "\u{ad} ".repeat(n % 9)
+    surname = if n == 7 { "Okafor" } else { "O" }
+    Record { source: "crm", id: "{n}", values: Map.of_pairs([("name", "Ada {filler}{surname}")]) }
+  })
+
+  choice = merge(Policy.new([["crm"]], [Rule.field("name", :longest)]), records).choices[0]
+  choice.winner?.origin.id == "7" and choice.reason == :strategy(:longest)
+}
+
 // The pin names one of many records, or a record whose many versions are all current.
 fn many_with_a_pin(count: Size, is_one_record: Bool) -> Bool {
   records = List.filled_by(count, n => Record {
@@ -135,6 +147,7 @@ fn main() {
   check("200,000 blank ids", () => many_dates(200_000, id: ""))
   check("210,000 shelf lives", () => many_shelf_lives(70_000))
   check("200,000 field dates", () => many_confirmations(200_000))
+  check("200,000 lengths", () => many_lengths(200_000))
   check("100,000 rules", () => many_fields(100_000, is_one_group: false))
   check("a group of 100,000 fields", () => many_fields(100_000, is_one_group: true))
   check("200,000 ids and a pin", () => many_with_a_pin(200_000, is_one_record: false))
