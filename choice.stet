@@ -9,14 +9,21 @@ import ./offer {
 import ./pin { Pin, Pins, pins_for, pins_on }
 import ./policy { Field, Policy, Rule, Strategy }
 import ./ranking { Contender, are_best_first, deciding_step, rank, score }
-import ./record { Origin, Record, has_fresh_record }
+import ./record { FieldDate, Origin, Record, has_fresh_record }
 
 // One record's values for a rule's fields. `votes` counts the sources that agree, with its own.
 // `date` is the earliest date of those values, or none if one of them has no date.
 pub data Candidate { origin: Origin, values: Map<Text, Text>, date: Moment? = none, votes: Size }
 
 // One record's values for a rule's fields, which weren't allowed to compete.
-pub data Rejection { origin: Origin, values: Map<Text, Text>, date: Moment? = none, fault: Fault }
+pub data Rejection {
+  origin: Origin,
+  values: Map<Text, Text>,
+  date: Moment? = none,
+  fault: Fault,
+  // If the record is in the future only by its field dates, this is the latest of them.
+  future_field: FieldDate? = none,
+}
 
 // Why the winner won.
 pub type Reason =
@@ -240,6 +247,7 @@ pub spec fn Rejection.stands_for(
     and rule.covers_all(@values)
     and record.has_date(@date, rule)
     and record.first_fault_is(@fault, rule, records, as_of)
+    and record.has_future_field(@future_field, as_of)
 }
 
 // Whether all that it lists comes from the records, and it leaves out none that has a value.
@@ -296,6 +304,11 @@ pub spec fn Candidate.is_within_shelf_life(self, rule: Rule, as_of: Moment?) -> 
   life = rule.shelf_life_of(@origin.source) else return true
   now = as_of else return true
   @date is some(date) and date.micros() + life.micros() >= now.micros()
+}
+
+// Whether a reader can see one of the record's dates that's after the as-of time.
+pub spec fn Rejection.shows_a_date_after(self, as_of: Moment?) -> Bool {
+  as_of is some(now) and (@future_field?.date else @origin.updated) is some(date) and date > now
 }
 
 pub spec fn Choice.only_rejections_differ(self, other: Choice) -> Bool {

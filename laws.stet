@@ -87,6 +87,18 @@ pub proof fn blank_ids_are_never_superseded(policy: Policy, records: [Record], a
   }
 }
 
+// No record is called "in the future" without a date that is.
+pub proof fn future_rejections_show_why(policy: Policy, records: [Record], at: Size) {
+  require at < policy.rules.size
+  claim every pins: Pins {
+    if merge(policy, records, pins) returns merged {
+      every rejection in merged.choices[at].rejected {
+        (rejection.fault == :in_the_future) == rejection.shows_a_date_after(policy.as_of)
+      }
+    }
+  }
+}
+
 // A rule that has a valid record has a winner, however old that is. If the record is fresh, the
 // choice isn't marked, and whatever wins, supports or is a runner-up is within its shelf life. This
 // is worded without `may_compete`, and by the dates that the result gives.

@@ -24,6 +24,9 @@ Origin is Shown {
   fn text(self) -> Text { "{show_name(@source)}/{show_name(@id)}" }
 }
 
+// One of a record's `field_dates`.
+pub data FieldDate { field: Text, date: Moment }
+
 pub fn Record.origin(self) -> Origin { Origin { source: @source, id: @id, updated: @updated } }
 
 // The claims are written in terms of these definitions.
@@ -37,6 +40,22 @@ pub spec fn Record.is_in_the_future(self, as_of: Moment?) -> Bool {
   opaque
   now = as_of else return false
   (@updated is some(time) and time > now) or any _, date in @field_dates { date > now }
+}
+
+// Whether `given` is the field to blame if the record is in the future only by its field dates, and
+// otherwise none. That's the one with the latest date, and of those the first by name.
+pub spec fn Record.has_future_field(self, given: FieldDate?, as_of: Moment?) -> Bool {
+  opaque
+  if not @is_in_the_future(as_of)
+      or (@updated is some(time) and as_of is some(now) and time > now) {
+    return given is none
+  }
+
+  given is some(latest)
+    and @field_dates.get(latest.field) == latest.date
+    and every field, date in @field_dates {
+      date < latest.date or (date == latest.date and latest.field <= field)
+    }
 }
 
 // Whether one of the records is a later version of this one, and isn't in the future. Any date is

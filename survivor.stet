@@ -26,6 +26,7 @@ import ./versions { Standing, adds_nothing_current, are_standings, find_standing
 
 pub type Record = record.Record
 pub type Origin = record.Origin
+pub type FieldDate = record.FieldDate
 
 pub type RecordId = pin.RecordId
 pub type Pins = pin.Pins

@@ -1,7 +1,7 @@
 // Compares whole merges with a slow model, which calls none of the package's code. The world is
 // small, so that generated records often agree, tie and share an id.
 import random
-import survivor { Candidate, Choice, Fault, Field, Origin, Pin, Pins, Policy, Reason }
+import survivor { Candidate, Choice, Fault, Field, FieldDate, Origin, Pin, Pins, Policy, Reason }
 import survivor { Record, RecordId, Rejection, Rule, RunnerUp, Strategy, merge }
 import ./helpers { merge_as_of, should_be_blank, without_filler }
 
@@ -130,6 +130,7 @@ data Part {
   values: Map<Text, Text>,
   date: Moment?,
   fault: Fault?,
+  future_field: FieldDate?,
   pinned_fields: List<Text>,
 }
 
@@ -145,6 +146,7 @@ fn part_of(record: Record, rule: Rule, records: [Record], as_of: Moment?, pins: 
     values,
     date: (try dates.min_by(date => seconds(date))),
     fault: fault_of(record, records, as_of) else fault_in(rule, values),
+    future_field: future_field_of(record, as_of),
     pinned_fields: values.keys()
       .filter(field => pins.get(field) == RecordId { source: record.source, id: record.id }),
   }
@@ -166,6 +168,8 @@ fn model_choice(rule: Rule, records: [Record], as_of: Moment?, pins: Pins) -> Ch
       fields.map(field => part.values.get(field) else ""),
       seconds(part.date),
       part.fault == :in_the_future,
+      seconds(part.future_field?.date),
+      copy (part.future_field?.field else ""),
     )
   )
 
@@ -175,8 +179,12 @@ fn model_choice(rule: Rule, records: [Record], as_of: Moment?, pins: Pins) -> Ch
   }
 
   valid = parts.filter(part => part.fault is none)
-  rejected = parts.filter_map(part => {
-    Rejection { origin: part.origin, values: part.values, date: part.date, fault: try part.fault }
+  rejected = parts.filter_map(part => Rejection {
+    origin: part.origin,
+    values: part.values,
+    date: part.date,
+    fault: try part.fault,
+    future_field: part.future_field,
   })
 
   var left = copy valid, ranked = List<Part>()
@@ -242,6 +250,13 @@ fn fault_of(record: Record, records: [Record], as_of: Moment?) -> Fault? {
 fn is_in_the_future(record: Record, as_of: Moment?) -> Bool {
   dates = record.field_dates.values().map(date => date.seconds()) + [seconds(record.updated)]
   as_of is not none and dates.any(date => date > seconds(as_of))
+}
+
+fn future_field_of(record: Record, as_of: Moment?) -> FieldDate? {
+  if not is_in_the_future(record, as_of) or seconds(record.updated) > seconds(as_of) { return none }
+  date = try record.field_dates.values().max()
+  fields = record.field_dates.keys().filter(field => record.field_dates[field] == date)
+  FieldDate { field: fields.sorted()[0], date }
 }
 
 fn is_superseded(record: Record, records: [Record], as_of: Moment?) -> Bool {

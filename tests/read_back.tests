@@ -135,7 +135,13 @@ fn Reader.expect_choice(edit self, choice: Choice) {
   for rejection in choice.rejected {
     @skip("\n  rejected   ")
     @expect_record(choice, rejection.values, rejection.origin, rejection.date)
-    expect @fault() == rejection.fault
+    if rejection.future_field is some(latest) {
+      @skip(" (in the future: ")
+      expect rejection.fault == :in_the_future and @name() == latest.field
+      @skip(" confirmed {latest.date})")
+    } else {
+      expect @fault() == rejection.fault
+    }
   }
 
   for pin in choice.unmet_pins {

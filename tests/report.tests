@@ -33,10 +33,11 @@ fn all_messages(text: Text) -> List<Text> {
     values: Map.of_pairs([("{given[at].0}{text}", "{given[at].1}{text}")]),
   })
 
-  policy = Policy.new([[text]], [Rule { fields, strategy: :newest }])
+  misdated = Record { ..records[0], field_dates: Map.of_pairs([("b{text}", Moment.epoch() + 1s)]) }
+  policy = Policy.new([[text]], [Rule { fields, strategy: :newest }], as_of: Moment.epoch())
   pins = Map.of_pairs([("a{text}", RecordId { source: text, id: "9{text}" })])
   [
-    merge(policy, records, pins).explain(),
+    merge(policy, records + [misdated], pins).explain(),
     "{records[0].origin()}",
     "{NotInPolicy { sources: [text], fields: [text] }}",
     "{PolicyError.source_ranked_twice(text)}",
@@ -54,8 +55,8 @@ fn unsafe_chars_in(messages: [Text]) -> List<Char> {
   messages.flat_map(message => message.char_list()).filter(c => c.is_unsafe_to_print())
 }
 
-// The report has a heading, five records and an unmet pin, and so six line feeds of its own.
-const line_feeds: List<Char> = List.filled(6, '\n')
+// The report has a heading, six records and an unmet pin, and so seven line feeds of its own.
+const line_feeds: List<Char> = List.filled(7, '\n')
 
 test "no character can add a line or act on a terminal, wherever it's put" {
   for c in chars_where(c => c.is_unsafe_to_print()) {
