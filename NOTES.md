@@ -30,6 +30,7 @@
 16. A pin changes no choice but the one that covers its field.
 17. An unmet pin has no effect on who wins.
 18. A record with a blank id is never superseded, and never supersedes.
+19. A rejection for being in the future gives a date that's after the as-of time.
 
 ## Other rules that a user would notice
 - A source whose current records differ has one vote for each different value.
@@ -57,6 +58,8 @@
 - Records that share a source and an id are listed separately if they differ in their own date, the
   rule's values or the candidate's date. So are two of which only one is in the future, and that one
   is listed second. If they differ only in their values, the report gives them the same name.
+- Rejections that differ only in their `future_field` are listed separately, the earlier date first,
+  and then by the field's name.
 - In a report or an error, a name is quoted unless it's made of ASCII letters, digits, `_`, `-` and
   `.`. A value always is. Quoted text is a JSON string, with whatever is unsafe to print escaped.
 - A source or a field that the policy doesn't mention is refused, even if the field is blank or

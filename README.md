@@ -118,6 +118,11 @@ record is then *in the future* if its own date, or any of its field dates, is af
 never wins, supports, votes or supersedes, so an earlier time gives the result as it stood then.
 Each rule for which it has a value rejects it with the fault `:in_the_future`, before any other.
 
+If a record is in the future only by its field dates, each of its rejections also has a
+`future_field`, with the latest of those as its `date`, and that `field`'s name. Of fields that
+share that date, it's the first by name, as text. In `explain`, the line ends like
+`(in the future: phone confirmed 2026-06-01T00:00:00.000Z)`.
+
 A policy keeps the time that it was given. To merge as of now, make a new one with `Clock.now()`.
 
 ## Shelf lives
@@ -285,6 +290,9 @@ return. A rule that compares two results only applies if both merges succeed.
   winner, and runners-up don't.
 - Only a record that doesn't compete is rejected. Its fault is the first that's true: it's in the
   future, it's superseded, a field is invalid or missing (the first such), or it's stale.
+- A rejection has a `future_field` just when its record is in the future only by its field dates.
+  It's the latest of them, and the first by name of those that tie. So each rejection for being in
+  the future has a date that's after the as-of time.
 - A record whose id is blank is never superseded, and supersedes no other.
 - A choice is marked stale just when it has a winner and no valid record is fresh.
 - A candidate's `votes` is the number of different sources that have a record which competes and

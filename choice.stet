@@ -110,8 +110,14 @@ fn sift(rule: Rule, offers: [Offer]) -> (List<Offer>, List<Rejection>) {
 
     staleness: Fault? = if rejects_stale and offer.is_stale { :stale } else { none }
     if (offer.fault(rule) else staleness) is some(fault) {
-      values = offer.named_values(rule)
-      rejection = Rejection { origin: offer.origin, values, date: offer.date, fault }
+      rejection = Rejection {
+        origin: offer.origin,
+        values: offer.named_values(rule),
+        date: offer.date,
+        fault,
+        future_field: offer.standing.future_field(),
+      }
+
       prove rejection.shows(offer, rule, offers)
       rejected.push(rejection)
     } else {

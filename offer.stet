@@ -144,14 +144,14 @@ fn value_in(record: Record, field: Str) -> Text {
 // Different offers must never tie here, or the order of the inputs would show in the result.
 internal fn comes_before(a: Offer, b: Offer) -> Bool { a.sort_key() < b.sort_key() }
 
-fn Offer.sort_key(self) -> (Str, Str, Int, [Text], Int, Int, Bool) {
+fn Offer.sort_key(self) -> (Str, Str, Int, [Text], Int, (Int, Int, Str), Bool) {
   (
     @origin.source,
     @origin.id,
     lateness(@origin.updated),
     @values,
     @recency(),
-    Int(@standing),
+    @standing.sort_key(),
     @is_stale,
   )
 }
@@ -178,7 +178,7 @@ internal fn Offer.fault(self, rule: Rule) -> Fault? {
   claim if result is some(fault) { @first_fault_is(fault, rule) }
 
   match @standing {
-    :in_the_future => return :in_the_future
+    :in_the_future(_) => return :in_the_future
     :superseded => return :superseded
     :current => {}
   }
@@ -348,7 +348,7 @@ internal spec fn Offer.may_compete(self, rule: Rule, offers: [Offer]) -> Bool {
 }
 
 internal spec fn Offer.first_fault_is(self, fault: Fault, rule: Rule) -> Bool {
-  if @standing == :in_the_future { return fault == :in_the_future }
+  if @standing is :in_the_future(_) { return fault == :in_the_future }
   if @standing == :superseded { return fault == :superseded }
   if @is_valid(rule) { return fault == :stale and @is_stale }
   @values.size == rule.fields.size and any at, field in rule.fields {

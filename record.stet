@@ -27,6 +27,10 @@ Origin is Shown {
 // One of a record's `field_dates`.
 pub data FieldDate { field: Text, date: Moment }
 
+FieldDate is Shown {
+  fn text(self) -> Text { "{show_name(@field)} confirmed {@date}" }
+}
+
 pub fn Record.origin(self) -> Origin { Origin { source: @source, id: @id, updated: @updated } }
 
 // The claims are written in terms of these definitions.

@@ -21,7 +21,8 @@ internal fn report_lines(choice: Choice) -> List<Text> {
 
   for rejection in choice.rejected {
     values = with_origin(choice, rejection.values, rejection.origin, rejection.date)
-    lines.push("  rejected   {values} ({rejection.fault})")
+    cause = rejection.future_field.map(latest => ": {latest}") else ""
+    lines.push("  rejected   {values} ({rejection.fault}{cause})")
   }
 
   for pin in choice.unmet_pins { lines.push("  unmet pin  {pin}") }

@@ -4,9 +4,28 @@
 part proofs/versions
 
 import ./blank { is_blank, is_blank_value }
-import ./record { Record }
+import ./record { FieldDate, Record }
 
-internal type Standing = current | superseded | in_the_future
+internal type Standing =
+  | current
+  | superseded
+  // It names a field unless the record's own date is in the future. That's kept behind a pointer,
+  // since each offer has a standing, and larger offers make every merge slower.
+  | in_the_future(Frozen<FieldDate>?)
+
+internal fn Standing.future_field(self) -> FieldDate? {
+  if self is :in_the_future(some(latest)) { latest.value } else { none }
+}
+
+// Different standings have different keys.
+internal fn Standing.sort_key(self) -> (Int, Int, Str) {
+  match self {
+    :current => (0, 0, "")
+    :superseded => (1, 0, "")
+    :in_the_future(none) => (2, 0, "")
+    :in_the_future(some(latest)) => (3, latest.date.micros(), latest.field)
+  }
+}
 
 // Returns each record's standing. A version counts whatever values it has. A record whose id is
 // blank is no version of any other.
@@ -39,7 +58,7 @@ internal fn find_standings(records: [Record], as_of: Moment?) -> List<Standing> 
   }
 
   records.map(record => {
-    if has_date_after(record, as_of) { return Standing.in_the_future }
+    if has_date_after(record, as_of) { return Standing.in_the_future(future_field(record, as_of)) }
     date = latest.get((record.source[..], record.id[..]))
     if date is none or record.updated == date { :current } else { :superseded }
   })
@@ -52,10 +71,39 @@ fn has_date_after(record: Record, as_of: Moment?) -> Bool {
   (record.updated is some(time) and time > now) or record.field_dates.any((_, date) => date > now)
 }
 
+// Returns the latest of the record's field dates, if only those put it in the future. Of the fields
+// that share that date, it's the first by name.
+fn future_field(record: Record, as_of: Moment?) -> Frozen<FieldDate>? {
+  claim record.has_future_field(result?.value, as_of)
+
+  now = try as_of
+  if record.updated is some(time) and time > now { return none }
+  var latest: FieldDate? = none
+  for field, date in record.field_dates {
+    invariant if latest is some(best) {
+      best.date > now and record.field_dates.get(best.field) == best.date
+    }
+
+    invariant every name, time in record.field_dates {
+      _rest.has(name)
+        or time <= now
+        or (latest is some(best)
+          and (time < best.date or (time == best.date and best.field <= name)))
+    }
+
+    if date <= now { continue }
+    if latest is not some(best) or date > best.date or (date == best.date and field < best.field) {
+      latest = FieldDate { field, date }
+    }
+  }
+
+  Frozen.of(try latest)
+}
+
 // The claims are written in terms of these definitions.
 
 internal spec fn standing_of(record: Record, records: [Record], as_of: Moment?) -> Standing {
-  if record.is_in_the_future(as_of) { return :in_the_future }
+  if record.is_in_the_future(as_of) { return :in_the_future(future_field(record, as_of)) }
   if record.is_superseded_in(records, as_of) { :superseded } else { :current }
 }
 

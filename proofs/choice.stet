@@ -43,6 +43,7 @@ spec fn Rejection.shows(self, offer: Offer, rule: Rule, offers: [Offer]) -> Bool
     and @date == offer.date
     and offer.is_named_in(@values, rule)
     and offer.first_fault_is(@fault, rule)
+    and @future_field == offer.standing.future_field()
 }
 
 spec fn show_valid_offers(candidates: [Candidate], offers: [Offer], rule: Rule) -> Bool {

@@ -84,6 +84,17 @@ pub proof fn no_id(policy: Policy, records: [Record], at: Size) {
   survivor.blank_ids_are_never_superseded(policy, records, at)
 }
 
+pub proof fn future_field(policy: Policy, records: [Record], at: Size) {
+  require at < policy.rules.size
+  claim if merge(policy, records) returns merged {
+    every rejection in merged.choices[at].rejected {
+      if rejection.fault == :in_the_future { rejection.shows_a_date_after(policy.as_of) }
+    }
+  }
+
+  survivor.future_rejections_show_why(policy, records, at)
+}
+
 pub proof fn stale(policy: Policy, records: [Record], at: Size, index: Size) {
   require at < policy.rules.size, index < records.size
   require records[index].is_valid(policy.rules[at], records, policy.as_of)

@@ -74,6 +74,35 @@ fn many_confirmations(count: Size) -> Bool {
   choice.is_stale and choice.winner?.votes == 1 and choice.supporters.size == count - 1
 }
 
+// The records differ only in the date of an ignored field, which puts them all in the future.
+fn many_future_fields(count: Size) -> Bool {
+  records = List.filled_by(count, n => Record {
+    source: "crm",
+    id: "1",
+    values: Map.of_pairs([("name", "Ann")]),
+    field_dates: Map.of_pairs([("notes", Moment.epoch() + 1s * (n * 7_919 % count + 1))]),
+  })
+
+  policy = Policy.new([["crm"]], [Rule.field("name", :newest)], ["notes"], Moment.epoch())
+  rejected = merge(policy, records).choices[0].rejected
+  rejected.size == count and rejected.last()?.future_field?.date == Moment.epoch() + 1s * count
+}
+
+// One record has a rule for each of its fields, and dates them all in the future.
+fn many_fields_in_the_future(count: Size) -> Bool {
+  fields = List.filled_by(count, n => "field {n}")
+  record = Record {
+    source: "crm",
+    id: "1",
+    values: Map.of(fields, field => (copy field, "Ann")),
+    field_dates: Map.of(fields, field => (copy field, Moment.epoch() + 1s)),
+  }
+
+  rules = fields.map(field => Rule.field(field, :newest))
+  merged = merge(Policy.new([["crm"]], rules, as_of: Moment.epoch()), [record])
+  merged.choices.all(choice => choice.rejected[0].future_field?.field == "field 0")
+}
+
 // Each value is two words with filler between them, and only one has a longer word.
 fn many_lengths(count: Size) -> Bool {
   records = List.filled_by(count, n => {
@@ -147,6 +176,8 @@ fn main() {
   check("200,000 blank ids", () => many_dates(200_000, id: ""))
   check("210,000 shelf lives", () => many_shelf_lives(70_000))
   check("200,000 field dates", () => many_confirmations(200_000))
+  check("200,000 future dates", () => many_future_fields(200_000))
+  check("100,000 future fields", () => many_fields_in_the_future(100_000))
   check("200,000 lengths", () => many_lengths(200_000))
   check("100,000 rules", () => many_fields(100_000, is_one_group: false))
   check("a group of 100,000 fields", () => many_fields(100_000, is_one_group: true))
