@@ -18,6 +18,28 @@ test "a record's source can't add a line to a refusal" {
     == `the policy doesn't mention the source "fax\nmerged"`
 }
 
+test "a byte order mark in a field's name can be seen in the refusal" {
+  records = [record("crm/1", [("\u{feff}name", "Ada")])]
+  expect merge_by(Rule.field("name", :most_trusted), records) fails refusal
+    and "{refusal}" == `the policy doesn't mention the field "\ufeffname"`
+}
+
+test "values that differ by a blank character look different, and are kept as they are" {
+  merged = merge_by(Rule.field("name", :most_trusted), [
+    record("crm/1", [("name", "Ada\u{200b}")]),
+    record("billing/1", [("name", "Ada\u{a0}O")]),
+    record("web/1", [("name", "Ada O\u{e0041}")]),
+  ])
+
+  expect merged.values.get("name") == "Ada\u{200b}"
+  expect merged.explain().lines() == [
+    "name: decided by most_trusted",
+    `  chosen     "Ada\u200b" from crm/1, 1 vote`,
+    `  runner-up  "Ada\u00a0O" from billing/1, 1 vote (decided by most_trusted)`,
+    `  runner-up  "Ada O\udb40\udc41" from web/1, 1 vote (decided by most_trusted)`,
+  ]
+}
+
 // Returns every kind of text that the package writes, with `text` in each place that a caller
 // fills.
 fn all_messages(text: Text) -> List<Text> {
