@@ -1,6 +1,7 @@
 // The text that the package writes for a person, when what goes into it can't be trusted.
+import json
 import survivor { Field, NotInPolicy, Origin, Policy, PolicyError, Record, RecordId, Rule, merge }
-import ./helpers { chars_where, dated, merge_by, record }
+import ./helpers { chars_where, dated, merge_by, record, should_be_blank }
 
 test "a line separator or a terminal's code in a record is shown as an escape" {
   merged = merge_by(Rule.field("name", :newest), [
@@ -73,21 +74,36 @@ fn all_messages(text: Text) -> List<Text> {
 
 fn is_not_junk(value: Str) -> Bool { not value.starts_with("?") }
 
-fn unsafe_chars_in(messages: [Text]) -> List<Char> {
-  messages.flat_map(message => message.char_list()).filter(c => c.is_unsafe_to_print())
+fn needs_an_escape(c: Char) -> Bool {
+  c.is_unsafe_to_print() or (c != ' ' and should_be_blank("{c}"))
+}
+
+fn unescaped_in(messages: [Text]) -> List<Char> {
+  messages.flat_map(message => message.char_list()).filter(c => needs_an_escape(c))
 }
 
 // The report has a heading, six records and an unmet pin, and so seven line feeds of its own.
 const line_feeds: List<Char> = List.filled(7, '\n')
 
-test "no character can add a line or act on a terminal, wherever it's put" {
-  for c in chars_where(c => c.is_unsafe_to_print()) {
-    expect unsafe_chars_in(all_messages("{c}")) == line_feeds
+test "no character can hide, add a line or act on a terminal, wherever it's put" {
+  for c in chars_where(c => needs_an_escape(c)) {
+    expect unescaped_in(all_messages("{c}")) == line_feeds
   }
 }
 
-test "no text can add a line or act on a terminal" (text: Text) {
-  expect unsafe_chars_in(all_messages(text)) == line_feeds
+test "no text can hide a character, add a line or act on a terminal" (text: Text) {
+  expect unescaped_in(all_messages(text)) == line_feeds
+}
+
+fn quoted_id(id: Str) -> Text { "{Origin { source: "crm", id }}".trim_prefix("crm/") }
+
+test "each escape reads back as its character, and no other character gets one" {
+  for c in chars_where(c => needs_an_escape(c)) { expect json.unquote(quoted_id("{c}")) == "{c}" }
+
+  others = chars_where(c => not needs_an_escape(c) and c is not '"' | '\\')
+  text = others.map(c => "{c}").join("")
+  expect quoted_id(text) == `"` + text + `"`
+  expect quoted_id("\t\n\r\u{8}\u{c}\u{b}") == `"\t\n\r\b\f\u000b"`
 }
 
 test "different sources and ids never read alike, and an id can't pass for a count of votes" {
