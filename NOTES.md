@@ -31,6 +31,7 @@
 17. An unmet pin has no effect on who wins.
 18. A record with a blank id is never superseded, and never supersedes.
 19. A rejection for being in the future gives a date that's after the as-of time.
+20. No report or error has an unescaped blank character, but plain spaces and the ends of its lines.
 
 ## Other rules that a user would notice
 - A source whose current records differ has one vote for each different value.
@@ -62,6 +63,7 @@
   and then by the field's name.
 - In a report or an error, a name is quoted unless it's made of ASCII letters, digits, `_`, `-` and
   `.`. A value always is. Quoted text is a JSON string, with whatever is unsafe to print escaped.
+  So are the joiners and variation selectors inside an emoji or a word, since they're blank.
 - A source or a field that the policy doesn't mention is refused, even if the field is blank or
   the record is superseded or in the future. So is a pin's source, even if its field is ignored.
 - A candidate that meets more of its rule's pins goes ahead of one that meets fewer, among the

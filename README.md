@@ -253,6 +253,9 @@ in `unmet_pins`. A pin on an ignored field does nothing, and isn't listed.
 | `choices`, `choice_for(field)` | For each rule: its `winner`, the `reason`, the `supporters` that agree with the winner, the `runners_up` that don't, what was `rejected` and why, its `unmet_pins`, and whether it `is_stale`. Each candidate and rejection has its `date` |
 | `explain()` | All of the choices as text, as above. A record that has a date is shown with it, as in `crm/1 at 2026-03-01T00:00:00.000Z`. A candidate's date follows `, confirmed` if it's different |
 
+In reports and errors, quoted text is a JSON string. Every blank character but the plain space is
+escaped there, as in `"Ada\u200b"`, so that it can be seen.
+
 ## What's proved
 These hold for any records and pins, and any `is_valid` and `key` functions, as long as yours
 return. A rule that compares two results only applies if both merges succeed.
@@ -329,7 +332,7 @@ character from Stet's own libraries.
 - That a marked choice is otherwise identical to the one that its rule makes with no shelf life.
 - That your functions are never asked about a blank.
 - The text of `explain` and of the errors. Generated reports are read back and compared with their
-  choices, and each character that's unsafe to print is tried in every name and value.
+  choices, and each character that's blank or unsafe to print is tried in every name and value.
 - That a program with its own `is_valid` and `key` can add the package with no warning about panics,
   be released even under `must not panic`, and rely on the laws in its own proofs.
 - Time and size. 200,000 records of one field take about half a second to merge, whether they're

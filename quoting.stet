@@ -1,14 +1,15 @@
-// Puts a caller's text into a message, so that it can't add a line, act on a terminal or pass for
-// the message's own words.
+// Puts a caller's text into a message, so that it can't hide a character, add a line, act on a
+// terminal or pass for the message's own words.
 
 import json
+import ./blank { is_blank_char }
 
 // Returns the text as a JSON string. JSON's own escapes aren't enough, since they leave line
-// separators, direction marks and some control characters as they are.
+// separators, direction marks, some control characters and the other blank ones as they are.
 internal fn quote(text: Str) -> Text {
   var quoted = ""
   for c in json.quote(text).chars {
-    if c.is_unsafe_to_print() {
+    if c.is_unsafe_to_print() or (c != ' ' and is_blank_char(c)) {
       for unit in "{c}".to_utf16() { quoted.add("\\u{Int(unit).hex(4)}") }
     } else {
       quoted.push_char(c)
