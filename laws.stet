@@ -345,3 +345,10 @@ pub proof fn unmet_pins_never_decide(
     }
   }
 }
+
+// Any result that's saved as JSON reads back equal, and so does any choice or origin.
+pub proof fn what_is_saved_reads_back(merged: Merged, choice: Choice, origin: Origin) {
+  claim json.try_decode<Merged>(json.encode(merged)) == merged
+  claim json.try_decode<Choice>(json.encode(choice)) == choice
+  claim json.try_decode<Origin>(json.encode(origin)) == origin
+}

@@ -8,6 +8,7 @@ must not panic
 
 part laws, proofs/survivor
 
+import json { Json }
 import ./blank { is_blank_value }
 import ./choice {
   choice_is_among_records, choose, only_the_valid_decide, same_winner, stale_ones_give_way,

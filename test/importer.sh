@@ -1,5 +1,6 @@
 #!/bin/sh
-# Adds the package to a new program that brings its own `is_valid` and `key`, and releases that.
+# Adds the package to a new program that brings its own `is_valid` and `key`, and saves a result as
+# JSON. It then releases that program.
 # A guard that only a claim can prove passes the package's own checks, and yet fails there.
 # So does a law whose proof is too long to find again without proofs/found/.
 set -eu
@@ -13,8 +14,11 @@ stet add "$package" data/survivor > added.txt 2>&1 || { cat added.txt; exit 1; }
 if grep panic added.txt; then exit 1; fi
 
 cat > src/main.stet <<'END'
-import data/survivor { Field, Pin, Pins, Policy, Record, Rule, merge }
+import data/survivor { Choice, Field, Merged, Origin, Pin, Pins, Policy, Record, Rule, merge }
+import json { Json }
 import unicode
+
+data Audit is Json { origin: Origin?, choices: List<Choice>, merged: Merged }
 
 fn is_capitalized(value: Str) -> Bool { value[0] is 'A'..='Z' }
 
@@ -27,7 +31,10 @@ fn main() {
   rule = Rule { fields: [name], strategy: :most_votes }
   policy = Policy.new([["crm"], ["billing"], ["shop", "web"]], [rule])
   records = [named("crm", "Ann"), named("billing", "ann"), named("shop", "BEA"), named("web", "Bea")]
-  Console.print(merge(policy, records).values.get("name") else "no name")
+  merged = merge(policy, records)
+  audit = Audit { origin: merged.origin_of("name"), choices: merged.choices, merged }
+  loaded = json.try_decode<Audit>(json.encode(audit)) else return
+  if loaded == audit { Console.print(loaded.merged.values.get("name") else "no name") }
 }
 END
 

@@ -2,7 +2,7 @@
 import survivor { Merged, Record, Rule }
 import ./helpers { merge_as_of, midnight, pinning, record, updated_on }
 
-fn merge_forms(id: Str) -> Merged {
+pub fn merge_forms(id: Str) -> Merged {
   merge_as_of(none, ["name", "phone"].map(field => Rule.field(field, :most_trusted)), [
     updated_on("web/{id}", "2026-06-01", [("phone", "111")]),
     updated_on("web/{id}", "2026-07-01", [("name", "Ada")]),
@@ -21,7 +21,7 @@ test "a later form with the same id does, even if that's padded" {
   expect merged.choices[1].rejected is [only] and only.fault == :superseded
 }
 
-fn forms_and_rivals() -> List<Record> {
+pub fn forms_and_rivals() -> List<Record> {
   days = ["2026-01-01", "2026-02-01", "2026-03-01", "2026-03-01"]
   days.map(day => updated_on("web/", day, [("phone", "111")]))
     + ["crm/1", "billing/1"].map(name => record(name, [("phone", "222")]))

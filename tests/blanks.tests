@@ -20,7 +20,7 @@ test "direction marks around a name add no length, but are kept" {
   expect merge_by(Rule.field("name", :most_trusted), records).values.get("name") == marked
 }
 
-fn longest_name(from_crm: Text, from_web: Text) -> Merged {
+pub fn longest_name(from_crm: Text, from_web: Text) -> Merged {
   records = [record("crm/1", [("name", from_crm)]), record("web/1", [("name", from_web)])]
   merge_by(Rule.field("name", :longest), records)
 }

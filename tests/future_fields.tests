@@ -2,12 +2,12 @@
 import survivor { Merged, Policy, Record, Rule, merge }
 import ./helpers { confirming, midnight, updated_on }
 
-fn merge_in_2025(records: [Record]) -> Merged {
+pub fn merge_in_2025(records: [Record]) -> Merged {
   rules = ["name", "phone"].map(field => Rule.field(field, :most_trusted))
   merge(Policy.new([["crm"]], rules, ["notes", "old (fax)"], midnight("2025-01-01")), records)
 }
 
-fn ada(day: Str, field_days: [(Text, Text)]) -> Record {
+pub fn ada(day: Str, field_days: [(Text, Text)]) -> Record {
   confirming(updated_on("crm/1", day, [("name", "Ada"), ("phone", "111")]), field_days)
 }
 
@@ -52,7 +52,7 @@ test "no field is named if the record's own date is in the future" {
   expect endings(records) == ["(in the future)", "(in the future)"]
 }
 
-fn name_dating(field: Text, day: Text) -> Record {
+pub fn name_dating(field: Text, day: Text) -> Record {
   confirming(updated_on("crm/1", "2020-01-01", [("name", "Ada")]), [(field, day)])
 }
 

@@ -1,6 +1,6 @@
 // The text that the package writes for a person, when what goes into it can't be trusted.
 import json
-import survivor { Field, NotInPolicy, Origin, Policy, PolicyError, Record, RecordId, Rule, merge }
+import survivor { Field, Merged, NotInPolicy, Origin, Policy, PolicyError, Record, RecordId, Rule, merge }
 import ./helpers { chars_where, dated, merge_by, record, should_be_blank }
 
 test "a line separator or a terminal's code in a record is shown as an escape" {
@@ -25,13 +25,16 @@ test "a byte order mark in a field's name can be seen in the refusal" {
     and "{refusal}" == `the policy doesn't mention the field "\ufeffname"`
 }
 
-test "values that differ by a blank character look different, and are kept as they are" {
-  merged = merge_by(Rule.field("name", :most_trusted), [
+pub fn merge_lookalikes() -> Merged {
+  merge_by(Rule.field("name", :most_trusted), [
     record("crm/1", [("name", "Ada\u{200b}")]),
     record("billing/1", [("name", "Ada\u{a0}O")]),
     record("web/1", [("name", "Ada O\u{e0041}")]),
   ])
+}
 
+test "values that differ by a blank character look different, and are kept as they are" {
+  merged = merge_lookalikes()
   expect merged.values.get("name") == "Ada\u{200b}"
   expect merged.explain().lines() == [
     "name: decided by most_trusted",

@@ -1,7 +1,11 @@
 // Saves results as JSON in a type of the caller's own, and reads them back.
 import json { Json }
-import survivor { Choice, Merged, Origin, Rule }
-import ./helpers { merge_by, midnight, record }
+import survivor { Choice, Merged, NotInPolicy, Origin, PolicyError, Record, Rule }
+import ./blank_ids { forms_and_rivals, merge_forms }
+import ./blanks { longest_name }
+import ./future_fields { ada, merge_in_2025, name_dating }
+import ./helpers { merge_as_of, merge_by, midnight, pinning, record }
+import ./report { merge_lookalikes }
 
 data Audit is Json { origin: Origin, choice: Choice, merged: Merged }
 
@@ -12,4 +16,62 @@ test "an origin is saved by its parts, and to the microsecond" {
   saved = json.encode(audit)
   expect saved.contains(`{"source":"a/b","id":"1","updated":"2026-01-01T00:00:00.000001Z"}`)
   expect json.decode<Audit>(saved) == audit
+}
+
+fn expect_to_read_back(merged: Merged, origin: Origin) {
+  for choice in merged.choices {
+    audit = Audit { origin: choice.winner?.origin else origin, choice, merged }
+    loaded = json.decode<Audit>(json.encode(audit))
+    expect loaded == audit and loaded.merged.values.keys() == merged.values.keys()
+    expect loaded.merged.explain() == merged.explain()
+    for field in choice.fields {
+      expect loaded.merged.origin_of(field) == merged.origin_of(field)
+      expect loaded.merged.choice_for(field) == merged.choice_for(field)
+    }
+  }
+}
+
+fn stale_with_an_unmet_pin() -> Merged {
+  rule = Rule { ..Rule.field("phone", :most_trusted), shelf_life: 24h }
+  records = [
+    record("crm/1", [("phone", "111")]),
+    record("web/1", [("phone", "222")]),
+    Record { ..name_dating("phone", "2026-06-01"), values: Map.of_pairs([("phone", "333")]) },
+  ]
+
+  merge_as_of(midnight("2025-01-01"), [rule], records, pinning([("phone", "web/9")]))
+}
+
+test "real results read back equal, and give the same report" {
+  by_votes = [Rule.field("phone", :most_votes)]
+  results = [
+    merge_forms(""),
+    merge_forms(" "),
+    merge_forms("1"),
+    merge_as_of(none, by_votes, forms_and_rivals()),
+    merge_as_of(none, by_votes, forms_and_rivals(), pinning([("phone", "web/")])),
+    longest_name("Anna", "A\u{ad}n\u{ad}n"),
+    longest_name("Ren\u{e9}e", "R.     O"),
+    longest_name("A B", "A\u{200b}\t B"),
+    longest_name("AB", "A   B"),
+    merge_in_2025([ada("2020-01-01", [("phone", "2026-06-01")])]),
+    merge_in_2025([ada("2020-01-01", [("phone", "2026-06-01"), ("notes", "2026-06-01")])]),
+    merge_in_2025([ada("2026-01-01", [("phone", "2026-06-01")])]),
+    merge_in_2025([name_dating("phone", "2026-03-01"), name_dating("notes", "2026-06-01")]),
+    merge_lookalikes(),
+    stale_with_an_unmet_pin(),
+  ]
+
+  origin = Origin { source: "a/b", id: "1", updated: midnight("2026-01-01") + 1us }
+  for merged in results { expect_to_read_back(merged, origin) }
+}
+
+test "so does any result" (merged: Merged, origin: Origin) {
+  expect_to_read_back(merged, origin)
+}
+
+data Refusals is Json { of_merge: NotInPolicy, of_policy: PolicyError }
+
+test "any refusal reads back equal too" (refusals: Refusals) {
+  expect json.decode<Refusals>(json.encode(refusals)) == refusals
 }
