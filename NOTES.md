@@ -32,6 +32,7 @@
 18. A record with a blank id is never superseded, and never supersedes.
 19. A rejection for being in the future gives a date that's after the as-of time.
 20. No report or error has an unescaped blank character, but plain spaces and the ends of its lines.
+21. A result that's saved as JSON and read back equals the original, and gives the same report.
 
 ## Other rules that a user would notice
 - A source whose current records differ has one vote for each different value.

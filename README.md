@@ -256,6 +256,11 @@ in `unmet_pins`. A pin on an ignored field does nothing, and isn't listed.
 In reports and errors, quoted text is a JSON string. Every blank character but the plain space is
 escaped there, as in `"Ada\u200b"`, so that it can be seen.
 
+To keep a result, put a `Merged`, or any part of one such as a `Choice` or an `Origin`, in a type of
+your own that `is Json`. Each is saved by its parts, with its dates to the microsecond, so an origin
+looks like `{"source":"crm","id":"1","updated":"2026-03-01T00:00:00.000Z"}`. A `NotInPolicy` or a
+`PolicyError` can be saved in the same way.
+
 ## What's proved
 These hold for any records and pins, and any `is_valid` and `key` functions, as long as yours
 return. A rule that compares two results only applies if both merges succeed.
@@ -317,6 +322,7 @@ return. A rule that compares two results only applies if both merges succeed.
   its fields. Nor does it change whether a merge is refused, or what the refusal lists.
 - Adding or removing records that are superseded, or that are in the future, changes no value, and
   nothing in a choice but its rejections.
+- A result, a choice or an origin that's saved as JSON reads back equal.
 - Nothing in the package panics, unless one of your functions does or memory runs out.
 
 The claims are on `Policy.new` and `merge`, and in [laws.stet](laws.stet). [merit.stet](merit.stet)
@@ -333,8 +339,9 @@ character from Stet's own libraries.
 - That your functions are never asked about a blank.
 - The text of `explain` and of the errors. Generated reports are read back and compared with their
   choices, and each character that's blank or unsafe to print is tried in every name and value.
+- That a result gives the same report once it's saved and read back, and that errors read back.
 - That a program with its own `is_valid` and `key` can add the package with no warning about panics,
-  be released even under `must not panic`, and rely on the laws in its own proofs.
+  save a result, be released even under `must not panic`, and rely on the laws in its own proofs.
 - Time and size. 200,000 records of one field take about half a second to merge, whether they're
   all different, all versions of one record or all without ids, and with or without field dates, an
   as-of time, shelf lives and a pin. So do two records of 100,000 fields, even if each field is

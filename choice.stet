@@ -2,6 +2,7 @@
 
 part merit, proofs/choice, proofs/merit, proofs/pinned
 
+import json { Json }
 import ./offer {
   Fault, Offer, all_fit, are_offers_of, comes_before, has_fresh_offer, same_eligibility, same_votes,
   visible_length,
@@ -34,6 +35,8 @@ pub type Reason =
   | tie_breaker(Strategy)
   | tie  // Nothing in the rule could separate them, so the first by source and id was taken.
 
+Reason is Json
+
 Reason is Shown {
   fn text(self) -> Text {
     match self {
@@ -51,7 +54,7 @@ Reason is Shown {
 pub data RunnerUp { candidate: Candidate, reason: Reason }
 
 // The outcome of one rule.
-pub data Choice {
+pub data Choice is Json {
   fields: List<Text>,
   winner: Candidate?,
   reason: Reason,  // If there are runners-up, it's why the winner beat the best of them.

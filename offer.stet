@@ -3,6 +3,7 @@
 
 part proofs/offer
 
+import json { Json }
 import ./blank { counts_as_blank, is_blank, is_blank_char, is_whitespace }
 import ./policy { Field, Policy, Rule }
 import ./quoting { show_name }
@@ -27,6 +28,8 @@ pub type Fault =
   | superseded     // The merge has a later version of the record.
   | in_the_future  // The record has a date that's after the policy's as-of time.
   | stale          // The values are past their shelf life, and the rule has fresh ones.
+
+Fault is Json
 
 Fault is Shown {
   fn text(self) -> Text {

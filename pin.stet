@@ -2,6 +2,7 @@
 
 part proofs/pin
 
+import json { Json }
 import ./offer { Offer }
 import ./policy { Field, Rule }
 import ./quoting { show_name }
@@ -14,7 +15,7 @@ pub data RecordId { source: Text, id: Text }
 pub type Pins = Map<Text, RecordId>
 
 // One of a merge's pins.
-pub data Pin { field: Text, record: RecordId }
+pub data Pin is Json { field: Text, record: RecordId }
 
 Pin is Shown {
   fn text(self) -> Text {

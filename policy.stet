@@ -1,5 +1,6 @@
 // What the user decides: how far each source is trusted, and how each field is chosen.
 
+import json { Json }
 import ./quoting { show_name }
 
 pub data Field {
@@ -72,6 +73,8 @@ pub type PolicyError =
   | shelf_life_without_as_of(Text)
   | negative_shelf_life(Text)
   | shelf_life_source_not_ranked(Text)
+
+PolicyError is Json
 
 PolicyError is Shown {
   fn text(self) -> Text {

@@ -1,5 +1,6 @@
 // The records that go into a merge, and how the result names them.
 
+import json { Json }
 import ./blank { is_blank_value }
 import ./offer { Fault }
 import ./policy { Field, Rule }
@@ -18,14 +19,14 @@ pub data Record {
 }
 
 // Names the record that a value came from.
-pub data Origin { source: Text, id: Text, updated: Moment? = none }
+pub data Origin is Json { source: Text, id: Text, updated: Moment? = none }
 
 Origin is Shown {
   fn text(self) -> Text { "{show_name(@source)}/{show_name(@id)}" }
 }
 
 // One of a record's `field_dates`.
-pub data FieldDate { field: Text, date: Moment }
+pub data FieldDate is Json { field: Text, date: Moment }
 
 FieldDate is Shown {
   fn text(self) -> Text { "{show_name(@field)} confirmed {@date}" }

@@ -47,11 +47,11 @@ pub type Rejection = choice.Rejection
 pub type Choice = choice.Choice
 
 // The combined record, and one choice for each of the policy's rules, in their order.
-pub data Merged { values: Map<Text, Text>, choices: List<Choice> }
+pub data Merged is Json { values: Map<Text, Text>, choices: List<Choice> }
 
 // The sources and fields that the records or pins have and the policy doesn't mention, each list
 // sorted. A misspelled source would count as a second voter, and a misspelled field would be lost.
-pub data NotInPolicy { sources: List<Text>, fields: List<Text> }
+pub data NotInPolicy is Json { sources: List<Text>, fields: List<Text> }
 
 NotInPolicy is Shown {
   fn text(self) -> Text {

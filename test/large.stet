@@ -1,6 +1,7 @@
 // Runs merges that are far larger than usual, each in a different way. A step that took time in the
 // square of the records, or of the fields, would make one of them far slower.
-import survivor { Pins, Policy, Record, RecordId, Rule, merge }
+import json
+import survivor { Merged, Pins, Policy, Record, RecordId, Rule, merge }
 
 data WrongResult { case: Text }
 
@@ -151,6 +152,22 @@ fn many_fields(count: Size, is_one_group: Bool, is_pinned: Bool = false) -> Bool
   merged.values == records[if is_pinned { 0 } else { 1 }].values and merged.explain().size > count
 }
 
+// A result with many runners-up, or with many fields, is saved and read back.
+fn many_saved(record_count: Size, field_count: Size) -> Bool {
+  fields = List.filled_by(field_count, n => "field {n}")
+  records = List.filled_by(record_count, n => Record {
+    source: "web",
+    id: "",
+    updated: Moment.epoch() + 1us * n,
+    values: Map.of(fields, field => (copy field, "Ada\u{200b}{n}")),
+  })
+
+  merged = merge(Policy.new([["web"]], [Rule.group(fields, :newest)]), records)
+  json.try_decode<Merged>(json.encode(merged)) is some(loaded)
+    and loaded == merged
+    and loaded.explain() == merged.explain()
+}
+
 // This is the usual job: a few duplicates at a time, under one policy.
 fn many_merges(count: Size) -> Bool {
   fields = List.filled_by(10, n => "field {n}")
@@ -185,5 +202,7 @@ fn main() {
   check("200,000 pinned versions", () => many_with_a_pin(200_000, is_one_record: true))
   check("100,000 pinned rules", () => many_fields(100_000, is_one_group: false, is_pinned: true))
   check("100,000 pins in a group", () => many_fields(100_000, is_one_group: true, is_pinned: true))
+  check("200,000 records saved", () => many_saved(record_count: 200_000, field_count: 1))
+  check("100,000 fields saved", () => many_saved(record_count: 2, field_count: 100_000))
   check("10,000 merges", () => many_merges(10_000))
 }

@@ -1,6 +1,8 @@
 // The text that the package writes for a person, when what goes into it can't be trusted.
 import json
-import survivor { Field, Merged, NotInPolicy, Origin, Policy, PolicyError, Record, RecordId, Rule, merge }
+import survivor {
+  Field, Merged, NotInPolicy, Origin, Policy, PolicyError, Record, RecordId, Rule, merge,
+}
 import ./helpers { chars_where, dated, merge_by, record, should_be_blank }
 
 test "a line separator or a terminal's code in a record is shown as an escape" {

@@ -66,12 +66,28 @@ test "real results read back equal, and give the same report" {
   for merged in results { expect_to_read_back(merged, origin) }
 }
 
-test "so does any result" (merged: Merged, origin: Origin) {
-  expect_to_read_back(merged, origin)
-}
+test "so does any result" (merged: Merged, origin: Origin) { expect_to_read_back(merged, origin) }
 
 data Refusals is Json { of_merge: NotInPolicy, of_policy: PolicyError }
 
 test "any refusal reads back equal too" (refusals: Refusals) {
   expect json.decode<Refusals>(json.encode(refusals)) == refusals
+}
+
+// Callers keep these for years, so a field or a case that's renamed has to keep its name in JSON.
+test "what was saved before still reads as the same result" {
+  saved = [
+    `{"values":{"phone":"111"},"choices":[{"fields":["phone"],`,
+    `"winner":{"origin":{"source":"crm","id":"1"},"values":{"phone":"111"},"votes":1},`,
+    `"reason":{"strategy":"most_trusted"},"supporters":[],`,
+    `"runners_up":[{"candidate":{"origin":{"source":"web","id":"1"},"values":{"phone":"222"},`,
+    `"votes":1},"reason":{"strategy":"most_trusted"}}],`,
+    `"rejected":[{"origin":{"source":"crm","id":"1","updated":"2020-01-01T00:00:00.000Z"},`,
+    `"values":{"phone":"333"},"date":"2026-06-01T00:00:00.000Z","fault":"in_the_future",`,
+    `"future_field":{"field":"phone","date":"2026-06-01T00:00:00.000Z"}}],`,
+    `"is_stale":true,"unmet_pins":[{"field":"phone","record":{"source":"web","id":"9"}}]}]}`,
+  ].join("")
+
+  expect json.decode<Merged>(saved) == stale_with_an_unmet_pin()
+  expect json.encode(stale_with_an_unmet_pin()) == saved
 }
