@@ -1,10 +1,7 @@
 # Notes
 
 ## Open questions about the spec
-- Should a pin bring back a value that's stale or invalid? The ticket doesn't name rules 5 and 14,
-  so they outrank it, and such a pin is unmet. A stale value can be given a new field date.
-- Should a merge be refused if it pins the fields of one group to different records? For now it
-  succeeds: rule 2 holds, one record wins as given below, and the other pins are unmet.
+None.
 
 ## Rules that must always hold
 1. No value is made up. Each one is exactly what the record named as its origin gave for that field.
@@ -33,6 +30,7 @@
 19. A rejection for being in the future gives a date that's after the as-of time.
 20. No report or error has an unescaped blank character, but plain spaces and the ends of its lines.
 21. A result that's saved as JSON and read back equals the original, and gives the same report.
+22. A pin never brings back a value that's invalid, or that's stale while its rule has a fresh one.
 
 ## Other rules that a user would notice
 - A source whose current records differ has one vote for each different value.
@@ -67,6 +65,8 @@
   So are the joiners and variation selectors inside an emoji or a word, since they're blank.
 - A source or a field that the policy doesn't mention is refused, even if the field is blank or
   the record is superseded or in the future. So is a pin's source, even if its field is ignored.
+- A group's pins may name different records. One record still wins, and the pins that it doesn't
+  meet are unmet.
 - A candidate that meets more of its rule's pins goes ahead of one that meets fewer, among the
   supporters and the runners-up too. Those that meet as many keep their order, and the reason
   between them is the usual one. That settles a group whose pins name different records, and a

@@ -115,7 +115,7 @@ policy doesn't mention, and lists them all.
 ## The as-of time
 The package has no clock, so it believes every date unless you give the policy an `as_of` time. A
 record is then *in the future* if its own date, or any of its field dates, is after that time. It
-never wins, supports, votes or supersedes, so an earlier time gives the result as it stood then.
+never wins, supports, votes or supersedes, so an earlier time can give the result as it stood then.
 Each rule for which it has a value rejects it with the fault `:in_the_future`, before any other.
 
 If a record is in the future only by its field dates, each of its rejections also has a
@@ -261,6 +261,18 @@ your own that `is Json`. Each is saved by its parts, with its dates to the micro
 looks like `{"source":"crm","id":"1","updated":"2026-03-01T00:00:00.000Z"}`. A `NotInPolicy` or a
 `PolicyError` can be saved in the same way.
 
+## Limits
+- **Versions that share a date are all current,** so one can't erase or correct another's value,
+  even under a pin. If your export gives only the day, pass just that day's last version.
+- **To freshen a stale group, each of its fields that has a value needs a date,** since a candidate
+  is as old as its oldest value.
+- **A fresh part of a group beats a stale whole,** even under `:most_complete`, unless the missing
+  field is required.
+- **To merge as of an earlier time, keep the records as they were then,** since a later field date
+  rejects its whole record.
+- **Values whose keys are all empty agree,** unless they're made invalid. With a key that keeps only
+  digits, "n/a" and "unknown" are two votes for one phone, so give that field an `is_valid` too.
+
 ## What's proved
 These hold for any records and pins, and any `is_valid` and `key` functions, as long as yours
 return. A rule that compares two results only applies if both merges succeed.
@@ -327,8 +339,8 @@ return. A rule that compares two results only applies if both merges succeed.
 
 The claims are on `Policy.new` and `merge`, and in [laws.stet](laws.stet). [merit.stet](merit.stet)
 says what they mean by one candidate meeting a pin or beating another, [record.stet](record.stet) by
-"stale" and "in the future", and [blank.stet](blank.stet) by "blank". They take the meaning of a
-character from Stet's own libraries.
+"stale" and "in the future", [offer.stet](offer.stet) by a value's length, and
+[blank.stet](blank.stet) by "blank". They take the meaning of a character from Stet's own libraries.
 
 ## What's only tested
 - That no rejection is listed twice, and the order of the rejections. Generated merges are compared
