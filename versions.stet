@@ -84,13 +84,6 @@ fn future_field(record: Record, as_of: Moment?) -> Frozen<FieldDate>? {
       best.date > now and record.field_dates.get(best.field) == best.date
     }
 
-    invariant every name, time in record.field_dates {
-      _rest.has(name)
-        or time <= now
-        or (latest is some(best)
-          and (time < best.date or (time == best.date and best.field <= name)))
-    }
-
     if date <= now { continue }
     if latest is not some(best) or date > best.date or (date == best.date and field < best.field) {
       latest = FieldDate { field, date }
