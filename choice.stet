@@ -80,6 +80,7 @@ internal fn choose(policy: Policy, rule: Rule, offers: [Offer], pins: [Pin]) -> 
   )
 
   (valid, rejected) = sift(rule, offers)
+  proof the_valid_all_compete(valid, offers, rule)  // This keeps an importer's search short.
   ranked = rank(policy, rule, valid, pins)
   choice = Choice { ..settle(policy, rule, ranked, pins), rejected }
   proof candidates_show_offers(choice.candidates(), ranked, valid, offers, rule)

@@ -95,19 +95,23 @@ fn future_field(record: Record, as_of: Moment?) -> Frozen<FieldDate>? {
 
 // The claims are written in terms of these definitions.
 
-internal spec fn standing_of(record: Record, records: [Record], as_of: Moment?) -> Standing {
-  if record.is_in_the_future(as_of) { return :in_the_future(future_field(record, as_of)) }
-  if record.is_superseded_in(records, as_of) { :superseded } else { :current }
+internal spec fn Standing.is_of(self, record: Record, records: [Record], as_of: Moment?) -> Bool {
+  match self {
+    :current => not record.is_in_the_future(as_of) and not record.is_superseded_in(records, as_of)
+    :superseded => not record.is_in_the_future(as_of) and record.is_superseded_in(records, as_of)
+    :in_the_future(field) =>
+      record.is_in_the_future(as_of) and record.has_future_field(field?.value, as_of)
+  }
 }
 
 internal spec fn are_standings(standings: [Standing], records: [Record], as_of: Moment?) -> Bool {
   standings.size == records.size
-    and every at, record in records { standings[at] == standing_of(record, records, as_of) }
+    and every at, record in records { standings[at].is_of(record, records, as_of) }
 }
 
 // Whether `more` only adds records that are superseded or in the future.
 internal spec fn adds_nothing_current(fewer: [Record], more: [Record], as_of: Moment?) -> Bool {
   (every record in fewer { more.has(record) }) and every record in more {
-    fewer.has(record) or standing_of(record, fewer, as_of) != :current
+    fewer.has(record) or not Standing.current.is_of(record, fewer, as_of)
   }
 }

@@ -73,6 +73,11 @@ internal spec fn Choice.shows(self, offers: [Offer], rule: Rule) -> Bool {
   show_valid_offers(@candidates(), offers, rule) and show_invalid_offers(@rejected, offers, rule)
 }
 
+proof fn the_valid_all_compete(valid: [Offer], offers: [Offer], rule: Rule) {
+  require are_the_valid(valid, offers, rule)
+  claim every offer in valid { offer.may_compete(rule, valid) }
+}
+
 // A rejected offer has no vote, so leaving it out changes no count.
 proof fn votes_ignore_the_invalid(
   votes: Int,

@@ -84,8 +84,8 @@ proof fn stays_offered(
     are_offers_of(from_b, rule, b, as_of),
     from_a.has(offer)
   require every record in a {
-    if standing_of(record, a, as_of) == offer.standing {
-      b.has(record) and standing_of(record, b, as_of) == offer.standing
+    if offer.standing.is_of(record, a, as_of) {
+      b.has(record) and offer.standing.is_of(record, b, as_of)
     }
   }
 

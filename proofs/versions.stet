@@ -7,10 +7,10 @@ part of versions
 internal proof fn same_standings(fewer: [Record], more: [Record], as_of: Moment?) {
   require adds_nothing_current(fewer, more, as_of)
   claim every record in fewer {
-    standing_of(record, fewer, as_of) == standing_of(record, more, as_of)
+    record.is_superseded_in(fewer, as_of) == record.is_superseded_in(more, as_of)
   }
 
   claim every record in more {
-    standing_of(record, fewer, as_of) == standing_of(record, more, as_of)
+    record.is_superseded_in(fewer, as_of) == record.is_superseded_in(more, as_of)
   }
 }
