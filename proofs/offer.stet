@@ -182,6 +182,7 @@ internal proof fn same_freshness(rule: Rule, offers: [Offer], records: [Record],
       }
     }
   } by {
+    // Their marks already match, so validity is all that's left to compare.
     same_validity(offer, record, rule, records, as_of)
   }
 }
