@@ -1,10 +1,8 @@
 // Merges as of a time, which leave out the records that are in the future.
 import survivor { Fault, Field, Merged, NotInPolicy, Policy, Record, Rule, merge }
-import ./helpers { confirming, merge_as_of, midnight, record, updated_on }
+import ./helpers { confirming, merge_as_of, midnight, phone, record, updated_on }
 
 fn today() -> Moment { midnight("2027-01-01") }
-
-fn phone(name: Str, day: Str, number: Str) -> Record { updated_on(name, day, [("phone", number)]) }
 
 fn newest_phone(as_of: Moment?, records: [Record]) -> Merged {
   merge_as_of(as_of, [Rule.field("phone", :newest)], records)
@@ -16,9 +14,9 @@ fn faults(merged: Merged) -> List<(Text, Fault)> {
 
 fn three_versions() -> List<Record> {
   [
-    phone("crm/1", "2020-01-01", "111"),
-    phone("crm/1", "2026-03-01", "222"),
-    phone("crm/1", "9999-01-01", "999"),
+    phone("crm/1", "111", on: "2020-01-01"),
+    phone("crm/1", "222", on: "2026-03-01"),
+    phone("crm/1", "999", on: "9999-01-01"),
   ]
 }
 
@@ -61,7 +59,7 @@ test "one field's date puts the whole record in the future" {
 
 test "so does the date of an ignored field that has no value, and a twin without it still wins" {
   policy = Policy.new([["crm"]], [Rule.field("phone", :newest)], ["notes"], as_of: today())
-  twin = phone("crm/1", "2026-03-01", "111")
+  twin = phone("crm/1", "111", on: "2026-03-01")
   misdated = confirming(twin, [("notes", "2030-01-01")])
   merged = merge(policy, [misdated, twin])
   expect merged.values.get("phone") == "111" and faults(merged) == [("111", :in_the_future)]
@@ -76,8 +74,8 @@ test "being in the future comes before being superseded or invalid" {
     today(),
     [rule],
     [
-      confirming(phone("crm/1", "2020-01-01", "n/a"), [("phone", "2030-01-01")]),
-      phone("crm/1", "2026-03-01", "222"),
+      confirming(phone("crm/1", "n/a", on: "2020-01-01"), [("phone", "2030-01-01")]),
+      phone("crm/1", "222", on: "2026-03-01"),
     ],
   )
 

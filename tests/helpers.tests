@@ -7,17 +7,22 @@ pub fn record(name: Str, values: [(Text, Text)]) -> Record {
   Record { source, id: id else panic("a name needs an id"), values: Map.of_pairs(values) }
 }
 
-// Returns a record that was updated on a day, counted from the start of 1970.
-pub fn dated(name: Str, day: Int, values: [(Text, Text)]) -> Record {
-  Record { ..record(name, values), updated: Moment.from_seconds(day * 86_400) }
-}
-
 // Returns midnight UTC of a day such as "2026-03-01".
 pub fn midnight(day: Str) -> Moment { time.parse("{day}T00:00:00Z") else panic("not a day") }
 
 // Returns a record that was updated on a day such as "2026-03-01".
 pub fn updated_on(name: Str, day: Str, values: [(Text, Text)]) -> Record {
   Record { ..record(name, values), updated: midnight(day) }
+}
+
+// Returns a record that has only a phone, and is undated unless it's given a day.
+pub fn phone(name: Str, number: Str, on: Str? = none) -> Record {
+  Record { ..record(name, [("phone", number)]), updated: on.map(day => midnight(day)) }
+}
+
+// Returns a record that has only a name, and is undated unless it's given a day.
+pub fn named(name: Str, value: Str, on: Str? = none) -> Record {
+  Record { ..record(name, [("name", value)]), updated: on.map(day => midnight(day)) }
 }
 
 // Returns the record with its own dates for some fields.
@@ -28,8 +33,8 @@ pub fn confirming(given: Record, days: [(Text, Text)]) -> Record {
 // Returns pins from pairs such as ("phone", "web/1").
 pub fn pinning(pairs: [(Text, Text)]) -> Pins {
   Map.of(pairs, ((field, name)) => {
-    named = record(name, [])
-    (copy field, RecordId { source: named.source, id: named.id })
+    pinned = record(name, [])
+    (copy field, RecordId { source: pinned.source, id: pinned.id })
   })
 }
 

@@ -1,7 +1,7 @@
 import survivor {
   Choice, Field, Merged, NotInPolicy, Pin, Policy, Reason, Record, RecordId, Rule, merge,
 }
-import ./helpers { midnight, origin_name, pinning, record, updated_on }
+import ./helpers { midnight, origin_name, phone, pinning, record, updated_on }
 
 const sources: List<List<Text>> = [["crm"], ["billing"], ["web"]]
 
@@ -10,8 +10,6 @@ fn merge_pinned(rules: [Rule], records: [Record], pins: [(Text, Text)]) -> Merge
 }
 
 fn by_trust(field: Str) -> Rule { Rule.field(field, :most_trusted) }
-
-fn phone(name: Str, value: Str) -> Record { record(name, [("phone", value)]) }
 
 fn losers(choice: Choice) -> List<(Text, Reason)> {
   choice.runners_up.map(loser => ("{loser.candidate.origin}", loser.reason))

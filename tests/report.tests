@@ -3,7 +3,7 @@ import json
 import survivor {
   Field, Merged, NotInPolicy, Origin, Policy, PolicyError, Record, RecordId, Rule, merge,
 }
-import ./helpers { chars_where, dated, merge_by, record, should_be_blank }
+import ./helpers { chars_where, merge_by, named, record, should_be_blank }
 
 test "a line separator or a terminal's code in a record is shown as an escape" {
   merged = merge_by(Rule.field("name", :newest), [
@@ -126,9 +126,9 @@ test "a plain name has no quotes, and a stray space in one can be seen" {
 
 test "the report shows the dates that decided, and an origin's own text doesn't" {
   merged = merge_by(Rule.field("name", :newest), [
-    dated("crm/1", 20_513, [("name", "Ann")]),
-    dated("shop/1", 18_262, [("name", "Bea")]),
-    record("web/1", [("name", "Ann")]),
+    named("crm/1", "Ann", on: "2026-03-01"),
+    named("shop/1", "Bea", on: "2020-01-01"),
+    named("web/1", "Ann"),
   ])
 
   expect merged.explain().lines() == [

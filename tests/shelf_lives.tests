@@ -1,14 +1,14 @@
 // Values that go stale, and only compete if there's nothing fresh.
 import survivor { Field, Merged, Record, Rule, Strategy }
-import ./helpers { confirming, merge_as_of, midnight, origin_name, record, rejections, updated_on }
+import ./helpers {
+  confirming, merge_as_of, midnight, origin_name, phone, record, rejections, updated_on,
+}
 
 const year = 24h * 365
 
 fn today() -> Moment { midnight("2027-01-01") }
 
 fn merge_today(rule: Rule, records: [Record]) -> Merged { merge_as_of(today(), [rule], records) }
-
-fn phone(name: Str, day: Str, number: Str) -> Record { updated_on(name, day, [("phone", number)]) }
 
 fn lasting_a_year(field: Str, strategy: Strategy) -> Rule {
   Rule { ..Rule.field(field, strategy), shelf_life: year }
@@ -37,9 +37,9 @@ test "a trusted record's old city loses to a fresh one, and its name still wins"
 
 fn old_majority() -> List<Record> {
   [
-    phone("crm/1", "2020-01-01", "111"),
+    phone("crm/1", "111", on: "2020-01-01"),
     record("billing/1", [("phone", "111")]),
-    phone("web/1", "2026-01-01", "222"),
+    phone("web/1", "222", on: "2026-01-01"),
   ]
 }
 
@@ -82,9 +82,9 @@ test "an invalid value is neither fresh nor stale" {
 
 test "nor is a version that's superseded or in the future" {
   merged = merge_today(lasting_a_year("phone", :newest), [
-    confirming(phone("crm/1", "2019-01-01", "111"), [("phone", "2026-12-01")]),
-    phone("crm/1", "2020-01-01", "222"),
-    phone("crm/1", "9999-01-01", "999"),
+    confirming(phone("crm/1", "111", on: "2019-01-01"), [("phone", "2026-12-01")]),
+    phone("crm/1", "222", on: "2020-01-01"),
+    phone("crm/1", "999", on: "9999-01-01"),
   ])
 
   expect merged.values.get("phone") == "222" and merged.choices[0].is_stale
@@ -93,9 +93,9 @@ test "nor is a version that's superseded or in the future" {
 
 fn three_phones() -> List<Record> {
   [
-    phone("crm/1", "2025-06-01", "111"),
+    phone("crm/1", "111", on: "2025-06-01"),
     record("billing/1", [("phone", "333")]),
-    phone("web/1", "2026-06-01", "222"),
+    phone("web/1", "222", on: "2026-06-01"),
   ]
 }
 
@@ -118,15 +118,19 @@ test "without a general shelf life, the other sources never go stale" {
 
 test "a stale value has no say under any strategy, even if it's preferred and agrees" {
   rule = Rule { ..lasting_a_year("phone", each(Strategy.all)), preferred_sources: ["crm"] }
-  merged =
-    merge_today(rule, [phone("crm/1", "2020-01-01", "111"), phone("web/1", "2026-06-01", "111")])
+  merged = merge_today(rule, [
+    phone("crm/1", "111", on: "2020-01-01"),
+    phone("web/1", "111", on: "2026-06-01"),
+  ])
   expect origin_name(merged, "phone") == "web/1" and merged.choices[0].winner?.votes == 1
   expect rejections(merged) == [("crm/1", :stale)]
 }
 
 test "with a shelf life of zero, only a value of that very moment is fresh" {
   rule = Rule { ..Rule.field("phone", :most_trusted), shelf_life: 0s }
-  merged =
-    merge_today(rule, [phone("crm/1", "2026-12-31", "111"), phone("web/1", "2027-01-01", "222")])
+  merged = merge_today(rule, [
+    phone("crm/1", "111", on: "2026-12-31"),
+    phone("web/1", "222", on: "2027-01-01"),
+  ])
   expect merged.values.get("phone") == "222" and not merged.choices[0].is_stale
 }

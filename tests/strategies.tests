@@ -1,6 +1,6 @@
 import survivor { Choice, Record, Rule, Strategy }
 import ./helpers {
-  chars_where, dated, merge_by, origin_name, record, should_be_blank, without_filler,
+  chars_where, merge_by, origin_name, record, should_be_blank, updated_on, without_filler,
 }
 
 fn winner(rule: Rule, records: [Record]) -> Text? { origin_name(merge_by(rule, records), "street") }
@@ -9,11 +9,11 @@ fn address(strategy: Strategy) -> Rule { Rule.group(["street", "city"], strategy
 
 test "each strategy picks its own winner" {
   records = [
-    dated("crm/1", 20, [("street", "1 Elm")]),
-    dated("web/1", 30, [("street", "2 Elm")]),
-    dated("web/2", 10, [("street", "3 Elm")]),
-    dated("web/3", 20, [("street", "4 Elm"), ("city", "Ely")]),
-    dated("web/4", 20, [("street", "5 Elmwood Avenue")]),
+    updated_on("crm/1", "2026-02-01", [("street", "1 Elm")]),
+    updated_on("web/1", "2026-03-01", [("street", "2 Elm")]),
+    updated_on("web/2", "2026-01-01", [("street", "3 Elm")]),
+    updated_on("web/3", "2026-02-01", [("street", "4 Elm"), ("city", "Ely")]),
+    updated_on("web/4", "2026-02-01", [("street", "5 Elmwood Avenue")]),
   ]
 
   expect winner(address(:most_trusted), records) == "crm/1"
@@ -24,9 +24,11 @@ test "each strategy picks its own winner" {
 }
 
 test "a record with no date is neither the newest nor the oldest" {
+  // These are near the earliest and the latest dates that there are.
+  updated = Moment.epoch() + 24h * each(-6_000_000, 0, 6_000_000)
   records = [
     record("crm/1", [("street", "1 Elm")]),
-    dated("web/1", each(-6_000_000, 0, 6_000_000), [("street", "2 Elm")]),
+    Record { ..record("web/1", [("street", "2 Elm")]), updated },
   ]
 
   expect winner(address(each(:newest, :oldest)), records) == "web/1"
@@ -90,10 +92,10 @@ test "any other character adds one, wherever it is" (c: Char) {
 
 test "tie-breakers are tried in order, and only on those that are still level" {
   records = [
-    dated("crm/1", 40, [("street", "1 Elm")]),
-    dated("shop/1", 20, [("street", "2 Elm"), ("city", "Ely")]),
-    dated("billing/1", 10, [("street", "3 Elm"), ("city", "Ely")]),
-    dated("web/1", 30, [("street", "4 Elm"), ("city", "Ely")]),
+    updated_on("crm/1", "2026-04-01", [("street", "1 Elm")]),
+    updated_on("shop/1", "2026-02-01", [("street", "2 Elm"), ("city", "Ely")]),
+    updated_on("billing/1", "2026-01-01", [("street", "3 Elm"), ("city", "Ely")]),
+    updated_on("web/1", "2026-03-01", [("street", "4 Elm"), ("city", "Ely")]),
   ]
 
   rule = address(:most_complete)

@@ -1,18 +1,16 @@
 // Several versions of one record, which share a source and an id.
 import survivor { Field, NotInPolicy, Policy, Record, Rule, merge }
-import ./helpers { dated, merge_by, record }
+import ./helpers { merge_by, phone, record, updated_on }
 
-const old_day = 18_262  // 2020-01-01
-const new_day = 20_513  // 2026-03-01
-
-fn phone(name: Str, day: Int, number: Str) -> Record { dated(name, day, [("phone", number)]) }
+const old_day = "2020-01-01"
+const new_day = "2026-03-01"
 
 test "a correction isn't outvoted by the value that it corrected" {
   merged = merge_by(Rule.field("phone", :most_votes), [
-    phone("crm/1", old_day, "111"),
-    phone("crm/1", new_day, "222"),
-    phone("billing/1", old_day, "111"),
-    phone("billing/1", new_day, "222"),
+    phone("crm/1", "111", on: old_day),
+    phone("crm/1", "222", on: new_day),
+    phone("billing/1", "111", on: old_day),
+    phone("billing/1", "222", on: new_day),
     record("web/1", [("phone", "111")]),
   ])
 
@@ -30,8 +28,8 @@ test "an erased value doesn't come back from an older version" {
   rules = ["name", "phone"].map(field => Rule.field(field, :most_trusted))
   policy = Policy.new([["crm"], ["billing"], ["web"]], rules)
   records: List<Record> = [
-    dated("crm/1", old_day, [("name", "Ada"), ("phone", "111")]),
-    dated("crm/1", new_day, [("name", "Ada")]),
+    updated_on("crm/1", old_day, [("name", "Ada"), ("phone", "111")]),
+    updated_on("crm/1", new_day, [("name", "Ada")]),
   ]
 
   merged = merge(policy, records)
@@ -44,7 +42,7 @@ test "an erased value doesn't come back from an older version" {
     `  rejected   "111" from crm/1 at 2020-01-01T00:00:00.000Z (superseded)`,
   ]
 
-  with_web = merge(policy, records + [phone("web/1", old_day, "333")])
+  with_web = merge(policy, records + [phone("web/1", "333", on: old_day)])
   expect with_web.values.get("phone") == "333" and with_web.choices[1].reason == :uncontested
 }
 
@@ -53,8 +51,8 @@ fn is_email(value: Str) -> Bool { value.count("@") == 1 }
 test "an invalid version supersedes too, and being superseded is the first fault" {
   rule = Rule { fields: [Field { name: "email", is_valid: is_email }], strategy: :most_trusted }
   merged = merge_by(rule, [
-    dated("crm/1", new_day, [("email", "none")]),
-    dated("crm/1", old_day, [("email", "a@x")]),
+    updated_on("crm/1", new_day, [("email", "none")]),
+    updated_on("crm/1", old_day, [("email", "a@x")]),
     record("crm/1", [("email", "n/a")]),
   ])
 
@@ -69,10 +67,10 @@ test "an invalid version supersedes too, and being superseded is the first fault
 
 test "the oldest is the oldest of the current versions" {
   merged = merge_by(Rule.field("phone", :oldest), [
-    phone("crm/1", old_day, "111"),
-    phone("crm/1", new_day, "222"),
-    phone("crm/2", 19_358, "333"),
-    phone("billing/1", 19_723, "444"),
+    phone("crm/1", "111", on: old_day),
+    phone("crm/1", "222", on: new_day),
+    phone("crm/2", "333", on: "2023-01-01"),
+    phone("billing/1", "444", on: "2024-01-01"),
   ])
 
   expect merged.explain().lines() == [
@@ -85,7 +83,7 @@ test "the oldest is the oldest of the current versions" {
 }
 
 test "versions that share the latest date are all current" {
-  records = [phone("crm/1", new_day, "222"), phone("crm/1", new_day, "111")]
+  records = [phone("crm/1", "222", on: new_day), phone("crm/1", "111", on: new_day)]
   choice = merge_by(Rule.field("phone", :newest), records).choices[0]
   expect choice.winner?.values.get("phone") == "111" and choice.reason == :tie
   expect choice.runners_up is [other] and other.candidate.values.get("phone") == "222"
@@ -93,7 +91,7 @@ test "versions that share the latest date are all current" {
 }
 
 test "a superseded record's fields still have to be in the policy" {
-  records = [dated("crm/1", old_day, [("fax", "111")]), phone("crm/1", new_day, "222")]
+  records = [updated_on("crm/1", old_day, [("fax", "111")]), phone("crm/1", "222", on: new_day)]
   expect merge_by(Rule.field("phone", :newest), records) fails NotInPolicy {
     sources: [],
     fields: ["fax"],

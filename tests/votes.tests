@@ -1,8 +1,6 @@
 import survivor { Field, Merged, Record, Rule }
 import unicode
-import ./helpers { merge_by, origin_name, record }
-
-fn named(name: Str, value: Str) -> Record { record(name, [("name", value)]) }
+import ./helpers { merge_by, named, origin_name, record }
 
 fn winning_votes(merged: Merged) -> Int? { merged.choices[0].winner?.votes }
 
