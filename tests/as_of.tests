@@ -1,8 +1,6 @@
 // Merges as of a time, which leave out the records that are in the future.
 import survivor { Fault, Field, Merged, NotInPolicy, Policy, Record, Rule, merge }
-import ./helpers { confirming, merge_as_of, midnight, phone, record, updated_on }
-
-fn today() -> Moment { midnight("2027-01-01") }
+import ./helpers { confirming, merge_as_of, midnight, phone, record, today, updated_on }
 
 fn newest_phone(as_of: Moment?, records: [Record]) -> Merged {
   merge_as_of(as_of, [Rule.field("phone", :newest)], records)

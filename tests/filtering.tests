@@ -1,11 +1,11 @@
 import survivor { Field, Policy, Rule, merge }
 import ./helpers { merge_by, origin_name, record, should_be_blank }
 
-fn has_digits(value: Str, count: Int) -> Bool {
-  value.size == count and value.bytes.all(byte => byte.is_digit())
+fn is_number_of_length(value: Str, length: Int) -> Bool {
+  value.size == length and value.bytes.all(byte => byte.is_digit())
 }
 
-fn zip() -> Field { Field { name: "zip", is_valid: has_digits(_, 5) } }
+fn zip() -> Field { Field { name: "zip", is_valid: is_number_of_length(_, 5) } }
 
 fn address() -> Rule {
   Rule { fields: [Field { name: "street", is_required: true }, zip()], strategy: :most_trusted }

@@ -10,6 +10,8 @@ pub fn record(name: Str, values: [(Text, Text)]) -> Record {
 // Returns midnight UTC of a day such as "2026-03-01".
 pub fn midnight(day: Str) -> Moment { time.parse("{day}T00:00:00Z") else panic("not a day") }
 
+pub fn today() -> Moment { midnight("2027-01-01") }
+
 // Returns a record that was updated on a day such as "2026-03-01".
 pub fn updated_on(name: Str, day: Str, values: [(Text, Text)]) -> Record {
   Record { ..record(name, values), updated: midnight(day) }
@@ -37,6 +39,13 @@ pub fn pinning(pairs: [(Text, Text)]) -> Pins {
     (copy field, RecordId { source: pinned.source, id: pinned.id })
   })
 }
+
+// These three are for a field's `is_valid` or `key`.
+pub fn is_not_junk(value: Str) -> Bool { not value.starts_with("?") }
+
+pub fn is_email(value: Str) -> Bool { value.count("@") == 1 }
+
+pub fn lower(value: Str) -> Text { value.lower_ascii() }
 
 // Merges under one rule. The crm is trusted most, then billing and the shop equally, then the web.
 pub fn merge_by(rule: Rule, records: [Record]) -> Merged {

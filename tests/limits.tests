@@ -1,7 +1,7 @@
 // The limits that README.md gives, which the owner has chosen to keep.
 import survivor { Field, Record, Rule }
 import ./helpers {
-  confirming, merge_as_of, merge_by, midnight, origin_name, pinning, record, updated_on,
+  confirming, merge_as_of, merge_by, origin_name, phone, pinning, today, updated_on,
 }
 
 test "a version can't erase or correct a value of the same date, even under a pin" {
@@ -25,7 +25,7 @@ fn city_origin(confirmed_fields: [Text], needs_street: Bool) -> Text? {
     updated_on("web/1", "2026-12-01", [("city", "Leeds")]),
   ]
 
-  origin_name(merge_as_of(midnight("2027-01-01"), [rule], records), "city")
+  origin_name(merge_as_of(today(), [rule], records), "city")
 }
 
 test "a stale group is only fresh once each of its values has a new date" {
@@ -40,14 +40,12 @@ test "a fresh part of a group beats a stale whole, unless its missing field is r
 
 fn digits(value: Str) -> Text { value.bytes.filter(byte => byte.is_digit()).utf8_lossy() }
 
-fn has_digits(value: Str) -> Bool { digits(value) != "" }
+fn has_a_digit(value: Str) -> Bool { digits(value) != "" }
 
 test "values whose keys are empty agree, unless they're invalid" {
-  records = [("crm/1", "111"), ("billing/1", "n/a"), ("web/1", "unknown")].map(
-    ((name, phone)) => record(name, [("phone", copy phone)])
-  )
+  records = [phone("crm/1", "111"), phone("billing/1", "n/a"), phone("web/1", "unknown")]
   keyed = Field { name: "phone", key: digits }
-  tested = Field { ..keyed, is_valid: has_digits }
+  tested = Field { ..keyed, is_valid: has_a_digit }
   expect merge_by(Rule { fields: [keyed], strategy: :most_votes }, records).values["phone"] == "n/a"
   expect merge_by(Rule { fields: [tested], strategy: :most_votes }, records).values["phone"]
     == "111"

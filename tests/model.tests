@@ -3,7 +3,7 @@
 import random
 import survivor { Candidate, Choice, Fault, Field, FieldDate, Origin, Pin, Pins, Policy, Reason }
 import survivor { Record, RecordId, Rejection, Rule, RunnerUp, Strategy, merge }
-import ./helpers { merge_as_of, should_be_blank, without_filler }
+import ./helpers { is_not_junk, lower, merge_as_of, should_be_blank, without_filler }
 
 table Source | tier: Int {
   crm        | 0
@@ -57,10 +57,6 @@ type Target = row(u8) | record(Source, Id)
 type Targets = [Target?; 3]
 
 const field_names: List<Text> = ["street", "city", "name"]
-
-fn is_not_junk(value: Str) -> Bool { value != "?" }
-
-fn lower(value: Str) -> Text { value.lower_ascii() }
 
 fn rule_for(setup: Setup, names: [Text], as_of: Moment?) -> Rule {
   rule = Rule {

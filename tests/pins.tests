@@ -1,7 +1,9 @@
 import survivor {
   Choice, Field, Merged, NotInPolicy, Pin, Policy, Reason, Record, RecordId, Rule, merge,
 }
-import ./helpers { midnight, origin_name, phone, pinning, record, updated_on }
+import ./helpers {
+  is_not_junk, lower, midnight, origin_name, phone, pinning, record, today, updated_on,
+}
 
 const sources: List<List<Text>> = [["crm"], ["billing"], ["web"]]
 
@@ -18,10 +20,6 @@ fn losers(choice: Choice) -> List<(Text, Reason)> {
 fn unmet(merged: Merged) -> List<Text> {
   merged.choices.flat_map(choice => choice.unmet_pins.map(pin => "{pin}"))
 }
-
-fn is_not_junk(value: Str) -> Bool { value != "?" }
-
-fn lower(value: Str) -> Text { value.lower_ascii() }
 
 test "a pin decides its own field, in its own merge" {
   policy = Policy.new(sources, [by_trust("name"), by_trust("phone")])
@@ -170,7 +168,7 @@ test "a pin can't bring back a value that's blank, invalid, superseded, in the f
     [updated_on("web/1", "2020-01-01", [("phone", "222")])],
   ]
 
-  policy = Policy.new(sources, [rule], as_of: midnight("2027-01-01"))
+  policy = Policy.new(sources, [rule], as_of: today())
   records = cases[each(0..cases.size)] + [updated_on("crm/1", "2026-12-01", [("phone", "111")])]
   merged = merge(policy, records, pinning([("phone", "web/1")]))
   expect merged.values.get("phone") == "111"
@@ -179,7 +177,7 @@ test "a pin can't bring back a value that's blank, invalid, superseded, in the f
 
 test "a pin is followed if every candidate is stale, and the choice is still marked" {
   rule = Rule { ..by_trust("phone"), shelf_life: 24h }
-  policy = Policy.new(sources, [rule], as_of: midnight("2027-01-01"))
+  policy = Policy.new(sources, [rule], as_of: today())
   records = [phone("crm/1", "111"), phone("web/1", "222")]
   merged = merge(policy, records, pinning([("phone", "web/1")]))
   expect merged.values.get("phone") == "222" and unmet(merged).is_empty()

@@ -30,7 +30,7 @@ data Row {
 
 fn text_of(pieces: Pieces) -> Text { pieces.map(piece => piece.text).join("") }
 
-fn is_not_junk(value: Str) -> Bool { not value.contains("?") }
+fn has_no_question_mark(value: Str) -> Bool { not value.contains("?") }
 
 // The part of a report that hasn't been read yet.
 type Reader { rest: Text }
@@ -161,7 +161,7 @@ test "a report reads back as its choice, and leaves nothing out" (
   rows: List<Row>,
   pinned_id: Pieces?,
 ) {
-  first = Field { name: text_of(name), is_required: true, is_valid: is_not_junk }
+  first = Field { name: text_of(name), is_required: true, is_valid: has_no_question_mark }
   rule = Rule {
     fields: [first, Field { name: "second" }],
     strategy: :most_votes,

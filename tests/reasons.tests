@@ -1,21 +1,21 @@
 import survivor { Choice, Record, Rule }
 import ./helpers { merge_by, named }
 
-fn by_trust(records: [Record]) -> Choice {
+fn choose_name(records: [Record]) -> Choice {
   merge_by(Rule.field("name", :most_trusted), records).choices[0]
 }
 
 test "a choice says when there was nothing to decide" {
-  expect by_trust([]).reason == :no_candidates
-  expect by_trust([named("web/1", "Ann", on: "2026-01-01")]).reason == :uncontested
-  expect by_trust([
+  expect choose_name([]).reason == :no_candidates
+  expect choose_name([named("web/1", "Ann", on: "2026-01-01")]).reason == :uncontested
+  expect choose_name([
     named("web/1", "Ann", on: "2026-01-01"),
     named("crm/1", "Ann", on: "2026-01-01"),
   ]).reason == :uncontested
 }
 
 test "runners-up come best first, each with the step at which it lost" {
-  choice = by_trust([
+  choice = choose_name([
     named("web/1", "Ann", on: "2026-01-09"),
     named("web/2", "Eve", on: "2026-01-09"),
     named("shop/1", "Dee", on: "2026-01-01"),
@@ -34,7 +34,7 @@ test "runners-up come best first, each with the step at which it lost" {
 }
 
 test "the reason is about the best rival, and not a record that agrees" {
-  choice = by_trust([
+  choice = choose_name([
     named("crm/1", "Ann", on: "2026-01-02"),
     named("crm/2", "Ann", on: "2026-01-01"),
     named("web/1", "Bea", on: "2026-01-03"),
@@ -43,7 +43,7 @@ test "the reason is about the best rival, and not a record that agrees" {
 }
 
 test "a tie is admitted" {
-  choice = by_trust([
+  choice = choose_name([
     named("shop/1", "Ann", on: "2026-01-01"),
     named("billing/2", "Bea", on: "2026-01-01"),
   ])
@@ -52,7 +52,7 @@ test "a tie is admitted" {
 
 test "a record that's passed twice is listed once" {
   records = [named("crm/1", "Ann", on: "2026-01-01"), named("web/1", "Bea", on: "2026-01-01")]
-  expect by_trust(records[..] + records) == by_trust(records)
+  expect choose_name(records[..] + records) == choose_name(records)
 }
 
 test "the report admits a tie, and no record can add a line to it" {

@@ -3,7 +3,7 @@ import json
 import survivor {
   Field, Merged, NotInPolicy, Origin, Policy, PolicyError, Record, RecordId, Rule, merge,
 }
-import ./helpers { chars_where, merge_by, named, record, should_be_blank }
+import ./helpers { chars_where, is_not_junk, merge_by, named, record, should_be_blank }
 
 test "a line separator or a terminal's code in a record is shown as an escape" {
   merged = merge_by(Rule.field("name", :newest), [
@@ -76,8 +76,6 @@ fn all_messages(text: Text) -> List<Text> {
     "{PolicyError.shelf_life_source_not_ranked(text)}",
   ]
 }
-
-fn is_not_junk(value: Str) -> Bool { not value.starts_with("?") }
 
 fn needs_an_escape(c: Char) -> Bool {
   c.is_unsafe_to_print() or (c != ' ' and should_be_blank("{c}"))

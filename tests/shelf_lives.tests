@@ -1,12 +1,11 @@
 // Values that go stale, and only compete if there's nothing fresh.
 import survivor { Field, Merged, Record, Rule, Strategy }
 import ./helpers {
-  confirming, merge_as_of, midnight, origin_name, phone, record, rejections, updated_on,
+  confirming, is_email, merge_as_of, midnight, origin_name, phone, record, rejections, today,
+  updated_on,
 }
 
 const year = 24h * 365
-
-fn today() -> Moment { midnight("2027-01-01") }
 
 fn merge_today(rule: Rule, records: [Record]) -> Merged { merge_as_of(today(), [rule], records) }
 
@@ -59,8 +58,6 @@ test "if every candidate is stale, they all compete and the choice is marked" {
   expect choice.winner?.votes == 2 and choice.rejected.is_empty() and choice.is_stale
   expect merged.explain().lines()[0] == "phone: decided by most_votes (stale)"
 }
-
-fn is_email(value: Str) -> Bool { value.count("@") == 1 }
 
 test "an invalid value is neither fresh nor stale" {
   email = Field { name: "email", is_valid: is_email }

@@ -1,6 +1,6 @@
 // Several versions of one record, which share a source and an id.
 import survivor { Field, NotInPolicy, Policy, Record, Rule, merge }
-import ./helpers { merge_by, phone, record, updated_on }
+import ./helpers { is_email, merge_by, phone, record, updated_on }
 
 const old_day = "2020-01-01"
 const new_day = "2026-03-01"
@@ -45,8 +45,6 @@ test "an erased value doesn't come back from an older version" {
   with_web = merge(policy, records + [phone("web/1", "333", on: old_day)])
   expect with_web.values.get("phone") == "333" and with_web.choices[1].reason == :uncontested
 }
-
-fn is_email(value: Str) -> Bool { value.count("@") == 1 }
 
 test "an invalid version supersedes too, and being superseded is the first fault" {
   rule = Rule { fields: [Field { name: "email", is_valid: is_email }], strategy: :most_trusted }
