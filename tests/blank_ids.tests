@@ -1,13 +1,7 @@
 // Records that have no id, such as web forms.
 import survivor { Merged, Record, Rule }
 import ./helpers { merge_as_of, midnight, pinning, record, updated_on }
-
-pub fn merge_forms(id: Str) -> Merged {
-  merge_as_of(none, ["name", "phone"].map(field => Rule.field(field, :most_trusted)), [
-    updated_on("web/{id}", "2026-06-01", [("phone", "111")]),
-    updated_on("web/{id}", "2026-07-01", [("name", "Ada")]),
-  ])
-}
+import ./samples { forms_and_rivals, merge_forms }
 
 test "a later form with no id doesn't replace an earlier one" {
   merged = merge_forms(each("", " ", "\u{feff}\t"))
@@ -19,12 +13,6 @@ test "a later form with the same id does, even if that's padded" {
   merged = merge_forms(each("1", " 1 "))
   expect merged.values == Map.of_pairs([("name", "Ada")])
   expect merged.choices[1].rejected is [only] and only.fault == :superseded
-}
-
-pub fn forms_and_rivals() -> List<Record> {
-  days = ["2026-01-01", "2026-02-01", "2026-03-01", "2026-03-01"]
-  days.map(day => updated_on("web/", day, [("phone", "111")]))
-    + ["crm/1", "billing/1"].map(name => record(name, [("phone", "222")]))
 }
 
 test "forms with no id share their source's vote, and a repeat is listed once" {

@@ -1,6 +1,7 @@
 // What counts as no value, and as filler around one or inside it.
 import survivor { Field, Merged, Rule }
 import ./helpers { merge_by, origin_name, record }
+import ./samples { longest_name }
 
 test "a name that nobody can see isn't listed" {
   unseen = each("\u{200e}", "\u{ad}", "\u{0}", "\u{3164}", "\u{202a} \u{202c}")
@@ -18,11 +19,6 @@ test "direction marks around a name add no length, but are kept" {
   longest = merge_by(Rule.field("name", :longest), records)
   expect longest.values.get("name") == "Anna" and longest.choices[0].reason == :strategy(:longest)
   expect merge_by(Rule.field("name", :most_trusted), records).values.get("name") == marked
-}
-
-pub fn longest_name(from_crm: Text, from_web: Text) -> Merged {
-  records = [record("crm/1", [("name", from_crm)]), record("web/1", [("name", from_web)])]
-  merge_by(Rule.field("name", :longest), records)
 }
 
 test "soft hyphens and a fixed-width export's spaces don't beat a longer name" {

@@ -1,15 +1,7 @@
 // Records that are in the future only by a field's date, whose rejections have to say which.
 import survivor { Merged, Policy, Record, Rule, merge }
 import ./helpers { confirming, midnight, updated_on }
-
-pub fn merge_in_2025(records: [Record]) -> Merged {
-  rules = ["name", "phone"].map(field => Rule.field(field, :most_trusted))
-  merge(Policy.new([["crm"]], rules, ["notes", "old (fax)"], midnight("2025-01-01")), records)
-}
-
-pub fn ada(day: Str, field_days: [(Text, Text)]) -> Record {
-  confirming(updated_on("crm/1", day, [("name", "Ada"), ("phone", "111")]), field_days)
-}
+import ./samples { ada, merge_in_2025, name_dating }
 
 // Returns how each rejection's line ends, from the bracket that opens its fault.
 fn endings(records: [Record]) -> List<Text> {
@@ -50,10 +42,6 @@ test "no field is named if the record's own date is in the future" {
   ]
 
   expect endings(records) == ["(in the future)", "(in the future)"]
-}
-
-pub fn name_dating(field: Text, day: Text) -> Record {
-  confirming(updated_on("crm/1", "2020-01-01", [("name", "Ada")]), [(field, day)])
 }
 
 test "rejections that differ only in that field are listed by its date, and then by its name" {

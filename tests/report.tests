@@ -4,6 +4,7 @@ import survivor {
   Field, Merged, NotInPolicy, Origin, Policy, PolicyError, Record, RecordId, Rule, merge,
 }
 import ./helpers { chars_where, is_not_junk, merge_by, named, record, should_be_blank }
+import ./samples { merge_lookalikes }
 
 test "a line separator or a terminal's code in a record is shown as an escape" {
   merged = merge_by(Rule.field("name", :newest), [
@@ -25,14 +26,6 @@ test "a byte order mark in a field's name can be seen in the refusal" {
   records = [record("crm/1", [("\u{feff}name", "Ada")])]
   expect merge_by(Rule.field("name", :most_trusted), records) fails refusal
     and "{refusal}" == `the policy doesn't mention the field "\ufeffname"`
-}
-
-pub fn merge_lookalikes() -> Merged {
-  merge_by(Rule.field("name", :most_trusted), [
-    record("crm/1", [("name", "Ada\u{200b}")]),
-    record("billing/1", [("name", "Ada\u{a0}O")]),
-    record("web/1", [("name", "Ada O\u{e0041}")]),
-  ])
 }
 
 test "values that differ by a blank character look different, and are kept as they are" {

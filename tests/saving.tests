@@ -1,11 +1,10 @@
 // Saves results as JSON in a type of the caller's own, and reads them back.
 import json { Json }
 import survivor { Choice, Merged, NotInPolicy, Origin, PolicyError, Record, Rule }
-import ./blank_ids { forms_and_rivals, merge_forms }
-import ./blanks { longest_name }
-import ./future_fields { ada, merge_in_2025, name_dating }
 import ./helpers { merge_as_of, merge_by, midnight, pinning, record }
-import ./report { merge_lookalikes }
+import ./samples {
+  ada, forms_and_rivals, longest_name, merge_forms, merge_in_2025, merge_lookalikes, name_dating,
+}
 
 data Audit is Json { origin: Origin, choice: Choice, merged: Merged }
 
