@@ -54,22 +54,3 @@ test "a record that's passed twice is listed once" {
   records = [named("crm/1", "Ann", on: "2026-01-01"), named("web/1", "Bea", on: "2026-01-01")]
   expect choose_name(records[..] + records) == choose_name(records)
 }
-
-test "the report admits a tie, and no record can add a line to it" {
-  merged = merge_by(Rule.field("name", :newest), [
-    named("web/1", "Ann\n  chosen", on: "2026-01-01"),
-    named("web/2\n", "Bea", on: "2026-01-01"),
-  ])
-
-  expect merged.explain().lines() == [
-    "name: tied, so taken in order of origin",
-    `  chosen     "Ann\n  chosen" from web/1 at 2026-01-01T00:00:00.000Z, 1 vote`,
-    `  runner-up  "Bea" from web/"2\n" at 2026-01-01T00:00:00.000Z, 1 vote (tied, so taken in order of origin)`,
-  ]
-}
-
-test "the report says when there was no contest" {
-  merged = merge_by(Rule.field("name", :newest), [named("web/1", "Ann", on: "2026-01-01")])
-  expect merged.explain().lines()
-    == ["name: uncontested", `  chosen     "Ann" from web/1 at 2026-01-01T00:00:00.000Z, 1 vote`]
-}

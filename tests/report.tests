@@ -1,4 +1,4 @@
-// The text that the package writes for a person, when what goes into it can't be trusted.
+// The text that the package writes for a person, even when what goes into it can't be trusted.
 import json
 import survivor {
   Field, Merged, NotInPolicy, Origin, Policy, PolicyError, Record, RecordId, Rule, merge,
@@ -130,4 +130,23 @@ test "the report shows the dates that decided, and an origin's own text doesn't"
   ]
 
   expect merged.origin_of("name") is some(origin) and "{origin}" == "crm/1"
+}
+
+test "the report admits a tie, and no record can add a line to it" {
+  merged = merge_by(Rule.field("name", :newest), [
+    named("web/1", "Ann\n  chosen", on: "2026-01-01"),
+    named("web/2\n", "Bea", on: "2026-01-01"),
+  ])
+
+  expect merged.explain().lines() == [
+    "name: tied, so taken in order of origin",
+    `  chosen     "Ann\n  chosen" from web/1 at 2026-01-01T00:00:00.000Z, 1 vote`,
+    `  runner-up  "Bea" from web/"2\n" at 2026-01-01T00:00:00.000Z, 1 vote (tied, so taken in order of origin)`,
+  ]
+}
+
+test "the report says when there was no contest" {
+  merged = merge_by(Rule.field("name", :newest), [named("web/1", "Ann", on: "2026-01-01")])
+  expect merged.explain().lines()
+    == ["name: uncontested", `  chosen     "Ann" from web/1 at 2026-01-01T00:00:00.000Z, 1 vote`]
 }

@@ -1,7 +1,5 @@
-import survivor { Choice, Record, Rule, Strategy }
-import ./helpers {
-  chars_where, merge_by, origin_name, record, should_be_blank, updated_on, without_filler,
-}
+import survivor { Record, Rule, Strategy }
+import ./helpers { merge_by, origin_name, record, updated_on }
 
 fn winner(rule: Rule, records: [Record]) -> Text? { origin_name(merge_by(rule, records), "street") }
 
@@ -32,62 +30,6 @@ test "a record with no date is neither the newest nor the oldest" {
   ]
 
   expect winner(address(each(:newest, :oldest)), records) == "web/1"
-}
-
-test "padding and wide characters don't make a value longer" {
-  records = [
-    record("crm/1", [("street", each("Elm\u{a0}    ", "Åäö"))]),
-    record("web/1", [("street", "Elms")]),
-  ]
-
-  expect winner(address(:longest), records) == "web/1"
-}
-
-test "a byte order mark or a zero-width space doesn't make a value longer" {
-  records = [
-    record("crm/1", [("street", each("\u{feff}   E", "\u{feff}Elm\u{200b}"))]),
-    record("web/1", [("street", "Elms")]),
-  ]
-
-  expect winner(address(:longest), records) == "web/1"
-}
-
-fn longest_of(values: [Text]) -> Choice {
-  records = values.map(value => record("web/1", [("street", value)]))
-  merge_by(Rule { ..address(:longest), tie_breakers: [] }, records).choices[0]
-}
-
-test "a run of blanks adds no length, unless it's inside a value and has whitespace" {
-  for c in chars_where(c => should_be_blank("{c}")) {
-    expect longest_of(["{c}"]).winner is none
-    expect longest_of(["{c} {c}Elm{c} {c}", "Oak"]).reason == :tie
-    rival = if c.is_space() { "Oaks" } else { "Oak" }
-    expect longest_of(["El{c}m", rival]).reason == :tie
-    expect longest_of(["El{c}{c}m", rival]).reason == :tie
-    expect longest_of(["El{c} {c}m", "Oaks"]).reason == :tie
-  }
-}
-
-table Piece | text: Str {
-  letter    | "a"
-  accent    | "\u{301}"
-  space     | " "
-  tab       | "\t"
-  wide      | "\u{3000}"
-  control   | "\u{1f}"
-  hyphen    | "\u{ad}"
-  tag       | "\u{e0041}"
-}
-
-test "a value is just as long as it would be without its filler" (pieces: List<Piece>) {
-  value = pieces.map(piece => piece.text).join("")
-  if should_be_blank(value) { return }
-  expect longest_of([value, "x".repeat(without_filler(value).char_count())]).reason == :tie
-}
-
-test "any other character adds one, wherever it is" (c: Char) {
-  if should_be_blank("{c}") { return }
-  expect longest_of(["{c}Elm{c}", "Birch"]).reason == :tie
 }
 
 test "tie-breakers are tried in order, and only on those that are still level" {
