@@ -7,7 +7,7 @@ import ./offer {
   Fault, Offer, all_fit, are_offers_of, comes_before, has_fresh_offer, same_eligibility, same_votes,
   visible_length,
 }
-import ./pin { Pin, Pins, pins_for, pins_on }
+import ./pin { Pin, Pins, pins_on }
 import ./policy { Field, Policy, Rule, Strategy }
 import ./ranking { Contender, are_best_first, deciding_step, rank, score }
 import ./record { FieldDate, Origin, Record, has_fresh_record }

@@ -1,6 +1,6 @@
 // Records that have no id, such as web forms.
-import survivor { Merged, Record, Rule }
-import ./helpers { merge_as_of, midnight, pinning, record, updated_on }
+import survivor { Rule }
+import ./helpers { merge_as_of, midnight, pinning }
 import ./samples { forms_and_rivals, merge_forms }
 
 test "a later form with no id doesn't replace an earlier one" {

@@ -1,5 +1,5 @@
 // What counts as no value.
-import survivor { Field, Merged, Rule }
+import survivor { Field, Rule }
 import ./helpers { merge_by, origin_name, record }
 
 test "a name that nobody can see isn't listed" {

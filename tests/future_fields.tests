@@ -1,6 +1,5 @@
 // Records that are in the future only by a field's date, whose rejections have to say which.
-import survivor { Merged, Policy, Record, Rule, merge }
-import ./helpers { confirming, midnight, updated_on }
+import survivor { Record }
 import ./samples { ada, merge_in_2025, name_dating }
 
 // Returns how each rejection's line ends, from the bracket that opens its fault.

@@ -1,8 +1,6 @@
 // The text that the package writes for a person, even when what goes into it can't be trusted.
 import json
-import survivor {
-  Field, Merged, NotInPolicy, Origin, Policy, PolicyError, Record, RecordId, Rule, merge,
-}
+import survivor { Field, NotInPolicy, Origin, Policy, PolicyError, Record, RecordId, Rule, merge }
 import ./helpers { chars_where, is_not_junk, merge_by, named, record, should_be_blank }
 import ./samples { merge_lookalikes }
 

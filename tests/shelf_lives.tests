@@ -1,8 +1,7 @@
 // Values that go stale, and only compete if there's nothing fresh.
 import survivor { Field, Merged, Record, Rule, Strategy }
 import ./helpers {
-  confirming, is_email, merge_as_of, midnight, origin_name, phone, record, rejections, today,
-  updated_on,
+  confirming, is_email, merge_as_of, origin_name, phone, record, rejections, today, updated_on,
 }
 
 const year = 24h * 365

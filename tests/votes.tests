@@ -1,4 +1,4 @@
-import survivor { Field, Merged, Record, Rule }
+import survivor { Field, Merged, Rule }
 import unicode
 import ./helpers { merge_by, named, origin_name, record }
 
