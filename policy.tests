@@ -81,6 +81,16 @@ test "only a ranked source can have its own shelf life" {
   expect phone_policy(none, own, Moment.epoch()) fails :shelf_life_source_not_ranked("phone")
 }
 
+test "a missing as-of time is reported first, then a negative shelf life, then its source" {
+  own: List<(Text, Duration)> = [("fax", 24h)]
+  expect phone_policy(-1s, own, none) fails error
+    and "{error}" == "the rule for phone has a shelf life, but the policy has no as-of time"
+  expect phone_policy(-1s, own, Moment.epoch()) fails error
+    and "{error}" == "the rule for phone has a negative shelf life"
+  expect phone_policy(24h, own, Moment.epoch()) fails error
+    and "{error}" == "the rule for phone has a shelf life for a source that isn't ranked"
+}
+
 test "each refusal says what's wrong" {
   expect "{PolicyError.source_ranked_twice("crm")}" == "the source crm is ranked twice"
   expect "{PolicyError.preferred_source_not_ranked("crm")}"

@@ -1,6 +1,6 @@
 // Records that have no id, such as web forms.
 import survivor { Rule }
-import ./helpers { merge_as_of, midnight, pinning }
+import ./helpers { merge_as_of, midnight, phone, pinning }
 import ./samples { forms_and_rivals, merge_forms }
 
 test "a later form with no id doesn't replace an earlier one" {
@@ -35,4 +35,16 @@ test "each form with no id meets a pin to that source and id" {
   expect merged.origin_of("phone")?.updated == midnight("2026-03-01")
   expect choice.supporters.map(supporter => supporter.origin.updated)
     == [midnight("2026-02-01"), midnight("2026-01-01")]
+}
+
+test "a pin to one blank id doesn't name a record that has another" {
+  records = [phone("crm/1", "111"), phone("web/ ", "222")]
+  pins = pinning([("phone", "web/")])
+  merged = merge_as_of(none, [Rule.field("phone", :most_trusted)], records, pins)
+  expect merged.explain().lines() == [
+    "phone: decided by most_trusted",
+    `  chosen     "111" from crm/1, 1 vote`,
+    `  runner-up  "222" from web/" ", 1 vote (decided by most_trusted)`,
+    `  unmet pin  phone to web/""`,
+  ]
 }

@@ -1,5 +1,5 @@
 import survivor { Field, Policy, Rule, merge }
-import ./helpers { merge_by, origin_name, record, should_be_blank }
+import ./helpers { is_email, merge_by, origin_name, record, rejections, should_be_blank }
 
 fn is_number_of_length(value: Str, length: Int) -> Bool {
   value.size == length and value.bytes.all(byte => byte.is_digit())
@@ -47,6 +47,16 @@ test "a group needs its required fields, and can do without the others" {
 
   expect merged.values == Map.of_pairs([("street", "2 Oak Row")])
   expect merged.choices[0].rejected.map(rejection => rejection.fault) == [:missing("street")]
+}
+
+test "a group is rejected for the first of its fields that has a fault" {
+  street = Field { name: "street", is_required: true }
+  email = Field { name: "email", is_valid: is_email }
+  records = [record("crm/1", [("email", "none")])]
+  expect rejections(merge_by(Rule { fields: [street, email], strategy: :most_trusted }, records))
+    == [("crm/1", :missing("street"))]
+  expect rejections(merge_by(Rule { fields: [email, street], strategy: :most_trusted }, records))
+    == [("crm/1", :invalid("email"))]
 }
 
 test "a record with nothing for a group isn't reported as rejected" {

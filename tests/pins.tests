@@ -90,6 +90,22 @@ test "a pin follows its record as new versions arrive" {
   expect after.origin_of("phone")?.updated == midnight("2026-03-01")
 }
 
+test "a pin stays with the current version while a correction is in the future" {
+  policy = Policy.new(sources, [by_trust("phone")], as_of: today())
+  records = [
+    phone("crm/1", "333"),
+    phone("web/1", "222", on: "2026-06-01"),
+    phone("web/1", "333", on: "2027-01-02"),
+  ]
+
+  expect merge(policy, records, pinning([("phone", "web/1")])).explain().lines() == [
+    "phone: decided by pin",
+    `  chosen     "222" from web/1 at 2026-06-01T00:00:00.000Z, 1 vote`,
+    `  runner-up  "333" from crm/1, 1 vote (decided by pin)`,
+    `  rejected   "333" from web/1 at 2027-01-02T00:00:00.000Z (in the future)`,
+  ]
+}
+
 test "a pin comes before a preferred source, and names only one of a source's records" {
   rule = Rule { ..by_trust("phone"), preferred_sources: ["billing"] }
   records = [phone("billing/2", "111"), phone("web/1", "222"), phone("web/2", "333")]

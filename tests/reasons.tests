@@ -54,3 +54,17 @@ test "a record that's passed twice is listed once" {
   records = [named("crm/1", "Ann", on: "2026-01-01"), named("web/1", "Bea", on: "2026-01-01")]
   expect choose_name(records[..] + records) == choose_name(records)
 }
+
+test "a tie compares ids as text" {
+  choice = choose_name([named("web/9", "Ada"), named("web/10", "Bea")])
+  expect choice.winner?.values.get("name") == "Bea" and choice.reason == :tie
+}
+
+test "a source that's preferred twice keeps its earlier place" {
+  rule = Rule { ..Rule.field("name", :most_trusted), preferred_sources: ["web", "billing", "web"] }
+  records = [named("crm/1", "Ann"), named("billing/1", "Bea"), named("web/1", "Cat")]
+  choice = merge_by(rule, records).choices[0]
+  expect choice.winner is some(winner) and "{winner.origin}" == "web/1"
+  expect choice.runners_up.map(other => ("{other.candidate.origin}", other.reason))
+    == [("billing/1", :strategy(:most_trusted)), ("crm/1", :strategy(:most_trusted))]
+}

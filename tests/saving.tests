@@ -1,6 +1,6 @@
 // Saves results as JSON in a type of the caller's own, and reads them back.
 import json { Json }
-import survivor { Choice, Merged, NotInPolicy, Origin, PolicyError, Record, Rule }
+import survivor { Choice, Fault, Merged, NotInPolicy, Origin, PolicyError, Reason, Record, Rule }
 import ./helpers { merge_as_of, merge_by, midnight, pinning, record }
 import ./samples {
   ada, forms_and_rivals, longest_name, merge_forms, merge_in_2025, merge_lookalikes, name_dating,
@@ -89,4 +89,24 @@ test "what was saved before still reads as the same result" {
 
   expect json.decode<Merged>(saved) == stale_with_an_unmet_pin()
   expect json.encode(stale_with_an_unmet_pin()) == saved
+}
+
+fn expect_saved_as<T: Json + Equal + Owned>(value: T, saved: Str) {
+  expect json.encode(value) == saved and json.decode<T>(saved) == value
+}
+
+test "faults, reasons and refusals keep their saved forms" {
+  expect_saved_as<List<Fault>>(
+    [:invalid("zip"), :missing("zip"), :superseded, :stale],
+    `[{"invalid":"zip"},{"missing":"zip"},"superseded","stale"]`,
+  )
+  expect_saved_as<List<Reason>>(
+    [:no_candidates, :uncontested, :pin, :tie_breaker(:newest), :tie],
+    `["no_candidates","uncontested","pin",{"tie_breaker":"newest"},"tie"]`,
+  )
+  expect_saved_as<List<PolicyError>>(
+    [:source_ranked_twice("crm"), :rule_without_fields],
+    `[{"source_ranked_twice":"crm"},"rule_without_fields"]`,
+  )
+  expect_saved_as(NotInPolicy { sources: ["fax"], fields: [] }, `{"sources":["fax"],"fields":[]}`)
 }

@@ -46,6 +46,19 @@ test "an erased value doesn't come back from an older version" {
   expect with_web.values.get("phone") == "333" and with_web.choices[1].reason == :uncontested
 }
 
+test "a version that has only an ignored field still supersedes" {
+  later = updated_on("crm/1", new_day, [("notes", "Call back")])
+  policy = Policy.new([["crm"]], [Rule.field("phone", :most_trusted)], ignored_fields: ["notes"])
+  merged = merge(policy, [phone("crm/1", "111", on: old_day), later])
+  expect merged.values.is_empty()
+  expect merged.choices[0].rejected is [only]
+    and only.values.get("phone") == "111"
+    and only.fault == :superseded
+
+  no_rules = merge(Policy.new([["crm"]], [], ignored_fields: ["notes"]), [later])
+  expect no_rules.values.is_empty() and no_rules.choices.is_empty() and no_rules.explain() == ""
+}
+
 test "an invalid version supersedes too, and being superseded is the first fault" {
   rule = Rule { fields: [Field { name: "email", is_valid: is_email }], strategy: :most_trusted }
   merged = merge_by(rule, [
