@@ -64,7 +64,11 @@ pub proof fn versions(policy: Policy, a: [Record], b: [Record]) {
   require every record in a { b.has(record) }
   require every record in b { a.has(record) or record.is_superseded_in(a, policy.as_of) }
   claim if merge(policy, a) returns one {
-    if merge(policy, b) returns other { one.values == other.values }
+    if merge(policy, b) returns other {
+      one.values == other.values
+        and one.choices.size == other.choices.size
+        and every at, choice in one.choices { choice.only_rejections_differ(other.choices[at]) }
+    }
   }
 
   survivor.superseded_records_never_matter(policy, a, b)
@@ -74,7 +78,11 @@ pub proof fn future(policy: Policy, a: [Record], b: [Record]) {
   require every record in a { b.has(record) }
   require every record in b { a.has(record) or record.is_in_the_future(policy.as_of) }
   claim if merge(policy, a) returns one {
-    if merge(policy, b) returns other { one.values == other.values }
+    if merge(policy, b) returns other {
+      one.values == other.values
+        and one.choices.size == other.choices.size
+        and every at, choice in one.choices { choice.only_rejections_differ(other.choices[at]) }
+    }
   }
 
   survivor.future_records_never_matter(policy, a, b)
@@ -161,6 +169,27 @@ pub proof fn same_pins(policy: Policy, records: [Record], a: Pins, b: Pins, at: 
   survivor.only_pins_on_chosen_fields_matter(policy, records, a, b)
   survivor.pins_change_no_other_choice(policy, records, a, b, at)
   survivor.unmet_pins_never_decide(policy, records, a, b, at)
+}
+
+pub proof fn fewer_pins(policy: Policy, records: [Record], fewer: Pins, more: Pins, at: Size) {
+  require at < policy.rules.size
+  require every field, pinned in fewer { more.get(field) == pinned }
+  claim if merge(policy, records, more) returns one {
+    if merge(policy, records, fewer) returns other {
+      if every field, record in more {
+        fewer.has(field) or one.choices[at].unmet_pins.has(Pin { field, record })
+      } {
+        one.choices[at].winner == other.choices[at].winner
+      }
+    }
+  }
+
+  survivor.unmet_pins_never_decide(policy, records, fewer, more, at)
+}
+
+// A program's own claims can use any pub spec method, so its name has to keep working.
+pub proof fn listed_values(candidate: survivor.Candidate, rule: Rule) {
+  claim candidate.in_order(rule) == rule.fields.map(field => candidate.values.get(field.name) else "")
 }
 END
 
