@@ -50,7 +50,7 @@ Reason is Shown {
   }
 }
 
-// A valid candidate that disagrees with the winner, and why the winner beat it.
+// A candidate that competes and disagrees with the winner, and why the winner beat it.
 pub data RunnerUp { candidate: Candidate, reason: Reason }
 
 // The outcome of one rule.
@@ -79,11 +79,13 @@ internal fn choose(policy: Policy, rule: Rule, offers: [Offer], pins: [Pin]) -> 
     settle(policy, rule, rank(policy, rule, sift(rule, offers).0, pins), pins)
   )
 
-  (valid, rejected) = sift(rule, offers)
-  proof the_valid_all_compete(valid, offers, rule)  // This keeps an importer's search short.
-  ranked = rank(policy, rule, valid, pins)
+  (competing, rejected) = sift(rule, offers)
+
+  // This keeps an importer's search short.
+  proof the_competing_still_compete(competing, offers, rule)
+  ranked = rank(policy, rule, competing, pins)
   choice = Choice { ..settle(policy, rule, ranked, pins), rejected }
-  proof candidates_show_offers(choice.candidates(), ranked, valid, offers, rule)
+  proof candidates_show_offers(choice.candidates(), ranked, competing, offers, rule)
   choice
 }
 
@@ -92,15 +94,15 @@ fn sift(rule: Rule, offers: [Offer]) -> (List<Offer>, List<Rejection>) {
   proved require rule.repeats_no_field()
   proved require every offer in offers { offer.values.size == rule.fields.size }
   proved require offers.strictly_sorted(comes_before)
-  claim are_the_valid(result.0, offers, rule) and result.0.strictly_sorted(comes_before)
-  claim show_invalid_offers(result.1, offers, rule)
+  claim are_the_competing(result.0, offers, rule) and result.0.strictly_sorted(comes_before)
+  claim show_rejected_offers(result.1, offers, rule)
 
   rejects_stale = offers.any(offer => offer.is_stale)
     and offers.any(offer => not offer.is_stale and offer.fault(rule) is none)
 
   prove rejects_stale == (has_fresh_offer(offers, rule) and any offer in offers { offer.is_stale })
 
-  var valid = List<Offer>(), rejected = List<Rejection>()
+  var competing = List<Offer>(), rejected = List<Rejection>()
   for at, offer in offers {
     invariant every listed in rejected {
       any i in 0..at { listed.shows(offers[i], rule, offers) }
@@ -125,11 +127,11 @@ fn sift(rule: Rule, offers: [Offer]) -> (List<Offer>, List<Rejection>) {
       prove rejection.shows(offer, rule, offers)
       rejected.push(rejection)
     } else {
-      valid.push(offer)
+      competing.push(offer)
     }
   }
 
-  (valid, rejected)
+  (competing, rejected)
 }
 
 // Makes the first contender the winner, and each of the others a supporter or a runner-up.
@@ -263,11 +265,11 @@ pub spec fn Rejection.stands_for(
 // Whether all that it lists comes from the records, and it leaves out none that has a value.
 pub spec fn Choice.accounts_for(self, records: [Record], rule: Rule, as_of: Moment?) -> Bool {
   opaque
-  list_valid_records(@candidates(), records, rule, as_of)
-    and list_invalid_records(@rejected, records, rule, as_of)
+  list_competing_records(@candidates(), records, rule, as_of)
+    and list_rejected_records(@rejected, records, rule, as_of)
 }
 
-pub spec fn list_valid_records(
+pub spec fn list_competing_records(
   candidates: [Candidate],
   records: [Record],
   rule: Rule,
@@ -283,7 +285,7 @@ pub spec fn list_valid_records(
     }
 }
 
-pub spec fn list_invalid_records(
+pub spec fn list_rejected_records(
   rejected: [Rejection],
   records: [Record],
   rule: Rule,

@@ -43,7 +43,10 @@ pub spec fn Candidate.comes_first(self, other: Candidate, rule: Rule) -> Bool {
   if mine.source != theirs.source { return mine.source < theirs.source }
   if mine.id != theirs.id { return mine.id < theirs.id }
   if mine.updated != theirs.updated { return is_earlier(mine.updated, theirs.updated) }
-  if @in_order(rule) != other.in_order(rule) { return @in_order(rule) < other.in_order(rule) }
+  if @values_by_field(rule) != other.values_by_field(rule) {
+    return @values_by_field(rule) < other.values_by_field(rule)
+  }
+
   is_earlier(@date, other.date)
 }
 
@@ -52,9 +55,13 @@ pub spec fn is_earlier(a: Moment?, b: Moment?) -> Bool {
   b is some(later) and (a is not some(time) or time < later)
 }
 
-pub spec fn Candidate.in_order(self, rule: Rule) -> [Text] {
+// The values in the order of the rule's fields, with an empty text for each gap.
+pub spec fn Candidate.values_by_field(self, rule: Rule) -> [Text] {
   rule.fields.map(field => @values.get(field.name) else "")
 }
+
+// The old name of `values_by_field`. It stays because an importer's own claims may use it.
+pub spec fn Candidate.in_order(self, rule: Rule) -> [Text] { @values_by_field(rule) }
 
 // Whether it's from the pinned record, and has a value for the pinned field.
 pub spec fn Candidate.meets(self, pin: Pin) -> Bool {

@@ -8,7 +8,7 @@ import ./blank { counts_as_blank, is_blank, is_blank_char, is_whitespace }
 import ./policy { Field, Policy, Rule }
 import ./quoting { show_name }
 import ./record { Origin, Record, has_fresh_record }
-import ./versions { Standing, are_standings, same_standings, adds_nothing_current }
+import ./versions { Standing, are_standings, superseded_alike, adds_nothing_current }
 
 // One record's values for all of a rule's fields, in the rule's order. They're only ever moved
 // together. A field that has no value is an empty text. `date` is that of the values, which

@@ -1,4 +1,4 @@
-// Puts a rule's valid offers in order, from the best to the worst.
+// Puts the offers that compete in order, from the best to the worst.
 
 part proofs/ranking
 

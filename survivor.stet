@@ -11,7 +11,7 @@ part laws, proofs/survivor
 import json { Json }
 import ./blank { is_blank_value }
 import ./choice {
-  choice_is_among_records, choose, only_the_valid_decide, same_winner, stale_ones_give_way,
+  choice_is_among_records, choose, only_current_offers_decide, same_winner, stale_ones_give_way,
   winner_is_a_record, winner_meets_them_all, winner_wrongs_nobody,
 }
 import ./offer {
@@ -85,8 +85,8 @@ pub fn merge(policy: Policy, records: [Record], pins: Pins = Map()) -> Merged fa
     every _, value in result.values { not is_blank_value(value) }
   }
 
-  // All of a rule's values are those of one valid record, which is the one that's named, and each
-  // source that agrees with it counts once. They're only left empty if no record is valid.
+  // All of a rule's values are those of one record that competes, which is the one that's named,
+  // and each source that agrees with it counts once. They're only left empty if none competes.
   claim if succeeds {
     every at, rule in policy.rules {
       if result.choices[at].winner is some(winner) {
@@ -205,7 +205,7 @@ fn check_names(policy: Policy, records: [Record], pins: Pins) fails NotInPolicy 
   add_unknown(edit fields, pins, policy)
   add_unranked(edit sources, pins, policy)
   if not sources.is_empty() or not fields.is_empty() {
-    fail NotInPolicy { sources: in_order(sources), fields: in_order(fields) }
+    fail NotInPolicy { sources: sorted_names(sources), fields: sorted_names(fields) }
   }
 }
 
@@ -231,7 +231,7 @@ fn add_unranked(edit unranked: Set<Text>, pins: Pins, policy: Policy) {
   }
 }
 
-fn in_order(names: Set<Text>) -> List<Text> {
+fn sorted_names(names: Set<Text>) -> List<Text> {
   claim result.strictly_sorted(is_before)
   claim every name: Text { result.has(name) == names.has(name) }
 

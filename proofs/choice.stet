@@ -20,10 +20,10 @@ spec fn are_made_from(candidates: [Candidate], ranked: [Contender], rule: Rule) 
     }
 }
 
-spec fn are_the_valid(valid: [Offer], offers: [Offer], rule: Rule) -> Bool {
-  (every kept in valid { kept.may_compete(rule, offers) and offers.has(kept) })
+spec fn are_the_competing(competing: [Offer], offers: [Offer], rule: Rule) -> Bool {
+  (every kept in competing { kept.may_compete(rule, offers) and offers.has(kept) })
     and every offer in offers {
-      if offer.may_compete(rule, offers) { valid.has(offer) }
+      if offer.may_compete(rule, offers) { competing.has(offer) }
     }
 }
 
@@ -46,7 +46,7 @@ spec fn Rejection.shows(self, offer: Offer, rule: Rule, offers: [Offer]) -> Bool
     and @future_field == offer.standing.future_field()
 }
 
-spec fn show_valid_offers(candidates: [Candidate], offers: [Offer], rule: Rule) -> Bool {
+spec fn show_competing_offers(candidates: [Candidate], offers: [Offer], rule: Rule) -> Bool {
   (every listed in candidates {
     any offer in offers { listed.shows(offer, rule, offers) }
   })
@@ -57,7 +57,7 @@ spec fn show_valid_offers(candidates: [Candidate], offers: [Offer], rule: Rule) 
     }
 }
 
-spec fn show_invalid_offers(rejected: [Rejection], offers: [Offer], rule: Rule) -> Bool {
+spec fn show_rejected_offers(rejected: [Rejection], offers: [Offer], rule: Rule) -> Bool {
   (every listed in rejected {
     any offer in offers { listed.shows(offer, rule, offers) }
   })
@@ -70,50 +70,52 @@ spec fn show_invalid_offers(rejected: [Rejection], offers: [Offer], rule: Rule) 
 
 internal spec fn Choice.shows(self, offers: [Offer], rule: Rule) -> Bool {
   opaque
-  show_valid_offers(@candidates(), offers, rule) and show_invalid_offers(@rejected, offers, rule)
+  show_competing_offers(@candidates(), offers, rule)
+    and show_rejected_offers(@rejected, offers, rule)
 }
 
-proof fn the_valid_all_compete(valid: [Offer], offers: [Offer], rule: Rule) {
-  require are_the_valid(valid, offers, rule)
-  claim every offer in valid { offer.may_compete(rule, valid) }
+// Each offer that competes still does once the rejected ones are taken away.
+proof fn the_competing_still_compete(competing: [Offer], offers: [Offer], rule: Rule) {
+  require are_the_competing(competing, offers, rule)
+  claim every offer in competing { offer.may_compete(rule, competing) }
 }
 
 // A rejected offer has no vote, so leaving it out changes no count.
-proof fn votes_ignore_the_invalid(
+proof fn votes_ignore_the_rejected(
   votes: Int,
   offer: Offer,
-  valid: [Offer],
+  competing: [Offer],
   offers: [Offer],
   rule: Rule,
 ) {
-  require are_the_valid(valid, offers, rule), offer.has_votes(votes, rule, valid)
+  require are_the_competing(competing, offers, rule), offer.has_votes(votes, rule, competing)
   claim offer.has_votes(votes, rule, offers)
 }
 
 proof fn candidates_show_offers(
   candidates: [Candidate],
   ranked: [Contender],
-  valid: [Offer],
+  competing: [Offer],
   offers: [Offer],
   rule: Rule,
 ) {
-  require are_made_from(candidates, ranked, rule), are_the_valid(valid, offers, rule)
+  require are_made_from(candidates, ranked, rule), are_the_competing(competing, offers, rule)
   require every contender in ranked {
-    valid.has(contender.offer) and contender.offer.has_votes(contender.votes, rule, valid)
+    competing.has(contender.offer) and contender.offer.has_votes(contender.votes, rule, competing)
   }
 
-  require every offer in valid {
+  require every offer in competing {
     any contender in ranked { contender.offer == offer }
   }
 
-  claim show_valid_offers(candidates, offers, rule)
+  claim show_competing_offers(candidates, offers, rule)
 
   prove every listed in candidates {
     every contender in ranked {
       if listed.is_for(contender, rule) { listed.shows(contender.offer, rule, offers) }
     }
   } by {
-    votes_ignore_the_invalid(contender.votes, contender.offer, valid, offers, rule)
+    votes_ignore_the_rejected(contender.votes, contender.offer, competing, offers, rule)
   }
 }
 
@@ -160,8 +162,9 @@ proof fn candidates_are_records(
   records: [Record],
   as_of: Moment?,
 ) {
-  require are_offers_of(offers, rule, records, as_of), show_valid_offers(candidates, offers, rule)
-  claim list_valid_records(candidates, records, rule, as_of)
+  require are_offers_of(offers, rule, records, as_of),
+    show_competing_offers(candidates, offers, rule)
+  claim list_competing_records(candidates, records, rule, as_of)
 
   prove every listed in candidates {
     every offer in offers {
@@ -185,8 +188,8 @@ proof fn rejections_are_records(
   records: [Record],
   as_of: Moment?,
 ) {
-  require are_offers_of(offers, rule, records, as_of), show_invalid_offers(rejected, offers, rule)
-  claim list_invalid_records(rejected, records, rule, as_of)
+  require are_offers_of(offers, rule, records, as_of), show_rejected_offers(rejected, offers, rule)
+  claim list_rejected_records(rejected, records, rule, as_of)
 
   prove every listed in rejected {
     every offer in offers {
@@ -261,7 +264,7 @@ internal proof fn stale_ones_give_way(
   }
 }
 
-internal proof fn only_the_valid_decide(
+internal proof fn only_current_offers_decide(
   policy: Policy,
   rule: Rule,
   a: [Offer],

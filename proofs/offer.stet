@@ -31,7 +31,7 @@ internal proof fn offers_ignore_order(
   require are_offers_of(from_a, rule, a, as_of), are_offers_of(from_b, rule, b, as_of)
   claim identical(from_a, from_b)
 
-  same_standings(a, b, as_of)
+  superseded_alike(a, b, as_of)
   prove every offer in from_a { from_b.has(offer) } by {
     stays_offered(offer, rule, a, b, from_a, from_b, as_of)
   }
@@ -57,7 +57,7 @@ internal proof fn same_current_offers(
   claim every offer in from_fewer { from_more.has(offer) }
   claim every offer in from_more { offer.standing != :current or from_fewer.has(offer) }
 
-  same_standings(fewer, more, as_of)  // So a record makes the same offer in both.
+  superseded_alike(fewer, more, as_of)  // So a record makes the same offer in both.
   prove every offer in from_fewer { from_more.has(offer) } by {
     stays_offered(offer, rule, fewer, more, from_fewer, from_more, as_of)
   }

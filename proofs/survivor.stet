@@ -227,7 +227,7 @@ proof fn same_but_rejections(
     }
   } by {
     same_current_offers(rule, fewer, more, from_fewer, from_more, policy.as_of)
-    only_the_valid_decide(policy, rule, from_fewer, from_more, pins)
+    only_current_offers_decide(policy, rule, from_fewer, from_more, pins)
   }
 }
 

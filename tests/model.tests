@@ -174,7 +174,7 @@ fn model_choice(rule: Rule, records: [Record], as_of: Moment?, pins: Pins) -> Ch
     if has_fresh and part.fault is none and is_stale(part, rule, as_of) { part.fault = :stale }
   }
 
-  valid = parts.filter(part => part.fault is none)
+  competing = parts.filter(part => part.fault is none)
   rejected = parts.filter_map(part => Rejection {
     origin: part.origin,
     values: part.values,
@@ -183,8 +183,8 @@ fn model_choice(rule: Rule, records: [Record], as_of: Moment?, pins: Pins) -> Ch
     future_field: part.future_field,
   })
 
-  var left = copy valid, ranked = List<Part>()
-  while left.find_where(a => not left.any(b => why_beats(rule, valid, b, a) is not none))
+  var left = copy competing, ranked = List<Part>()
+  while left.find_where(a => not left.any(b => why_beats(rule, competing, b, a) is not none))
       is some(at) {
     ranked.push(left.remove(at))
   }
@@ -195,7 +195,7 @@ fn model_choice(rule: Rule, records: [Record], as_of: Moment?, pins: Pins) -> Ch
       origin: part.origin,
       values: part.values,
       date: part.date,
-      votes: votes(valid, part),
+      votes: votes(competing, part),
     }
 
     if winner is none {
@@ -203,12 +203,12 @@ fn model_choice(rule: Rule, records: [Record], as_of: Moment?, pins: Pins) -> Ch
     } else if agree(part, ranked[0]) {
       supporters.push(candidate)
     } else {
-      reason = why_beats(rule, valid, ranked[0], part) else :tie
+      reason = why_beats(rule, competing, ranked[0], part) else :tie
       runners_up.push(RunnerUp { candidate, reason })
     }
   }
 
-  var reason: Reason = if valid.is_empty() { :no_candidates } else { :uncontested }
+  var reason: Reason = if competing.is_empty() { :no_candidates } else { :uncontested }
   if runners_up is [closest, ..] { reason = closest.reason }
   var unmet_pins = List<Pin>()
   for field in fields {
@@ -223,7 +223,7 @@ fn model_choice(rule: Rule, records: [Record], as_of: Moment?, pins: Pins) -> Ch
     supporters,
     runners_up,
     rejected,
-    is_stale: not valid.is_empty() and not has_fresh,
+    is_stale: not competing.is_empty() and not has_fresh,
     unmet_pins,
   }
 }
@@ -284,32 +284,32 @@ fn agree(a: Part, b: Part) -> Bool {
     and a.values.all((field, value) => b.values.get(field)?.lower_ascii() == value.lower_ascii())
 }
 
-fn votes(valid: [Part], part: Part) -> Size {
+fn votes(competing: [Part], part: Part) -> Size {
   Source.all.count(
-    source => valid.any(other => other.origin.source == source.name and agree(other, part))
+    source => competing.any(other => other.origin.source == source.name and agree(other, part))
   )
 }
 
 // Returns why a beats b, or none if it doesn't.
-fn why_beats(rule: Rule, valid: [Part], a: Part, b: Part) -> Reason? {
+fn why_beats(rule: Rule, competing: [Part], a: Part, b: Part) -> Reason? {
   if a.pinned_fields.size > b.pinned_fields.size { return :pin }
   if b.pinned_fields.size > a.pinned_fields.size { return none }
-  if is_better(rule, rule.strategy, valid, a, b) { return :strategy(rule.strategy) }
-  if is_better(rule, rule.strategy, valid, b, a) { return none }
+  if is_better(rule, rule.strategy, competing, a, b) { return :strategy(rule.strategy) }
+  if is_better(rule, rule.strategy, competing, b, a) { return none }
   for step in rule.tie_breakers {
-    if is_better(rule, step, valid, a, b) { return :tie_breaker(step) }
-    if is_better(rule, step, valid, b, a) { return none }
+    if is_better(rule, step, competing, a, b) { return :tie_breaker(step) }
+    if is_better(rule, step, competing, b, a) { return none }
   }
 
   none
 }
 
-fn is_better(rule: Rule, strategy: Strategy, valid: [Part], a: Part, b: Part) -> Bool {
+fn is_better(rule: Rule, strategy: Strategy, competing: [Part], a: Part, b: Part) -> Bool {
   match strategy {
     :most_trusted => is_trusted_more(rule, a.origin.source, b.origin.source)
     :newest => a.date is some(time) and (b.date.map(other => time > other) else true)
     :oldest => a.date is some(time) and (b.date.map(other => time < other) else true)
-    :most_votes => votes(valid, a) > votes(valid, b)
+    :most_votes => votes(competing, a) > votes(competing, b)
     :most_complete => a.values.size > b.values.size
     :longest => length(a) > length(b)
   }
