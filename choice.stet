@@ -3,8 +3,9 @@
 part merit, proofs/choice, proofs/merit, proofs/pinned
 
 import json { Json }
+import ./fault { Fault }
 import ./offer {
-  Fault, Offer, all_fit, are_offers_of, comes_before, has_fresh_offer, same_eligibility, same_votes,
+  Offer, all_fit, are_offers_of, comes_before, has_fresh_offer, same_eligibility, same_votes,
   visible_length,
 }
 import ./pin { Pin, Pins, pins_on }

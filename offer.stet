@@ -3,10 +3,9 @@
 
 part proofs/offer
 
-import json { Json }
 import ./blank { counts_as_blank, is_blank, is_blank_char, is_whitespace }
+import ./fault { Fault }
 import ./policy { Field, Policy, Rule }
-import ./quoting { show_name }
 import ./record { Origin, Record, has_fresh_record }
 import ./versions { Standing, are_standings, superseded_alike, adds_nothing_current }
 
@@ -19,28 +18,6 @@ internal data Offer {
   date: Moment?,
   standing: Standing,
   is_stale: Bool,
-}
-
-// Why a record's values couldn't compete. The text is the name of the field that's at fault.
-pub type Fault =
-  | invalid(Text)
-  | missing(Text)
-  | superseded     // The merge has a later version of the record.
-  | in_the_future  // The record has a date that's after the policy's as-of time.
-  | stale          // The values are past their shelf life, and the rule has fresh ones.
-
-Fault is Json
-
-Fault is Shown {
-  fn text(self) -> Text {
-    match self {
-      :invalid(field) => "{show_name(field)} is invalid"
-      :missing(field) => "{show_name(field)} is missing"
-      :superseded => "superseded"
-      :in_the_future => "in the future"
-      :stale => "stale"
-    }
-  }
 }
 
 // Returns each different offer once, sorted by its contents.

@@ -2,7 +2,7 @@
 
 import json { Json }
 import ./blank { is_blank_value }
-import ./offer { Fault }
+import ./fault { Fault }
 import ./policy { Field, Rule }
 import ./quoting { show_name }
 

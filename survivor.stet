@@ -14,6 +14,7 @@ import ./choice {
   choice_is_among_records, choose, only_current_offers_decide, same_winner, stale_ones_give_way,
   winner_is_a_record, winner_meets_them_all, winner_wrongs_nobody,
 }
+import ./fault
 import ./offer {
   Offer, all_fit, are_offers_of, comes_before, offers_for, offers_ignore_order, same_current_offers,
   same_freshness,
@@ -42,7 +43,7 @@ pub type PolicyError = policy.PolicyError
 pub type Candidate = choice.Candidate
 pub type Reason = choice.Reason
 pub type RunnerUp = choice.RunnerUp
-pub type Fault = offer.Fault
+pub type Fault = fault.Fault
 pub type Rejection = choice.Rejection
 pub type Choice = choice.Choice
 
