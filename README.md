@@ -339,8 +339,8 @@ return. A rule that compares two results only applies if both merges succeed.
 
 The claims are on `Policy.new` and `merge`, and in [laws.stet](laws.stet). [merit.stet](merit.stet)
 says what they mean by one candidate meeting a pin or beating another, [record.stet](record.stet) by
-"stale" and "in the future", [offer.stet](offer.stet) by a value's length, and
-[blank.stet](blank.stet) by "blank". They take the meaning of a character from Stet's own libraries.
+"stale" and "in the future", and [blank.stet](blank.stet) by "blank" and by a value's length.
+They take the meaning of a character from Stet's own libraries.
 
 ## What's only tested
 - That no rejection is listed twice, and the order of the rejections. Generated merges are compared

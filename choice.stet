@@ -3,10 +3,10 @@
 part merit, proofs/choice, proofs/merit, proofs/pinned
 
 import json { Json }
+import ./blank { visible_length }
 import ./fault { Fault }
 import ./offer {
   Offer, all_fit, are_offers_of, comes_before, has_fresh_offer, same_eligibility, same_votes,
-  visible_length,
 }
 import ./pin { Pin, Pins, pins_on }
 import ./policy { Field, Policy, Rule, Strategy }

@@ -3,7 +3,7 @@
 
 part proofs/offer
 
-import ./blank { counts_as_blank, is_blank, is_blank_char, is_whitespace }
+import ./blank { is_blank, length_without_filler, visible_length }
 import ./fault { Fault }
 import ./policy { Field, Policy, Rule }
 import ./record { Origin, Record, has_fresh_record }
@@ -186,30 +186,6 @@ internal fn Offer.length(self) -> i128 {
   total
 }
 
-// A run of blank characters counts as one if it's inside the value and has whitespace, and
-// otherwise as none.
-fn length_without_filler(value: Str) -> Size {
-  claim result == visible_length(value)
-
-  chars = value.char_list()
-  var visible = 0, breaks = 0, is_in_a_break = false
-  for at, c in chars {
-    invariant visible == chars[..at].count(done => not counts_as_blank(Int(done)))
-    invariant breaks == range_list(0, at).count(i => starts_a_later_word(chars, i))
-    invariant is_in_a_break == follows_a_break(chars, at)
-
-    if not is_blank_char(c) {
-      visible += 1
-      if is_in_a_break { breaks += 1 }
-      is_in_a_break = false
-    } else if visible > 0 and c.is_space() {
-      is_in_a_break = true
-    }
-  }
-
-  visible + breaks
-}
-
 // Returns a number that's higher for a newer offer, and lowest for one with no date.
 internal fn Offer.recency(self) -> Int { lateness(@date) }
 
@@ -248,28 +224,6 @@ internal fn Offer.named_values(self, rule: Rule) -> Map<Text, Text> {
 }
 
 // The claims are written in terms of these definitions.
-
-// Each character that isn't blank counts as one, and so does each break between two words.
-pub spec fn visible_length(value: Str) -> Int {
-  opaque
-  chars = value.char_list()
-  chars.count(c => not counts_as_blank(Int(c)))
-    + range_list(0, chars.size).count(at => starts_a_later_word(chars, at))
-}
-
-spec fn starts_a_later_word(chars: [Char], at: Int) -> Bool {
-  0 <= at < chars.size and not counts_as_blank(Int(chars[at])) and follows_a_break(chars, at)
-}
-
-// Whether what comes just before this position is a run of blanks that has whitespace, and that
-// isn't at the start.
-spec fn follows_a_break(chars: [Char], at: Int) -> Bool {
-  at <= chars.size and any last in 0..at {
-    not counts_as_blank(Int(chars[last]))
-      and (every i in last + 1..at { counts_as_blank(Int(chars[i])) })
-      and any i in last + 1..at { is_whitespace(Int(chars[i])) }
-  }
-}
 
 // Whether the mark follows from the source and the date. If so, it can never settle a tie.
 internal spec fn Offer.is_marked_by(self, rule: Rule, as_of: Moment?) -> Bool {
