@@ -1,5 +1,5 @@
-// Shows that one rule's choice can't overwrite another's or fill its gaps, and that a refusal
-// doesn't depend on the order of the records.
+// Shows that one rule's choice can't overwrite another's or fill its gaps, and has the steps
+// that the laws share.
 
 part of survivor
 
@@ -93,59 +93,6 @@ proof fn unmet_unless_followed(merged: Merged, rules: [Rule], at: Size, pins: [P
 
   // A field's origin is its choice's winner, so a pin is followed just if that meets it.
   origin_is_the_winners(merged, rules, pin.field)
-}
-
-proof fn same_strangers(policy: Policy, a: [Record], b: [Record], a_pins: Pins, b_pins: Pins) {
-  require a_pins == b_pins
-  require every record in a { b.has(record) }
-  require every record in b { a.has(record) }
-  claim mentions_all(policy, a, a_pins) == mentions_all(policy, b, b_pins)
-  claim every source: Text {
-    is_strange_source(source, policy, a, a_pins) == is_strange_source(source, policy, b, b_pins)
-  }
-
-  claim every field: Text {
-    is_strange_field(field, policy, a, a_pins) == is_strange_field(field, policy, b, b_pins)
-  }
-}
-
-proof fn same_refusal(
-  of_a: NotInPolicy,
-  of_b: NotInPolicy,
-  policy: Policy,
-  a: [Record],
-  b: [Record],
-  a_pins: Pins,
-  b_pins: Pins,
-) {
-  require a_pins == b_pins
-  require every record in a { b.has(record) }
-  require every record in b { a.has(record) }
-  require of_a.lists_strangers(policy, a, a_pins), of_b.lists_strangers(policy, b, b_pins)
-  claim of_a == of_b
-
-  same_strangers(policy, a, b, a_pins, b_pins)
-  same_members_sorted(of_a.sources, of_b.sources, is_before)
-  same_members_sorted(of_a.fields, of_b.fields, is_before)
-}
-
-proof fn refused_alike(policy: Policy, a: [Record], b: [Record], a_pins: Pins, b_pins: Pins) {
-  require a_pins == b_pins
-  require every record in a { b.has(record) }
-  require every record in b { a.has(record) }
-  claim if merge(policy, a, a_pins) fails refusal {
-    if merge(policy, b, b_pins) fails other { refusal == other }
-  }
-
-  prove every of_a: NotInPolicy {
-    every of_b: NotInPolicy {
-      if of_a.lists_strangers(policy, a, a_pins) and of_b.lists_strangers(policy, b, b_pins) {
-        of_a == of_b
-      }
-    }
-  } by {
-    same_refusal(of_a, of_b, policy, a, b, a_pins, b_pins)
-  }
 }
 
 proof fn same_choice(
