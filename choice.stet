@@ -7,6 +7,7 @@ import ./blank { visible_length }
 import ./fault { Fault }
 import ./offer {
   Offer, all_fit, are_offers_of, comes_before, has_fresh_offer, same_eligibility, same_votes,
+  stale_have_a_fresh_rival,
 }
 import ./pin { Pin, Pins, pins_on }
 import ./policy { Field, Policy, Rule, Strategy }
@@ -98,11 +99,7 @@ fn sift(rule: Rule, offers: [Offer]) -> (List<Offer>, List<Rejection>) {
   claim are_the_competing(result.0, offers, rule) and result.0.strictly_sorted(comes_before)
   claim show_rejected_offers(result.1, offers, rule)
 
-  rejects_stale = offers.any(offer => offer.is_stale)
-    and offers.any(offer => not offer.is_stale and offer.fault(rule) is none)
-
-  prove rejects_stale == (has_fresh_offer(offers, rule) and any offer in offers { offer.is_stale })
-
+  has_fresh_rival = stale_have_a_fresh_rival(offers, rule)
   var competing = List<Offer>(), rejected = List<Rejection>()
   for at, offer in offers {
     invariant every listed in rejected {
@@ -115,8 +112,7 @@ fn sift(rule: Rule, offers: [Offer]) -> (List<Offer>, List<Rejection>) {
       }
     }
 
-    staleness: Fault? = if rejects_stale and offer.is_stale { :stale } else { none }
-    if (offer.fault(rule) else staleness) is some(fault) {
+    if offer.fault(rule, has_fresh_rival) is some(fault) {
       rejection = Rejection {
         origin: offer.origin,
         values: offer.named_values(rule),

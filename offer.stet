@@ -150,11 +150,11 @@ internal fn Offer.value_at(self, at: Size) -> Str? {
   if @values.get(at) is some(value) and not value.is_empty() { value } else { none }
 }
 
-// Returns the first thing that's wrong with the offer itself, or none if it's valid. Whether it's
-// rejected for being stale depends on the other offers.
-internal fn Offer.fault(self, rule: Rule) -> Fault? {
+// Returns why the offer is rejected, or none if it competes. Every fault is found here, and the
+// first one that applies is given.
+internal fn Offer.fault(self, rule: Rule, has_fresh_rival: Bool) -> Fault? {
   proved require @values.size == rule.fields.size
-  claim (result is none) == @is_valid(rule)
+  claim (result is none) == (@is_valid(rule) and not (@is_stale and has_fresh_rival))
   claim if result is some(fault) { @first_fault_is(fault, rule) }
 
   match @standing {
@@ -171,7 +171,19 @@ internal fn Offer.fault(self, rule: Rule) -> Fault? {
     }
   }
 
-  none
+  if @is_stale and has_fresh_rival { :stale } else { none }
+}
+
+// Whether some offers are stale, and there's a fresh one for them to give way to.
+internal fn stale_have_a_fresh_rival(offers: [Offer], rule: Rule) -> Bool {
+  proved require every offer in offers { offer.values.size == rule.fields.size }
+  claim result == (has_fresh_offer(offers, rule) and any offer in offers { offer.is_stale })
+
+  // Most rules have no stale offer, and the first test saves them extra calls of `is_valid`.
+  offers.any(offer => offer.is_stale)
+    and offers.any(
+      offer => not offer.is_stale and offer.fault(rule, has_fresh_rival: false) is none
+    )
 }
 
 internal fn Offer.filled_count(self) -> Int { @values.count(value => not value.is_empty()) }
