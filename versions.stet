@@ -32,6 +32,9 @@ internal fn Standing.sort_key(self) -> (Int, Int, Str) {
 internal fn find_standings(records: [Record], as_of: Moment?) -> List<Standing> {
   claim are_standings(result, records, as_of)
 
+  var standings = records.map(record => standing_alone(record, as_of))
+
+  // This is the date of the latest version of each source and id.
   var latest = Map<(Str, Str), Moment>()
   for at, record in records {
     invariant every key, date in latest {
@@ -51,33 +54,31 @@ internal fn find_standings(records: [Record], as_of: Moment?) -> List<Standing> 
       }
     }
 
-    if is_blank(record.id) or has_date_after(record, as_of) { continue }
+    if is_blank(record.id) or standings[at] is :in_the_future(_) { continue }
     updated = record.updated else continue
     edit so_far = latest.get_or_insert((record.source[..], record.id[..]), updated)
     so_far = max(so_far, updated)
   }
 
-  records.map(record => {
-    if has_date_after(record, as_of) { return Standing.in_the_future(future_field(record, as_of)) }
-    date = latest.get((record.source[..], record.id[..]))
-    if date is none or record.updated == date { :current } else { :superseded }
-  })
+  for at, record in records {
+    invariant every i in 0..at { standings[i].is_of(records[i], records, as_of) }
+    invariant every i in at..records.size { standings[i].is_of_alone(records[i], as_of) }
+
+    date = latest.get((record.source[..], record.id[..])) else continue
+    if standings[at] is :current and record.updated != date { standings[at] = :superseded }
+  }
+
+  standings
 }
 
-fn has_date_after(record: Record, as_of: Moment?) -> Bool {
-  claim result == record.is_in_the_future(as_of)
+// Returns the standing that the record would have with no other versions, so it's either current or
+// in the future. If only its field dates put it there, it names the latest of them, and of the
+// fields that share that date, the first by name.
+fn standing_alone(record: Record, as_of: Moment?) -> Standing {
+  claim result.is_of_alone(record, as_of)
 
-  now = as_of else return false
-  (record.updated is some(time) and time > now) or record.field_dates.any((_, date) => date > now)
-}
-
-// Returns the latest of the record's field dates, if only those put it in the future. Of the fields
-// that share that date, it's the first by name.
-fn future_field(record: Record, as_of: Moment?) -> Frozen<FieldDate>? {
-  claim record.has_future_field(result?.value, as_of)
-
-  now = try as_of
-  if record.updated is some(time) and time > now { return none }
+  now = as_of else return :current
+  if record.updated is some(time) and time > now { return :in_the_future(none) }
   var latest: FieldDate? = none
   for field, date in record.field_dates {
     invariant if latest is some(best) {
@@ -90,7 +91,7 @@ fn future_field(record: Record, as_of: Moment?) -> Frozen<FieldDate>? {
     }
   }
 
-  Frozen.of(try latest)
+  if latest is some(field) { :in_the_future(Frozen.of(field)) } else { :current }
 }
 
 // The claims are written in terms of these definitions.
@@ -99,6 +100,16 @@ internal spec fn Standing.is_of(self, record: Record, records: [Record], as_of: 
   match self {
     :current => not record.is_in_the_future(as_of) and not record.is_superseded_in(records, as_of)
     :superseded => not record.is_in_the_future(as_of) and record.is_superseded_in(records, as_of)
+    :in_the_future(field) =>
+      record.is_in_the_future(as_of) and record.has_future_field(field?.value, as_of)
+  }
+}
+
+// Whether it's the standing that the record would have with no other versions.
+spec fn Standing.is_of_alone(self, record: Record, as_of: Moment?) -> Bool {
+  match self {
+    :current => not record.is_in_the_future(as_of)
+    :superseded => false
     :in_the_future(field) =>
       record.is_in_the_future(as_of) and record.has_future_field(field?.value, as_of)
   }
