@@ -11,7 +11,7 @@ import ./offer {
 }
 import ./pin { Pin, Pins, pins_on }
 import ./policy { Field, Policy, Rule, Strategy }
-import ./ranking { Contender, are_best_first, deciding_step, rank, score }
+import ./ranking { Contender, are_best_first, rank, score }
 import ./record { FieldDate, Origin, Record, has_fresh_record }
 
 // One record's values for a rule's fields. `votes` counts the sources that agree, with its own.
@@ -176,9 +176,8 @@ fn settle(policy: Policy, rule: Rule, ranked: [Contender], pins: [Pin]) -> Choic
     if ranked[at].agrees_with(best) {
       supporters.push(other)
     } else {
-      step = deciding_step(best, ranked[at])
-      reason = if best.pins_met > ranked[at].pins_met { Reason.pin } else { reason_at(rule, step) }
-      proof the_step_decides(winner, best, other, ranked[at], step, rule, policy, pins)
+      reason = why_it_lost(ranked[at], best, rule)
+      proof the_reason_holds(winner, best, other, ranked[at], reason, rule, policy, pins)
       runners_up.push(RunnerUp { candidate: other, reason })
     }
   }
@@ -196,14 +195,21 @@ fn settle(policy: Policy, rule: Rule, ranked: [Contender], pins: [Pin]) -> Choic
   }
 }
 
-fn reason_at(rule: Rule, step: Size?) -> Reason {
-  proved require (step else 0) <= rule.tie_breakers.size
+// Returns the first thing that tells a contender from one that's ranked ahead of it. Every reason
+// for losing is found here, in the order in which `rank` compares them.
+fn why_it_lost(loser: Contender, ahead: Contender, rule: Rule) -> Reason {
+  proved require ahead.scores.size == loser.scores.size == rule.tie_breakers.size + 1
+  claim is_first_difference(result, ahead, loser, rule)
 
-  match step {
-    some(0) => :strategy(rule.strategy)
-    some(later) if rule.tie_breakers.get(later - 1) is some(strategy) => :tie_breaker(strategy)
-    else => :tie
+  if ahead.pins_met != loser.pins_met { return :pin }
+  if ahead.scores.first() != loser.scores.first() { return :strategy(rule.strategy) }
+  for at, strategy in rule.tie_breakers {
+    invariant every step in 0..=at { ahead.scores[step] == loser.scores[step] }
+
+    if ahead.scores.get(at + 1) != loser.scores.get(at + 1) { return :tie_breaker(strategy) }
   }
+
+  :tie
 }
 
 fn candidate(rule: Rule, contender: Contender) -> Candidate {

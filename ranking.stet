@@ -7,8 +7,8 @@ import ./pin { Pin, count_met }
 import ./policy { Policy, Rule, Strategy }
 import ./votes { Ballot, all_cast, ballot_for, ballots_stand_for_offers, count_votes }
 
-// An offer, with a score for each of its rule's steps. A higher score is better, and meeting more
-// pins comes before any score.
+// An offer, with a score for its rule's strategy and then one for each tie-breaker. A higher score
+// is better, and meeting more pins comes before any score.
 internal data Contender {
   offer: Offer,
   ballot: Ballot,
@@ -19,18 +19,6 @@ internal data Contender {
 
 internal fn Contender.agrees_with(self, other: Contender) -> Bool {
   @ballot.keys == other.ballot.keys
-}
-
-// Returns the first step at which two contenders score differently, or none if they tie.
-internal fn deciding_step(a: Contender, b: Contender) -> Size? {
-  proved require a.scores.size == b.scores.size
-  claim a.first_differs(b, result)
-
-  for step, score in a.scores {
-    if b.scores.get(step) != score { return step }
-  }
-
-  none
 }
 
 // Offers that tie at every step stay in the order that they're given in.
@@ -151,14 +139,6 @@ internal spec fn Contender.is_ahead_of(self, other: Contender) -> Bool {
 internal spec fn Contender.wins_a_tie_with(self, other: Contender) -> Bool {
   opaque
   comes_before(@offer, other.offer)
-}
-
-internal spec fn Contender.first_differs(self, other: Contender, step: Size?) -> Bool {
-  at = step else return @scores == other.scores
-  at < @scores.size
-    and at < other.scores.size
-    and @scores[at] != other.scores[at]
-    and every sooner in 0..at { @scores[sooner] == other.scores[sooner] }
 }
 
 internal spec fn are_best_first(

@@ -46,24 +46,38 @@ proof fn same_last_resort(
   claim a.comes_first(b, rule)
 }
 
-proof fn the_step_decides(
+// Whether the reason names the first count or score in which the two differ.
+spec fn is_first_difference(reason: Reason, a: Contender, b: Contender, rule: Rule) -> Bool {
+  if a.pins_met != b.pins_met { return reason == :pin }
+  if a.scores == b.scores { return reason == :tie }
+  a.scores.size == rule.tie_breakers.size + 1
+    and b.scores.size == a.scores.size
+    and any step in 0..a.scores.size {
+      a.scores[step] != b.scores[step]
+        and (every sooner in 0..step { a.scores[sooner] == b.scores[sooner] })
+        and reason
+          == if step == 0 {
+            :strategy(rule.strategy)
+          } else {
+            :tie_breaker(rule.tie_breakers[step - 1])
+          }
+    }
+}
+
+proof fn the_reason_holds(
   a: Candidate,
   from_a: Contender,
   b: Candidate,
   from_b: Contender,
-  step: Size?,
+  reason: Reason,
   rule: Rule,
   policy: Policy,
   pins: [Pin],
 ) {
   require a.is_for(from_a, rule), from_a.is_scored(rule, policy, pins)
   require b.is_for(from_b, rule), from_b.is_scored(rule, policy, pins)
-  require from_a.is_ahead_of(from_b), from_a.first_differs(from_b, step)
-  claim if from_a.pins_met > from_b.pins_met {
-    a.beats(b, :pin, rule, policy, pins)
-  } else {
-    a.beats(b, reason_at(rule, step), rule, policy, pins)
-  }
+  require from_a.is_ahead_of(from_b), is_first_difference(reason, from_a, from_b, rule)
+  claim a.beats(b, reason, rule, policy, pins)
 
   same_pins_met(a, from_a, rule, pins)
   same_pins_met(b, from_b, rule, pins)
@@ -78,9 +92,7 @@ proof fn the_step_decides(
     scores_show_merit(b, from_b, a, from_a, strategy, rule, policy)  // When b is.
   }
 
-  if step is none and from_a.pins_met == from_b.pins_met {
-    same_last_resort(a, from_a, b, from_b, rule, policy.as_of)
-  }
+  if reason == :tie { same_last_resort(a, from_a, b, from_b, rule, policy.as_of) }
 }
 
 proof fn earlier_ones_outrank(
@@ -99,12 +111,12 @@ proof fn earlier_ones_outrank(
       if earlier.is_for(ranked[i], rule) { earlier.outranks(later, rule, policy, pins) }
     }
   } by {
-    the_step_decides(
+    the_reason_holds(
       earlier,
       ranked[i],
       later,
       ranked[at],
-      deciding_step(ranked[i], ranked[at]),
+      why_it_lost(ranked[at], ranked[i], rule),
       rule,
       policy,
       pins,
