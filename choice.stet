@@ -78,7 +78,7 @@ internal fn choose(policy: Policy, rule: Rule, offers: [Offer], pins: [Pin]) -> 
 
   // What's rejected has no say in the rest.
   claim result.only_rejections_differ(
-    settle(policy, rule, rank(policy, rule, sift(rule, offers).0, pins), pins)
+    settle(policy, rule, rank(policy, rule, sift(rule, offers).0, pins), pins, rejected: [])
   )
 
   (competing, rejected) = sift(rule, offers)
@@ -86,7 +86,7 @@ internal fn choose(policy: Policy, rule: Rule, offers: [Offer], pins: [Pin]) -> 
   // This keeps an importer's search short.
   proof the_competing_still_compete(competing, offers, rule)
   ranked = rank(policy, rule, competing, pins)
-  choice = Choice { ..settle(policy, rule, ranked, pins), rejected }
+  choice = settle(policy, rule, ranked, pins, rejected)
   proof candidates_show_offers(choice.candidates(), ranked, competing, offers, rule)
   choice
 }
@@ -131,8 +131,14 @@ fn sift(rule: Rule, offers: [Offer]) -> (List<Offer>, List<Rejection>) {
   (competing, rejected)
 }
 
-// Makes the first contender the winner, and each of the others a supporter or a runner-up.
-fn settle(policy: Policy, rule: Rule, ranked: [Contender], pins: [Pin]) -> Choice {
+// Builds the choice from the offers that were ranked and those that were rejected.
+fn settle(
+  policy: Policy,
+  rule: Rule,
+  ranked: [Contender],
+  pins: [Pin],
+  take rejected: List<Rejection>,
+) -> Choice {
   proved require rule.repeats_no_field()
   proved require every contender in ranked { contender.fits(rule) }
   proved require are_best_first(ranked, rule, policy, pins)
@@ -142,18 +148,48 @@ fn settle(policy: Policy, rule: Rule, ranked: [Contender], pins: [Pin]) -> Choic
   claim result.splits_by_agreement(rule)
   claim (result.winner is none) == ranked.is_empty()
   claim result.is_stale == (ranked.first() is some(best) and best.offer.is_stale)
+  claim identical(result.rejected, rejected)
 
-  fields = rule.fields.map(field => field.name)
-  best = ranked.first() else return Choice {
-    fields,
-    winner: none,
-    reason: :no_candidates,
-    supporters: [],
-    runners_up: [],
-    rejected: [],
-    unmet_pins: copy pins,
+  (winner, supporters, runners_up) = place(policy, rule, ranked, pins)
+  reason: Reason = if winner is none {
+    :no_candidates
+  } else {
+    runners_up.first()?.reason else :uncontested
   }
 
+  unmet_pins = pins.filter(
+    pin => winner is not some(chosen) or not pin.is_met_by(chosen.origin, chosen.values)
+  )
+  Choice {
+    fields: rule.fields.map(field => field.name),
+    winner,
+    reason,
+    supporters,
+    runners_up,
+    rejected,
+    // A stale offer only competes if they all are.
+    is_stale: ranked.first()?.offer.is_stale else false,
+    unmet_pins,
+  }
+}
+
+// Makes the first contender the winner, and each of the others a supporter or a runner-up.
+fn place(
+  policy: Policy,
+  rule: Rule,
+  ranked: [Contender],
+  pins: [Pin],
+) -> (Candidate?, List<Candidate>, List<RunnerUp>) {
+  proved require rule.repeats_no_field()
+  proved require every contender in ranked { contender.fits(rule) }
+  proved require are_best_first(ranked, rule, policy, pins)
+  claim if result.0 is some(winner) {
+    are_placed(winner, result.1, result.2, ranked, rule, policy, pins)
+  } else {
+    ranked.is_empty() and result.1.is_empty() and result.2.is_empty()
+  }
+
+  best = ranked.first() else return (none, [], [])
   winner = candidate(rule, best)
   var supporters = List<Candidate>(), runners_up = List<RunnerUp>()
   for at in 1..ranked.size {
@@ -182,17 +218,7 @@ fn settle(policy: Policy, rule: Rule, ranked: [Contender], pins: [Pin]) -> Choic
     }
   }
 
-  unmet_pins = pins.filter(pin => not pin.is_met_by(winner.origin, winner.values))
-  Choice {
-    fields,
-    winner,
-    reason: runners_up.first()?.reason else :uncontested,
-    supporters,
-    runners_up,
-    rejected: [],
-    is_stale: best.offer.is_stale,  // A stale offer only competes if they all are.
-    unmet_pins,
-  }
+  (winner, supporters, runners_up)
 }
 
 // Returns the first thing that tells a contender from one that's ranked ahead of it. Every reason

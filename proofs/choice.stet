@@ -20,6 +20,38 @@ spec fn are_made_from(candidates: [Candidate], ranked: [Contender], rule: Rule) 
     }
 }
 
+// Whether the first contender wins, and each other is in the right list, and in order there.
+spec fn are_placed(
+  winner: Candidate,
+  supporters: [Candidate],
+  runners_up: [RunnerUp],
+  ranked: [Contender],
+  rule: Rule,
+  policy: Policy,
+  pins: [Pin],
+) -> Bool {
+  ranked.size > 0
+    and winner.is_for(ranked[0], rule)
+    and (every at, supporter in supporters {
+      supporter.agrees_with(winner, rule)
+        and (any i in 1..ranked.size { supporter.is_for(ranked[i], rule) })
+        and winner.outranks(supporter, rule, policy, pins)
+        and every ahead in 0..at { supporters[ahead].outranks(supporter, rule, policy, pins) }
+    })
+    and (every at, loser in runners_up {
+      not loser.candidate.agrees_with(winner, rule)
+        and (any i in 1..ranked.size { loser.candidate.is_for(ranked[i], rule) })
+        and winner.beats(loser.candidate, loser.reason, rule, policy, pins)
+        and every ahead in 0..at {
+          runners_up[ahead].candidate.outranks(loser.candidate, rule, policy, pins)
+        }
+    })
+    and every i in 1..ranked.size {
+      (any supporter in supporters { supporter.is_for(ranked[i], rule) })
+        or any loser in runners_up { loser.candidate.is_for(ranked[i], rule) }
+    }
+}
+
 spec fn are_the_competing(competing: [Offer], offers: [Offer], rule: Rule) -> Bool {
   (every kept in competing { kept.may_compete(rule, offers) and offers.has(kept) })
     and every offer in offers {
