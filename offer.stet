@@ -109,7 +109,7 @@ fn date_in(record: Record, rule: Rule, values: [Text]) -> Moment? {
           and so_far <= time)
     }
 
-    if values.get(at) == "" { continue }
+    if value_at(values, at) is none { continue }
     date = try (record.field_dates.get(field.name) else record.updated)
     earliest = min(earliest else date, date)
   }
@@ -138,16 +138,17 @@ fn Offer.sort_key(self) -> (Str, Str, Int, [Text], Int, (Int, Int, Str), Bool) {
 
 fn lateness(date: Moment?) -> Int { date?.micros() else Int.min_value() }
 
-// Returns the value for the rule's field at a position, or none if that's a gap.
-internal fn Offer.value_at(self, at: Size) -> Str? {
-  proved require at < @values.size
+// Returns an offer's value for the rule's field at a position, or none if that's a gap.
+internal fn value_at(values: [Text], at: Size) -> Str? {
+  proved require at < values.size
   claim if result is some(value) {
-    value == @values[at] and not value.is_empty()
+    value == values[at] and not value.is_empty()
   } else {
-    @values[at].is_empty()
+    values[at].is_empty()
   }
 
-  if @values.get(at) is some(value) and not value.is_empty() { value } else { none }
+  // The position is in range, but an index would be a guard that needs a claim (see survivor.stet).
+  if values.get(at) is some(value) and not value.is_empty() { value } else { none }
 }
 
 // Returns why the offer is rejected, or none if it competes. Every fault is found here, and the
@@ -164,7 +165,7 @@ internal fn Offer.fault(self, rule: Rule, has_fresh_rival: Bool) -> Fault? {
   }
 
   for at, field in rule.fields {
-    if @value_at(at) is some(value) {
+    if value_at(@values, at) is some(value) {
       if not field.is_valid(value) { return :invalid(field.name) }
     } else if field.is_required {
       return :missing(field.name)
@@ -229,7 +230,7 @@ internal fn Offer.named_values(self, rule: Rule) -> Map<Text, Text> {
       }
     }
 
-    if @value_at(at) is some(value) { named[field.name] = value }
+    if value_at(@values, at) is some(value) { named[field.name] = value }
   }
 
   named

@@ -234,12 +234,14 @@ internal fn Policy.ranks(self, source: Str) -> Bool { @tiers.has(source) }
 
 internal fn Policy.knows(self, field: Str) -> Bool { @known_fields.has(field) }
 
-// Returns a number that's higher for a source that the rule trusts more, and lowest for one that
-// isn't ranked.
+// Returns a number that's higher for a source that the rule trusts more. Preferred sources count
+// down to 1, and the tiers go on down from 0.
 internal fn Policy.trust(self, rule: Rule, source: Str) -> Int {
   proved require @ranks(source)
 
   if rule.preferred_sources.find(source) is some(at) { return rule.preferred_sources.size - at }
+
+  // The source has a tier, but an index would be a guard that needs a claim (see survivor.stet).
   if @tiers.get(source) is some(tier) { -tier } else { Int.min_value() }
 }
 

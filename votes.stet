@@ -2,7 +2,7 @@
 
 part proofs/votes
 
-import ./offer { Offer, all_back }
+import ./offer { Offer, all_back, value_at }
 import ./policy { Rule }
 
 // What a source votes for. Two offers agree if all of their keys are equal. A field with no value
@@ -23,7 +23,7 @@ internal fn ballot_for(rule: Rule, offer: Offer) -> Ballot {
       }
     }
 
-    keys.push(if offer.value_at(at) is some(value) { field.key(value) } else { none })
+    keys.push(if value_at(offer.values, at) is some(value) { field.key(value) } else { none })
   }
 
   Ballot { source: offer.origin.source, keys }
