@@ -122,20 +122,25 @@ fn value_in(record: Record, field: Str) -> Text {
 }
 
 // Different offers must never tie here, or the order of the inputs would show in the result.
-internal fn comes_before(a: Offer, b: Offer) -> Bool { a.sort_key() < b.sort_key() }
+internal fn comes_before(a: Offer, b: Offer) -> Bool {
+  // A caller can see this much of the order. It settles a full tie, and orders the rejections.
+  if a.origin.source != b.origin.source { return a.origin.source < b.origin.source }
+  if a.origin.id != b.origin.id { return a.origin.id < b.origin.id }
+  if a.origin.updated != b.origin.updated {
+    return lateness(a.origin.updated) < lateness(b.origin.updated)
+  }
 
-fn Offer.sort_key(self) -> (Str, Str, Int, [Text], Int, (Int, Int, Str), Bool) {
-  (
-    @origin.source,
-    @origin.id,
-    lateness(@origin.updated),
-    @values,
-    @recency(),
-    @standing.sort_key(),
-    @is_stale,
-  )
+  if a.values != b.values { return a.values < b.values }
+  if a.date != b.date { return lateness(a.date) < lateness(b.date) }
+
+  // Only current offers compete, so this can show among the rejections, but never in a tie.
+  if a.standing != b.standing { return a.standing.comes_before(b.standing) }
+
+  // This only keeps offers apart, since one rule's offers that get this far have the same mark.
+  not a.is_stale and b.is_stale
 }
 
+// Returns a number that's higher for a later date, and lowest for none.
 fn lateness(date: Moment?) -> Int { date?.micros() else Int.min_value() }
 
 // Returns an offer's value for the rule's field at a position, or none if that's a gap.

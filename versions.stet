@@ -17,13 +17,16 @@ internal fn Standing.future_field(self) -> FieldDate? {
   if self is :in_the_future(some(latest)) { latest.value } else { none }
 }
 
-// Different standings have different keys.
-internal fn Standing.sort_key(self) -> (Int, Int, Str) {
-  match self {
-    :current => (0, 0, "")
-    :superseded => (1, 0, "")
-    :in_the_future(none) => (2, 0, "")
-    :in_the_future(some(latest)) => (3, latest.date.micros(), latest.field)
+// Orders the standings of two offers that are otherwise alike. Different standings never tie.
+internal fn Standing.comes_before(self, other: Standing) -> Bool {
+  match (self, other) {
+    // A caller can see these in the order of the rejections.
+    (:current | :superseded, :in_the_future(_)) => true
+    (:in_the_future(some(a)), :in_the_future(some(b))) =>
+      (a.date, a.field[..]) < (b.date, b.field[..])
+    // These only keep standings apart. No two offers with the same origin differ in these ways.
+    (:current, :superseded) | (:in_the_future(none), :in_the_future(some(_))) => true
+    else => false
   }
 }
 

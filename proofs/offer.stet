@@ -5,7 +5,7 @@ part of offer
 proof fn offers_can_be_sorted(offers: [Offer]) {
   claim is_strict_weak_order(offers, comes_before)
 
-  // With so long a key, a program can only redo this proof if it's about three offers at a time.
+  // With so many parts, a program can only redo this proof if it's about three offers at a time.
   prove every a in offers {
     every b in offers {
       every c in offers { are_ordered(a, b, c) }
