@@ -341,6 +341,11 @@ pub spec fn Choice.lists_unmet(self, pins: [Pin]) -> Bool {
   @unmet_pins == pins.filter(pin => not winner.meets(pin))
 }
 
+// Whether it lists as unmet each pin in `more` whose field has none in `fewer`.
+internal spec fn Choice.lists_dropped_pins_as_unmet(self, fewer: Pins, more: Pins) -> Bool {
+  every field, record in more { fewer.has(field) or @unmet_pins.has(Pin { field, record }) }
+}
+
 pub spec fn Candidate.is_within_shelf_life(self, rule: Rule, as_of: Moment?) -> Bool {
   life = rule.shelf_life_of(@origin.source) else return true
   now = as_of else return true

@@ -6,8 +6,7 @@ part of survivor
 // The result only depends on which records are given, and not on their order or on how often each
 // one is repeated.
 pub proof fn order_never_matters(policy: Policy, a: [Record], b: [Record]) {
-  require every record in a { b.has(record) }
-  require every record in b { a.has(record) }
+  require have_same_records(a, b)
   claim every pins: Pins {
     if merge(policy, a, pins) returns merged {
       if merge(policy, b, pins) returns other { identical(merged, other) }
@@ -19,8 +18,7 @@ pub proof fn order_never_matters(policy: Policy, a: [Record], b: [Record]) {
 
 // Nor do they decide whether a merge is refused, or what the refusal says.
 pub proof fn order_never_changes_a_refusal(policy: Policy, a: [Record], b: [Record]) {
-  require every record in a { b.has(record) }
-  require every record in b { a.has(record) }
+  require have_same_records(a, b)
   claim every pins: Pins {
     mentions_all(policy, a, pins) == mentions_all(policy, b, pins)
   }
@@ -43,13 +41,7 @@ pub proof fn superseded_records_never_matter(policy: Policy, fewer: [Record], mo
 
   claim every pins: Pins {
     if merge(policy, fewer, pins) returns merged {
-      if merge(policy, more, pins) returns other {
-        merged.values == other.values
-          and merged.choices.size == other.choices.size
-          and every at, choice in merged.choices {
-            choice.only_rejections_differ(other.choices[at])
-          }
-      }
+      if merge(policy, more, pins) returns other { merged.only_rejections_differ(other) }
     }
   } by {
     only_current_records_matter(policy, fewer, more, pins)
@@ -62,13 +54,7 @@ pub proof fn future_records_never_matter(policy: Policy, fewer: [Record], more: 
   require every record in more { fewer.has(record) or record.is_in_the_future(policy.as_of) }
   claim every pins: Pins {
     if merge(policy, fewer, pins) returns merged {
-      if merge(policy, more, pins) returns other {
-        merged.values == other.values
-          and merged.choices.size == other.choices.size
-          and every at, choice in merged.choices {
-            choice.only_rejections_differ(other.choices[at])
-          }
-      }
+      if merge(policy, more, pins) returns other { merged.only_rejections_differ(other) }
     }
   } by {
     only_current_records_matter(policy, fewer, more, pins)
@@ -319,9 +305,7 @@ pub proof fn unmet_pins_never_decide(
   require every field, pinned in fewer { more.get(field) == pinned }
   claim if merge(policy, records, more) returns merged {
     if merge(policy, records, fewer) returns other {
-      if every field, record in more {
-        fewer.has(field) or merged.choices[at].unmet_pins.has(Pin { field, record })
-      } {
+      if merged.choices[at].lists_dropped_pins_as_unmet(fewer, more) {
         merged.choices[at].winner == other.choices[at].winner
       }
     }
@@ -329,9 +313,7 @@ pub proof fn unmet_pins_never_decide(
 
   if merge(policy, records, more) returns merged {
     if merge(policy, records, fewer) returns other {
-      if every field, record in more {
-        fewer.has(field) or merged.choices[at].unmet_pins.has(Pin { field, record })
-      } {
+      if merged.choices[at].lists_dropped_pins_as_unmet(fewer, more) {
         same_winner(
           other.choices[at],
           merged.choices[at],

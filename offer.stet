@@ -6,7 +6,7 @@ part proofs/offer
 import ./blank { is_blank, length_without_filler, visible_length }
 import ./fault { Fault }
 import ./policy { Field, Policy, Rule }
-import ./record { Origin, Record, has_fresh_record }
+import ./record { Origin, Record, has_fresh_record, have_same_records }
 import ./versions { Standing, are_standings, superseded_alike, adds_nothing_current }
 
 // One record's values for all of a rule's fields, in the rule's order. They're only ever moved

@@ -40,6 +40,11 @@ pub spec fn Origin.names(self, record: Record) -> Bool {
   @source == record.source and @id == record.id and @updated == record.updated
 }
 
+// Whether two lists differ only in their order, and in how often each record is repeated.
+internal spec fn have_same_records(a: [Record], b: [Record]) -> Bool {
+  (every record in a { b.has(record) }) and every record in b { a.has(record) }
+}
+
 // Whether the record's own date, or any that it gives a field, is after the as-of time.
 pub spec fn Record.is_in_the_future(self, as_of: Moment?) -> Bool {
   opaque

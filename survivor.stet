@@ -22,7 +22,7 @@ import ./offer {
 import ./pin { pins_for, same_pins }
 import ./policy { share_no_field }
 import ./quoting { show_name }
-import ./record
+import ./record { have_same_records }
 import ./report { report_lines }
 import ./versions { Standing, adds_nothing_current, are_standings, find_standings }
 
@@ -209,6 +209,13 @@ pub spec fn Merged.has_followed(self, pin: Pin) -> Bool {
   @origin_of(pin.field) is some(origin)
     and origin.source == pin.record.source
     and origin.id == pin.record.id
+}
+
+// Whether two results have the same values, and the same choices but for what those reject.
+spec fn Merged.only_rejections_differ(self, other: Merged) -> Bool {
+  @values == other.values
+    and @choices.size == other.choices.size
+    and every at, choice in @choices { choice.only_rejections_differ(other.choices[at]) }
 }
 
 // Whether it's just what `choose` makes of the records' offers.

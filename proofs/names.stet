@@ -4,8 +4,7 @@ part of survivor
 
 proof fn same_strangers(policy: Policy, a: [Record], b: [Record], a_pins: Pins, b_pins: Pins) {
   require a_pins == b_pins
-  require every record in a { b.has(record) }
-  require every record in b { a.has(record) }
+  require have_same_records(a, b)
   claim mentions_all(policy, a, a_pins) == mentions_all(policy, b, b_pins)
   claim every source: Text {
     is_strange_source(source, policy, a, a_pins) == is_strange_source(source, policy, b, b_pins)
@@ -26,8 +25,7 @@ proof fn same_refusal(
   b_pins: Pins,
 ) {
   require a_pins == b_pins
-  require every record in a { b.has(record) }
-  require every record in b { a.has(record) }
+  require have_same_records(a, b)
   require of_a.lists_strangers(policy, a, a_pins), of_b.lists_strangers(policy, b, b_pins)
   claim of_a == of_b
 
@@ -38,8 +36,7 @@ proof fn same_refusal(
 
 proof fn refused_alike(policy: Policy, a: [Record], b: [Record], a_pins: Pins, b_pins: Pins) {
   require a_pins == b_pins
-  require every record in a { b.has(record) }
-  require every record in b { a.has(record) }
+  require have_same_records(a, b)
   claim if merge(policy, a, a_pins) fails refusal {
     if merge(policy, b, b_pins) fails other { refusal == other }
   }

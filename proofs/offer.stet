@@ -26,8 +26,7 @@ internal proof fn offers_ignore_order(
   from_b: [Offer],
   as_of: Moment?,
 ) {
-  require every record in a { b.has(record) }
-  require every record in b { a.has(record) }
+  require have_same_records(a, b)
   require are_offers_of(from_a, rule, a, as_of), are_offers_of(from_b, rule, b, as_of)
   claim identical(from_a, from_b)
 

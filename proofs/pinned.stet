@@ -164,10 +164,7 @@ internal proof fn same_winner(
   require b.is_in_order(rule, policy, pins_on(rule.fields, more)),
     b.lists_unmet(pins_on(rule.fields, more))
   require every field, pinned in fewer { more.get(field) == pinned }
-  require every field, record in more {
-    fewer.has(field) or b.unmet_pins.has(Pin { field, record })
-  }
-
+  require b.lists_dropped_pins_as_unmet(fewer, more)
   claim a.winner == b.winner
 
   lists_the_winner(a, b, rule, records, policy.as_of)

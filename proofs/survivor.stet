@@ -104,8 +104,7 @@ proof fn same_choice(
   b: [Record],
   pins: [Pin],
 ) {
-  require every record in a { b.has(record) }
-  require every record in b { a.has(record) }
+  require have_same_records(a, b)
   require is_the_choice(of_a, policy, rule, a, pins), is_the_choice(of_b, policy, rule, b, pins)
   claim identical(of_a, of_b)
 
@@ -126,8 +125,7 @@ proof fn same_merge(policy: Policy, a: [Record], b: [Record], a_pins: Pins, b_pi
     every field in rule.fields { a_pins.get(field.name) == b_pins.get(field.name) }
   }
 
-  require every record in a { b.has(record) }
-  require every record in b { a.has(record) }
+  require have_same_records(a, b)
   claim if merge(policy, a, a_pins) returns merged {
     if merge(policy, b, b_pins) returns other { identical(merged, other) }
   }
@@ -181,11 +179,7 @@ proof fn same_but_rejections(
 proof fn only_current_records_matter(policy: Policy, fewer: [Record], more: [Record], pins: Pins) {
   require adds_nothing_current(fewer, more, policy.as_of)
   claim if merge(policy, fewer, pins) returns merged {
-    if merge(policy, more, pins) returns other {
-      merged.values == other.values
-        and merged.choices.size == other.choices.size
-        and every at, choice in merged.choices { choice.only_rejections_differ(other.choices[at]) }
-    }
+    if merge(policy, more, pins) returns other { merged.only_rejections_differ(other) }
   }
 
   if merge(policy, fewer, pins) returns merged {
