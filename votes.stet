@@ -23,7 +23,11 @@ internal fn ballot_for(rule: Rule, offer: Offer) -> Ballot {
       }
     }
 
-    keys.push(if value_at(offer.values, at) is some(value) { field.key(value) } else { none })
+    key: Text? = if value_at(offer.values, at) is some(value) { field.key(value) } else { none }
+
+    // This keeps an importer's search short.
+    prove key == if offer.values[at].is_empty() { none } else { field.key(offer.values[at]) }
+    keys.push(key)
   }
 
   Ballot { source: offer.origin.source, keys }
