@@ -33,7 +33,6 @@ None.
 
 ## Other rules that a user would notice
 **Records and rules**
-- A source whose competing records differ has one vote for each different value.
 - A record whose group is rejected still competes for its other fields.
 - A field's date may be later than its record's own. It can put the record in the future even if
   that field is absent, blank or ignored.
@@ -46,7 +45,6 @@ None.
 **What a result lists, and in what order**
 - A merge's `choices` are in the order of the policy's rules, and a choice's unmet pins are in the
   order of the rule's fields.
-- A record that has no value for any of a rule's fields isn't listed in that rule's choice.
 - Where dates settle a full tie, the older goes first, and no date goes before any date.
 - Records that share a source and an id are listed separately if they differ in their own date, the
   rule's values, the candidate's date, whether they're in the future, or their `future_field`. If
