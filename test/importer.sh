@@ -189,7 +189,8 @@ pub proof fn fewer_pins(policy: Policy, records: [Record], fewer: Pins, more: Pi
 
 // A program's own claims can use any pub spec method, so its name has to keep working.
 pub proof fn listed_values(candidate: survivor.Candidate, rule: Rule) {
-  claim candidate.in_order(rule) == rule.fields.map(field => candidate.values.get(field.name) else "")
+  claim candidate.in_order(rule)
+    == rule.fields.map(field => candidate.values.get(field.name) else "")
 }
 END
 
