@@ -106,6 +106,7 @@ fn sift(rule: Rule, offers: [Offer]) -> (List<Offer>, List<Rejection>) {
       any i in 0..at { listed.shows(offers[i], rule, offers) }
     }
 
+    // No offer that's rejected is left out.
     invariant every i in 0..at {
       if not offers[i].may_compete(rule, offers) {
         any listed in rejected { listed.shows(offers[i], rule, offers) }
@@ -121,7 +122,7 @@ fn sift(rule: Rule, offers: [Offer]) -> (List<Offer>, List<Rejection>) {
         future_field: offer.standing.future_field(),
       }
 
-      prove rejection.shows(offer, rule, offers)
+      prove rejection.shows(offer, rule, offers)  // Both invariants follow from this.
       rejected.push(rejection)
     } else {
       competing.push(offer)
@@ -202,6 +203,7 @@ fn place(
         and any i in 1..at { loser.candidate.is_for(ranked[i], rule) }
     }
 
+    // No contender is left out.
     invariant every i in 1..at {
       (any supporter in supporters { supporter.is_for(ranked[i], rule) })
         or any loser in runners_up { loser.candidate.is_for(ranked[i], rule) }
@@ -230,8 +232,6 @@ fn why_it_lost(loser: Contender, ahead: Contender, rule: Rule) -> Reason {
   if ahead.pins_met != loser.pins_met { return :pin }
   if ahead.scores.first() != loser.scores.first() { return :strategy(rule.strategy) }
   for at, strategy in rule.tie_breakers {
-    invariant every step in 0..=at { ahead.scores[step] == loser.scores[step] }
-
     if ahead.scores.get(at + 1) != loser.scores.get(at + 1) { return :tie_breaker(strategy) }
   }
 

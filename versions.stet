@@ -65,7 +65,6 @@ internal fn find_standings(records: [Record], as_of: Moment?) -> List<Standing> 
 
   for at, record in records {
     invariant every i in 0..at { standings[i].is_of(records[i], records, as_of) }
-    invariant every i in at..records.size { standings[i].is_of_alone(records[i], as_of) }
 
     date = latest.get((record.source[..], record.id[..])) else continue
     if standings[at] is :current and record.updated != date { standings[at] = :superseded }

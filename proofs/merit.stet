@@ -79,6 +79,7 @@ proof fn the_reason_holds(
   require from_a.is_ahead_of(from_b), is_first_difference(reason, from_a, from_b, rule)
   claim a.beats(b, reason, rule, policy, pins)
 
+  // Each candidate meets as many pins as its contender.
   same_pins_met(a, from_a, rule, pins)
   same_pins_met(b, from_b, rule, pins)
   scores_show_merit(a, from_a, b, from_b, rule.strategy, rule, policy)
